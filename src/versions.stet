@@ -1,0 +1,80 @@
+// Versions, what each was made from, and which are blocked.
+//
+// A withdrawal marks just one version. Whether another is blocked is worked out when someone asks,
+// so a withdrawal takes effect everywhere at once, however far the version has spread.
+import error
+import server/attachments
+import server/store
+
+pub type FileId = Text
+pub type VersionId = Text
+
+pub data Withdrawal { reason: Text, at: Moment }
+
+pub type Version {
+  pub readonly made_in: FileId,
+  pub readonly made_at: Moment,
+  pub readonly source: VersionId?,  // The version that this is an edit of. A master's have none.
+  pub readonly withdrawal: Withdrawal? = none,
+  depth: Size,                // How many sources there are above it.
+  content: attachments.File,  // Private, so that `Versions.content` is the only way to it.
+}
+
+pub Version is store.Row
+
+pub fn Version.size(self) -> Int { @content.blob.size }
+pub fn Version.sha256(self) -> Text { @content.sha256 }
+
+pub type Versions { rows: store.Table<VersionId, Version> = store.Table() }
+pub Versions is store.Tables
+
+pub fn Versions.has(self, id: Str) -> Bool { @rows.has(id) }
+
+pub fn Versions.get(self, id: Str) -> Version {
+  @rows.get(id) else panic("a version is kept for as long as anything refers to it")
+}
+
+pub fn Versions.add(
+  edit self,
+  id: Str,
+  made_in: Str,
+  source: VersionId?,
+  content: attachments.File,
+  now: Moment,
+) {
+  depth = if source is some(earlier) { @get(earlier).depth + 1 } else { 0 }
+  @rows.insert(id, Version { made_in, made_at: now, source, depth, content })
+}
+
+// Withdrawing a version again keeps the first reason.
+pub fn Versions.withdraw(edit self, id: Str, withdrawal: Withdrawal) {
+  var version = error.found(@rows.get(id))
+  if version.withdrawal is not none { return }
+  version.withdrawal = withdrawal
+  @rows.put(id, version)
+}
+
+// Returns the nearest withdrawn version among this one and those that it's descended from.
+pub fn Versions.blocked_by(self, id: Str) -> VersionId? {
+  var at: VersionId = id, version = @get(id)
+  while version.withdrawal is none {
+    source_id = try version.source
+    source = @get(source_id)
+    if source.depth >= version.depth { panic("a version is deeper than its source") }
+    at = source_id
+    version = source
+  }
+
+  at
+}
+
+pub fn Versions.refuse_if_blocked(self, id: Str) {
+  if @blocked_by(id) is not none {
+    fail error.forbidden("This is, or is made from, a withdrawn version.", code: "blocked")
+  }
+}
+
+pub fn Versions.content(self, id: Str) -> attachments.File {
+  @refuse_if_blocked(id)
+  @get(id).content
+}

@@ -1,0 +1,53 @@
+import server/attachments { fake_file }
+
+// v1 and v2 are a master's. r1 is an edit of v1, and s1 and t1 are edits of r1.
+fn family() -> Versions {
+  var versions = Versions {}
+  sources: List<(Text, Text?)> = [
+    ("v1", none),
+    ("v2", none),
+    ("r1", "v1"),
+    ("s1", "r1"),
+    ("t1", "r1"),
+  ]
+  for (id, source) in sources {
+    versions.add(id, "file", source, fake_file(id), Moment.epoch())
+  }
+
+  versions
+}
+
+fn because(reason: Str) -> Withdrawal { Withdrawal { reason, at: Moment.epoch() } }
+
+fn blocked_after_withdrawing(id: Str) -> Text {
+  var versions = family()
+  versions.withdraw(id, because("nuts"))
+  ["v1", "v2", "r1", "s1", "t1"].filter(other => versions.blocked_by(other) is not none).join(" ")
+}
+
+expect blocked_after_withdrawing("v1") == "v1 r1 s1 t1"
+expect blocked_after_withdrawing("v2") == "v2"
+expect blocked_after_withdrawing("r1") == "r1 s1 t1"
+expect blocked_after_withdrawing("s1") == "s1"
+
+test "the nearest withdrawal is the one that's named" {
+  var versions = family()
+  versions.withdraw("v1", because("nuts"))
+  expect versions.blocked_by("s1") == "v1"
+  versions.withdraw("r1", because("sesame"))
+  expect versions.blocked_by("s1") == "r1"
+}
+
+test "a blocked version's bytes aren't given out" {
+  var versions = family()
+  versions.withdraw("r1", because("nuts"))
+  expect versions.content("v1").sha256 == fake_file("v1").sha256
+  expect versions.content("s1") fails error.Error { status: 403, .. }
+}
+
+test "a second withdrawal keeps the first reason, and an unknown version isn't found" {
+  var versions = family()
+  for reason in ["nuts", "sesame"] { versions.withdraw("v1", because(reason)) }
+  expect versions.get("v1").withdrawal == because("nuts")
+  expect versions.withdraw("v9", because("nuts")) fails error.Error { status: 404, .. }
+}
