@@ -22,3 +22,13 @@ pub fn open_site(head_office: TestClient, site: Str) -> TestClient {
   expect add_account(head_office, site, site).status() == 201
   log_in(site)
 }
+
+pub fn upload(by: TestClient, path: Str, text: Str) -> Reply {
+  by.put("/files/{path}", text, :text)
+}
+
+// Returns a file's text, or else the code of the error.
+pub fn download(by: TestClient, path: Str) -> Text {
+  reply = by.get("/files/{path}")
+  if reply.status() == 200 { reply.body } else { reply.text_at("error") }
+}

@@ -9,10 +9,12 @@ import server/http
 import server/members
 import server/saved_state
 import ./accounts
+import ./files
 import ./state { database, head_office_role }
 
 fn add_routes(edit router: http.Router<Text>) {
   accounts.add_routes(edit router)
+  files.add_routes(edit router)
   router.health("/healthz", () => true)
 }
 

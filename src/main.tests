@@ -1,6 +1,6 @@
 // These tests run the real server on a simulated network, disk and clock.
-import server/scenarios { kill, start }
-import ./helpers { add_account, log_in, open_site, server_settings, try_login }
+import server/scenarios { anonymous, kill, start }
+import ./helpers { add_account, download, upload, log_in, open_site, server_settings, try_login }
 
 with scenarios
 
@@ -51,5 +51,34 @@ test "a new password ends the old one and its sessions" {
     expect north.post("/logout", "").status() == 401
     expect try_login("north", "north password").status() == 401
     expect try_login("north", "rye and caraway").status() == 200
+  })
+}
+
+test "a file is stored byte for byte, can be replaced, and outlasts a crash" {
+  with_server(() => {
+    head = log_in("admin")
+    north = open_site(head, "north")
+    expect upload(head, "head-office/cards/rye", "").status() == 201
+    expect download(north, "head-office/cards/rye") == ""
+
+    picture: List<u8> = [0, 255, 13, 10, 128]
+    expect head.call_with_bytes("PUT", "/files/head-office/cards/rye", picture).status() == 200
+    kill()
+    start([])
+    expect north.get("/files/head-office/cards/rye").bytes() == picture
+    expect download(north, "head-office/cards") == "not_found"
+  })
+}
+
+test "a site writes only in its own folder, and a stranger can't read" {
+  with_server(() => {
+    head = log_in("admin")
+    north = open_site(head, "north")
+    expect upload(north, "north/rye", "ours").status() == 201
+    expect upload(north, each("head-office/rye", "north-east/rye"), "x").status() == 403
+    expect upload(head, "north/rye", "x").status() == 403
+    expect upload(north, "north", "x").status() == 400
+    expect anonymous().get("/files/north/rye").status() == 401
+    expect download(head, "north/rye") == "ours"
   })
 }

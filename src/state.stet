@@ -1,27 +1,41 @@
 // The stored data, and the rules that every change to it has to follow.
 import server/saved_state { Tx }
 import server/store
-import ./paths { Site }
+import ./catalog { Catalog }
+import ./paths { Site, site_of }
 
 pub type State {
   pub sites: store.Table<Text, Site> = store.Table(),  // where each account works, by its id
+  pub catalog: Catalog = Catalog(),
 }
 
 pub State is store.Tables
 
 pub const database = saved_state.Database<State>.new()
 
+// The role of head office's accounts. Those of other sites have role 0.
+pub const head_office_role = 1
+
+pub fn State.is_own_path(self, account_id: Str, path: Str) -> Bool {
+  @sites.get(account_id) is some(site) and site == site_of(path)
+}
+
 pub State is saved_state.Stored {
   keeps_members = true
+  keeps_files = true
 
   fn rules(before: State, after: State, edit tx: Tx) {
     // A new table won't compile until it's listed here.
-    State { sites } = after
+    State { sites, catalog } = after
 
     by_head_office = sites.all_changes(before.sites, (_, _, _) => tx.role >= head_office_role)
     tx.guard_rule("only head office says where an account works", by_head_office)
+
+    only_own_files = catalog.files.all_changes(before.catalog.files, (_, was, now) => {
+      (was is not some(old_file) or before.is_own_path(tx.user_id, old_file.path))
+        and (now is not some(new_file) or before.is_own_path(tx.user_id, new_file.path))
+    })
+
+    tx.guard_rule("only its own site changes a file", only_own_files)
   }
 }
-
-// The role of head office's accounts. Those of other sites have role 0.
-pub const head_office_role = 1

@@ -28,6 +28,8 @@ pub fn Version.sha256(self) -> Text { @content.sha256 }
 pub type Versions { rows: store.Table<VersionId, Version> = store.Table() }
 pub Versions is store.Tables
 
+pub fn Versions.new() -> Versions { Versions {} }
+
 pub fn Versions.has(self, id: Str) -> Bool { @rows.has(id) }
 
 pub fn Versions.get(self, id: Str) -> Version {

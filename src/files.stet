@@ -1,0 +1,65 @@
+// The routes that read and change files.
+import error
+import server/attachments
+import server/http { Request, Rest, SignedIn }
+import server/rules
+import server/verbs { Verbs }
+import ./access
+import ./catalog { Upload }
+import ./paths { FilePath, name_of, site_of }
+import ./state { database }
+import ./views
+
+const max_file_bytes = 100 << 20
+
+pub fn add_routes(edit router: http.Router<Text>) {
+  router.stream("GET /files/*", download)
+  router.with(http.Options { max_body: max_file_bytes, stream_body: true }, group => {
+    group.write_stream("PUT /files/*", upload)
+  })
+}
+
+fn download(_: SignedIn<Text>, edit out: http.Stream, path: Rest, request: Request) {
+  content = database.read(request, state => {
+    id = error.found(state.catalog.find(path.text))
+    state.catalog.versions.content(state.catalog.version_of(id))
+  })
+
+  media_type = "application/octet-stream"
+  attachments.send(
+    request,
+    database.upload_folder(),
+    content,
+    media_type,
+    name_of(path.text),
+    edit out,
+  )
+}
+
+fn upload(caller: SignedIn<Text>, edit out: http.Stream, rest: Rest, request: Request) {
+  path = error.check_field("path", FilePath.of(rest.text), "must be a site and a file's name")
+  attachments.receive(
+    request,
+    rules.caller(caller),
+    database.upload_folder(),
+    max_file_bytes,
+    edit out,
+    database,
+    (state, tx) => {
+      access.check_may_change(state, tx, path)
+      site_of(path)
+    },
+    (state, tx, content) => {
+      access.check_may_change(state, tx, path)
+      arrived = Upload { content, new_id: tx.new_id(), at: tx.now }
+      if state.catalog.find(path) is some(id) {
+        state.catalog.write(id, arrived)
+        http.json_of(200, views.file(state.catalog, id))
+      } else {
+        id = tx.new_id()
+        state.catalog.add_master(id, path, arrived)
+        http.json_of(201, views.file(state.catalog, id))
+      }
+    },
+  )
+}
