@@ -1,13 +1,41 @@
-// The files: where each one is, and which version it has.
+// The files: where each one is, where it came from, and which version it has.
+//
+// A copy that follows has no version of its own, and reads its parent's. So an update changes just
+// one row, and reaches every follower at the same moment.
+import error
 import server/attachments
 import server/store
 import ./paths { FilePath }
 import ./versions { FileId, VersionId, Versions }
 
-// A master has a version of its own.
-pub type Link = master(VersionId)
+// A copy names its parent by id, which stays the same when either of them moves.
+pub type Link = master(VersionId) | following(FileId) | edited(Edit)
 
-pub data File { path: FilePath, link: Link }
+// `base` is the version that the parent had when this copy stopped following it.
+pub data Edit { parent: FileId, version: VersionId, base: VersionId }
+
+// Finding a file's version takes a step for each generation, so they're limited.
+pub const max_generation = 100
+pub type Generation = Int where 0 <= it <= max_generation
+
+// A master's generation is 0, and a copy's is one more than its parent's.
+pub data File { path: FilePath, generation: Generation, link: Link }
+
+pub fn File.parent(self) -> FileId? {
+  match @link {
+    :master(_) => none
+    :following(parent) => parent
+    :edited(edited) => edited.parent
+  }
+}
+
+pub fn File.own_version(self) -> VersionId? {
+  match @link {
+    :master(version) => version
+    :following(_) => none
+    :edited(edited) => edited.version
+  }
+}
 
 pub data FileIndexes { path: store.Index<Text> }
 
@@ -30,9 +58,23 @@ pub fn Catalog.get(self, id: Str) -> File {
   @files.get(id) else panic("a file is kept for as long as anything refers to it")
 }
 
+fn Catalog.parent_of(self, file: File) -> File {
+  parent = @get(file.parent() else panic("a master has no parent"))
+  if parent.generation >= file.generation { panic("a copy is a generation after its parent") }
+  parent
+}
+
 pub fn Catalog.version_of(self, id: Str) -> VersionId {
-  match @get(id).link {
-    :master(version) => version
+  var file = @get(id)
+  loop {
+    if file.own_version() is some(version) { return version }
+    file = @parent_of(file)
+  }
+}
+
+fn Catalog.refuse_if_taken(self, path: Str) {
+  if @find(path) is not none {
+    fail error.conflict("A file is already there.", code: "exists")
   }
 }
 
@@ -40,12 +82,38 @@ pub fn Catalog.version_of(self, id: Str) -> VersionId {
 pub data Upload { content: attachments.File, new_id: VersionId, at: Moment }
 
 pub fn Catalog.add_master(edit self, id: Str, path: FilePath, upload: Upload) {
+  @refuse_if_taken(path)
   @versions.add(upload.new_id, id, none, upload.content, upload.at)
-  @files.insert(id, File { path, link: :master(upload.new_id) })
+  @files.insert(id, File { path, generation: 0, link: :master(upload.new_id) })
 }
 
+pub fn Catalog.add_copy(edit self, id: Str, path: FilePath, parent: Str) {
+  @refuse_if_taken(path)
+  @versions.refuse_if_blocked(@version_of(parent))
+  generation = Generation.of(@get(parent).generation + 1)
+    else fail error.conflict("This is too many copies from its master.", code: "too_deep")
+  @files.insert(id, File { path, generation, link: :following(parent) })
+}
+
+// Replaces a master, or edits a copy.
 pub fn Catalog.write(edit self, id: Str, upload: Upload) {
   file = @get(id)
-  @versions.add(upload.new_id, id, none, upload.content, upload.at)
-  @files.put(id, File { ..file, link: :master(upload.new_id) })
+  link: Link = if file.parent() is some(parent) {
+    offered = @version_of(parent)
+    if @versions.get(offered).sha256() == upload.content.sha256 {
+      :following(parent)
+    } else {
+      base = if file.link is :edited(earlier) { earlier.base } else { offered }
+      :edited(Edit { parent, version: @version_for(id, @version_of(id), upload), base })
+    }
+  } else {
+    :master(@version_for(id, none, upload))
+  }
+
+  @files.put(id, File { ..file, link })
+}
+
+fn Catalog.version_for(edit self, id: Str, source: VersionId?, upload: Upload) -> VersionId {
+  @versions.add(upload.new_id, id, source, upload.content, upload.at)
+  upload.new_id
 }

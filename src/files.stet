@@ -1,21 +1,42 @@
 // The routes that read and change files.
 import error
+import json { Json }
 import server/attachments
-import server/http { Request, Rest, SignedIn }
+import server/http { Request, Response, Rest, SignedIn }
 import server/rules
 import server/verbs { Verbs }
 import ./access
 import ./catalog { Upload }
 import ./paths { FilePath, name_of, site_of }
 import ./state { database }
-import ./views
+import ./views { FileView }
 
 const max_file_bytes = 100 << 20
 
 pub fn add_routes(edit router: http.Router<Text>) {
+  router.read("GET /info/*", describe)
+  router.write("POST /copy", make_copy)
   router.stream("GET /files/*", download)
   router.with(http.Options { max_body: max_file_bytes, stream_body: true }, group => {
     group.write_stream("PUT /files/*", upload)
+  })
+}
+
+fn describe(_: SignedIn<Text>, request: Request, path: Rest) -> FileView {
+  database.read(request, state => {
+    views.file(state.catalog, error.found(state.catalog.find(path.text)))
+  })
+}
+
+data FromTo is Json { from: FilePath, to: FilePath }
+
+fn make_copy(caller: SignedIn<Text>, request: Request, paths: FromTo) -> Response {
+  database.write(request, caller, (state, tx) => {
+    access.check_may_change(state, tx, paths.to)
+    parent = error.found(state.catalog.find(paths.from))
+    id = tx.new_id()
+    state.catalog.add_copy(id, paths.to, parent)
+    http.json_of(201, views.file(state.catalog, id))
   })
 }
 

@@ -32,3 +32,27 @@ pub fn download(by: TestClient, path: Str) -> Text {
   reply = by.get("/files/{path}")
   if reply.status() == 200 { reply.body } else { reply.text_at("error") }
 }
+
+pub fn copy_file(by: TestClient, from: Str, to: Str) -> Reply {
+  by.post("/copy", json.object().put("from", from).put("to", to).finish())
+}
+
+// Returns one field of what the server says about a file.
+pub fn info(by: TestClient, path: Str, field: Str) -> Text { by.get("/info/{path}").text_at(field) }
+
+pub data Bakery { head: TestClient, north: TestClient, shop: TestClient }
+
+// Head office has a card that says "v1". A region has copied it, and a shop has copied that.
+pub fn open_bakery() -> Bakery {
+  head = log_in("admin")
+  (north, shop) = (open_site(head, "north"), open_site(head, "shop"))
+  expect upload(head, "head-office/rye", "v1").status() == 201
+  expect copy_file(north, "head-office/rye", "north/rye").status() == 201
+  expect copy_file(shop, "north/rye", "shop/rye").status() == 201
+  Bakery { head, north, shop }
+}
+
+// What head office's, the region's and the shop's cards say.
+pub fn cards(by: TestClient) -> Text {
+  ["head-office", "north", "shop"].map(site => download(by, "{site}/rye")).join(" ")
+}

@@ -1,6 +1,9 @@
 // These tests run the real server on a simulated network, disk and clock.
 import server/scenarios { anonymous, kill, start }
-import ./helpers { add_account, download, upload, log_in, open_site, server_settings, try_login }
+import ./helpers {
+  Bakery, cards, copy_file, info, open_bakery, add_account, download, upload, log_in, open_site,
+  server_settings, try_login,
+}
 
 with scenarios
 
@@ -80,5 +83,71 @@ test "a site writes only in its own folder, and a stranger can't read" {
     expect upload(north, "north", "x").status() == 400
     expect anonymous().get("/files/north/rye").status() == 401
     expect download(head, "north/rye") == "ours"
+  })
+}
+
+test "untouched copies follow their master through the generations" {
+  with_server(() => {
+    Bakery { head, north, .. } = open_bakery()
+    expect cards(head) == "v1 v1 v1"
+    expect upload(north, "north/rye", "v1").text_at("status") == "following"
+    _ = upload(head, "head-office/rye", "v2")
+    expect cards(head) == "v2 v2 v2"
+    expect info(head, "shop/rye", "copied_from.path") == "north/rye"
+  })
+}
+
+test "an edited copy isn't overwritten, and follows again once it has its parent's bytes" {
+  with_server(() => {
+    Bakery { head, north, .. } = open_bakery()
+    expect upload(north, "north/rye", "ours").text_at("status") == "edited"
+    _ = upload(head, "head-office/rye", "v2")
+    expect cards(head) == "v2 ours ours"
+
+    // These were its parent's bytes, but aren't any longer.
+    expect upload(north, "north/rye", "v1").text_at("status") == "edited"
+    expect upload(north, "north/rye", "v2").text_at("status") == "following"
+    _ = upload(head, "head-office/rye", "v3")
+    expect cards(head) == "v3 v3 v3"
+  })
+}
+
+test "an edit is kept even if the master passes through the same bytes" {
+  with_server(() => {
+    Bakery { head, north, .. } = open_bakery()
+    _ = upload(north, "north/rye", "ours")
+    for text in ["ours", "v3"] { _ = upload(head, "head-office/rye", text) }
+    expect cards(head) == "v3 ours ours"
+  })
+}
+
+test "a copy needs a file to copy, and a free path in the caller's folder" {
+  with_server(() => {
+    Bakery { north, .. } = open_bakery()
+    expect copy_file(north, "head-office/bun", "north/bun").status() == 404
+    expect copy_file(north, "shop/rye", "north/rye").text_at("error") == "exists"
+    expect copy_file(north, "north/rye", "shop/bun").status() == 403
+    expect copy_file(north, "north/rye", "north/../shop/bun").status() == 400
+  })
+}
+
+test "every name that a copy may have can be reached by a URL" {
+  with_server(() => {
+    Bakery { north, .. } = open_bakery()
+    for name in ["pain d'épices", "50% off?", "a#b+c", "a; b", "%2e%2e", "a%2Fb", " ", " .."] {
+      expect copy_file(north, "north/rye", "north/{name}").status() == 201
+      expect download(north, "north/{name.percent_encode()}") == "v1"
+    }
+
+    for code in 32..127 {
+      name = "b{Char(u8(code))}.."
+      if copy_file(north, "north/rye", "north/{name}").status() == 201 {
+        expect download(north, "north/{name.percent_encode()}") == "v1"
+      }
+    }
+
+    for name in ["...", "..;x", ".. ", "a;.."] {
+      expect copy_file(north, "north/rye", "north/{name}").status() == 400
+    }
   })
 }

@@ -11,8 +11,12 @@ pub type Site = Text where is_site(it), "must be 1 to 64 lower-case letters, dig
 
 pub const head_office: Site = "head-office"
 
+// No URL could reach a name such as "..", "..;a" or "a;..", which the server finds ambiguous.
 fn is_segment(name: Str) -> Bool {
-  name is not "" | "." | ".." and not name.chars.any(c => c == '\\' or c.is_unsafe_to_print())
+  name != ""
+    and not name.starts_with(".")
+    and not name.contains(";.")
+    and not name.chars.any(c => c == '\\' or c.is_unsafe_to_print())
 }
 
 fn is_file_path(path: Str) -> Bool {
@@ -26,7 +30,7 @@ pub fn site_of(path: Str) -> Str { path.cut('/').0 }
 
 pub fn name_of(path: Str) -> Str { path.cut_last('/').1 else path }
 
-expect FilePath.of(each("north/rye", "shop-1/cards/pain d'épices.txt", "a/.b/...")) is not none
+expect FilePath.of(each("north/rye", "shop-1/cards/pain d'épices.txt", "a/b./c..")) is not none
 expect FilePath.of(each("", "north", "north/", "/rye", "North/rye", "north//rye")) is none
 expect FilePath.of(each("north/../south/rye", "north/./rye", "north/a\nb", "north/a\\b")) is none
 expect FilePath.of("a/" + "b".repeat(1022)) is not none

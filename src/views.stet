@@ -2,15 +2,37 @@
 import json { Json }
 import ./catalog { Catalog }
 
-pub data FileView { id: Text, path: Text, version: Text, size: Int, sha256: Text }
+type Status = master | following | edited
+
+data FileRef { id: Text, path: Text }
+
+pub data FileView {
+  id: Text,
+  path: Text,
+  status: Status,
+  copied_from: FileRef?,
+  version: Text,
+  size: Int,
+  sha256: Text,
+}
+
 pub FileView is Json { writes_null = true }
 
+fn file_ref(from: Catalog, id: Str) -> FileRef { FileRef { id, path: from.get(id).path } }
+
 pub fn file(from: Catalog, id: Str) -> FileView {
+  stored = from.get(id)
   version_id = from.version_of(id)
   version = from.versions.get(version_id)
   FileView {
     id,
-    path: from.get(id).path,
+    path: stored.path,
+    status: match stored.link {
+      :master(_) => :master
+      :following(_) => :following
+      :edited(_) => :edited
+    },
+    copied_from: stored.parent().map(parent => file_ref(from, parent)),
     version: version_id,
     size: version.size(),
     sha256: version.sha256(),
