@@ -37,10 +37,13 @@ pub fn File.own_version(self) -> VersionId? {
   }
 }
 
-pub data FileIndexes { path: store.Index<Text> }
+pub data FileIndexes { path: store.Index<Text>, parent: store.Index<FileId> }
 
 pub FileIndexes is store.Indexes<FileId, File> {
-  fn add_keys(edit self, _id: FileId, file: File) { @path.add_unique(file.path) }
+  fn add_keys(edit self, _id: FileId, file: File) {
+    @path.add_unique(file.path)
+    if file.parent() is some(parent) { @parent.add(parent) }
+  }
 }
 
 pub type Catalog {
@@ -93,6 +96,21 @@ pub fn Catalog.add_copy(edit self, id: Str, path: FilePath, parent: Str) {
   generation = Generation.of(@get(parent).generation + 1)
     else fail error.conflict("This is too many copies from its master.", code: "too_deep")
   @files.insert(id, File { path, generation, link: :following(parent) })
+}
+
+pub fn Catalog.move(edit self, id: Str, path: FilePath) {
+  @refuse_if_taken(path)
+  @files.put(id, File { ..@get(id), path })
+}
+
+// Only a file's descendants can share its versions, so those go with it.
+pub fn Catalog.remove(edit self, id: Str) {
+  if @files.count_by(it => it.parent, id) > 0 {
+    fail error.conflict("Other files were copied from this one.", code: "has_copies")
+  }
+
+  @files.remove(id)
+  @versions.remove_made_in(id)
 }
 
 // Replaces a master, or edits a copy.

@@ -12,3 +12,12 @@ test "an update reaches the last generation, which can't be copied" {
   expect catalog.version_of("100") == "v2"
   expect catalog.add_copy("101", "site/101", "100") fails error.Error { status: 409, .. }
 }
+
+test "a deleted file takes its own versions with it, and no others" {
+  var catalog = Catalog()
+  catalog.add_master("master", "site/master", bytes("v1", "v1"))
+  catalog.add_copy("copy", "site/copy", "master")
+  for edited in ["e1", "e2"] { catalog.write("copy", bytes(edited, edited)) }
+  catalog.remove("copy")
+  expect ["v1", "e1", "e2"].filter(id => catalog.versions.has(id)) == ["v1"]
+}

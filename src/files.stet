@@ -16,6 +16,8 @@ const max_file_bytes = 100 << 20
 pub fn add_routes(edit router: http.Router<Text>) {
   router.read("GET /info/*", describe)
   router.write("POST /copy", make_copy)
+  router.write("POST /move", move)
+  router.write("DELETE /files/*", delete)
   router.stream("GET /files/*", download)
   router.with(http.Options { max_body: max_file_bytes, stream_body: true }, group => {
     group.write_stream("PUT /files/*", upload)
@@ -37,6 +39,23 @@ fn make_copy(caller: SignedIn<Text>, request: Request, paths: FromTo) -> Respons
     id = tx.new_id()
     state.catalog.add_copy(id, paths.to, parent)
     http.json_of(201, views.file(state.catalog, id))
+  })
+}
+
+fn move(caller: SignedIn<Text>, request: Request, paths: FromTo) -> Response {
+  database.write(request, caller, (state, tx) => {
+    id = access.own_file(state, tx, paths.from)
+    access.check_may_change(state, tx, paths.to)
+    state.catalog.move(id, paths.to)
+    http.json_of(200, views.file(state.catalog, id))
+  })
+}
+
+fn delete(caller: SignedIn<Text>, request: Request, path: Rest) -> Response {
+  database.write(request, caller, (state, tx) => {
+    id = access.own_file(state, tx, path.text)
+    state.catalog.remove(id)
+    http.empty(204)
   })
 }
 

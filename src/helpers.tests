@@ -37,6 +37,10 @@ pub fn copy_file(by: TestClient, from: Str, to: Str) -> Reply {
   by.post("/copy", json.object().put("from", from).put("to", to).finish())
 }
 
+pub fn move_file(by: TestClient, from: Str, to: Str) -> Reply {
+  by.post("/move", json.object().put("from", from).put("to", to).finish())
+}
+
 // Returns one field of what the server says about a file.
 pub fn info(by: TestClient, path: Str, field: Str) -> Text { by.get("/info/{path}").text_at(field) }
 

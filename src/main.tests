@@ -1,8 +1,8 @@
 // These tests run the real server on a simulated network, disk and clock.
 import server/scenarios { anonymous, kill, start }
 import ./helpers {
-  Bakery, cards, copy_file, info, open_bakery, add_account, download, upload, log_in, open_site,
-  server_settings, try_login,
+  move_file, Bakery, cards, copy_file, info, open_bakery, add_account, download, upload, log_in,
+  open_site, server_settings, try_login,
 }
 
 with scenarios
@@ -149,5 +149,43 @@ test "every name that a copy may have can be reached by a URL" {
     for name in ["...", "..;x", ".. ", "a;.."] {
       expect copy_file(north, "north/rye", "north/{name}").status() == 400
     }
+  })
+}
+
+test "a copy follows its origin after moves, and not a new file at the old path" {
+  with_server(() => {
+    Bakery { head, north, .. } = open_bakery()
+    expect move_file(head, "head-office/rye", "head-office/breads/dark-rye").status() == 200
+    expect move_file(north, "north/rye", "north/cards/rye").status() == 200
+    expect download(head, "north/rye") == "not_found"
+
+    _ = upload(head, "head-office/breads/dark-rye", "v2")
+    expect upload(head, "head-office/rye", "unrelated").status() == 201
+    expect download(head, "shop/rye") == "v2"
+    expect info(head, "shop/rye", "copied_from.path") == "north/cards/rye"
+    expect info(head, "north/cards/rye", "copied_from.path") == "head-office/breads/dark-rye"
+  })
+}
+
+test "a move stays in the caller's folder, and never replaces a file" {
+  with_server(() => {
+    Bakery { north, .. } = open_bakery()
+    _ = upload(north, "north/bun", "bun")
+    expect move_file(north, "north/bun", "north/rye").text_at("error") == "exists"
+    expect move_file(north, "north/bun", "shop/bun").status() == 403
+    expect move_file(north, "shop/rye", "north/taken").status() == 403
+    expect move_file(north, "north/pie", "north/tart").status() == 404
+  })
+}
+
+test "a file can be deleted once it has no copies" {
+  with_server(() => {
+    Bakery { head, north, shop } = open_bakery()
+    _ = upload(shop, "shop/rye", "ours")
+    expect north.delete("/files/north/rye").text_at("error") == "has_copies"
+    expect north.delete("/files/shop/rye").status() == 403
+    expect shop.delete("/files/shop/rye").status() == 204
+    expect north.delete("/files/north/rye").status() == 204
+    expect cards(head) == "v1 not_found not_found"
   })
 }

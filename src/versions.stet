@@ -25,7 +25,16 @@ pub Version is store.Row
 pub fn Version.size(self) -> Int { @content.blob.size }
 pub fn Version.sha256(self) -> Text { @content.sha256 }
 
-pub type Versions { rows: store.Table<VersionId, Version> = store.Table() }
+data VersionIndexes { made_in: store.Index<FileId> }
+
+VersionIndexes is store.Indexes<VersionId, Version> {
+  fn add_keys(edit self, _id: VersionId, version: Version) { @made_in.add(version.made_in) }
+}
+
+pub type Versions {
+  rows: store.Table<VersionId, Version, store.InMemory, VersionIndexes> = store.Table(),
+}
+
 pub Versions is store.Tables
 
 pub fn Versions.new() -> Versions { Versions {} }
@@ -46,6 +55,10 @@ pub fn Versions.add(
 ) {
   depth = if source is some(earlier) { @get(earlier).depth + 1 } else { 0 }
   @rows.insert(id, Version { made_in, made_at: now, source, depth, content })
+}
+
+pub fn Versions.remove_made_in(edit self, file: Str) {
+  _ = @rows.remove_range_by(it => it.made_in, :exactly(file))
 }
 
 // Withdrawing a version again keeps the first reason.
