@@ -75,6 +75,16 @@ pub fn Catalog.version_of(self, id: Str) -> VersionId {
   }
 }
 
+// Returns the nearest edited copy that has missed an update, among this file and its ancestors.
+pub fn Catalog.flagged_by(self, id: Str) -> FileId? {
+  var at: FileId = id, file = @get(id)
+  loop {
+    if file.link is :edited(edited) and edited.base != @version_of(edited.parent) { return at }
+    at = try file.parent()
+    file = @parent_of(file)
+  }
+}
+
 fn Catalog.refuse_if_taken(self, path: Str) {
   if @find(path) is not none {
     fail error.conflict("A file is already there.", code: "exists")

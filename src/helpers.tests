@@ -60,3 +60,10 @@ pub fn open_bakery() -> Bakery {
 pub fn cards(by: TestClient) -> Text {
   ["head-office", "north", "shop"].map(site => download(by, "{site}/rye")).join(" ")
 }
+
+// Which of those cards are flagged.
+pub fn flagged(by: TestClient) -> Text {
+  ["head-office", "north", "shop"]
+    .filter(site => by.get("/info/{site}/rye").json_at("flagged_by") != "null")
+    .join(" ")
+}

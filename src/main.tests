@@ -1,8 +1,8 @@
 // These tests run the real server on a simulated network, disk and clock.
 import server/scenarios { anonymous, kill, start }
 import ./helpers {
-  move_file, Bakery, cards, copy_file, info, open_bakery, add_account, download, upload, log_in,
-  open_site, server_settings, try_login,
+  flagged, move_file, Bakery, cards, copy_file, info, open_bakery, add_account, download, upload,
+  log_in, open_site, server_settings, try_login,
 }
 
 with scenarios
@@ -187,5 +187,37 @@ test "a file can be deleted once it has no copies" {
     expect shop.delete("/files/shop/rye").status() == 204
     expect north.delete("/files/north/rye").status() == 204
     expect cards(head) == "v1 not_found not_found"
+  })
+}
+
+test "an edited copy that misses an update is flagged with its descendants, until it follows" {
+  with_server(() => {
+    Bakery { head, north, .. } = open_bakery()
+    _ = upload(north, "north/rye", "ours")
+    expect flagged(head) == ""
+    _ = upload(head, "head-office/rye", "v2")
+    expect flagged(head) == "north shop"
+    expect info(head, "shop/rye", "flagged_by.path") == "north/rye"
+
+    _ = upload(north, "north/rye", "ours again")
+    expect flagged(head) == "north shop"
+    for text in ["v2", "v2, our way"] {
+      _ = upload(north, "north/rye", text)
+      expect flagged(head) == ""
+    }
+  })
+}
+
+test "a flag goes down the generations and never up" {
+  with_server(() => {
+    Bakery { head, north, shop } = open_bakery()
+    _ = upload(shop, "shop/rye", "mine")
+    _ = upload(head, "head-office/rye", "v2")
+    expect flagged(head) == "shop"
+
+    // A region's edit is an update for its shops.
+    for text in ["v2", "mine again"] { _ = upload(shop, "shop/rye", text) }
+    _ = upload(north, "north/rye", "ours")
+    expect flagged(head) == "shop"
   })
 }

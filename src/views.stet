@@ -11,6 +11,7 @@ pub data FileView {
   path: Text,
   status: Status,
   copied_from: FileRef?,
+  flagged_by: FileRef?,
   version: Text,
   size: Int,
   sha256: Text,
@@ -33,6 +34,7 @@ pub fn file(from: Catalog, id: Str) -> FileView {
       :edited(_) => :edited
     },
     copied_from: stored.parent().map(parent => file_ref(from, parent)),
+    flagged_by: from.flagged_by(id).map(cause => file_ref(from, cause)),
     version: version_id,
     size: version.size(),
     sha256: version.sha256(),
