@@ -6,7 +6,7 @@ import error
 import server/attachments
 import server/store
 import ./paths { FilePath }
-import ./versions { FileId, VersionId, Versions }
+import ./versions { FileId, VersionId, Versions, Withdrawal }
 
 // A copy names its parent by id, which stays the same when either of them moves.
 pub type Link = master(VersionId) | following(FileId) | edited(Edit)
@@ -123,6 +123,10 @@ pub fn Catalog.remove(edit self, id: Str) {
   @versions.remove_made_in(id)
 }
 
+pub fn Catalog.withdraw(edit self, version: Str, withdrawal: Withdrawal) {
+  @versions.withdraw(version, withdrawal)
+}
+
 // Replaces a master, or edits a copy.
 pub fn Catalog.write(edit self, id: Str, upload: Upload) {
   file = @get(id)
@@ -141,7 +145,10 @@ pub fn Catalog.write(edit self, id: Str, upload: Upload) {
   @files.put(id, File { ..file, link })
 }
 
+// An edit of a blocked version would be blocked too, and would stop the copy from getting the
+// correction. So it's refused.
 fn Catalog.version_for(edit self, id: Str, source: VersionId?, upload: Upload) -> VersionId {
+  if source is some(edited) { @versions.refuse_if_blocked(edited) }
   @versions.add(upload.new_id, id, source, upload.content, upload.at)
   upload.new_id
 }

@@ -41,6 +41,10 @@ pub fn move_file(by: TestClient, from: Str, to: Str) -> Reply {
   by.post("/move", json.object().put("from", from).put("to", to).finish())
 }
 
+pub fn withdraw(by: TestClient, version: Str) -> Reply {
+  by.post("/versions/{version}/withdraw", `{"reason":"undeclared nuts"}`)
+}
+
 // Returns one field of what the server says about a file.
 pub fn info(by: TestClient, path: Str, field: Str) -> Text { by.get("/info/{path}").text_at(field) }
 

@@ -1,8 +1,8 @@
 // These tests run the real server on a simulated network, disk and clock.
 import server/scenarios { anonymous, kill, start }
 import ./helpers {
-  flagged, move_file, Bakery, cards, copy_file, info, open_bakery, add_account, download, upload,
-  log_in, open_site, server_settings, try_login,
+  withdraw, flagged, move_file, Bakery, cards, copy_file, info, open_bakery, add_account, download,
+  upload, log_in, open_site, server_settings, try_login,
 }
 
 with scenarios
@@ -219,5 +219,55 @@ test "a flag goes down the generations and never up" {
     for text in ["v2", "mine again"] { _ = upload(shop, "shop/rye", text) }
     _ = upload(north, "north/rye", "ours")
     expect flagged(head) == "shop"
+  })
+}
+
+test "a withdrawal blocks every follower until the master is corrected" {
+  with_server(() => {
+    Bakery { head, north, shop } = open_bakery()
+    v1 = info(head, "head-office/rye", "version")
+    expect withdraw(north, v1).status() == 403
+    expect withdraw(head, "unknown").status() == 404
+    expect withdraw(head, v1).text_at("blocked_by.version") == v1
+    expect cards(head) == "blocked blocked blocked"
+    expect info(shop, "shop/rye", "blocked_by.reason") == "undeclared nuts"
+    expect copy_file(shop, "shop/rye", "shop/spare").text_at("error") == "blocked"
+    expect upload(shop, "shop/rye", "v1, edited").text_at("error") == "blocked"
+
+    _ = upload(head, "head-office/rye", "v2")
+    expect cards(head) == "v2 v2 v2"
+  })
+}
+
+test "edits of a withdrawn version are blocked, even after the master has moved on" {
+  with_server(() => {
+    Bakery { head, north, shop } = open_bakery()
+    v1 = info(head, "head-office/rye", "version")
+    for text in ["ours", "ours again"] { _ = upload(north, "north/rye", text) }
+    _ = upload(shop, "shop/rye", "mine")
+    _ = upload(head, "head-office/rye", "v2")
+    _ = withdraw(head, v1)
+    expect cards(head) == "v2 blocked blocked"
+
+    // Each site gets out by going back to its parent's bytes.
+    _ = upload(north, "north/rye", "v2")
+    expect cards(head) == "v2 v2 blocked"
+    _ = upload(shop, "shop/rye", "v2")
+    expect cards(head) == "v2 v2 v2"
+  })
+}
+
+test "a withdrawal spares earlier edits, ancestors, and an unrelated file with the same bytes" {
+  with_server(() => {
+    Bakery { head, north, shop } = open_bakery()
+    _ = upload(shop, "shop/rye", "mine")
+    _ = upload(north, "north/lookalike", "v2")
+    _ = withdraw(head, upload(head, "head-office/rye", "v2").text_at("version"))
+    expect cards(head) == "blocked blocked mine"
+    expect download(head, "north/lookalike") == "v2"
+
+    _ = upload(head, "head-office/rye", "v3")
+    _ = withdraw(head, upload(north, "north/rye", "ours").text_at("version"))
+    expect cards(head) == "v3 blocked mine"
   })
 }

@@ -37,5 +37,9 @@ pub State is saved_state.Stored {
     })
 
     tx.guard_rule("only its own site changes a file", only_own_files)
+
+    is_head_office = tx.role >= head_office_role
+    keeps_history = catalog.versions.keeps_history(before.catalog.versions, is_head_office)
+    tx.guard_rule("a version never changes, except when head office withdraws it", keeps_history)
   }
 }

@@ -83,6 +83,17 @@ pub fn Versions.blocked_by(self, id: Str) -> VersionId? {
   at
 }
 
+// Whether no version that `before` had has been edited, apart from its first withdrawal.
+pub fn Versions.keeps_history(self, before: Versions, may_withdraw: Bool) -> Bool {
+  @rows.all_changes(before.rows, (_, was, now) => match (was, now) {
+    (some(old_version), some(new_version)) => may_withdraw
+      and old_version.withdrawal is none
+      and Version { ..new_version, withdrawal: none } == old_version
+    (none, some(new_version)) => new_version.withdrawal is none
+    (_, none) => true
+  })
+}
+
 pub fn Versions.refuse_if_blocked(self, id: Str) {
   if @blocked_by(id) is not none {
     fail error.forbidden("This is, or is made from, a withdrawn version.", code: "blocked")

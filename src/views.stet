@@ -6,12 +6,15 @@ type Status = master | following | edited
 
 data FileRef { id: Text, path: Text }
 
+data WithdrawalView { version: Text, reason: Text, at: Moment }
+
 pub data FileView {
   id: Text,
   path: Text,
   status: Status,
   copied_from: FileRef?,
   flagged_by: FileRef?,
+  blocked_by: WithdrawalView?,
   version: Text,
   size: Int,
   sha256: Text,
@@ -21,10 +24,16 @@ pub FileView is Json { writes_null = true }
 
 fn file_ref(from: Catalog, id: Str) -> FileRef { FileRef { id, path: from.get(id).path } }
 
+fn blocked_by(from: Catalog, version_id: Str) -> WithdrawalView? {
+  withdrawn = try from.versions.blocked_by(version_id)
+  withdrawal = from.versions.get(withdrawn).withdrawal else panic("blocked_by finds a withdrawal")
+  WithdrawalView { version: withdrawn, reason: withdrawal.reason, at: withdrawal.at }
+}
+
 pub fn file(from: Catalog, id: Str) -> FileView {
   stored = from.get(id)
   version_id = from.version_of(id)
-  version = from.versions.get(version_id)
+  held = from.versions.get(version_id)
   FileView {
     id,
     path: stored.path,
@@ -35,8 +44,34 @@ pub fn file(from: Catalog, id: Str) -> FileView {
     },
     copied_from: stored.parent().map(parent => file_ref(from, parent)),
     flagged_by: from.flagged_by(id).map(cause => file_ref(from, cause)),
+    blocked_by: blocked_by(from, version_id),
     version: version_id,
-    size: version.size(),
-    sha256: version.sha256(),
+    size: held.size(),
+    sha256: held.sha256(),
+  }
+}
+
+pub data VersionView {
+  id: Text,
+  made_in: FileRef,
+  made_at: Moment,
+  edit_of: Text?,
+  blocked_by: WithdrawalView?,
+  size: Int,
+  sha256: Text,
+}
+
+pub VersionView is Json { writes_null = true }
+
+pub fn version(from: Catalog, id: Str) -> VersionView {
+  stored = from.versions.get(id)
+  VersionView {
+    id,
+    made_in: file_ref(from, stored.made_in),
+    made_at: stored.made_at,
+    edit_of: stored.source,
+    blocked_by: blocked_by(from, id),
+    size: stored.size(),
+    sha256: stored.sha256(),
   }
 }
