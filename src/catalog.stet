@@ -145,10 +145,27 @@ pub fn Catalog.write(edit self, id: Str, upload: Upload) {
   @files.put(id, File { ..file, link })
 }
 
-// An edit of a blocked version would be blocked too, and would stop the copy from getting the
-// correction. So it's refused.
+// Bytes that this file or an ancestor has had before are that same version again. Otherwise anyone
+// who had saved a version could get round its withdrawal by uploading it.
 fn Catalog.version_for(edit self, id: Str, source: VersionId?, upload: Upload) -> VersionId {
+  known = @lineage(id).filter_map(file => @versions.with_bytes(file, upload.content.sha256))
+  for version in known { @versions.refuse_if_blocked(version) }
+  if known.first() is some(nearest) { return nearest }
+
+  // An edit of a blocked version would be blocked too, and would keep the copy from getting the
+  // correction.
   if source is some(edited) { @versions.refuse_if_blocked(edited) }
   @versions.add(upload.new_id, id, source, upload.content, upload.at)
   upload.new_id
+}
+
+// This file, its parent, and so on up to its master.
+fn Catalog.lineage(self, id: Str) -> List<FileId> {
+  var ids: List<FileId> = [id], file = @get(id)
+  while file.parent() is some(parent) {
+    ids.push(parent)
+    file = @parent_of(file)
+  }
+
+  ids
 }

@@ -271,3 +271,29 @@ test "a withdrawal spares earlier edits, ancestors, and an unrelated file with t
     expect cards(head) == "v3 blocked mine"
   })
 }
+
+test "a master that's saved unchanged, or rolled back, leaves no copy flagged" {
+  with_server(() => {
+    Bakery { head, north, .. } = open_bakery()
+    v1 = info(head, "head-office/rye", "version")
+    _ = upload(north, "north/rye", "ours")
+    expect upload(head, "head-office/rye", "v1").text_at("version") == v1
+    expect flagged(head) == ""
+    for text in ["v2", "v1"] { _ = upload(head, "head-office/rye", text) }
+    expect flagged(head) == ""
+    expect cards(head) == "v1 ours ours"
+  })
+}
+
+test "uploading a saved download doesn't get round a withdrawal, before it or after" {
+  with_server(() => {
+    Bakery { head, north, shop } = open_bakery()
+    v1 = info(head, "head-office/rye", "version")
+    _ = upload(head, "head-office/rye", "v2")
+    _ = upload(shop, "shop/rye", "v1")
+    _ = withdraw(head, v1)
+    expect cards(head) == "v2 v2 blocked"
+    expect upload(north, "north/rye", "v1").text_at("error") == "blocked"
+    expect upload(head, "head-office/rye", "v1").text_at("error") == "blocked"
+  })
+}

@@ -25,10 +25,13 @@ pub Version is store.Row
 pub fn Version.size(self) -> Int { @content.blob.size }
 pub fn Version.sha256(self) -> Text { @content.sha256 }
 
-data VersionIndexes { made_in: store.Index<FileId> }
+data VersionIndexes { made_in: store.Index<FileId>, bytes: store.Index<(FileId, Text)> }
 
 VersionIndexes is store.Indexes<VersionId, Version> {
-  fn add_keys(edit self, _id: VersionId, version: Version) { @made_in.add(version.made_in) }
+  fn add_keys(edit self, _id: VersionId, version: Version) {
+    @made_in.add(version.made_in)
+    @bytes.add_unique((version.made_in, version.sha256()))
+  }
 }
 
 pub type Versions {
@@ -43,6 +46,10 @@ pub fn Versions.has(self, id: Str) -> Bool { @rows.has(id) }
 
 pub fn Versions.get(self, id: Str) -> Version {
   @rows.get(id) else panic("a version is kept for as long as anything refers to it")
+}
+
+pub fn Versions.with_bytes(self, made_in: Str, sha256: Str) -> VersionId? {
+  @rows.find(it => it.bytes, (made_in, sha256))?.0
 }
 
 pub fn Versions.add(
