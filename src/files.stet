@@ -6,7 +6,7 @@ import server/http { Request, Response, Rest, SignedIn }
 import server/rules
 import server/verbs { Verbs }
 import ./access
-import ./catalog { Upload }
+import ./catalog { Catalog, Upload }
 import ./paths { FilePath, name_of, site_of }
 import ./state { database }
 import ./views { FileView }
@@ -54,6 +54,7 @@ fn move(caller: SignedIn<Text>, request: Request, paths: FromTo) -> Response {
 fn delete(caller: SignedIn<Text>, request: Request, path: Rest) -> Response {
   database.write(request, caller, (state, tx) => {
     id = access.own_file(state, tx, path.text)
+    check_preconditions(request, state.catalog, path.text)
     state.catalog.remove(id)
     http.empty(204)
   })
@@ -91,6 +92,7 @@ fn upload(caller: SignedIn<Text>, edit out: http.Stream, rest: Rest, request: Re
     },
     (state, tx, content) => {
       access.check_may_change(state, tx, path)
+      check_preconditions(request, state.catalog, path)
       arrived = Upload { content, new_id: tx.new_id(), at: tx.now }
       if state.catalog.find(path) is some(id) {
         state.catalog.write(id, arrived)
@@ -102,4 +104,15 @@ fn upload(caller: SignedIn<Text>, edit out: http.Stream, rest: Rest, request: Re
       }
     },
   )
+}
+
+// A copy may follow an update while someone is editing their download of it. With If-Match, they're
+// told so, and their edit isn't recorded as made from a version that they never saw. The tag is the
+// bytes' SHA-256, since attachments.send makes up a download's ETag and doesn't say what it is.
+fn check_preconditions(request: Request, files: Catalog, path: Str) {
+  current = files.find(path)
+    .map(id => http.Version { tag: files.versions.get(files.version_of(id)).sha256() })
+  if request.check_preconditions(current) is :precondition_failed {
+    fail error.new(412, "The file isn't as you last saw it.", code: "changed")
+  }
 }

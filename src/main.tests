@@ -1,4 +1,5 @@
 // These tests run the real server on a simulated network, disk and clock.
+import json
 import server/scenarios { anonymous, kill, start }
 import ./helpers {
   withdraw, flagged, move_file, Bakery, cards, copy_file, info, open_bakery, add_account, download,
@@ -295,5 +296,19 @@ test "uploading a saved download doesn't get round a withdrawal, before it or af
     expect cards(head) == "v2 v2 blocked"
     expect upload(north, "north/rye", "v1").text_at("error") == "blocked"
     expect upload(head, "head-office/rye", "v1").text_at("error") == "blocked"
+  })
+}
+
+test "If-Match refuses an edit of a download that has since been updated" {
+  with_server(() => {
+    Bakery { head, shop, .. } = open_bakery()
+    stale = shop.with_header("if-match", json.quote(info(shop, "shop/rye", "sha256")))
+    _ = upload(head, "head-office/rye", "v2")
+    expect upload(stale, "shop/rye", "v1, edited").status() == 412
+    expect stale.delete("/files/shop/rye").status() == 412
+    expect upload(shop.with_header("if-none-match", "*"), "shop/rye", "new").status() == 412
+
+    fresh = shop.with_header("if-match", json.quote(info(shop, "shop/rye", "sha256")))
+    expect upload(fresh, "shop/rye", "v2, edited").status() == 200
   })
 }
