@@ -1,13 +1,51 @@
 // The routes that are about versions.
+import error
 import json { Json }
-import server/http { Request, Response, Staff }
+import server/attachments
+import server/http { Request, Response, Rest, SignedIn, Staff }
 import server/verbs { Verbs }
+import ./paths { name_of }
 import ./state { database }
 import ./versions { Withdrawal }
-import ./views
+import ./views { Paging, VersionView }
 
 pub fn add_routes(edit router: http.Router<Text>) {
+  router.read("GET /history/*", list)
+  router.read("GET /versions/:id", describe)
+  router.stream("GET /versions/:id/content", download)
   router.write("POST /versions/:id/withdraw", withdraw)
+}
+
+data VersionPage { versions: List<VersionView>, next: Text? }
+VersionPage is Json { writes_null = true }
+
+fn list(_: SignedIn<Text>, request: Request, path: Rest, paging: Paging) -> VersionPage {
+  database.read(request, state => {
+    file = error.found(state.catalog.find(path.text))
+    page = state.catalog.versions.page_made_in(file, paging.from, paging.limit)
+    VersionPage {
+      versions: page.items.map(id => views.version(state.catalog, id)),
+      next: page.next,
+    }
+  })
+}
+
+fn describe(_: SignedIn<Text>, request: Request, id: Str) -> VersionView {
+  database.read(request, state => {
+    state.catalog.versions.check_exists(id)
+    views.version(state.catalog, id)
+  })
+}
+
+fn download(_: SignedIn<Text>, edit out: http.Stream, id: Str, request: Request) {
+  (content, path) = database.read(request, state => {
+    state.catalog.versions.check_exists(id)
+    file = state.catalog.get(state.catalog.versions.get(id).made_in)
+    (state.catalog.versions.content(id), file.path)
+  })
+
+  media_type = "application/octet-stream"
+  attachments.send(request, database.upload_folder(), content, media_type, name_of(path), edit out)
 }
 
 type Reason = Text where not it.is_blank() and it.size <= 2000, "must have 1 to 2,000 bytes"

@@ -312,3 +312,36 @@ test "If-Match refuses an edit of a download that has since been updated" {
     expect upload(fresh, "shop/rye", "v2, edited").status() == 200
   })
 }
+
+test "files are listed in the order of their paths, a page at a time" {
+  with_server(() => {
+    Bakery { north, .. } = open_bakery()
+    for name in ["signs/open", "bun"] { _ = upload(north, "north/{name}", name) }
+    expect north.get("/files").int_at("files.size") == 5
+
+    first = north.get("/files?prefix=north/&limit=2")
+    expect first.text_at("files.0.path") == "north/bun"
+    expect first.text_at("files.1.path") == "north/rye"
+    second = north.get("/files?prefix=north/&limit=2&from={first.text_at("next")}")
+    expect second.text_at("files.0.path") == "north/signs/open"
+    expect second.int_at("files.size") == 1 and second.json_at("next") == "null"
+    expect north.get("/files?prefix={"a".repeat(20_000)}").int_at("files.size") == 0
+  })
+}
+
+test "a file's earlier versions can be listed and downloaded, unless they're blocked" {
+  with_server(() => {
+    Bakery { head, north, .. } = open_bakery()
+    v1 = info(head, "head-office/rye", "version")
+    for text in ["ours", "ours again", "v1"] { _ = upload(north, "north/rye", text) }
+    listed = north.get("/history/north/rye")
+    expect listed.int_at("versions.size") == 2 and listed.text_at("versions.1.edit_of") == v1
+
+    latest = listed.text_at("versions.0.id")
+    expect north.get("/versions/{latest}/content").body == "ours again"
+    _ = withdraw(head, v1)
+    expect north.get("/versions/{latest}/content").text_at("error") == "blocked"
+    expect north.get("/versions/{latest}").text_at("blocked_by.version") == v1
+    expect north.get(each("/versions/x", "/versions/x/content", "/history/x")).status() == 404
+  })
+}

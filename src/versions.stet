@@ -44,12 +44,24 @@ pub fn Versions.new() -> Versions { Versions {} }
 
 pub fn Versions.has(self, id: Str) -> Bool { @rows.has(id) }
 
+// For an id that came from a client.
+pub fn Versions.check_exists(self, id: Str) {
+  if not @has(id) { fail error.not_found() }
+}
+
 pub fn Versions.get(self, id: Str) -> Version {
   @rows.get(id) else panic("a version is kept for as long as anything refers to it")
 }
 
 pub fn Versions.with_bytes(self, made_in: Str, sha256: Str) -> VersionId? {
   @rows.find(it => it.bytes, (made_in, sha256))?.0
+}
+
+// One page of the versions that were made in a file, newest first.
+pub fn Versions.page_made_in(self, file: Str, cursor: Str, limit: Int) -> store.Page<VersionId> {
+  @rows
+    .all_with_key(it => it.made_in, file)
+    .reversed().page<VersionId>(cursor, limit, (id, _) => id)
 }
 
 pub fn Versions.add(

@@ -1,5 +1,6 @@
 // What clients are told about files and versions.
 import json { Json }
+import server/http
 import ./catalog { Catalog }
 
 type Status = master | following | edited
@@ -75,3 +76,8 @@ pub fn version(from: Catalog, id: Str) -> VersionView {
     sha256: stored.sha256(),
   }
 }
+
+type PageSize = Int where 1 <= it <= 200
+
+// `from` is the `next` of the page before.
+pub data Paging is http.Query { from: Text = "", limit: PageSize = 50 }
