@@ -61,6 +61,10 @@ pub fn Catalog.get(self, id: Str) -> File {
   @files.get(id) else panic("a file is kept for as long as anything refers to it")
 }
 
+pub fn Catalog.copies_of(self, id: Str) -> List<(FileId, File)> {
+  @files.all_with_key(it => it.parent, id).to_list()
+}
+
 fn Catalog.parent_of(self, file: File) -> File {
   parent = @get(file.parent() else panic("a master has no parent"))
   if parent.generation >= file.generation { panic("a copy is a generation after its parent") }

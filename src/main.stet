@@ -11,12 +11,14 @@ import server/saved_state
 import ./accounts
 import ./files
 import ./history
+import ./previews
 import ./state { database, head_office_role }
 
 fn add_routes(edit router: http.Router<Text>) {
   accounts.add_routes(edit router)
   files.add_routes(edit router)
   history.add_routes(edit router)
+  previews.add_routes(edit router)
   router.health("/healthz", () => true)
 }
 

@@ -345,3 +345,30 @@ test "a file's earlier versions can be listed and downloaded, unless they're blo
     expect north.get(each("/versions/x", "/versions/x/content", "/history/x")).status() == 404
   })
 }
+
+test "a preview of an update says who would follow and who would be flagged" {
+  with_server(() => {
+    Bakery { head, north, shop } = open_bakery()
+    _ = copy_file(shop, "head-office/rye", "shop/direct")
+    _ = upload(north, "north/rye", "ours")
+    expect head.get("/preview/update/head-office/rye").body
+      == `{"follow":["shop/direct"],"flagged":["north/rye","shop/rye"]}`
+    expect head.get("/preview/update/north/rye").body == `{"follow":["shop/rye"],"flagged":[]}`
+    expect head.get("/preview/update/north/bun").status() == 404
+    expect flagged(head) == ""
+  })
+}
+
+test "a preview of a withdrawal lists the files that it then blocks" {
+  with_server(() => {
+    Bakery { head, north, .. } = open_bakery()
+    v1 = info(head, "head-office/rye", "version")
+    _ = upload(north, "north/rye", "ours")
+    _ = upload(head, "head-office/rye", "v2")
+    expect head.get("/preview/withdrawal/{v1}").body == `{"blocked":["north/rye","shop/rye"]}`
+    expect head.get("/preview/withdrawal/unknown").status() == 404
+    expect cards(head) == "v2 ours ours"
+    _ = withdraw(head, v1)
+    expect cards(head) == "v2 blocked blocked"
+  })
+}

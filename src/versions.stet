@@ -25,12 +25,17 @@ pub Version is store.Row
 pub fn Version.size(self) -> Int { @content.blob.size }
 pub fn Version.sha256(self) -> Text { @content.sha256 }
 
-data VersionIndexes { made_in: store.Index<FileId>, bytes: store.Index<(FileId, Text)> }
+data VersionIndexes {
+  made_in: store.Index<FileId>,
+  bytes: store.Index<(FileId, Text)>,
+  source: store.Index<VersionId>,
+}
 
 VersionIndexes is store.Indexes<VersionId, Version> {
   fn add_keys(edit self, _id: VersionId, version: Version) {
     @made_in.add(version.made_in)
     @bytes.add_unique((version.made_in, version.sha256()))
+    if version.source is some(source) { @source.add(source) }
   }
 }
 
@@ -55,6 +60,10 @@ pub fn Versions.get(self, id: Str) -> Version {
 
 pub fn Versions.with_bytes(self, made_in: Str, sha256: Str) -> VersionId? {
   @rows.find(it => it.bytes, (made_in, sha256))?.0
+}
+
+pub fn Versions.edits_of(self, id: Str) -> List<VersionId> {
+  @rows.all_with_key(it => it.source, id).keys()
 }
 
 // One page of the versions that were made in a file, newest first.

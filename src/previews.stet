@@ -1,0 +1,43 @@
+// The routes that show what a change would do, without making it.
+import error
+import json { Json }
+import server/http { Request, Rest, SignedIn }
+import server/verbs { Verbs }
+import ./catalog { Catalog }
+import ./reach
+import ./state { database }
+import ./versions { FileId }
+
+pub fn add_routes(edit router: http.Router<Text>) {
+  router.read("GET /preview/update/*", update)
+  router.read("GET /preview/withdrawal/:id", withdrawal)
+}
+
+data UpdatePreview is Json { follow: List<Text>, flagged: List<Text> }
+
+fn update(_: SignedIn<Text>, request: Request, path: Rest) -> UpdatePreview {
+  database.read(request, state => {
+    found = reach.of_update(state.catalog, error.found(state.catalog.find(path.text)))
+    UpdatePreview {
+      follow: sorted_paths(state.catalog, found.follow),
+      flagged: sorted_paths(state.catalog, found.flagged),
+    }
+  })
+}
+
+data WithdrawalPreview is Json { blocked: List<Text> }
+
+fn withdrawal(_: SignedIn<Text>, request: Request, id: Str) -> WithdrawalPreview {
+  database.read(request, state => {
+    state.catalog.versions.check_exists(id)
+    WithdrawalPreview {
+      blocked: sorted_paths(state.catalog, reach.of_withdrawal(state.catalog, id)),
+    }
+  })
+}
+
+fn sorted_paths(files: Catalog, ids: [FileId]) -> List<Text> {
+  var paths: List<Text> = ids.map(id => files.get(id).path)
+  paths.sort()
+  paths
+}
