@@ -1,0 +1,184 @@
+// Runs random histories on a Catalog and on a plain model, and compares them after each step.
+//
+// The model works the other way round from the code. Every file holds its own version, an update is
+// pushed down to each follower, and every version lists all that it's descended from.
+import error
+import server/attachments { fake_file }
+import ./catalog { Upload }
+import ./versions { Withdrawal }
+
+// With so few, an upload often has bytes that were seen before.
+type Bytes = rye | spelt | wheat | oat | corn
+
+// A number picks among the files or versions that there are by then.
+type Step =
+  | add_master(Bytes)
+  | add_copy(u8)
+  | write(u8, Bytes)
+  | write_new(u8)
+  | rename(u8)
+  | remove(u8)
+  | withdraw(u8)
+
+data ModelVersion { id: Text, made_in: Text, bytes: Text, ancestry: List<Text> }
+
+// Only an edited copy has a `base`, which is the last version that it took from its parent.
+data ModelFile { parent: Text?, version: ModelVersion, base: Text? = none }
+
+data Model {
+  files: Map<Text, ModelFile> = Map(),
+  versions: List<ModelVersion> = [],
+  withdrawn: List<Text> = [],
+}
+
+fn Model.file(self, id: Str) -> ModelFile { @files.get(id) else panic("no such file") }
+
+fn Model.is_blocked(self, version: ModelVersion) -> Bool {
+  version.ancestry.any(id => @withdrawn.has(id))
+}
+
+fn Model.is_flagged(self, id: Str) -> Bool {
+  file = @file(id)
+  parent = file.parent else return false
+  (file.base is some(base) and base != @file(parent).version.id) or @is_flagged(parent)
+}
+
+fn Model.family_line(self, id: Str) -> List<Text> {
+  var line: List<Text> = [id]
+  if @file(id).parent is some(parent) { line.append(@family_line(parent)) }
+  line
+}
+
+fn Model.hand_down(edit self, id: Str, version: ModelVersion) {
+  @files[id] = ModelFile { ..@file(id), version }
+  for child in @files.keys() {
+    if @file(child).parent == some(id) and @file(child).base is none { @hand_down(child, version) }
+  }
+}
+
+// Returns false if the upload is refused.
+fn Model.write(edit self, id: Str, bytes: Str, new_id: Str) -> Bool {
+  file = @file(id)
+  offered = file.parent.map(parent => @file(parent).version)
+  if offered is some(theirs) and theirs.bytes == bytes {
+    @files[id] = ModelFile { ..file, base: none }
+    @hand_down(id, theirs)
+    return true
+  }
+
+  seen = @family_line(id)
+    .flat_map(other => @versions.filter(it => it.made_in == other and it.bytes == bytes))
+  var ancestry: List<Text> = [new_id]
+  if file.parent is not none { ancestry.append(file.version.ancestry) }
+  version = seen.first() else ModelVersion { id: new_id, made_in: id, bytes, ancestry }
+  if @is_blocked(version) or seen.any(it => @is_blocked(it)) { return false }
+  if seen.is_empty() { @versions.push(version) }
+  @files[id] = ModelFile { ..file, base: file.base else offered?.id }
+  @hand_down(id, version)
+  true
+}
+
+fn Model.pick_file(self, n: u8) -> Text? {
+  if @files.is_empty() { none } else { @files.keys()[Int(n) % @files.size] }
+}
+
+fn arriving(bytes: Str, new_id: Str) -> Upload {
+  Upload { content: fake_file(bytes), new_id, at: Moment.epoch() }
+}
+
+fn is_accepted(change: fn() fails error.Error) -> Bool {
+  change() catch _ { return false }
+  true
+}
+
+fn same_ids(a: [Text], b: [Text]) -> Bool { a.sorted() == b.sorted() }
+
+// `fresh` is a text that hasn't been used yet, for an id, a path or new bytes.
+fn take_step(edit real: Catalog, edit model: Model, step: Step, fresh: Str) {
+  match step {
+    :add_master(bytes) => {
+      real.add_master(fresh, "site/{fresh}", arriving(bytes.name, fresh))
+      version = ModelVersion { id: fresh, made_in: fresh, bytes: bytes.name, ancestry: [fresh] }
+      model.versions.push(version)
+      model.files[fresh] = ModelFile { parent: none, version }
+    }
+    :add_copy(n) => {
+      parent = model.pick_file(n) else return
+      version = model.file(parent).version
+      expect is_accepted(() => real.add_copy(fresh, "site/{fresh}", parent))
+        == not model.is_blocked(version)
+      if not model.is_blocked(version) { model.files[fresh] = ModelFile { parent, version } }
+    }
+    :write(n, bytes) => {
+      id = model.pick_file(n) else return
+      expect is_accepted(() => real.write(id, arriving(bytes.name, fresh)))
+        == model.write(id, bytes.name, fresh)
+    }
+    :write_new(n) => {
+      id = model.pick_file(n) else return
+      preview = of_update(real, id)
+      accepted = is_accepted(() => real.write(id, arriving(fresh, fresh)))
+      expect accepted == model.write(id, fresh, fresh)
+      if not accepted { return }
+
+      below = model.files.keys().filter(other => other != id and model.family_line(other).has(id))
+      expect same_ids(preview.follow, below.filter(it => model.file(it).version.bytes == fresh))
+      expect same_ids(preview.follow + preview.flagged, below)
+      expect preview.flagged.all(it => model.is_flagged(it))
+    }
+    :rename(n) => real.move(model.pick_file(n) else return, "site/{fresh}")
+    :remove(n) => {
+      id = model.pick_file(n) else return
+      has_copies = model.files.values().any(file => file.parent == some(id))
+      expect is_accepted(() => real.remove(id)) == not has_copies
+      if has_copies { return }
+      model.files.retain((other, _) => other != id)
+      model.versions.retain(version => version.made_in != id)
+    }
+    :withdraw(n) => {
+      if model.versions.is_empty() { return }
+      id = model.versions[Int(n) % model.versions.size].id
+      descended = model.files.keys().filter(it => model.file(it).version.ancestry.has(id))
+      expect same_ids(of_withdrawal(real, id), descended)
+      real.withdraw(id, Withdrawal { reason: "nuts", at: Moment.epoch() })
+      model.withdrawn.push(id)
+    }
+  }
+}
+
+fn check_history(steps: [Step]) {
+  var real = Catalog(), model = Model {}
+
+  // A master, a region, two of its shops and a second region.
+  start: List<Step> = [:add_master(:rye), :add_copy(0), :add_copy(1), :add_copy(1), :add_copy(0)]
+  for n, step in start + steps {
+    take_step(edit real, edit model, step, "n{n}")
+    expect real.files.size() == model.files.size
+    for id, file in model.files {
+      version = real.version_of(id)
+      expect version == file.version.id
+      expect real.versions.get(version).sha256() == fake_file(file.version.bytes).sha256
+      expect real.get(id).parent() == file.parent
+      expect (real.get(id).link is :edited(_)) == (file.base is not none)
+      expect (real.flagged_by(id) is not none) == model.is_flagged(id)
+      expect (real.versions.blocked_by(version) is not none) == model.is_blocked(file.version)
+    }
+  }
+}
+
+type Steps = List<Step> where it.size <= 60
+
+test "a catalog and its previews agree with the model" (steps: Steps) { check_history(steps) }
+
+test "they agree on every short history of three generations" {
+  var choices = List<Step>()
+  for n in [u8(0), 1, 2] {
+    choices.extend([:write(n, :rye), :write(n, :oat), :write_new(n), :withdraw(n)])
+  }
+
+  for a in choices {
+    for b in choices {
+      for c in choices { check_history([a, b, c]) }
+    }
+  }
+}
