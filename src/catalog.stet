@@ -5,7 +5,7 @@
 import error
 import server/attachments
 import server/store
-import ./paths { FilePath }
+import ./paths { FilePath, site_of }
 import ./versions { FileId, VersionId, Versions, Withdrawal }
 
 // A copy names its parent by id, which stays the same when either of them moves.
@@ -37,11 +37,16 @@ pub fn File.own_version(self) -> VersionId? {
   }
 }
 
-pub data FileIndexes { path: store.Index<Text>, parent: store.Index<FileId> }
+pub data FileIndexes {
+  path: store.Index<Text>,
+  parent: store.Index<FileId>,
+  site: store.Index<Text>,
+}
 
 pub FileIndexes is store.Indexes<FileId, File> {
   fn add_keys(edit self, _id: FileId, file: File) {
     @path.add_unique(file.path)
+    @site.add(site_of(file.path))
     if file.parent() is some(parent) { @parent.add(parent) }
   }
 }

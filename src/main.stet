@@ -12,7 +12,7 @@ import ./accounts
 import ./files
 import ./history
 import ./previews
-import ./state { database, head_office_role }
+import ./state { database, head_office_role, store_options }
 
 fn add_routes(edit router: http.Router<Text>) {
   accounts.add_routes(edit router)
@@ -38,7 +38,7 @@ fn main() {
 
   // Check the settings first, since opening the data may upgrade it, and that can't be undone.
   http_config.validate(host)
-  with saved_state.Store = database.open() {
+  with saved_state.Store = database.open(store_options) {
     accounts.add_first_account()
     cores.each(config.core_count(port), _ => {
       http.serve(

@@ -1,4 +1,5 @@
 // The stored data, and the rules that every change to it has to follow.
+import server/attachments
 import server/saved_state { Tx }
 import server/store
 import ./catalog { Catalog }
@@ -12,6 +13,12 @@ pub type State {
 pub State is store.Tables
 
 pub const database = saved_state.Database<State>.new()
+
+const max_files_per_site = 100_000
+
+pub const store_options: saved_state.Options = saved_state.Options {
+  files: attachments.Options { max_bytes_per_owner: 20 << 30, max_files_per_owner: 100_000 },
+}
 
 // The role of head office's accounts. Those of other sites have role 0.
 pub const head_office_role = 1
@@ -41,5 +48,20 @@ pub State is saved_state.Stored {
     is_head_office = tx.role >= head_office_role
     keeps_history = catalog.versions.keeps_history(before.catalog.versions, is_head_office)
     tx.guard_rule("a version never changes, except when head office withdraws it", keeps_history)
+
+    // A request may break this rule, so it has a message, which is sent with a 409.
+    within_quota = catalog.files.all_new_values(
+      before.catalog.files,
+      file => "{site_of(file.path)}",
+      site => {
+        catalog.files.count_by(it => it.site, site) <= max_files_per_site
+      },
+    )
+
+    tx.guard_rule(
+      "a site has at most 100,000 files",
+      within_quota,
+      message: "Your site has too many files.",
+    )
   }
 }

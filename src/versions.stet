@@ -9,6 +9,9 @@ import server/store
 pub type FileId = Text
 pub type VersionId = Text
 
+// A file's versions are deleted in one change, and finding a withdrawal can take a step for each.
+const max_versions_per_file = 10_000
+
 pub data Withdrawal { reason: Text, at: Moment }
 
 pub type Version {
@@ -81,6 +84,10 @@ pub fn Versions.add(
   content: attachments.File,
   now: Moment,
 ) {
+  if @rows.count_by(it => it.made_in, made_in) >= max_versions_per_file {
+    fail error.conflict("This file has too many versions.", code: "too_many_versions")
+  }
+
   depth = if source is some(earlier) { @get(earlier).depth + 1 } else { 0 }
   @rows.insert(id, Version { made_in, made_at: now, source, depth, content })
 }

@@ -51,3 +51,19 @@ test "a second withdrawal keeps the first reason, and an unknown version isn't f
   expect versions.get("v1").withdrawal == because("nuts")
   expect versions.withdraw("v9", because("nuts")) fails error.Error { status: 404, .. }
 }
+
+test "a file has at most 10,000 versions, and a withdrawal reaches the last of them" {
+  var versions = Versions(), source: VersionId? = none
+  for n in 1..=10_000 {
+    versions.add("{n}", "file", source, fake_file("{n}"), Moment.epoch())
+    source = "{n}"
+  }
+
+  expect versions.add("more", "file", source, fake_file("more"), Moment.epoch()) fails error.Error {
+    status: 409,
+    ..,
+  }
+
+  versions.withdraw("1", because("nuts"))
+  expect versions.blocked_by("10000") == "1"
+}
