@@ -1,5 +1,8 @@
 // These tests run the real server on a simulated network, disk and clock.
 import json
+import tasks
+import server/access_test { Customer }
+import server/request_search
 import server/scenarios { anonymous, kill, start }
 import ./helpers {
   withdraw, flagged, move_file, Bakery, cards, copy_file, info, open_bakery, add_account, download,
@@ -371,4 +374,109 @@ test "a preview of a withdrawal lists the files that it then blocks" {
     _ = withdraw(head, v1)
     expect cards(head) == "v2 blocked blocked"
   })
+}
+
+// `simulate` runs these many times. With `only: []`, just the order of the server's tasks changes.
+test "an edit that races an update is kept" {
+  with_server(() => {
+    Bakery { head, north, .. } = open_bakery()
+    v1 = info(head, "head-office/rye", "version")
+    replies = simulate(only: [], () => tasks.map_index(2, i => {
+      if i == 0 {
+        upload(north, "north/rye", "ours")
+      } else {
+        upload(head, "head-office/rye", "v2")
+      }
+    }))
+
+    expect replies.all(reply => reply.status() == 200)
+    expect cards(head) == "v2 ours ours"
+    edited_first = head.get("/history/north/rye").text_at("versions.0.edit_of") == v1
+    expect flagged(head) == if edited_first { "north shop" } else { "" }
+  })
+}
+
+test "an edit or a copy that races a withdrawal doesn't escape it" {
+  with_server(() => {
+    Bakery { head, north, shop } = open_bakery()
+    v1 = info(head, "head-office/rye", "version")
+    replies = simulate(only: [], () => tasks.map_index(3, i => match i {
+      0 => withdraw(head, v1)
+      1 => upload(north, "north/rye", "ours")
+      else => copy_file(shop, "shop/rye", "shop/spare")
+    }))
+
+    expect cards(head) == "blocked blocked blocked"
+    expect download(head, "shop/spare")
+      == if replies[2].status() == 201 { "blocked" } else { "not_found" }
+  })
+}
+
+test "of a copy and a deletion of its parent, exactly one succeeds" {
+  with_server(() => {
+    Bakery { north, shop, .. } = open_bakery()
+    statuses = simulate(only: [], () => tasks.map_index(2, i => {
+      if i == 0 {
+        copy_file(north, "shop/rye", "north/back").status()
+      } else {
+        shop.delete("/files/shop/rye").status()
+      }
+    }))
+
+    expect statuses == [201, 409] or statuses == [404, 204]
+  })
+}
+
+// This has a crash, a power loss, a full disk or a failed sync at each write in turn.
+test "whatever fails, an update or a withdrawal reaches every follower or none" {
+  set_time_limit(5m)
+  with_server(() => {
+    Bakery { head, .. } = open_bakery()
+    v1 = info(head, "head-office/rye", "version")
+    (withdrawn, updated) =
+      simulate(() => (withdraw(head, v1), upload(head, "head-office/rye", "v2")))
+
+    is_withdrawn = head.get("/versions/{v1}").json_at("blocked_by") != "null"
+    if withdrawn.end is :status(200) { expect is_withdrawn }
+    is_updated = info(head, "head-office/rye", "version") != v1
+    if updated.end is :status(200) { expect is_updated }
+    expect cards(head)
+      == if is_updated {
+        "v2 v2 v2"
+      } else if is_withdrawn {
+        "blocked blocked blocked"
+      } else {
+        "v1 v1 v1"
+      }
+  })
+}
+
+// Sends each route a request that works, for the next two tests to copy and vary.
+fn set_up_site(name: Str) -> Customer {
+  head = log_in("admin")
+  site = open_site(head, name)
+  _ = upload(head, "head-office/{name}", "{name} v1")
+  _ = copy_file(site, "head-office/{name}", "{name}/rye")
+  _ = copy_file(site, "{name}/rye", "{name}/spare")
+  _ = move_file(site, "{name}/spare", "{name}/window")
+  version = upload(site, "{name}/rye", "{name}'s own").text_at("version")
+  for path in ["files", "info", "history", "preview/update"] { _ = site.get("/{path}/{name}/rye") }
+  _ = site.get("/preview/withdrawal/{version}")
+  _ = site.get("/versions/{version}/content")
+  _ = withdraw(head, upload(site, "{name}/old", "{name}'s old card").text_at("version"))
+  _ = site.delete("/files/{name}/old")
+  _ = add_account(head, "{name}-leaver", name)
+  _ = head.delete("/accounts/{name}-leaver")
+  Customer { people: [site], staff: [head], staff_only: ["/accounts/*", "/versions/:id/withdraw"] }
+}
+
+// Every site may read every file, so this looks for a stranger getting in, or a site doing what's
+// only for head office.
+test "each route keeps out those who may not use it" {
+  set_time_limit(5m)
+  access_test.run(with_server, set_up_site, [:shared("/*")])
+}
+
+test "no sequence of requests breaks a rule or panics" (seed: request_search.Seed) {
+  request_search.run(with_server, seed, set_up_site)
 }
