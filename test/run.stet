@@ -1,0 +1,81 @@
+// Runs the built server with the largest file, the most generations and a large chain of shops, and
+// kills it to see that they're really on the disk.
+import exec
+import json { Json }
+import settings
+import tasks
+import web
+
+data Login is Json { name: Text, password: Text }
+data Session is Json { token: Text }
+data FromTo is Json { from: Text, to: Text }
+data Stored is Json { version: Text }
+data UpdatePreview is Json { follow: List<Text>, flagged: List<Text> }
+data WithdrawalPreview is Json { blocked: List<Text> }
+
+const largest_file = 100 << 20
+const generations = 100
+const shops = 5000
+
+const admin = Login { name: "admin", password: "a long password" }
+
+// Starts the server, and waits until it says that it's ready.
+fn start() -> exec.Child {
+  program = settings.program("PROGRAM") else panic("PROGRAM isn't set")
+  env: List<exec.Variable> = [
+    exec.Variable { name: "ADMIN_NAME", value: admin.name },
+    exec.Variable { name: "ADMIN_PASSWORD", value: admin.password },
+  ]
+
+  options = exec.Start { output: :pipe, env, overrides: exec.any_environment() }
+  :started(server) = exec.start(program, options) else panic("the server didn't start")
+  if Exec.stream(server, :output)?.next() is none { panic("the server didn't start") }
+  server
+}
+
+fn upload(api: web.Client, name: Str, bytes: [u8]) -> Text {
+  request = web.Request { method: "PUT", body: :bytes("application/octet-stream", bytes) }
+  api.request("/files/head-office/{name}", request).parse_json<Stored>().version
+}
+
+fn download(api: web.Client, name: Str) -> List<u8> {
+  api.request("/files/head-office/{name}", web.Request { max_body: largest_file }).body
+}
+
+fn make_copy(api: web.Client, from: Str, to: Str) {
+  paths = FromTo { from: "head-office/{from}", to: "head-office/{to}" }
+  _ = api.post_json<Stored>("/copy", json.encode(paths))
+}
+
+fn main() {
+  url = settings.url("URL") else panic("URL isn't set")
+  var api = web.Client { site: web.site(url), timeout: 120s }, server = start()
+  api.auth = web.bearer_from_secret(api.post_json<Session>("/login", json.encode(admin)).token, url)
+
+  first = upload(api, "card-0", "v1")
+  for n in 1..=generations { make_copy(api, "card-{n - 1}", "card-{n}") }
+  _ = tasks.map_index(
+    20,
+    batch => for n in 0..shops / 20 { make_copy(api, "card-1", "shop-{batch}-{n}") },
+  )
+  _ = upload(api, "card-{generations}", "edited")
+
+  update = api.get_json<UpdatePreview>("/preview/update/head-office/card-0")
+  if update.follow.size != shops + generations - 1 or update.flagged.size != 1 {
+    panic("the preview of the update is wrong")
+  }
+
+  poster = List.filled_by(largest_file, at => u8(at % 251))
+  _ = upload(api, "card-0", poster)
+  _ = api.post_json<json.RawJson>("/versions/{first}/withdraw", `{"reason":"nuts"}`)
+
+  _ = exec.stop(server, :kill, 0s)
+  server = start()
+  if download(api, "card-{generations - 1}") != poster { panic("the update didn't arrive whole") }
+  blocked = api.get_json<WithdrawalPreview>("/preview/withdrawal/{first}").blocked
+  if blocked != ["head-office/card-{generations}"] { panic("the wrong files are blocked") }
+  status = api.send("/files/head-office/card-{generations}", web.Request {}).status()
+  if status != 403 { panic("a blocked file wasn't refused") }
+
+  if exec.stop(server, :term, 10s) is not :exited(0) { panic("the server didn't stop cleanly") }
+}
