@@ -50,6 +50,33 @@ pub Versions is store.Tables
 
 pub fn Versions.new() -> Versions { Versions {} }
 
+pub spec fn Versions.row(self, id: Str) -> Version? { @rows.row(id) }
+
+spec fn Versions.depth_of(self, id: Str) -> Int { @row(id)?.depth else 0 }
+
+// The test of depths only shows that the next two end. `blocked_by` panics if it's ever false.
+pub spec fn Versions.source_of(self, id: Str) -> VersionId? {
+  source = try @row(id)?.source
+  if @depth_of(source) < @depth_of(id) { source } else { none }
+}
+
+// Every version counts as descended from itself.
+pub spec fn Versions.descends(self, id: Str, ancestor: Str) -> Bool {
+  decreases @depth_of(id)
+
+  id == ancestor or (@source_of(id) is some(source) and @descends(source, ancestor))
+}
+
+pub spec fn Versions.is_blocked(self, id: Str) -> Bool {
+  decreases @depth_of(id)
+
+  @is_withdrawn(id) or (@source_of(id) is some(source) and @is_blocked(source))
+}
+
+pub spec fn Versions.is_withdrawn(self, id: Str) -> Bool {
+  @row(id) is some(version) and version.withdrawal is not none
+}
+
 pub fn Versions.has(self, id: Str) -> Bool { @rows.has(id) }
 
 // For an id that came from a client.
@@ -84,6 +111,12 @@ pub fn Versions.add(
   content: attachments.File,
   now: Moment,
 ) {
+  claim if succeeds { @source_of(id) == source and not @is_withdrawn(id) }
+  claim if succeeds { @row(id) is some(added) and added.sha256() == content.sha256 }
+  claim every other: Text {
+    if (old self).row(other) is not none { identical(@row(other), (old self).row(other)) }
+  }
+
   if @rows.count_by(it => it.made_in, made_in) >= max_versions_per_file {
     fail error.conflict("This file has too many versions.", code: "too_many_versions")
   }
@@ -98,16 +131,50 @@ pub fn Versions.remove_made_in(edit self, file: Str) {
 
 // Withdrawing a version again keeps the first reason.
 pub fn Versions.withdraw(edit self, id: Str, withdrawal: Withdrawal) {
+  claim succeeds == ((old self).row(id) is not none)
+
+  // It blocks every version that's descended from this one, and no other.
+  claim if succeeds {
+    every other: Text {
+      @is_blocked(other) == ((old self).is_blocked(other) or (old self).descends(other, id))
+    }
+  }
+
+  spec before = self
   var version = error.found(@rows.get(id))
-  if version.withdrawal is not none { return }
-  version.withdrawal = withdrawal
-  @rows.put(id, version)
+  if version.withdrawal is none {
+    version.withdrawal = withdrawal
+    @rows.put(id, version)
+  }
+
+  prove every other: Text {
+    @is_blocked(other) == (before.is_blocked(other) or before.descends(other, id))
+  } by {
+    withdrawal_spreads(before, self, id, other)
+  }
+}
+
+proof fn withdrawal_spreads(before: Versions, after: Versions, withdrawn: Str, id: Str) {
+  require every other: Text { after.source_of(other) == before.source_of(other) }
+  require every other: Text {
+    after.is_withdrawn(other) == (before.is_withdrawn(other) or other == withdrawn)
+  }
+
+  decreases before.depth_of(id)
+
+  claim after.is_blocked(id) == (before.is_blocked(id) or before.descends(id, withdrawn))
+
+  if before.source_of(id) is some(source) { withdrawal_spreads(before, after, withdrawn, source) }
 }
 
 // Returns the nearest withdrawn version among this one and those that it's descended from.
 pub fn Versions.blocked_by(self, id: Str) -> VersionId? {
+  claim (result is not none) == @is_blocked(id)
+
   var at: VersionId = id, version = @get(id)
   while version.withdrawal is none {
+    invariant identical(@row(at), some(version)) and @is_blocked(at) == @is_blocked(id)
+
     source_id = try version.source
     source = @get(source_id)
     if source.depth >= version.depth { panic("a version is deeper than its source") }
@@ -130,12 +197,19 @@ pub fn Versions.keeps_history(self, before: Versions, may_withdraw: Bool) -> Boo
 }
 
 pub fn Versions.refuse_if_blocked(self, id: Str) {
+  claim fails == @is_blocked(id)
+
   if @blocked_by(id) is not none {
     fail error.forbidden("This is, or is made from, a withdrawn version.", code: "blocked")
   }
 }
 
 pub fn Versions.content(self, id: Str) -> attachments.File {
+  claim fails == @is_blocked(id)
+  claim if succeeds {
+    @row(id) is some(version) and identical(result, version.content)
+  }
+
   @refuse_if_blocked(id)
   @get(id).content
 }
