@@ -60,6 +60,42 @@ pub Catalog is store.Tables
 
 pub fn Catalog.new() -> Catalog { Catalog {} }
 
+spec fn Catalog.generation_of(self, id: Str) -> Int { @files.row(id)?.generation else 0 }
+
+// The tests of generations only show that these two end. `parent_of` panics if one is ever false.
+spec fn Catalog.held(self, id: Str) -> VersionId? {
+  decreases @generation_of(id)
+
+  file = try @files.row(id)
+  match file.link {
+    :master(version) => version
+    :edited(edited) => edited.version
+    :following(parent) => if @generation_of(parent) < file.generation {
+      @held(parent)
+    } else {
+      none
+    }
+  }
+}
+
+spec fn Catalog.is_flagged(self, id: Str) -> Bool {
+  decreases @generation_of(id)
+
+  file = @files.row(id) else return false
+  match file.link {
+    :master(_) => false
+    :following(parent) => @generation_of(parent) < file.generation and @is_flagged(parent)
+    :edited(edited) => @held(edited.parent) != some(edited.base)
+      or (@generation_of(edited.parent) < file.generation and @is_flagged(edited.parent))
+  }
+}
+
+spec fn Catalog.is_edited(self, id: Str) -> Bool {
+  @files.row(id) is some(file) and file.link is :edited(_)
+}
+
+spec fn Catalog.sha256_of(self, id: Str) -> Text? { @versions.row(try @held(id))?.sha256() }
+
 pub fn Catalog.find(self, path: Str) -> FileId? { @files.find(it => it.path, path)?.0 }
 
 pub fn Catalog.get(self, id: Str) -> File {
@@ -77,17 +113,27 @@ fn Catalog.parent_of(self, file: File) -> File {
 }
 
 pub fn Catalog.version_of(self, id: Str) -> VersionId {
+  claim @held(id) == some(result)
+
   var file = @get(id)
+  spec var at: FileId = id
   loop {
+    invariant @files.row(at) == some(file) and @held(at) == @held(id)
+
     if file.own_version() is some(version) { return version }
+    spec at = file.parent() else at
     file = @parent_of(file)
   }
 }
 
 // Returns the nearest edited copy that has missed an update, among this file and its ancestors.
 pub fn Catalog.flagged_by(self, id: Str) -> FileId? {
+  claim (result is not none) == @is_flagged(id)
+
   var at: FileId = id, file = @get(id)
   loop {
+    invariant @files.row(at) == some(file) and @is_flagged(at) == @is_flagged(id)
+
     if file.link is :edited(edited) and edited.base != @version_of(edited.parent) { return at }
     at = try file.parent()
     file = @parent_of(file)
@@ -110,6 +156,14 @@ pub fn Catalog.add_master(edit self, id: Str, path: FilePath, upload: Upload) {
 }
 
 pub fn Catalog.add_copy(edit self, id: Str, path: FilePath, parent: Str) {
+  claim if succeeds {
+    @files.row(id) is some(added) and added.link == :following(parent)
+  }
+
+  claim if succeeds {
+    (old self).held(parent) is some(version) and not @versions.is_blocked(version)
+  }
+
   @refuse_if_taken(path)
   @versions.refuse_if_blocked(@version_of(parent))
   generation = Generation.of(@get(parent).generation + 1)
@@ -118,12 +172,23 @@ pub fn Catalog.add_copy(edit self, id: Str, path: FilePath, parent: Str) {
 }
 
 pub fn Catalog.move(edit self, id: Str, path: FilePath) {
+  // Every file keeps its origin, and goes on following or keeps its edit.
+  claim every other: Text { @files.row(other)?.link == (old @files).row(other)?.link }
+  claim if succeeds { @files.row(id)?.path == some(path) }
+
   @refuse_if_taken(path)
   @files.put(id, File { ..@get(id), path })
 }
 
 // Only a file's descendants can share its versions, so those go with it.
 pub fn Catalog.remove(edit self, id: Str) {
+  // No copy loses its origin.
+  claim if succeeds {
+    every other: Text {
+      if @files.row(other) is some(file) { file.parent() != some(id) }
+    }
+  }
+
   if @files.count_by(it => it.parent, id) > 0 {
     fail error.conflict("Other files were copied from this one.", code: "has_copies")
   }
@@ -138,6 +203,42 @@ pub fn Catalog.withdraw(edit self, version: Str, withdrawal: Withdrawal) {
 
 // Replaces a master, or edits a copy.
 pub fn Catalog.write(edit self, id: Str, upload: Upload) {
+  // It never overwrites another copy that's been edited.
+  claim every other: Text {
+    if other != id and (old self).is_edited(other) and (old self).sha256_of(other) is some(before) {
+      @is_edited(other)
+        and @held(other) == (old self).held(other)
+        and @sha256_of(other) == some(before)
+    }
+  }
+
+  // Unless it now follows its parent, the file has the bytes that were uploaded.
+  claim if succeeds and @files.row(id)?.own_version() is not none {
+    @sha256_of(id) == some(upload.content.sha256)
+  }
+
+  // A copy follows again if it's given its parent's bytes, and is otherwise edited.
+  claim if succeeds and (old @files).row(id) is some(was) and was.parent() is some(parent) {
+    if (old self).sha256_of(parent) == some(upload.content.sha256) {
+      @files.row(id) is some(now) and now.link == :following(parent)
+    } else {
+      @is_edited(id)
+    }
+  }
+
+  // A version that's made by editing a copy is descended from the one that the copy had.
+  claim if succeeds
+      and @is_edited(id)
+      and @held(id) is some(made)
+      and (old @versions).row(made) is none {
+    @versions.source_of(made) == (old self).held(id)
+  }
+
+  // No file gets another parent.
+  claim every other: Text {
+    @files.row(other)?.parent() == (old @files).row(other)?.parent()
+  }
+
   file = @get(id)
   link: Link = if file.parent() is some(parent) {
     offered = @version_of(parent)
@@ -157,6 +258,10 @@ pub fn Catalog.write(edit self, id: Str, upload: Upload) {
 // Bytes that this file or an ancestor has had before are that same version again. Otherwise anyone
 // who had saved a version could get round its withdrawal by uploading it.
 fn Catalog.version_for(edit self, id: Str, source: VersionId?, upload: Upload) -> VersionId {
+  claim if succeeds {
+    @versions.row(result)?.sha256() == some(upload.content.sha256)
+  }
+
   known = @lineage(id).filter_map(file => @versions.with_bytes(file, upload.content.sha256))
   for version in known { @versions.refuse_if_blocked(version) }
   if known.first() is some(nearest) { return nearest }

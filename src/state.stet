@@ -43,7 +43,8 @@ pub State is saved_state.Stored {
         and (now is not some(new_file) or before.is_own_path(tx.user_id, new_file.path))
     })
 
-    tx.guard_rule("only its own site changes a file", only_own_files)
+    kept_own_files = tx.keeps_rule("only its own site changes a file", only_own_files)
+    proved require kept_own_files
 
     is_head_office = tx.role >= head_office_role
     keeps_history = catalog.versions.keeps_history(before.catalog.versions, is_head_office)

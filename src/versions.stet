@@ -89,6 +89,8 @@ pub fn Versions.get(self, id: Str) -> Version {
 }
 
 pub fn Versions.with_bytes(self, made_in: Str, sha256: Str) -> VersionId? {
+  claim if result is some(id) { @row(id)?.sha256() == some(sha256) }
+
   @rows.find(it => it.bytes, (made_in, sha256))?.0
 }
 
