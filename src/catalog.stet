@@ -217,6 +217,12 @@ pub fn Catalog.write(edit self, id: Str, upload: Upload) {
     @sha256_of(id) == some(upload.content.sha256)
   }
 
+  // Nothing refuses a copy its parent's bytes.
+  claim if (old @files).row(id)?.parent() is some(parent)
+      and (old self).sha256_of(parent) == some(upload.content.sha256) {
+    succeeds
+  }
+
   // A copy follows again if it's given its parent's bytes, and is otherwise edited.
   claim if succeeds and (old @files).row(id) is some(was) and was.parent() is some(parent) {
     if (old self).sha256_of(parent) == some(upload.content.sha256) {
