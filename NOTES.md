@@ -12,8 +12,8 @@ SPEC.md leaves these open. Each has the answer that the service gives today.
 - **Does editing a flagged copy again clear its flag?** No. The site uploads its parent's bytes,
   and then its edit. That records which version the edit was made from, so that withdrawing that
   version finds it.
-- **Can a withdrawal be undone?** No, and the withdrawn bytes can't be uploaded again to the same
-  file or its copies. Bytes that differ at all can.
+- **Can a withdrawal be undone?** No, and the withdrawn bytes can't be brought back by uploading
+  them to the same file or its copies. A master can take any bytes that differ at all.
 - **What happens to the copies of a deleted file?** A file that has copies can't be deleted, so no
   copy loses its origin. To retire a master, move it or withdraw it.
 
@@ -27,3 +27,21 @@ SPEC.md leaves these open. Each has the answer that the service gives today.
 5. A copy always knows where it came from, whatever is moved or renamed.
 6. A preview shows what the change would do, and changes nothing.
 7. Only our own site can change our files, and only head office can withdraw a version.
+
+## Other rules
+- Uploading bytes that were made before in the same file or an ancestor brings back that version. So
+  saving a master unchanged flags nothing, and rolling it back clears the flags that it caused.
+- A blocked copy can't be edited further. It can go back to its parent's bytes, or to an earlier
+  version that isn't blocked. A blocked master can be replaced.
+- A copy can always go back to its parent's bytes, even if they're blocked. It's then blocked too.
+- Not even head office can download a blocked version. A download that has begun runs to its end.
+- An edit counts as made from what the copy has when the upload arrives. The service can't see text
+  that's pasted from another file or version, and an upload to a new path is an unrelated master.
+- Withdrawing a version again keeps the first reason.
+- Head office can't change another site's files, and no file moves from one site to another.
+- Anyone who's signed in may see a preview.
+- A path has up to 1,024 bytes, and is compared exactly, including its case. No part of it may be
+  empty, start with a dot, or have ";.", a backslash or a control character.
+- Folders are only the starts of paths, so there's nothing to create, move or delete.
+- A site's files stay when its accounts are removed. Only the first account can remove another of
+  head office's.

@@ -1,4 +1,7 @@
 // A file store in which copies follow their master until someone edits them.
+//
+// NOTES.md lists the rules that must always hold. catalog.stet keeps the files and where they came
+// from, versions.stet what's descended from what, and state.stet has the rules for every change.
 
 import cores
 import settings
