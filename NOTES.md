@@ -40,6 +40,8 @@ SPEC.md leaves these open. Each has the answer that the service gives today.
 - Withdrawing a version again keeps the first reason.
 - Head office can't change another site's files, and no file moves from one site to another.
 - Anyone who's signed in may see a preview.
+- A preview of an update is about new bytes from the file's own site. Like that upload, it's refused
+  if the file is a blocked copy or has 10,000 versions. It doesn't look at the site's quota.
 - A path has up to 1,024 bytes, and is compared exactly, including its case. No part of it may be
   empty, start with a dot, or have ";.", a backslash or a control character.
 - Folders are only the starts of paths, so there's nothing to create, move or delete.

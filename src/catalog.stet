@@ -252,10 +252,10 @@ pub fn Catalog.write(edit self, id: Str, upload: Upload) {
       :following(parent)
     } else {
       base = if file.link is :edited(earlier) { earlier.base } else { offered }
-      :edited(Edit { parent, version: @version_for(id, @version_of(id), upload), base })
+      :edited(Edit { parent, version: @version_for(id, upload), base })
     }
   } else {
-    :master(@version_for(id, none, upload))
+    :master(@version_for(id, upload))
   }
 
   @files.put(id, File { ..file, link })
@@ -263,7 +263,7 @@ pub fn Catalog.write(edit self, id: Str, upload: Upload) {
 
 // Bytes that this file or an ancestor has had before are that same version again. Otherwise anyone
 // who had saved a version could get round its withdrawal by uploading it.
-fn Catalog.version_for(edit self, id: Str, source: VersionId?, upload: Upload) -> VersionId {
+fn Catalog.version_for(edit self, id: Str, upload: Upload) -> VersionId {
   claim if succeeds {
     @versions.row(result)?.sha256() == some(upload.content.sha256)
   }
@@ -272,11 +272,21 @@ fn Catalog.version_for(edit self, id: Str, source: VersionId?, upload: Upload) -
   for version in known { @versions.refuse_if_blocked(version) }
   if known.first() is some(nearest) { return nearest }
 
+  @check_takes_new_bytes(id)
+  @versions.add(upload.new_id, id, @source_of_next(id), upload.content, upload.at)
+  upload.new_id
+}
+
+pub fn Catalog.check_takes_new_bytes(self, id: Str) {
   // An edit of a blocked version would be blocked too, and would keep the copy from getting the
   // correction.
-  if source is some(edited) { @versions.refuse_if_blocked(edited) }
-  @versions.add(upload.new_id, id, source, upload.content, upload.at)
-  upload.new_id
+  if @source_of_next(id) is some(source) { @versions.refuse_if_blocked(source) }
+  @versions.refuse_if_full(id)
+}
+
+// What this file's next new version would be an edit of. A master's replacement isn't an edit.
+fn Catalog.source_of_next(self, id: Str) -> VersionId? {
+  if @get(id).parent() is none { none } else { @version_of(id) }
 }
 
 // This file, its parent, and so on up to its master.

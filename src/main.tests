@@ -362,6 +362,20 @@ test "a preview of an update says who would follow and who would be flagged" {
   })
 }
 
+test "a preview of an update is refused if the upload would be" {
+  with_server(() => {
+    Bakery { head, north, .. } = open_bakery()
+    _ = withdraw(head, info(head, "head-office/rye", "version"))
+    preview = head.get("/preview/update/north/rye")
+    expect preview.status() == 403 and preview.text_at("error") == "blocked"
+    expect upload(north, "north/rye", "ours").text_at("error") == "blocked"
+
+    // A blocked master can be corrected.
+    expect head.get("/preview/update/head-office/rye").body
+      == `{"follow":["north/rye","shop/rye"],"flagged":[]}`
+  })
+}
+
 test "a preview of a withdrawal lists the files that it then blocks" {
   with_server(() => {
     Bakery { head, north, .. } = open_bakery()

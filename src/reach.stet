@@ -5,8 +5,9 @@ import ./versions { FileId, VersionId, Versions }
 // Every descendant of the file is in one of these.
 pub data UpdateReach { follow: List<FileId> = [], flagged: List<FileId> = [] }
 
-// What giving this file new bytes would do.
+// What giving this file new bytes would do. It fails as that upload would.
 pub fn of_update(files: Catalog, id: Str) -> UpdateReach {
+  files.check_takes_new_bytes(id)
   var reach = UpdateReach {}, pending: List<(FileId, Bool)> = [(id, true)]
   while pending.pop() is some((parent, parent_is_updated)) {
     for (child, file) in files.copies_of(parent) {

@@ -91,6 +91,11 @@ fn is_accepted(change: fn() fails error.Error) -> Bool {
   true
 }
 
+// Returns none if the preview is refused.
+fn preview_update(real: Catalog, id: Str) -> UpdateReach? {
+  of_update(real, id) catch _ { return none }
+}
+
 fn same_ids(a: [Text], b: [Text]) -> Bool { a.sorted() == b.sorted() }
 
 // `fresh` is a text that hasn't been used yet, for an id, a path or new bytes.
@@ -116,10 +121,11 @@ fn take_step(edit real: Catalog, edit model: Model, step: Step, fresh: Str) {
     }
     :write_new(n) => {
       id = model.pick_file(n) else return
-      preview = of_update(real, id)
+      shown = preview_update(real, id)
       accepted = is_accepted(() => real.write(id, arriving(fresh, fresh)))
       expect accepted == model.write(id, fresh, fresh)
-      if not accepted { return }
+      expect accepted == (shown is not none)
+      preview = shown else return
 
       below = model.files.keys().filter(other => other != id and model.family_line(other).has(id))
       expect same_ids(preview.follow, below.filter(it => model.file(it).version.bytes == fresh))
@@ -181,4 +187,21 @@ test "they agree on every short history of three generations" {
       for c in choices { check_history([a, b, c]) }
     }
   }
+}
+
+test "a file with 10,000 versions refuses new bytes and their preview, but can follow again" {
+  var real = Catalog()
+  real.add_master("master", "site/master", arriving("v1", "v1"))
+  real.add_copy("copy", "site/copy", "master")
+  for n in 1..=10_000 {
+    // Going back first keeps each edit one step from v1, so that this is quick.
+    real.write("copy", arriving("v1", "unused"))
+    expect of_update(real, "copy") succeeds
+    real.write("copy", arriving("e{n}", "e{n}"))
+  }
+
+  expect of_update(real, "copy") fails error.Error { status: 409, .. }
+  expect real.write("copy", arriving("more", "more")) fails error.Error { status: 409, .. }
+  real.write("copy", arriving("v1", "unused"))
+  expect real.get("copy").link == :following("master")
 }

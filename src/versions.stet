@@ -105,6 +105,12 @@ pub fn Versions.page_made_in(self, file: Str, cursor: Str, limit: Int) -> store.
     .reversed().page<VersionId>(cursor, limit, (id, _) => id)
 }
 
+pub fn Versions.refuse_if_full(self, made_in: Str) {
+  if @rows.count_by(it => it.made_in, made_in) >= max_versions_per_file {
+    fail error.conflict("This file has too many versions.", code: "too_many_versions")
+  }
+}
+
 pub fn Versions.add(
   edit self,
   id: Str,
@@ -119,10 +125,7 @@ pub fn Versions.add(
     if (old self).row(other) is not none { identical(@row(other), (old self).row(other)) }
   }
 
-  if @rows.count_by(it => it.made_in, made_in) >= max_versions_per_file {
-    fail error.conflict("This file has too many versions.", code: "too_many_versions")
-  }
-
+  @refuse_if_full(made_in)
   depth = if source is some(earlier) { @get(earlier).depth + 1 } else { 0 }
   @rows.insert(id, Version { made_in, made_at: now, source, depth, content })
 }
