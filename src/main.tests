@@ -2,6 +2,7 @@
 import json
 import tasks
 import server/access_test { Customer }
+import server/attachments
 import server/request_search
 import server/scenarios { anonymous, kill, start }
 import ./helpers {
@@ -387,6 +388,56 @@ test "a preview of a withdrawal lists the files that it then blocks" {
     expect cards(head) == "v2 ours ours"
     _ = withdraw(head, v1)
     expect cards(head) == "v2 blocked blocked"
+  })
+}
+
+// The region's card is edited, and that uses up its quota of two versions or of eight bytes.
+fn with_full_region(quota: attachments.Options, scene: fn(Bakery)) {
+  options = saved_state.Options { ..store_options, files: quota }
+  scenarios.run(
+    () => {
+      serve(options)
+      0
+    },
+    settings: server_settings,
+    () => {
+      bakery = open_bakery()
+      for text in ["ours", "mine"] {
+        expect upload(bakery.north, "north/rye", text).status() == 200
+      }
+
+      scene(bakery)
+    },
+  )
+}
+
+const two_versions = attachments.Options { max_files_per_owner: 2 }
+const eight_bytes = attachments.Options { max_bytes_per_owner: 8 }
+
+test "a site at its quota can store no more, until it deletes a file" {
+  (quota, refusal) = each((two_versions, "too_many_files"), (eight_bytes, "over_quota"))
+  with_full_region(quota, (Bakery { head, north, shop }) => {
+    expect upload(north, "north/rye", "x").text_at("error") == refusal
+    expect upload(north, "north/bun", "x").text_at("error") == refusal
+    expect cards(head) == "v1 mine mine" and download(head, "north/bun") == "not_found"
+    expect upload(shop, "shop/bun", "x").status() == 201
+
+    expect shop.delete("/files/shop/rye").status() == 204
+    expect north.delete("/files/north/rye").status() == 204
+    expect upload(north, "north/bun", "12345678").status() == 201
+  })
+}
+
+test "a site at its quota can still go back to its parent's bytes, follow and copy" {
+  with_full_region(each(two_versions, eight_bytes), (Bakery { head, north, .. }) => {
+    expect upload(north, "north/rye", "ours").status() == 200
+    _ = withdraw(head, info(head, "head-office/rye", "version"))
+    _ = upload(head, "head-office/rye", "v2")
+    expect cards(head) == "v2 blocked blocked"
+
+    expect upload(north, "north/rye", "v2").text_at("status") == "following"
+    expect cards(head) == "v2 v2 v2"
+    expect copy_file(north, "north/rye", "north/spare").status() == 201
   })
 }
 
