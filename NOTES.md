@@ -16,6 +16,8 @@ SPEC.md leaves these open. Each has the answer that the service gives today.
   them to the same file or its copies. A master can take any bytes that differ at all.
 - **What happens to the copies of a deleted file?** A file that has copies can't be deleted, so no
   copy loses its origin. To retire a master, move it or withdraw it.
+- **Does deleting a file delete its withdrawn versions?** Yes, with their reasons, since no other
+  file can have them. The service then doesn't know those bytes if someone uploads them again.
 
 ## Rules that must always hold
 1. An update never overwrites a copy that we edited.
@@ -27,6 +29,8 @@ SPEC.md leaves these open. Each has the answer that the service gives today.
 5. A copy always knows where it came from, whatever is moved or renamed.
 6. A preview shows what the change would do, and changes nothing.
 7. Only our own site can change our files, and only head office can withdraw a version.
+8. A version never changes, apart from its withdrawal, and is only deleted with the file that it was
+   made in. Adding, moving or deleting a file leaves every other file's bytes, flag and block alone.
 
 ## Other rules
 - Uploading bytes that were made before in the same file or an ancestor brings back that version. So

@@ -1,4 +1,5 @@
 import server/attachments { fake_file }
+import ./rule_helpers { broken_rule }
 
 fn bytes(text: Str, new_id: Str) -> Upload {
   Upload { content: fake_file(text), new_id, at: Moment.epoch() }
@@ -20,4 +21,13 @@ test "a deleted file takes its own versions with it, and no others" {
   for edited in ["e1", "e2"] { catalog.write("copy", bytes(edited, edited)) }
   catalog.remove("copy")
   expect ["v1", "e1", "e2"].filter(id => catalog.versions.has(id)) == ["v1"]
+}
+
+// The rest break the rules in state.stet, in ways that only this module could.
+test "a version is only deleted with its file, even if it's withdrawn" {
+  expect broken_rule("north", state => state.catalog.remove(each("edited", "bun"))) is none
+  expect broken_rule(
+    each("north", "south", "head-office"),
+    state => state.catalog.versions.remove_made_in(each("rye", "edited", "bun")),
+  ) == "a version is only deleted with its file"
 }

@@ -46,9 +46,7 @@ pub State is saved_state.Stored {
     kept_own_files = tx.keeps_rule("only its own site changes a file", only_own_files)
     proved require kept_own_files
 
-    is_head_office = tx.role >= head_office_role
-    keeps_history = catalog.versions.keeps_history(before.catalog.versions, is_head_office)
-    tx.guard_rule("a version never changes, except when head office withdraws it", keeps_history)
+    check_versions(before, after, edit tx)
 
     // A request may break this rule, so it has a message, which is sent with a 409.
     within_quota = catalog.files.all_new_values(
@@ -65,4 +63,45 @@ pub State is saved_state.Stored {
       message: "Your site has too many files.",
     )
   }
+}
+
+inline fn check_versions(before: State, after: State, edit tx: Tx) {
+  old_versions = before.catalog.versions
+  versions = after.catalog.versions
+
+  made_in_own_files = versions.all_changes(old_versions, (was, now) => match (was, now) {
+    (none, some(added)) => after.catalog.files.get(added.made_in) is some(file)
+      and before.is_own_path(tx.user_id, file.path)
+    else => true
+  })
+
+  kept_own_versions = tx.keeps_rule("only its own site adds a version to a file", made_in_own_files)
+  proved require kept_own_versions
+
+  never_edited = versions.all_changes(old_versions, (was, now) => match (was, now) {
+    (some(earlier), some(later)) => later.is_still(earlier)
+    else => true
+  })
+
+  kept_history = tx.keeps_rule("a version never changes, except to be withdrawn", never_edited)
+  proved require kept_history
+
+  withdraws_nothing = versions.all_changes(old_versions, (was, now) => {
+    now?.withdrawal is none or was?.withdrawal is not none
+  })
+
+  tx.guard_rule(
+    "only head office withdraws a version",
+    withdraws_nothing or tx.role >= head_office_role,
+  )
+
+  // So it's that file's site that deletes it.
+  go_with_files = versions.all_changes(old_versions, (was, now) => match (was, now) {
+    (some(deleted), none) =>
+      before.catalog.files.has(deleted.made_in) and not after.catalog.files.has(deleted.made_in)
+    else => true
+  })
+
+  kept_versions = tx.keeps_rule("a version is only deleted with its file", go_with_files)
+  proved require kept_versions
 }

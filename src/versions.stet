@@ -28,6 +28,11 @@ pub Version is store.Row
 pub fn Version.size(self) -> Int { @content.blob.size }
 pub fn Version.sha256(self) -> Text { @content.sha256 }
 
+// Whether this is `earlier` itself, apart from a first withdrawal.
+pub fn Version.is_still(self, earlier: Version) -> Bool {
+  self == earlier or Version { ..self, withdrawal: none } == earlier
+}
+
 data VersionIndexes {
   made_in: store.Index<FileId>,
   bytes: store.Index<(FileId, Text)>,
@@ -131,7 +136,8 @@ pub fn Versions.add(
 }
 
 pub fn Versions.remove_made_in(edit self, file: Str) {
-  _ = @rows.remove_range_by(it => it.made_in, :exactly(file))
+  // A proof wouldn't know which rows `remove_range_by` takes.
+  for id in @rows.all_with_key(it => it.made_in, file).keys() { @rows.remove(id) }
 }
 
 // Withdrawing a version again keeps the first reason.
@@ -190,15 +196,13 @@ pub fn Versions.blocked_by(self, id: Str) -> VersionId? {
   at
 }
 
-// Whether no version that `before` had has been edited, apart from its first withdrawal.
-pub fn Versions.keeps_history(self, before: Versions, may_withdraw: Bool) -> Bool {
-  @rows.all_changes(before.rows, (_, was, now) => match (was, now) {
-    (some(old_version), some(new_version)) => may_withdraw
-      and old_version.withdrawal is none
-      and Version { ..new_version, withdrawal: none } == old_version
-    (none, some(new_version)) => new_version.withdrawal is none
-    (_, none) => true
-  })
+// For the rules in state.stet, which can't see the table.
+pub inline fn Versions.all_changes(
+  self,
+  before: Versions,
+  rule: fn(Version?, Version?) -> Bool,
+) -> Bool {
+  @rows.all_changes(before.rows, (_, was, now) => rule(was, now))
 }
 
 pub fn Versions.refuse_if_blocked(self, id: Str) {
