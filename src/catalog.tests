@@ -31,3 +31,13 @@ test "a version is only deleted with its file, even if it's withdrawn" {
     state => state.catalog.versions.remove_made_in(each("rye", "edited", "bun")),
   ) == "a version is only deleted with its file"
 }
+
+test "a copy never loses its origin" {
+  rule = "a copy never loses its origin"
+  expect broken_rule("north", state => state.catalog.files.remove("rye")) == rule
+
+  // One gets another parent, and the other's doesn't exist.
+  (id, parent) = each(("edited", "bun"), ("new", "missing"))
+  orphan = File { path: "north/orphan", generation: 1, link: :following(parent) }
+  expect broken_rule("north", state => state.catalog.files.put(id, orphan)) == rule
+}

@@ -2,7 +2,7 @@
 import server/attachments
 import server/saved_state { Tx }
 import server/store
-import ./catalog { Catalog }
+import ./catalog { Catalog, File }
 import ./paths { Site, site_of }
 
 pub type State {
@@ -46,6 +46,7 @@ pub State is saved_state.Stored {
     kept_own_files = tx.keeps_rule("only its own site changes a file", only_own_files)
     proved require kept_own_files
 
+    check_copies(before.catalog, catalog, edit tx)
     check_versions(before, after, edit tx)
 
     // A request may break this rule, so it has a message, which is sent with a 409.
@@ -63,6 +64,36 @@ pub State is saved_state.Stored {
       message: "Your site has too many files.",
     )
   }
+}
+
+inline fn check_copies(before: Catalog, after: Catalog, edit tx: Tx) {
+  have_origins = after.files.all_changes(before.files, (id, was, now) => match (was, now) {
+    (none, some(added)) => added.parent() is not some(parent) or after.files.has(parent)
+    (some(earlier), some(later)) => later.parent() == earlier.parent()
+    (_, none) => after.files.count_by(it => it.parent, id) == 0
+  })
+
+  kept_origins = tx.keeps_rule("a copy never loses its origin", have_origins)
+  proved require kept_origins
+
+  // A rule can't see which file a request names. But a change that updates one file can't also
+  // overwrite or delete an edited copy, even if both are the same site's.
+  edits_survive = after.files.all_changes(before.files, (id, was, now) => {
+    not loses_edit(was, now) or after.files.all_changes(before.files, (other, earlier, later) => {
+      other == id or not is_update(earlier, later)
+    })
+  })
+
+  kept_edits = tx.keeps_rule("an update never overwrites an edited copy", edits_survive)
+  proved require kept_edits
+}
+
+fn loses_edit(was: File?, now: File?) -> Bool {
+  was?.link is some(:edited(_)) and now?.link != was?.link
+}
+
+fn is_update(was: File?, now: File?) -> Bool {
+  was is some(earlier) and now is some(later) and later.link != earlier.link
 }
 
 inline fn check_versions(before: State, after: State, edit tx: Tx) {

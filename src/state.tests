@@ -21,6 +21,32 @@ test "only its own site changes a file" {
     == rule
 }
 
+test "a copy is never given another origin" {
+  expect broken_rule("north", state => state.catalog.move("edited", "north/moved")) is none
+  expect broken_rule("north", state => {
+    state.catalog.remove("edited")
+    state.catalog.add_master("edited", "north/edited", bytes("e2"))
+  }) == "a copy never loses its origin"
+}
+
+test "an update never overwrites an edited copy, even its own site's" {
+  expect broken_rule("north", state => state.catalog.write("edited", bytes(each("v1", "e2"))))
+    is none
+  expect broken_rule("north", state => {
+    state.catalog.write("rye", bytes("v2"))
+    state.catalog.move("edited", "north/moved")
+  }) is none
+
+  expect broken_rule("north", state => {
+    state.catalog.write("rye", bytes("v2"))
+    match each("follow", "replace", "delete") {
+      "follow" => state.catalog.write("edited", bytes("v2"))
+      "replace" => state.catalog.write("edited", bytes("e2"))
+      else => state.catalog.remove("edited")
+    }
+  }) == "an update never overwrites an edited copy"
+}
+
 test "only its own site adds a version to a file" {
   // The second upload puts the file's own row back as it was.
   for site in [Site("north"), "south", "head-office"] {
