@@ -31,6 +31,7 @@ SPEC.md leaves these open. Each has the answer that the service gives today.
 7. Only our own site can change our files, and only head office can withdraw a version.
 8. A version never changes, apart from its withdrawal, and is only deleted with the file that it was
    made in. Adding, moving or deleting a file leaves every other file's bytes, flag and block alone.
+9. Nothing that's stored refers to a missing file or version.
 
 ## Other rules
 - Uploading bytes that were made before in the same file or an ancestor brings back that version. So

@@ -2,6 +2,8 @@
 //
 // A copy that follows has no version of its own, and reads its parent's. So an update changes just
 // one row, and reaches every follower at the same moment.
+part catalog_terms, proofs/catalog
+
 import error
 import server/attachments
 import server/store
@@ -60,42 +62,6 @@ pub Catalog is store.Tables
 
 pub fn Catalog.new() -> Catalog { Catalog {} }
 
-spec fn Catalog.generation_of(self, id: Str) -> Int { @files.row(id)?.generation else 0 }
-
-// The tests of generations only show that these two end. `parent_of` panics if one is ever false.
-spec fn Catalog.held(self, id: Str) -> VersionId? {
-  decreases @generation_of(id)
-
-  file = try @files.row(id)
-  match file.link {
-    :master(version) => version
-    :edited(edited) => edited.version
-    :following(parent) => if @generation_of(parent) < file.generation {
-      @held(parent)
-    } else {
-      none
-    }
-  }
-}
-
-spec fn Catalog.is_flagged(self, id: Str) -> Bool {
-  decreases @generation_of(id)
-
-  file = @files.row(id) else return false
-  match file.link {
-    :master(_) => false
-    :following(parent) => @generation_of(parent) < file.generation and @is_flagged(parent)
-    :edited(edited) => @held(edited.parent) != some(edited.base)
-      or (@generation_of(edited.parent) < file.generation and @is_flagged(edited.parent))
-  }
-}
-
-spec fn Catalog.is_edited(self, id: Str) -> Bool {
-  @files.row(id) is some(file) and file.link is :edited(_)
-}
-
-spec fn Catalog.sha256_of(self, id: Str) -> Text? { @versions.row(try @held(id))?.sha256() }
-
 pub fn Catalog.find(self, path: Str) -> FileId? { @files.find(it => it.path, path)?.0 }
 
 pub fn Catalog.get(self, id: Str) -> File {
@@ -150,12 +116,17 @@ fn Catalog.refuse_if_taken(self, path: Str) {
 pub data Upload { content: attachments.File, new_id: VersionId, at: Moment }
 
 pub fn Catalog.add_master(edit self, id: Str, path: FilePath, upload: Upload) {
+  claim if succeeds and (old self).is_valid() { @is_valid() }
+
+  spec before = self
   @refuse_if_taken(path)
   @versions.add(upload.new_id, id, none, upload.content, upload.at)
   @files.insert(id, File { path, generation: 0, link: :master(upload.new_id) })
+  prove if before.is_valid() { @is_valid() } by { ancestry_is_kept(before, self) }
 }
 
 pub fn Catalog.add_copy(edit self, id: Str, path: FilePath, parent: Str) {
+  claim if succeeds and (old self).is_valid() { @is_valid() }
   claim if succeeds {
     @files.row(id) is some(added) and added.link == :following(parent)
   }
@@ -164,11 +135,13 @@ pub fn Catalog.add_copy(edit self, id: Str, path: FilePath, parent: Str) {
     (old self).held(parent) is some(version) and not @versions.is_blocked(version)
   }
 
+  spec before = self
   @refuse_if_taken(path)
   @versions.refuse_if_blocked(@version_of(parent))
   generation = Generation.of(@get(parent).generation + 1)
     else fail error.conflict("This is too many copies from its master.", code: "too_deep")
   @files.insert(id, File { path, generation, link: :following(parent) })
+  prove if before.is_valid() { @is_valid() } by { ancestry_is_kept(before, self) }
 }
 
 pub fn Catalog.move(edit self, id: Str, path: FilePath) {
@@ -176,8 +149,12 @@ pub fn Catalog.move(edit self, id: Str, path: FilePath) {
   claim every other: Text { @files.row(other)?.link == (old @files).row(other)?.link }
   claim if succeeds { @files.row(id)?.path == some(path) }
 
+  claim if succeeds and (old self).is_valid() { @is_valid() }
+
+  spec before = self
   @refuse_if_taken(path)
   @files.put(id, File { ..@get(id), path })
+  prove if before.is_valid() { @is_valid() } by { ancestry_is_kept(before, self) }
 }
 
 // Only a file's descendants can share its versions, so those go with it.
@@ -189,16 +166,30 @@ pub fn Catalog.remove(edit self, id: Str) {
     }
   }
 
+  claim if succeeds and (old self).is_valid() { @is_valid() }
+
+  spec before = self
   if @files.count_by(it => it.parent, id) > 0 {
     fail error.conflict("Other files were copied from this one.", code: "has_copies")
   }
 
   @files.remove(id)
   @versions.remove_made_in(id)
+  prove if before.is_valid() { @is_valid() } by {
+    prove every other: Text { before.descends(other, id) == (other == id) } by {
+      leaf_has_no_descendants(before, id, other)
+    }
+
+    ancestry_is_kept(self, before)
+  }
 }
 
 pub fn Catalog.withdraw(edit self, version: Str, withdrawal: Withdrawal) {
+  claim if succeeds and (old self).is_valid() { @is_valid() }
+
+  spec before = self
   @versions.withdraw(version, withdrawal)
+  prove if before.is_valid() { @is_valid() } by { ancestry_is_kept(before, self) }
 }
 
 // Replaces a master, or edits a copy.
@@ -240,11 +231,19 @@ pub fn Catalog.write(edit self, id: Str, upload: Upload) {
     @versions.source_of(made) == (old self).held(id)
   }
 
+  // It changes no other file's row, doesn't move this one, and makes at most one version.
+  claim @files.differs_only_at(old @files, id)
+    and @files.row(id)?.path == (old @files).row(id)?.path
+  claim @versions.only_adds(old @versions, upload.new_id, id)
+
   // No file gets another parent.
   claim every other: Text {
     @files.row(other)?.parent() == (old @files).row(other)?.parent()
   }
 
+  claim if succeeds and (old self).is_valid() { @is_valid() }
+
+  spec before = self
   file = @get(id)
   link: Link = if file.parent() is some(parent) {
     offered = @version_of(parent)
@@ -258,7 +257,13 @@ pub fn Catalog.write(edit self, id: Str, upload: Upload) {
     :master(@version_for(id, upload))
   }
 
+  spec between = self
   @files.put(id, File { ..file, link })
+  prove if before.is_valid() { @is_valid() } by {
+    if before.origin(id) is some(parent) { held_is_in_line(before, parent) }
+    ancestry_is_kept(before, between)
+    ancestry_is_kept(between, self)
+  }
 }
 
 // Bytes that this file or an ancestor has had before are that same version again. Otherwise anyone
@@ -268,12 +273,21 @@ fn Catalog.version_for(edit self, id: Str, upload: Upload) -> VersionId {
     @versions.row(result)?.sha256() == some(upload.content.sha256)
   }
 
+  claim if succeeds and (old self).is_valid() { @is_valid() and @is_in_line(id, result) }
+  claim identical(@files, old @files) and @versions.only_adds(old @versions, upload.new_id, id)
+
+  spec before = self
   known = @lineage(id).filter_map(file => @versions.with_bytes(file, upload.content.sha256))
   for version in known { @versions.refuse_if_blocked(version) }
   if known.first() is some(nearest) { return nearest }
 
   @check_takes_new_bytes(id)
   @versions.add(upload.new_id, id, @source_of_next(id), upload.content, upload.at)
+  prove if before.is_valid() { @is_valid() } by {
+    held_is_in_line(before, id)
+    ancestry_is_kept(before, self)
+  }
+
   upload.new_id
 }
 
@@ -291,8 +305,18 @@ fn Catalog.source_of_next(self, id: Str) -> VersionId? {
 
 // This file, its parent, and so on up to its master.
 fn Catalog.lineage(self, id: Str) -> List<FileId> {
+  claim every other: Text { result.has(other) == @descends(id, other) }
+  claim @files.row(id) is not none
+
   var ids: List<FileId> = [id], file = @get(id)
+  spec var at: FileId = id
   while file.parent() is some(parent) {
+    invariant @files.row(at) == some(file) and ids.has(at)
+    invariant every other: Text {
+      @descends(id, other) == (ids.has(other) or @descends(at, other))
+    }
+
+    spec at = parent
     ids.push(parent)
     file = @parent_of(file)
   }

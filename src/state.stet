@@ -63,6 +63,11 @@ pub State is saved_state.Stored {
       within_quota,
       message: "Your site has too many files.",
     )
+
+    // The tests that break a rule on purpose skip this. No route may (package.stet).
+    if not tx.skips_proof {
+      proved require if before.catalog.is_valid() { catalog.is_valid() }
+    }
   }
 }
 

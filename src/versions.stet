@@ -82,6 +82,26 @@ pub spec fn Versions.is_withdrawn(self, id: Str) -> Bool {
   @row(id) is some(version) and version.withdrawal is not none
 }
 
+pub spec fn Versions.has_sources(self) -> Bool {
+  every id: Text {
+    if @row(id) is some(version) and version.source is some(source) {
+      @row(source) is some(earlier) and earlier.depth < version.depth
+    }
+  }
+}
+
+// Whether these are the versions of `before`, and at most one more, which was made in this file.
+pub spec fn Versions.only_adds(self, before: Versions, id: Str, made_in: Str) -> Bool {
+  every other: Text {
+    identical(@row(other), before.row(other))
+      or (other == id
+        and before.row(other) is none
+        and @row(other) is some(added)
+        and added.made_in == made_in
+        and added.withdrawal is none)
+  }
+}
+
 pub fn Versions.has(self, id: Str) -> Bool { @rows.has(id) }
 
 // For an id that came from a client.
@@ -94,7 +114,9 @@ pub fn Versions.get(self, id: Str) -> Version {
 }
 
 pub fn Versions.with_bytes(self, made_in: Str, sha256: Str) -> VersionId? {
-  claim if result is some(id) { @row(id)?.sha256() == some(sha256) }
+  claim if result is some(id) {
+    @row(id) is some(found) and found.made_in == made_in and found.sha256() == sha256
+  }
 
   @rows.find(it => it.bytes, (made_in, sha256))?.0
 }
@@ -126,9 +148,7 @@ pub fn Versions.add(
 ) {
   claim if succeeds { @source_of(id) == source and not @is_withdrawn(id) }
   claim if succeeds { @row(id) is some(added) and added.sha256() == content.sha256 }
-  claim every other: Text {
-    if (old self).row(other) is not none { identical(@row(other), (old self).row(other)) }
-  }
+  claim @only_adds(old self, id, made_in)
 
   @refuse_if_full(made_in)
   depth = if source is some(earlier) { @get(earlier).depth + 1 } else { 0 }
@@ -136,8 +156,27 @@ pub fn Versions.add(
 }
 
 pub fn Versions.remove_made_in(edit self, file: Str) {
+  claim every id: Text {
+    if (old self).row(id)?.made_in == some(file) {
+      @row(id) is none
+    } else {
+      identical(@row(id), (old self).row(id))
+    }
+  }
+
   // A proof wouldn't know which rows `remove_range_by` takes.
-  for id in @rows.all_with_key(it => it.made_in, file).keys() { @rows.remove(id) }
+  ids = @rows.all_with_key(it => it.made_in, file).keys()
+  for done, id in ids {
+    invariant every other: Text {
+      if ids[..done].has(other) {
+        @row(other) is none
+      } else {
+        identical(@row(other), (old self).row(other))
+      }
+    }
+
+    @rows.remove(id)
+  }
 }
 
 // Withdrawing a version again keeps the first reason.

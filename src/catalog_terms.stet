@@ -1,0 +1,106 @@
+// The terms that claims about a Catalog are written in. None of this runs.
+part of catalog
+
+spec fn Catalog.generation_of(self, id: Str) -> Int { @files.row(id)?.generation else 0 }
+
+// The tests of generations in this file only show that a recursion ends. In a valid catalog,
+// they're always true.
+pub spec fn Catalog.origin(self, id: Str) -> FileId? {
+  parent = try @files.row(id)?.parent()
+  if @generation_of(parent) < @generation_of(id) { parent } else { none }
+}
+
+// Every file counts as descended from itself.
+pub spec fn Catalog.descends(self, id: Str, ancestor: Str) -> Bool {
+  decreases @generation_of(id)
+
+  id == ancestor or (@origin(id) is some(parent) and @descends(parent, ancestor))
+}
+
+spec fn Catalog.held(self, id: Str) -> VersionId? {
+  decreases @generation_of(id)
+
+  // A proof's texts have no limit, and a table's keys do.
+  claim if result is some(version) { version.size <= Size.max_items() }
+
+  file = try @files.row(id)
+  match file.link {
+    :master(version) => version
+    :edited(edited) => edited.version
+    :following(parent) => if @generation_of(parent) < file.generation {
+      @held(parent)
+    } else {
+      none
+    }
+  }
+}
+
+spec fn Catalog.is_flagged(self, id: Str) -> Bool {
+  decreases @generation_of(id)
+
+  file = @files.row(id) else return false
+  match file.link {
+    :master(_) => false
+    :following(parent) => @generation_of(parent) < file.generation and @is_flagged(parent)
+    :edited(edited) => @held(edited.parent) != some(edited.base)
+      or (@generation_of(edited.parent) < file.generation and @is_flagged(edited.parent))
+  }
+}
+
+spec fn Catalog.is_edited(self, id: Str) -> Bool {
+  @files.row(id) is some(file) and file.link is :edited(_)
+}
+
+spec fn Catalog.sha256_of(self, id: Str) -> Text? { @versions.row(try @held(id))?.sha256() }
+
+// Nothing refers to a file or a version that's missing, and a version is only found in the file
+// that it was made in and that file's descendants. state.stet proves that every change keeps this
+// true.
+pub spec fn Catalog.is_valid(self) -> Bool {
+  @has_parents() and @versions.has_sources() and @files_are_in_line() and @versions_are_in_line()
+}
+
+spec fn Catalog.has_parents(self) -> Bool {
+  every id: Text {
+    if @files.row(id) is some(file) and file.parent() is some(parent) {
+      @files.row(parent) is some(above) and above.generation < file.generation
+    }
+  }
+}
+
+// Whether the version was made in this file or an ancestor.
+pub spec fn Catalog.is_in_line(self, id: Str, version: Str) -> Bool {
+  @versions.row(version) is some(stored) and @descends(id, stored.made_in)
+}
+
+spec fn Catalog.files_are_in_line(self) -> Bool {
+  every id: Text {
+    if @files.row(id) is some(file) {
+      match file.link {
+        :master(version) => @is_in_line(id, version)
+        :following(_) => true
+        :edited(edited) => @is_in_line(id, edited.version) and @is_in_line(id, edited.base)
+      }
+    }
+  }
+}
+
+spec fn Catalog.versions_are_in_line(self) -> Bool {
+  every id: Text {
+    if @versions.row(id) is some(version) {
+      @files.row(version.made_in) is not none
+        and (version.source is not some(source) or @is_in_line(version.made_in, source))
+    }
+  }
+}
+
+// Whether each of this catalog's files is in the other too, and came from the same file.
+spec fn Catalog.has_same_origins_in(self, other: Catalog) -> Bool {
+  every id: Text {
+    if @files.row(id) is some(file) {
+      other.files.row(id) is some(same)
+        and same.parent() == file.parent()
+        and same.generation == file.generation
+    }
+  }
+}
