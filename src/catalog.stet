@@ -62,7 +62,11 @@ pub Catalog is store.Tables
 
 pub fn Catalog.new() -> Catalog { Catalog {} }
 
-pub fn Catalog.find(self, path: Str) -> FileId? { @files.find(it => it.path, path)?.0 }
+pub fn Catalog.find(self, path: Str) -> FileId? {
+  claim if result is some(id) { @files.row(id)?.path == some(path) } else { not @is_taken(path) }
+
+  @files.find(it => it.path, path)?.0
+}
 
 pub fn Catalog.get(self, id: Str) -> File {
   @files.get(id) else panic("a file is kept for as long as anything refers to it")
@@ -116,23 +120,42 @@ fn Catalog.refuse_if_taken(self, path: Str) {
 pub data Upload { content: attachments.File, new_id: VersionId, at: Moment }
 
 pub fn Catalog.add_master(edit self, id: Str, path: FilePath, upload: Upload) {
-  claim if succeeds and (old self).is_valid() { @is_valid() }
+  claim if succeeds and (old self).is_valid() { @is_valid() and @only_changes(old self, id) }
+  claim if (old self).is_valid() and (old @files).row(id) is none {
+    fails == (old self).is_taken(path)
+  }
+
+  // It has the bytes that were uploaded, and no withdrawal of another file's version blocks it.
+  claim if succeeds {
+    @files.row(id) is some(added)
+      and added.path == path
+      and added.link == :master(upload.new_id)
+      and @sha256_of(id) == some(upload.content.sha256)
+      and not @is_blocked(id)
+  }
 
   spec before = self
   @refuse_if_taken(path)
   @versions.add(upload.new_id, id, none, upload.content, upload.at)
   @files.insert(id, File { path, generation: 0, link: :master(upload.new_id) })
-  prove if before.is_valid() { @is_valid() } by { ancestry_is_kept(before, self) }
+  prove if before.is_valid() { @is_valid() and @only_changes(before, id) } by {
+    ancestry_is_kept(before, self)
+    others_dont_matter(before, self)
+  }
 }
 
 pub fn Catalog.add_copy(edit self, id: Str, path: FilePath, parent: Str) {
-  claim if succeeds and (old self).is_valid() { @is_valid() }
-  claim if succeeds {
-    @files.row(id) is some(added) and added.link == :following(parent)
-  }
+  claim if succeeds and (old self).is_valid() { @is_valid() and @only_changes(old self, id) }
+  claim fails
+    == ((old self).is_taken(path)
+      or (old self).is_blocked(parent)
+      or (old self).generation_of(parent) == 100)
 
   claim if succeeds {
-    (old self).held(parent) is some(version) and not @versions.is_blocked(version)
+    @files.row(id) is some(added)
+      and added.path == path
+      and added.link == :following(parent)
+      and @held(id) == @held(parent)
   }
 
   spec before = self
@@ -141,20 +164,30 @@ pub fn Catalog.add_copy(edit self, id: Str, path: FilePath, parent: Str) {
   generation = Generation.of(@get(parent).generation + 1)
     else fail error.conflict("This is too many copies from its master.", code: "too_deep")
   @files.insert(id, File { path, generation, link: :following(parent) })
-  prove if before.is_valid() { @is_valid() } by { ancestry_is_kept(before, self) }
+  prove if before.is_valid() { @is_valid() and @only_changes(before, id) } by {
+    ancestry_is_kept(before, self)
+    others_dont_matter(before, self)
+  }
 }
 
 pub fn Catalog.move(edit self, id: Str, path: FilePath) {
   // Every file keeps its origin, and goes on following or keeps its edit.
   claim every other: Text { @files.row(other)?.link == (old @files).row(other)?.link }
   claim if succeeds { @files.row(id)?.path == some(path) }
-
-  claim if succeeds and (old self).is_valid() { @is_valid() }
+  claim fails == (old self).is_taken(path)
+  claim if succeeds and (old self).is_valid() {
+    @is_valid() and @only_changes(old self, id) and @is_as_before(old self, id)
+  }
 
   spec before = self
   @refuse_if_taken(path)
   @files.put(id, File { ..@get(id), path })
-  prove if before.is_valid() { @is_valid() } by { ancestry_is_kept(before, self) }
+  prove if before.is_valid() {
+    @is_valid() and @only_changes(before, id) and @is_as_before(before, id)
+  } by {
+    ancestry_is_kept(before, self)
+    others_dont_matter(before, self)
+  }
 }
 
 // Only a file's descendants can share its versions, so those go with it.
@@ -166,7 +199,13 @@ pub fn Catalog.remove(edit self, id: Str) {
     }
   }
 
-  claim if succeeds and (old self).is_valid() { @is_valid() }
+  claim fails == (old self).has_copies(id)
+  claim if succeeds and (old self).is_valid() { @is_valid() and @only_changes(old self, id) }
+
+  // Its own versions go, and no others.
+  claim if succeeds {
+    @files.row(id) is none and @versions.only_loses(old @versions, id)
+  }
 
   spec before = self
   if @files.count_by(it => it.parent, id) > 0 {
@@ -175,21 +214,36 @@ pub fn Catalog.remove(edit self, id: Str) {
 
   @files.remove(id)
   @versions.remove_made_in(id)
-  prove if before.is_valid() { @is_valid() } by {
+  prove if before.is_valid() { @is_valid() and @only_changes(before, id) } by {
     prove every other: Text { before.descends(other, id) == (other == id) } by {
       leaf_has_no_descendants(before, id, other)
     }
 
     ancestry_is_kept(self, before)
+    others_dont_matter(self, before)
   }
 }
 
 pub fn Catalog.withdraw(edit self, version: Str, withdrawal: Withdrawal) {
   claim if succeeds and (old self).is_valid() { @is_valid() }
+  claim succeeds == ((old @versions).row(version) is not none)
+  claim identical(@files, old @files)
+
+  // It blocks every file that's descended from the version, and no other.
+  claim if succeeds and (old self).is_valid() {
+    every id: Text {
+      @is_blocked(id) == ((old self).is_blocked(id) or (old self).is_made_from(id, version))
+    }
+  }
 
   spec before = self
   @versions.withdraw(version, withdrawal)
   prove if before.is_valid() { @is_valid() } by { ancestry_is_kept(before, self) }
+  prove every id: Text {
+    if before.is_valid() and before.files.row(id) is not none { @held(id) == before.held(id) }
+  } by {
+    links_decide(before, self, id)
+  }
 }
 
 // Replaces a master, or edits a copy.

@@ -53,6 +53,38 @@ spec fn Catalog.is_edited(self, id: Str) -> Bool {
 
 spec fn Catalog.sha256_of(self, id: Str) -> Text? { @versions.row(try @held(id))?.sha256() }
 
+pub spec fn Catalog.is_blocked(self, id: Str) -> Bool {
+  @held(id) is some(version) and @versions.is_blocked(version)
+}
+
+// Whether the file has this version, or one that's descended from it.
+pub spec fn Catalog.is_made_from(self, id: Str, version: Str) -> Bool {
+  @held(id) is some(held) and @versions.descends(held, version)
+}
+
+spec fn Catalog.is_taken(self, path: Str) -> Bool {
+  any id: Text { @files.row(id) is some(file) and file.path == path }
+}
+
+pub spec fn Catalog.has_copies(self, id: Str) -> Bool {
+  any other: Text { @files.row(other)?.parent() == some(id) }
+}
+
+// Whether the file has the same origin, edit, version, bytes, flag and block as it had.
+pub spec fn Catalog.is_as_before(self, before: Catalog, id: Str) -> Bool {
+  @files.row(id)?.link == before.files.row(id)?.link
+    and @held(id) == before.held(id)
+    and @sha256_of(id) == before.sha256_of(id)
+    and @is_flagged(id) == before.is_flagged(id)
+    and @is_blocked(id) == before.is_blocked(id)
+}
+
+// Whether every other file is as it was, and where it was.
+spec fn Catalog.only_changes(self, before: Catalog, id: Str) -> Bool {
+  @files.differs_only_at(before.files, id)
+    and every other: Text { other == id or @is_as_before(before, other) }
+}
+
 // Nothing refers to a file or a version that's missing, and a version is only found in the file
 // that it was made in and that file's descendants. state.stet proves that every change keeps this
 // true.
@@ -90,17 +122,6 @@ spec fn Catalog.versions_are_in_line(self) -> Bool {
     if @versions.row(id) is some(version) {
       @files.row(version.made_in) is not none
         and (version.source is not some(source) or @is_in_line(version.made_in, source))
-    }
-  }
-}
-
-// Whether each of this catalog's files is in the other too, and came from the same file.
-spec fn Catalog.has_same_origins_in(self, other: Catalog) -> Bool {
-  every id: Text {
-    if @files.row(id) is some(file) {
-      other.files.row(id) is some(same)
-        and same.parent() == file.parent()
-        and same.generation == file.generation
     }
   }
 }

@@ -2,6 +2,8 @@
 //
 // A withdrawal marks just one version. Whether another is blocked is worked out when someone asks,
 // so a withdrawal takes effect everywhere at once, however far the version has spread.
+part proofs/versions
+
 import error
 import server/attachments
 import server/store
@@ -90,6 +92,13 @@ pub spec fn Versions.has_sources(self) -> Bool {
   }
 }
 
+// Whether each of these versions is in `others` too, unchanged.
+pub spec fn Versions.are_all_in(self, others: Versions) -> Bool {
+  every id: Text {
+    if @row(id) is not none { identical(others.row(id), @row(id)) }
+  }
+}
+
 // Whether these are the versions of `before`, and at most one more, which was made in this file.
 pub spec fn Versions.only_adds(self, before: Versions, id: Str, made_in: Str) -> Bool {
   every other: Text {
@@ -99,6 +108,17 @@ pub spec fn Versions.only_adds(self, before: Versions, id: Str, made_in: Str) ->
         and @row(other) is some(added)
         and added.made_in == made_in
         and added.withdrawal is none)
+  }
+}
+
+// Whether these are the versions of `before`, without those that were made in this file.
+pub spec fn Versions.only_loses(self, before: Versions, made_in: Str) -> Bool {
+  every id: Text {
+    if before.row(id)?.made_in == some(made_in) {
+      @row(id) is none
+    } else {
+      identical(@row(id), before.row(id))
+    }
   }
 }
 
@@ -132,7 +152,13 @@ pub fn Versions.page_made_in(self, file: Str, cursor: Str, limit: Int) -> store.
     .reversed().page<VersionId>(cursor, limit, (id, _) => id)
 }
 
+pub spec fn Versions.count_made_in(self, file: Str) -> Int {
+  @rows.rows_with(it => it.made_in, file).size()
+}
+
 pub fn Versions.refuse_if_full(self, made_in: Str) {
+  claim fails == (@count_made_in(made_in) >= 10_000)
+
   if @rows.count_by(it => it.made_in, made_in) >= max_versions_per_file {
     fail error.conflict("This file has too many versions.", code: "too_many_versions")
   }
@@ -149,6 +175,7 @@ pub fn Versions.add(
   claim if succeeds { @source_of(id) == source and not @is_withdrawn(id) }
   claim if succeeds { @row(id) is some(added) and added.sha256() == content.sha256 }
   claim @only_adds(old self, id, made_in)
+  claim fails == ((old self).count_made_in(made_in) >= 10_000)
 
   @refuse_if_full(made_in)
   depth = if source is some(earlier) { @get(earlier).depth + 1 } else { 0 }
@@ -156,13 +183,7 @@ pub fn Versions.add(
 }
 
 pub fn Versions.remove_made_in(edit self, file: Str) {
-  claim every id: Text {
-    if (old self).row(id)?.made_in == some(file) {
-      @row(id) is none
-    } else {
-      identical(@row(id), (old self).row(id))
-    }
-  }
+  claim @only_loses(old self, file)
 
   // A proof wouldn't know which rows `remove_range_by` takes.
   ids = @rows.all_with_key(it => it.made_in, file).keys()
@@ -202,19 +223,6 @@ pub fn Versions.withdraw(edit self, id: Str, withdrawal: Withdrawal) {
   } by {
     withdrawal_spreads(before, self, id, other)
   }
-}
-
-proof fn withdrawal_spreads(before: Versions, after: Versions, withdrawn: Str, id: Str) {
-  require every other: Text { after.source_of(other) == before.source_of(other) }
-  require every other: Text {
-    after.is_withdrawn(other) == (before.is_withdrawn(other) or other == withdrawn)
-  }
-
-  decreases before.depth_of(id)
-
-  claim after.is_blocked(id) == (before.is_blocked(id) or before.descends(id, withdrawn))
-
-  if before.source_of(id) is some(source) { withdrawal_spreads(before, after, withdrawn, source) }
 }
 
 // Returns the nearest withdrawn version among this one and those that it's descended from.

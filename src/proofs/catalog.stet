@@ -3,6 +3,28 @@ part of catalog
 
 pub proof fn new_catalog_is_valid() { claim Catalog {}.is_valid() }
 
+// Whether each of this catalog's files is in the other too, and came from the same file.
+spec fn Catalog.has_same_origins_in(self, other: Catalog) -> Bool {
+  every id: Text {
+    if @files.row(id) is some(file) {
+      other.files.row(id) is some(same)
+        and same.parent() == file.parent()
+        and same.generation == file.generation
+    }
+  }
+}
+
+// The same, and each also still follows, or has the same version of its own.
+spec fn Catalog.has_same_links_in(self, other: Catalog) -> Bool {
+  every id: Text {
+    if @files.row(id) is some(file) {
+      other.files.row(id) is some(same)
+        and same.link == file.link
+        and same.generation == file.generation
+    }
+  }
+}
+
 proof fn ancestry_is_kept(small: Catalog, large: Catalog) {
   require small.has_parents() and small.has_same_origins_in(large)
 
@@ -43,4 +65,30 @@ proof fn leaf_has_no_descendants(catalog: Catalog, leaf: Str, id: Str) {
   claim catalog.descends(id, leaf) == (id == leaf)
 
   if catalog.origin(id) is some(parent) { leaf_has_no_descendants(catalog, leaf, parent) }
+}
+
+proof fn links_decide(small: Catalog, large: Catalog, id: Str) {
+  require small.has_parents() and small.has_same_links_in(large)
+  require small.files.row(id) is not none
+  decreases small.generation_of(id)
+
+  claim large.held(id) == small.held(id) and large.is_flagged(id) == small.is_flagged(id)
+
+  if small.origin(id) is some(parent) { links_decide(small, large, parent) }
+}
+
+// Further files and versions make no difference to those of a valid catalog.
+proof fn others_dont_matter(small: Catalog, large: Catalog) {
+  require small.is_valid() and small.has_same_links_in(large)
+  require small.versions.are_all_in(large.versions)
+
+  claim every id: Text {
+    if small.files.row(id) is not none { large.is_as_before(small, id) }
+  } by {
+    links_decide(small, large, id)
+    held_is_in_line(small, id)
+    if small.held(id) is some(version) {
+      versions.block_is_kept(small.versions, large.versions, version)
+    }
+  }
 }
