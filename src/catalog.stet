@@ -262,6 +262,11 @@ pub fn Catalog.write(edit self, id: Str, upload: Upload) {
     @sha256_of(id) == some(upload.content.sha256)
   }
 
+  // It's only refused bytes that are blocked, or new ones if it's a blocked copy or has no room.
+  spec sha256 = upload.content.sha256
+  claim fails
+    == (not (old self).parent_has_bytes(id, sha256) and (old self).refuses_bytes(id, sha256))
+
   // Nothing refuses a copy its parent's bytes.
   claim if (old @files).row(id)?.parent() is some(parent)
       and (old self).sha256_of(parent) == some(upload.content.sha256) {
@@ -283,6 +288,27 @@ pub fn Catalog.write(edit self, id: Str, upload: Upload) {
       and @held(id) is some(made)
       and (old @versions).row(made) is none {
     @versions.source_of(made) == (old self).held(id)
+  }
+
+  // A master's new version is descended from nothing, so it corrects a withdrawn one.
+  claim if succeeds
+      and @files.row(id)?.link is some(:master(made))
+      and (old @versions).row(made) is none {
+    @versions.source_of(made) is none
+  }
+
+  // An upload never leaves the file blocked, unless it follows a parent that is.
+  claim if succeeds and (old self).is_valid() and @files.row(id)?.own_version() is not none {
+    not @is_blocked(id)
+  }
+
+  // It makes a version just if none with these bytes was made in this file or an ancestor.
+  claim if succeeds and (old self).is_valid() {
+    if (old self).knows_bytes(id, sha256) {
+      identical(@versions, old @versions)
+    } else {
+      @held(id) == some(upload.new_id) and (old @versions).row(upload.new_id) is none
+    }
   }
 
   // It changes no other file's row, doesn't move this one, and makes at most one version.
@@ -327,25 +353,55 @@ fn Catalog.version_for(edit self, id: Str, upload: Upload) -> VersionId {
     @versions.row(result)?.sha256() == some(upload.content.sha256)
   }
 
-  claim if succeeds and (old self).is_valid() { @is_valid() and @is_in_line(id, result) }
+  claim fails == (old self).refuses_bytes(id, upload.content.sha256)
+  claim if succeeds and (old self).is_valid() {
+    @is_valid() and @is_in_line(id, result) and not @versions.is_blocked(result)
+  }
+
+  claim if succeeds {
+    if (old self).knows_bytes(id, upload.content.sha256) {
+      identical(@versions, old @versions)
+    } else {
+      result == upload.new_id
+        and (old @versions).row(result) is none
+        and @versions.source_of(result)
+          == if @files.row(id)?.parent() is none { none } else { (old self).held(id) }
+    }
+  }
+
   claim identical(@files, old @files) and @versions.only_adds(old @versions, upload.new_id, id)
 
   spec before = self
-  known = @lineage(id).filter_map(file => @versions.with_bytes(file, upload.content.sha256))
+  known = @earlier_uploads(id, upload.content.sha256)
   for version in known { @versions.refuse_if_blocked(version) }
   if known.first() is some(nearest) { return nearest }
 
   @check_takes_new_bytes(id)
   @versions.add(upload.new_id, id, @source_of_next(id), upload.content, upload.at)
-  prove if before.is_valid() { @is_valid() } by {
+  prove if before.is_valid() { @is_valid() and not @versions.is_blocked(upload.new_id) } by {
     held_is_in_line(before, id)
     ancestry_is_kept(before, self)
+    if before.held(id) is some(version) {
+      versions.block_is_kept(before.versions, @versions, version)
+    }
   }
 
   upload.new_id
 }
 
+// The versions with these bytes that were made in this file or an ancestor, nearest first.
+fn Catalog.earlier_uploads(self, id: Str, sha256: Str) -> List<VersionId> {
+  claim @files.row(id) is not none
+  claim every version: Text {
+    result.has(version) == @is_earlier_upload(id, version, sha256)
+  }
+
+  @lineage(id).filter_map(file => @versions.with_bytes(file, sha256))
+}
+
 pub fn Catalog.check_takes_new_bytes(self, id: Str) {
+  claim succeeds == @takes_new_bytes(id)
+
   // An edit of a blocked version would be blocked too, and would keep the copy from getting the
   // correction.
   if @source_of_next(id) is some(source) { @versions.refuse_if_blocked(source) }

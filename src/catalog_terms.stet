@@ -17,7 +17,7 @@ pub spec fn Catalog.descends(self, id: Str, ancestor: Str) -> Bool {
   id == ancestor or (@origin(id) is some(parent) and @descends(parent, ancestor))
 }
 
-spec fn Catalog.held(self, id: Str) -> VersionId? {
+pub spec fn Catalog.held(self, id: Str) -> VersionId? {
   decreases @generation_of(id)
 
   // A proof's texts have no limit, and a table's keys do.
@@ -35,7 +35,7 @@ spec fn Catalog.held(self, id: Str) -> VersionId? {
   }
 }
 
-spec fn Catalog.is_flagged(self, id: Str) -> Bool {
+pub spec fn Catalog.is_flagged(self, id: Str) -> Bool {
   decreases @generation_of(id)
 
   file = @files.row(id) else return false
@@ -68,6 +68,32 @@ spec fn Catalog.is_taken(self, path: Str) -> Bool {
 
 pub spec fn Catalog.has_copies(self, id: Str) -> Bool {
   any other: Text { @files.row(other)?.parent() == some(id) }
+}
+
+spec fn Catalog.parent_has_bytes(self, id: Str, sha256: Str) -> Bool {
+  @files.row(id)?.parent() is some(parent) and @sha256_of(parent) == some(sha256)
+}
+
+// Whether the version has these bytes, and was made in this file or an ancestor.
+spec fn Catalog.is_earlier_upload(self, id: Str, version: Str, sha256: Str) -> Bool {
+  @is_in_line(id, version) and @versions.row(version)?.sha256() == some(sha256)
+}
+
+pub spec fn Catalog.knows_bytes(self, id: Str, sha256: Str) -> Bool {
+  any version: Text { @is_earlier_upload(id, version, sha256) }
+}
+
+// Whether the file would refuse these bytes, if they weren't its parent's.
+spec fn Catalog.refuses_bytes(self, id: Str, sha256: Str) -> Bool {
+  if not @knows_bytes(id, sha256) { return not @takes_new_bytes(id) }
+  any version: Text {
+    @is_earlier_upload(id, version, sha256) and @versions.is_blocked(version)
+  }
+}
+
+pub spec fn Catalog.takes_new_bytes(self, id: Str) -> Bool {
+  is_copy = @files.row(id)?.parent() is not none
+  not (is_copy and @is_blocked(id)) and @versions.count_made_in(id) < 10_000
 }
 
 // Whether the file has the same origin, edit, version, bytes, flag and block as it had.

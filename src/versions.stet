@@ -134,8 +134,9 @@ pub fn Versions.get(self, id: Str) -> Version {
 }
 
 pub fn Versions.with_bytes(self, made_in: Str, sha256: Str) -> VersionId? {
-  claim if result is some(id) {
-    @row(id) is some(found) and found.made_in == made_in and found.sha256() == sha256
+  claim every id: Text {
+    (result == some(id))
+      == (@row(id) is some(found) and found.made_in == made_in and found.sha256() == sha256)
   }
 
   @rows.find(it => it.bytes, (made_in, sha256))?.0
