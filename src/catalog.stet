@@ -311,6 +311,25 @@ pub fn Catalog.write(edit self, id: Str, upload: Upload) {
     }
   }
 
+  // A copy that stops following records its parent's version, and further edits keep that.
+  claim if succeeds and @files.row(id)?.link is some(:edited(now)) {
+    if (old @files).row(id)?.link is some(:edited(earlier)) {
+      now.base == earlier.base
+    } else {
+      (old self).held(now.parent) == some(now.base)
+    }
+  }
+
+  // So a copy's own edit never flags it, and doesn't clear its flag.
+  claim if succeeds and (old self).is_valid() and @is_edited(id) {
+    @is_flagged(id) == (old self).is_flagged(id)
+  }
+
+  // Untouched copies follow, edited ones are flagged with their descendants, and no other changes.
+  claim if succeeds and (old self).is_valid() {
+    every other: Text { @is_reached_rightly(old self, id, other) }
+  }
+
   // It changes no other file's row, doesn't move this one, and makes at most one version.
   claim @files.differs_only_at(old @files, id)
     and @files.row(id)?.path == (old @files).row(id)?.path
@@ -343,6 +362,14 @@ pub fn Catalog.write(edit self, id: Str, upload: Upload) {
     if before.origin(id) is some(parent) { held_is_in_line(before, parent) }
     ancestry_is_kept(before, between)
     ancestry_is_kept(between, self)
+  }
+
+  prove every other: Text {
+    if before.is_valid() and before.files.row(other) is not none {
+      @is_reached_rightly(before, id, other)
+    }
+  } by {
+    write_spreads(before, self, id, other)
   }
 }
 

@@ -14,7 +14,18 @@ pub spec fn Catalog.origin(self, id: Str) -> FileId? {
 pub spec fn Catalog.descends(self, id: Str, ancestor: Str) -> Bool {
   decreases @generation_of(id)
 
+  claim if result and id != ancestor { @generation_of(ancestor) < @generation_of(id) }
+
   id == ancestor or (@origin(id) is some(parent) and @descends(parent, ancestor))
+}
+
+// Whether the file is `leader`, or was copied from it with no edited copy on the way.
+pub spec fn Catalog.follows(self, id: Str, leader: Str) -> Bool {
+  decreases @generation_of(id)
+
+  claim if result { @descends(id, leader) }
+
+  id == leader or (not @is_edited(id) and @origin(id) is some(parent) and @follows(parent, leader))
 }
 
 pub spec fn Catalog.held(self, id: Str) -> VersionId? {
@@ -103,6 +114,23 @@ pub spec fn Catalog.is_as_before(self, before: Catalog, id: Str) -> Bool {
     and @sha256_of(id) == before.sha256_of(id)
     and @is_flagged(id) == before.is_flagged(id)
     and @is_blocked(id) == before.is_blocked(id)
+}
+
+// Whether `other` is as it should be, after the file `id` has been written to.
+pub spec fn Catalog.is_reached_rightly(self, before: Catalog, id: Str, other: Str) -> Bool {
+  if not before.descends(other, id) { return @is_as_before(before, other) }
+  if before.follows(other, id) {
+    return @held(other) == @held(id) and @is_flagged(other) == @is_flagged(id)
+  }
+
+  // It's an edited copy, or is descended from one. A write of an earlier version may clear its
+  // flag.
+  is_new_version = @held(id) is some(version) and before.versions.row(version) is none
+  is_first_miss = @held(id) != before.held(id) and not before.is_flagged(other)
+  @held(other) == before.held(other)
+    and @sha256_of(other) == before.sha256_of(other)
+    and @is_blocked(other) == before.is_blocked(other)
+    and if is_new_version or is_first_miss { @is_flagged(other) }
 }
 
 // Whether every other file is as it was, and where it was.

@@ -92,3 +92,26 @@ proof fn others_dont_matter(small: Catalog, large: Catalog) {
     }
   }
 }
+
+spec fn Catalog.is_write_to(self, before: Catalog, id: Str) -> Bool {
+  before.is_valid()
+    and before.files.row(id) is not none
+    and @files.differs_only_at(before.files, id)
+    and before.has_same_origins_in(self)
+    and before.versions.are_all_in(@versions)
+}
+
+proof fn write_spreads(before: Catalog, after: Catalog, id: Str, other: Str) {
+  require after.is_write_to(before, id) and before.files.row(other) is not none
+  decreases before.generation_of(other)
+
+  claim after.is_reached_rightly(before, id, other)
+  claim if before.follows(other, id) { before.held(other) == before.held(id) }
+
+  held_is_in_line(before, other)
+  if before.held(other) is some(version) {
+    versions.block_is_kept(before.versions, after.versions, version)
+  }
+
+  if before.origin(other) is some(parent) { write_spreads(before, after, id, parent) }
+}
