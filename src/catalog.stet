@@ -73,6 +73,14 @@ pub fn Catalog.get(self, id: Str) -> File {
 }
 
 pub fn Catalog.copies_of(self, id: Str) -> List<(FileId, File)> {
+  claim every (child, file) in result {
+    @files.row(child) == some(file) and file.parent() == some(id)
+  }
+
+  claim every child: Text {
+    if @files.row(child)?.parent() == some(id) { result.any(row => row.0 == child) }
+  }
+
   @files.all_with_key(it => it.parent, id).to_list()
 }
 

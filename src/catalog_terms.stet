@@ -1,7 +1,7 @@
 // The terms that claims about a Catalog are written in. None of this runs.
 part of catalog
 
-spec fn Catalog.generation_of(self, id: Str) -> Int { @files.row(id)?.generation else 0 }
+pub spec fn Catalog.generation_of(self, id: Str) -> Int { @files.row(id)?.generation else 0 }
 
 // The tests of generations in this file only show that a recursion ends. In a valid catalog,
 // they're always true.

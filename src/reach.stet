@@ -1,5 +1,7 @@
 // Which files a change would reach.
-import ./catalog { Catalog }
+part proofs/reach
+
+import ./catalog { Catalog, Upload }
 import ./versions { FileId, VersionId, Versions }
 
 // Every descendant of the file is in one of these.
@@ -7,14 +9,38 @@ pub data UpdateReach { follow: List<FileId> = [], flagged: List<FileId> = [] }
 
 // What giving this file new bytes would do. It fails as that upload would.
 pub fn of_update(files: Catalog, id: Str) -> UpdateReach {
+  claim succeeds == files.takes_new_bytes(id)
+  claim if succeeds and files.is_valid() {
+    every other: Text {
+      result.follow.has(other) == (other != id and files.follows(other, id))
+        and result.flagged.has(other)
+          == (files.descends(other, id) and not files.follows(other, id))
+    }
+  }
+
   files.check_takes_new_bytes(id)
   var reach = UpdateReach {}, pending: List<(FileId, Bool)> = [(id, true)]
   while pending.pop() is some((parent, parent_is_updated)) {
-    for (child, file) in files.copies_of(parent) {
+    invariant if files.is_valid() { reach.is_right_so_far(files, id, pending) }
+    invariant every other: Text { reach.covers(files, id, pending, other) }
+
+    copies = files.copies_of(parent)
+    for done, (child, file) in copies {
+      invariant if files.is_valid() { reach.is_right_so_far(files, id, pending) }
+      invariant every other: Text {
+        reach.covers(files, id, pending, other) or copies[done..].any(row => row.0 == other)
+      }
+
       is_updated = parent_is_updated and file.link is :following(_)
       if is_updated { reach.follow.push(child) } else { reach.flagged.push(child) }
       pending.push((child, is_updated))
     }
+  }
+
+  prove every other: Text {
+    if files.descends(other, id) { reach.has(id, other) }
+  } by {
+    lists_descendants(reach, files, id, other)
   }
 
   reach

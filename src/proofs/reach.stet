@@ -1,0 +1,74 @@
+// That each preview shows what its change does, and the lemmas for the claims in reach.stet.
+part of reach
+
+// An upload of new bytes is refused if its preview is. Otherwise those who get the bytes are just
+// the followers that it lists, the others that it lists are flagged, and no other file changes.
+pub fn update_is_as_previewed(before: Catalog, id: Str, upload: Upload) -> ProofOnly<Bool> {
+  proved require before.is_valid() and not before.knows_bytes(id, upload.content.sha256)
+  claim result
+
+  written = after_write(copy before, id, upload)
+  preview = of_update(before, id) catch _ { return proof_only(written is none) }
+  after = written else return proof_only(false)
+  proof_only(
+    every other: Text {
+      if other == id or preview.follow.has(other) {
+        after.held(other) == some(upload.new_id)
+      } else if preview.flagged.has(other) {
+        after.held(other) == before.held(other) and after.is_flagged(other)
+      } else {
+        after.is_as_before(before, other)
+      }
+    }
+  )
+}
+
+// Returns none if the upload is refused.
+inline fn after_write(take catalog: Catalog, id: Str, upload: Upload) -> Catalog? {
+  catalog.write(id, upload) catch _ { return none }
+  catalog
+}
+
+spec fn UpdateReach.has(self, updated: Str, id: Str) -> Bool {
+  id == updated or @follow.has(id) or @flagged.has(id)
+}
+
+spec fn UpdateReach.is_right_so_far(
+  self,
+  files: Catalog,
+  updated: Str,
+  pending: [(FileId, Bool)],
+) -> Bool {
+  (every id in @follow { id != updated and files.follows(id, updated) })
+    and (every id in @flagged {
+      files.descends(id, updated) and not files.follows(id, updated)
+    })
+    and every (id, is_updated) in pending {
+      files.descends(id, updated) and is_updated == files.follows(id, updated)
+    }
+}
+
+// If this file's parent is listed, then so is it, or else that parent is still to be visited.
+spec fn UpdateReach.covers(
+  self,
+  files: Catalog,
+  updated: Str,
+  pending: [(FileId, Bool)],
+  id: Str,
+) -> Bool {
+  if files.origin(id) is some(parent) and @has(updated, parent) {
+    @has(updated, id) or pending.any(it => it.0 == parent)
+  }
+}
+
+proof fn lists_descendants(reach: UpdateReach, files: Catalog, updated: Str, id: Str) {
+  require every other: Text { reach.covers(files, updated, [], other) }
+  require files.descends(id, updated)
+  decreases files.generation_of(id)
+
+  claim reach.has(updated, id)
+
+  if id != updated and files.origin(id) is some(parent) {
+    lists_descendants(reach, files, updated, parent)
+  }
+}
