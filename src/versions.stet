@@ -59,7 +59,7 @@ pub fn Versions.new() -> Versions { Versions {} }
 
 pub spec fn Versions.row(self, id: Str) -> Version? { @rows.row(id) }
 
-spec fn Versions.depth_of(self, id: Str) -> Int { @row(id)?.depth else 0 }
+pub spec fn Versions.depth_of(self, id: Str) -> Int { @row(id)?.depth else 0 }
 
 // The test of depths only shows that the next two end. `blocked_by` panics if it's ever false.
 pub spec fn Versions.source_of(self, id: Str) -> VersionId? {
@@ -143,6 +143,8 @@ pub fn Versions.with_bytes(self, made_in: Str, sha256: Str) -> VersionId? {
 }
 
 pub fn Versions.edits_of(self, id: Str) -> List<VersionId> {
+  claim every other: Text { result.has(other) == (@row(other)?.source == some(id)) }
+
   @rows.all_with_key(it => it.source, id).keys()
 }
 

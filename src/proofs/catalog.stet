@@ -115,3 +115,40 @@ proof fn write_spreads(before: Catalog, after: Catalog, id: Str, other: Str) {
 
   if before.origin(other) is some(parent) { write_spreads(before, after, id, parent) }
 }
+
+// What's made from a version never leaves the descendants of the file that it was made in.
+pub proof fn stays_in_line(catalog: Catalog, id: Str, version: Str) {
+  require catalog.is_valid() and catalog.is_made_from(id, version)
+
+  claim catalog.is_in_line(id, version)
+
+  held_is_in_line(catalog, id)
+  if catalog.held(id) is some(held) { sources_are_in_line(catalog, id, held, version) }
+}
+
+proof fn sources_are_in_line(catalog: Catalog, id: Str, version: Str, ancestor: Str) {
+  require catalog.is_valid() and catalog.is_in_line(id, version)
+  require catalog.versions.descends(version, ancestor)
+  decreases catalog.versions.depth_of(version)
+
+  claim catalog.is_in_line(id, ancestor)
+
+  if version != ancestor
+      and catalog.versions.row(version) is some(edited)
+      and edited.source is some(source)
+      and catalog.versions.row(source) is some(earlier) {
+    descent_is_transitive(catalog, id, edited.made_in, earlier.made_in)
+    sources_are_in_line(catalog, id, source, ancestor)
+  }
+}
+
+proof fn descent_is_transitive(catalog: Catalog, id: Str, middle: Str, top: Str) {
+  require catalog.descends(id, middle) and catalog.descends(middle, top)
+  decreases catalog.generation_of(id)
+
+  claim catalog.descends(id, top)
+
+  if id != middle and catalog.origin(id) is some(parent) {
+    descent_is_transitive(catalog, parent, middle, top)
+  }
+}

@@ -23,6 +23,27 @@ pub fn update_is_as_previewed(before: Catalog, id: Str, upload: Upload) -> Proof
   )
 }
 
+// A withdrawal blocks each file that its preview lists, and no other that wasn't blocked already.
+pub fn withdrawal_is_as_previewed(
+  before: Catalog,
+  version: Str,
+  withdrawal: Withdrawal,
+) -> ProofOnly<Bool> {
+  proved require before.is_valid()
+  claim result
+
+  preview = of_withdrawal(before, version)
+  var after = copy before
+
+  // allow(lost-edit): this is only for the proof.
+  after.withdraw(version, withdrawal) catch _ { return proof_only(false) }
+  proof_only(
+    every id: Text {
+      after.is_blocked(id) == (preview.has(id) or before.is_blocked(id))
+    }
+  )
+}
+
 // Returns none if the upload is refused.
 inline fn after_write(take catalog: Catalog, id: Str, upload: Upload) -> Catalog? {
   catalog.write(id, upload) catch _ { return none }
@@ -70,5 +91,41 @@ proof fn lists_descendants(reach: UpdateReach, files: Catalog, updated: Str, id:
 
   if id != updated and files.origin(id) is some(parent) {
     lists_descendants(reach, files, updated, parent)
+  }
+}
+
+spec fn hold_their_versions(files: Catalog, pending: [(FileId, VersionId)]) -> Bool {
+  every (id, version) in pending { files.held(id) == some(version) }
+}
+
+proof fn descends_through_a_copy(files: Catalog, ancestor: Str, copies: [(FileId, File)], id: Str) {
+  require every child: Text {
+    if files.origin(child) == some(ancestor) { copies.any(it => it.0 == child) }
+  }
+
+  require id != ancestor and files.descends(id, ancestor)
+  decreases files.generation_of(id)
+
+  claim copies.any(it => files.descends(id, it.0))
+
+  if files.origin(id) is some(parent) and parent != ancestor {
+    descends_through_a_copy(files, ancestor, copies, parent)
+  }
+}
+
+proof fn finds_descendants(from: Versions, found: Set<VersionId>, version: Str, id: Str) {
+  require every other: Text {
+    if other == version or (from.source_of(other) is some(source) and found.has(source)) {
+      found.has(other)
+    }
+  }
+
+  require from.descends(id, version)
+  decreases from.depth_of(id)
+
+  claim found.has(id)
+
+  if id != version and from.source_of(id) is some(source) {
+    finds_descendants(from, found, version, source)
   }
 }
