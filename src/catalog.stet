@@ -8,7 +8,7 @@ import error
 import server/attachments
 import server/store
 import ./paths { FilePath, site_of }
-import ./versions { FileId, VersionId, Versions, Withdrawal }
+import ./versions { FileId, VersionId, Versions, Withdrawal, broken_reference }
 
 // A copy names its parent by id, which stays the same when either of them moves.
 pub type Link = master(VersionId) | following(FileId) | edited(Edit)
@@ -69,7 +69,7 @@ pub fn Catalog.find(self, path: Str) -> FileId? {
 }
 
 pub fn Catalog.get(self, id: Str) -> File {
-  @files.get(id) else panic("a file is kept for as long as anything refers to it")
+  @files.get(id) else broken_reference("a file is kept for as long as anything refers to it")
 }
 
 pub fn Catalog.copies_of(self, id: Str) -> List<(FileId, File)> {
@@ -85,8 +85,11 @@ pub fn Catalog.copies_of(self, id: Str) -> List<(FileId, File)> {
 }
 
 fn Catalog.parent_of(self, file: File) -> File {
-  parent = @get(file.parent() else panic("a master has no parent"))
-  if parent.generation >= file.generation { panic("a copy is a generation after its parent") }
+  parent = @get(file.parent() else broken_reference("a master has no parent"))
+  if parent.generation >= file.generation {
+    broken_reference("a copy is a generation after its parent")
+  }
+
   parent
 }
 
@@ -128,6 +131,7 @@ fn Catalog.refuse_if_taken(self, path: Str) {
 pub data Upload { content: attachments.File, new_id: VersionId, at: Moment }
 
 pub fn Catalog.add_master(edit self, id: Str, path: FilePath, upload: Upload) {
+  claim broken_reference never called
   claim if succeeds and (old self).is_valid() { @is_valid() and @only_changes(old self, id) }
   claim if (old self).is_valid() and (old @files).row(id) is none {
     fails == (old self).is_taken(path)
@@ -153,6 +157,7 @@ pub fn Catalog.add_master(edit self, id: Str, path: FilePath, upload: Upload) {
 }
 
 pub fn Catalog.add_copy(edit self, id: Str, path: FilePath, parent: Str) {
+  claim if (old self).is_valid() and (old @files).has(parent) { broken_reference never called }
   claim if succeeds and (old self).is_valid() { @is_valid() and @only_changes(old self, id) }
   claim fails
     == ((old self).is_taken(path)
@@ -183,6 +188,7 @@ pub fn Catalog.move(edit self, id: Str, path: FilePath) {
   claim every other: Text { @files.row(other)?.link == (old @files).row(other)?.link }
   claim if succeeds { @files.row(id)?.path == some(path) }
   claim fails == (old self).is_taken(path)
+  claim if (old self).is_valid() and (old @files).has(id) { broken_reference never called }
   claim if succeeds and (old self).is_valid() {
     @is_valid() and @only_changes(old self, id) and @is_as_before(old self, id)
   }
@@ -208,6 +214,7 @@ pub fn Catalog.remove(edit self, id: Str) {
   }
 
   claim fails == (old self).has_copies(id)
+  claim broken_reference never called
   claim if succeeds and (old self).is_valid() { @is_valid() and @only_changes(old self, id) }
 
   // Its own versions go, and no others.
@@ -236,6 +243,7 @@ pub fn Catalog.withdraw(edit self, version: Str, withdrawal: Withdrawal) {
   claim if succeeds and (old self).is_valid() { @is_valid() }
   claim succeeds == ((old @versions).row(version) is not none)
   claim identical(@files, old @files)
+  claim broken_reference never called
 
   // It blocks every file that's descended from the version, and no other.
   claim if succeeds and (old self).is_valid() {
@@ -349,6 +357,7 @@ pub fn Catalog.write(edit self, id: Str, upload: Upload) {
   }
 
   claim if succeeds and (old self).is_valid() { @is_valid() }
+  claim if (old self).is_valid() and (old @files).has(id) { broken_reference never called }
 
   spec before = self
   file = @get(id)
@@ -389,6 +398,7 @@ fn Catalog.version_for(edit self, id: Str, upload: Upload) -> VersionId {
   }
 
   claim fails == (old self).refuses_bytes(id, upload.content.sha256)
+  claim if (old self).is_valid() and (old @files).has(id) { broken_reference never called }
   claim if succeeds and (old self).is_valid() {
     @is_valid() and @is_in_line(id, result) and not @versions.is_blocked(result)
   }
@@ -452,6 +462,7 @@ fn Catalog.source_of_next(self, id: Str) -> VersionId? {
 fn Catalog.lineage(self, id: Str) -> List<FileId> {
   claim every other: Text { result.has(other) == @descends(id, other) }
   claim @files.row(id) is not none
+  claim if @is_valid() and @files.has(id) { broken_reference never called }
 
   var ids: List<FileId> = [id], file = @get(id)
   spec var at: FileId = id

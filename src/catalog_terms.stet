@@ -58,11 +58,11 @@ pub spec fn Catalog.is_flagged(self, id: Str) -> Bool {
   }
 }
 
-spec fn Catalog.is_edited(self, id: Str) -> Bool {
+pub spec fn Catalog.is_edited(self, id: Str) -> Bool {
   @files.row(id) is some(file) and file.link is :edited(_)
 }
 
-spec fn Catalog.sha256_of(self, id: Str) -> Text? { @versions.row(try @held(id))?.sha256() }
+pub spec fn Catalog.sha256_of(self, id: Str) -> Text? { @versions.row(try @held(id))?.sha256() }
 
 pub spec fn Catalog.is_blocked(self, id: Str) -> Bool {
   @held(id) is some(version) and @versions.is_blocked(version)

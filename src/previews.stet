@@ -6,7 +6,7 @@ import server/verbs { Verbs }
 import ./catalog { Catalog }
 import ./reach
 import ./state { database }
-import ./versions { FileId }
+import ./versions { FileId, broken_reference }
 
 pub fn add_routes(edit router: http.Router<Text>) {
   router.read("GET /preview/update/*", update)
@@ -37,6 +37,9 @@ fn withdrawal(_: SignedIn<Text>, request: Request, id: Str) -> WithdrawalPreview
 }
 
 fn sorted_paths(files: Catalog, ids: [FileId]) -> List<Text> {
+  claim is_permutation(result, ids.map(id => files.files.row(id)?.path else ""))
+  claim if ids.all(id => files.files.has(id)) { broken_reference never called }
+
   var paths: List<Text> = ids.map(id => files.get(id).path)
   paths.sort()
   paths

@@ -2,7 +2,7 @@
 part proofs/reach
 
 import ./catalog { Catalog, File, Upload }
-import ./versions { FileId, VersionId, Versions, Withdrawal }
+import ./versions { FileId, VersionId, Versions, Withdrawal, broken_reference }
 
 // Every descendant of the file is in one of these.
 pub data UpdateReach { follow: List<FileId> = [], flagged: List<FileId> = [] }
@@ -10,6 +10,7 @@ pub data UpdateReach { follow: List<FileId> = [], flagged: List<FileId> = [] }
 // What giving this file new bytes would do. It fails as that upload would.
 pub fn of_update(files: Catalog, id: Str) -> UpdateReach {
   claim succeeds == files.takes_new_bytes(id)
+  claim if files.is_valid() and files.files.has(id) { broken_reference never called }
   claim if succeeds and files.is_valid() {
     every other: Text {
       result.follow.has(other) == (other != id and files.follows(other, id))
@@ -49,6 +50,7 @@ pub fn of_update(files: Catalog, id: Str) -> UpdateReach {
 // The files that withdrawing this version would block, or does block. A version never spreads
 // beyond the file that it was made in and that file's descendants.
 pub fn of_withdrawal(files: Catalog, version: Str) -> List<FileId> {
+  claim if files.is_valid() and files.versions.has(version) { broken_reference never called }
   claim if files.is_valid() {
     every id: Text { result.has(id) == files.is_made_from(id, version) }
   }

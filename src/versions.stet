@@ -14,6 +14,10 @@ pub type VersionId = Text
 // A file's versions are deleted in one change, and finding a withdrawal can take a step for each.
 const max_versions_per_file = 10_000
 
+// Stored data that's valid never leads here. Use it in place of `panic`, so that the claims which
+// say so cover the new call too.
+pub fn broken_reference(expected: Literal) -> never { panic(expected) }
+
 pub data Withdrawal { reason: Text, at: Moment }
 
 pub type Version {
@@ -130,7 +134,7 @@ pub fn Versions.check_exists(self, id: Str) {
 }
 
 pub fn Versions.get(self, id: Str) -> Version {
-  @rows.get(id) else panic("a version is kept for as long as anything refers to it")
+  @rows.get(id) else broken_reference("a version is kept for as long as anything refers to it")
 }
 
 pub fn Versions.with_bytes(self, made_in: Str, sha256: Str) -> VersionId? {
@@ -238,7 +242,7 @@ pub fn Versions.blocked_by(self, id: Str) -> VersionId? {
 
     source_id = try version.source
     source = @get(source_id)
-    if source.depth >= version.depth { panic("a version is deeper than its source") }
+    if source.depth >= version.depth { broken_reference("a version is deeper than its source") }
     at = source_id
     version = source
   }

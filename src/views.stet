@@ -32,6 +32,18 @@ fn blocked_by(from: Catalog, version_id: Str) -> WithdrawalView? {
 }
 
 pub fn file(from: Catalog, id: Str) -> FileView {
+  claim from.held(id) == some(result.version) and from.sha256_of(id) == some(result.sha256)
+  claim (result.flagged_by is not none) == from.is_flagged(id)
+  claim (result.blocked_by is not none) == from.is_blocked(id)
+  claim (result.status is :edited) == from.is_edited(id)
+  claim (result.status is :master) == (result.copied_from is none)
+
+  // It names the parent by the path that that has now.
+  claim result.copied_from?.id == from.files.row(id)?.parent()
+  claim if result.copied_from is some(parent) {
+    from.files.row(parent.id)?.path == some(parent.path)
+  }
+
   stored = from.get(id)
   version_id = from.version_of(id)
   held = from.versions.get(version_id)
