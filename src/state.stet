@@ -24,6 +24,11 @@ pub const store_options: saved_state.Options = saved_state.Options {
 pub const head_office_role = 1
 
 pub fn State.is_own_path(self, account_id: Str, path: Str) -> Bool {
+  // The rules and the routes both call this, so only this claim would notice a mistake in it.
+  claim if result {
+    @sites.row(account_id) is some(site) and (path == site or path.starts_with("{site}/"))
+  }
+
   @sites.get(account_id) is some(site) and site == site_of(path)
 }
 
