@@ -1,5 +1,5 @@
-// Runs the built server with the largest file, the most generations and a large chain of shops, and
-// kills it to see that they're really on the disk.
+// Runs the built server with the largest file, the most generations and versions, and a large chain
+// of shops, and kills it to see that they're really on the disk.
 import exec
 import json { Json }
 import settings
@@ -15,6 +15,7 @@ data WithdrawalPreview is Json { blocked: List<Text> }
 
 const largest_file = 100 << 20
 const generations = 100
+const most_versions = 10_000
 const shops = 5000
 
 const admin = Login { name: "admin", password: "a long password" }
@@ -47,6 +48,19 @@ fn make_copy(api: web.Client, from: Str, to: Str) {
   _ = api.post_json<Stored>("/copy", json.encode(paths))
 }
 
+// A file's versions are all deleted in one change, which has to fit in that change's time.
+fn fill_and_delete(api: web.Client) {
+  _ = tasks.map_index(
+    20,
+    batch => for n in 0..most_versions / 20 { _ = upload(api, "busy", "{batch} {n}") },
+  )
+  if api.send("/preview/update/head-office/busy", web.Request {}).status() != 409 {
+    panic("a file has room for too many versions")
+  }
+
+  _ = api.request("/files/head-office/busy", web.Request { method: "DELETE" })
+}
+
 fn main() {
   url = settings.url("URL") else panic("URL isn't set")
   var api = web.Client { site: web.site(url), timeout: 120s }, server = start()
@@ -65,6 +79,7 @@ fn main() {
     panic("the preview of the update is wrong")
   }
 
+  fill_and_delete(api)
   poster = List.filled_by(largest_file, at => u8(at % 251))
   _ = upload(api, "card-0", poster)
   _ = api.post_json<json.RawJson>("/versions/{first}/withdraw", `{"reason":"nuts"}`)
