@@ -139,9 +139,8 @@ pub fn Catalog.add_master(edit self, id: Str, path: FilePath, upload: Upload) {
 
   // It has the bytes that were uploaded, and no withdrawal of another file's version blocks it.
   claim if succeeds {
-    @files.row(id) is some(added)
-      and added.path == path
-      and added.link == :master(upload.new_id)
+    (old @files).row(id) is none
+      and @files.row(id) == some(File { path, generation: 0, link: :master(upload.new_id) })
       and @sha256_of(id) == some(upload.content.sha256)
       and not @is_blocked(id)
   }
@@ -165,8 +164,10 @@ pub fn Catalog.add_copy(edit self, id: Str, path: FilePath, parent: Str) {
       or (old self).generation_of(parent) == 100)
 
   claim if succeeds {
-    @files.row(id) is some(added)
+    (old @files).row(id) is none
+      and @files.row(id) is some(added)
       and added.path == path
+      and added.generation == @generation_of(parent) + 1
       and added.link == :following(parent)
       and @held(id) == @held(parent)
   }
