@@ -303,6 +303,23 @@ test "uploading a saved download doesn't get round a withdrawal, before it or af
   })
 }
 
+test "a saved download doesn't get round a withdrawal if head office adopted a region's bytes" {
+  with_server(() => {
+    Bakery { head, north, shop } = open_bakery()
+    edited = upload(north, "north/rye", "ours").text_at("version")
+    adopted = upload(head, "head-office/rye", "ours").text_at("version")
+    _ = upload(north, "north/rye", "ours")
+    _ = upload(head, "head-office/rye", "v3")
+
+    // The shop has had both versions, and may have saved either.
+    expect upload(shop, "shop/rye", "ours").status() == 200
+    unsafe = each(edited, adopted)
+    expect head.get("/preview/withdrawal/{unsafe}").body == `{"blocked":["shop/rye"]}`
+    _ = withdraw(head, unsafe)
+    expect cards(head) == "v3 v3 blocked"
+  })
+}
+
 test "If-Match refuses an edit of a download that has since been updated" {
   with_server(() => {
     Bakery { head, shop, .. } = open_bakery()
