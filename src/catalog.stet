@@ -307,6 +307,17 @@ pub fn Catalog.write(edit self, id: Str, upload: Upload) {
     @versions.source_of(made) == (old self).held(id)
   }
 
+  // Changing a file to a saved download never gets round a later withdrawal, whichever version
+  // with those bytes it was a download of.
+  claim if succeeds
+      and (old self).is_valid()
+      and @files.row(id)?.own_version() is not none
+      and (old self).sha256_of(id) != some(sha256) {
+    every saved: Text {
+      if (old self).is_earlier_upload(id, saved, sha256) { @is_made_from(id, saved) }
+    }
+  }
+
   // A master's new version is descended from nothing, so it corrects a withdrawn one.
   claim if succeeds
       and @files.row(id)?.link is some(:master(made))
