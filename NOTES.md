@@ -36,6 +36,9 @@ SPEC.md leaves these open. Each has the answer that the service gives today.
 ## Other rules
 - Uploading bytes that were made before in the same file or an ancestor brings back that version. So
   saving a master unchanged flags nothing, and rolling it back clears the flags that it caused.
+- If those bytes may be any of several versions, as when head office adopted a region's edit, the
+  upload makes a new one that `repeats` them, and is descended from them all. It counts toward the
+  file's and the site's limits.
 - A blocked copy can't be edited further. It can go back to its parent's bytes, or to an earlier
   version that isn't blocked. A blocked master can be replaced.
 - A copy can always go back to its parent's bytes, even if they're blocked. It's then blocked too.

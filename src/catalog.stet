@@ -8,7 +8,7 @@ import error
 import server/attachments
 import server/store
 import ./paths { FilePath, site_of }
-import ./versions { FileId, VersionId, Versions, Withdrawal, broken_reference }
+import ./versions { FileId, Version, VersionId, Versions, Withdrawal, broken_reference }
 
 // A copy names its parent by id, which stays the same when either of them moves.
 pub type Link = master(VersionId) | following(FileId) | edited(Edit)
@@ -147,7 +147,7 @@ pub fn Catalog.add_master(edit self, id: Str, path: FilePath, upload: Upload) {
 
   spec before = self
   @refuse_if_taken(path)
-  @versions.add(upload.new_id, id, none, upload.content, upload.at)
+  @versions.add(upload.new_id, id, none, [], upload.content, upload.at)
   @files.insert(id, File { path, generation: 0, link: :master(upload.new_id) })
   prove if before.is_valid() { @is_valid() and @only_changes(before, id) } by {
     ancestry_is_kept(before, self)
@@ -281,8 +281,9 @@ pub fn Catalog.write(edit self, id: Str, upload: Upload) {
 
   // It's only refused bytes that are blocked, or new ones if it's a blocked copy or has no room.
   spec sha256 = upload.content.sha256
-  claim fails
-    == (not (old self).parent_has_bytes(id, sha256) and (old self).refuses_bytes(id, sha256))
+  claim if (old self).is_valid() {
+    fails == (not (old self).parent_has_bytes(id, sha256) and (old self).refuses_bytes(id, sha256))
+  }
 
   // Nothing refuses a copy its parent's bytes.
   claim if (old @files).row(id)?.parent() is some(parent)
@@ -299,30 +300,19 @@ pub fn Catalog.write(edit self, id: Str, upload: Upload) {
     }
   }
 
-  // A version that's made by editing a copy is descended from the one that the copy had.
-  claim if succeeds
-      and @is_edited(id)
-      and @held(id) is some(made)
-      and (old @versions).row(made) is none {
-    @versions.source_of(made) == (old self).held(id)
+  // A new version has just the sources that it should. A master's new bytes have none, so they
+  // correct a withdrawn version.
+  claim if (old @versions).row(upload.new_id) is none
+      and @versions.row(upload.new_id) is some(made) {
+    (old self).has_right_sources(id, made)
   }
 
-  // Changing a file to a saved download never gets round a later withdrawal, whichever version
+  // Uploading a saved download never gets round a later withdrawal, whichever version
   // with those bytes it was a download of.
-  claim if succeeds
-      and (old self).is_valid()
-      and @files.row(id)?.own_version() is not none
-      and (old self).sha256_of(id) != some(sha256) {
+  claim if succeeds and (old self).is_valid() and @files.row(id)?.own_version() is not none {
     every saved: Text {
       if (old self).is_earlier_upload(id, saved, sha256) { @is_made_from(id, saved) }
     }
-  }
-
-  // A master's new version is descended from nothing, so it corrects a withdrawn one.
-  claim if succeeds
-      and @files.row(id)?.link is some(:master(made))
-      and (old @versions).row(made) is none {
-    @versions.source_of(made) is none
   }
 
   // An upload never leaves the file blocked, unless it follows a parent that is.
@@ -330,9 +320,9 @@ pub fn Catalog.write(edit self, id: Str, upload: Upload) {
     not @is_blocked(id)
   }
 
-  // It makes a version just if none with these bytes was made in this file or an ancestor.
+  // It makes a version just if these aren't its parent's bytes, and bring back no earlier version.
   claim if succeeds and (old self).is_valid() {
-    if (old self).knows_bytes(id, sha256) {
+    if (old self).parent_has_bytes(id, sha256) or (old self).brings_back_any(id, sha256) {
       identical(@versions, old @versions)
     } else {
       @held(id) == some(upload.new_id) and (old @versions).row(upload.new_id) is none
@@ -403,57 +393,138 @@ pub fn Catalog.write(edit self, id: Str, upload: Upload) {
 }
 
 // Bytes that this file or an ancestor has had before are that same version again. Otherwise anyone
-// who had saved a version could get round its withdrawal by uploading it.
+// who had saved a version could get round its withdrawal by uploading it. If they may be any of
+// several versions, a new one repeats them all.
 fn Catalog.version_for(edit self, id: Str, upload: Upload) -> VersionId {
-  claim if succeeds {
-    @versions.row(result)?.sha256() == some(upload.content.sha256)
-  }
-
-  claim fails == (old self).refuses_bytes(id, upload.content.sha256)
+  spec sha256 = upload.content.sha256
+  claim if succeeds { @versions.row(result)?.sha256() == some(sha256) }
+  claim if (old self).is_valid() { fails == (old self).refuses_bytes(id, sha256) }
   claim if (old self).is_valid() and (old @files).has(id) { broken_reference never called }
   claim if succeeds and (old self).is_valid() {
     @is_valid() and @is_in_line(id, result) and not @versions.is_blocked(result)
   }
 
-  claim if succeeds {
-    if (old self).knows_bytes(id, upload.content.sha256) {
-      identical(@versions, old @versions)
-    } else {
-      result == upload.new_id
-        and (old @versions).row(result) is none
-        and @versions.source_of(result)
-          == if @files.row(id)?.parent() is none { none } else { (old self).held(id) }
+  claim if succeeds and (old self).is_valid() {
+    every saved: Text {
+      if (old self).is_earlier_upload(id, saved, sha256) { @versions.descends(result, saved) }
     }
+  }
+
+  claim if fails or (old self).brings_back_any(id, sha256) {
+    identical(@versions, old @versions)
+  } else {
+    result == upload.new_id
+      and (old @versions).row(result) is none
+      and @versions.row(result) is some(made)
+      and (old self).has_right_sources(id, made)
   }
 
   claim identical(@files, old @files) and @versions.only_adds(old @versions, upload.new_id, id)
 
-  spec before = self
   known = @earlier_uploads(id, upload.content.sha256)
-  for version in known { @versions.refuse_if_blocked(version) }
-  if known.first() is some(nearest) { return nearest }
+  prove if @is_valid() { @held(id) is some(held) and @is_in_line(id, held) } by {
+    held_is_in_line(self, id)
+  }
 
-  @check_takes_new_bytes(id)
-  @versions.add(upload.new_id, id, @source_of_next(id), upload.content, upload.at)
-  prove if before.is_valid() { @is_valid() and not @versions.is_blocked(upload.new_id) } by {
-    held_is_in_line(before, id)
-    ancestry_is_kept(before, self)
-    if before.held(id) is some(version) {
-      versions.block_is_kept(before.versions, @versions, version)
+  if known.is_empty() {
+    @check_takes_new_bytes(id)
+    return @add_version(id, upload, @source_of_next(id), [])
+  }
+
+  prove @is_earlier_upload(id, known[0], sha256) and @knows_bytes(id, sha256)
+  latest = @versions.without_repeated(known)
+  prove every version: Text {
+    latest.has(version) == @is_latest_upload(id, version, sha256)
+  }
+
+  prove if latest.size > 0 { @is_latest_upload(id, latest[0], sha256) }
+  prove if latest.size > 1 { @is_latest_upload(id, latest[1], sha256) }
+  prove @brings_back_any(id, sha256) == (latest.size == 1)
+  for version in latest { @versions.refuse_if_blocked(version) }
+  prove if @is_valid() {
+    every version in known { not @versions.is_blocked(version) }
+  } by {
+    versions.descent_is_transitive(@versions)
+  }
+
+  if latest is [only] { return only }
+  @add_version(id, upload, none, latest)
+}
+
+fn Catalog.add_version(
+  edit self,
+  id: Str,
+  upload: Upload,
+  edit_of: VersionId?,
+  repeats: List<VersionId>,
+) -> VersionId {
+  spec are_sources_fit = (old self).is_valid()
+    and (old @files).row(id) is not none
+    and every source: Text {
+      if edit_of == some(source) or repeats.has(source) {
+        (old self).is_in_line(id, source) and not (old @versions).is_blocked(source)
+      }
     }
+
+  claim fails == ((old @versions).count_made_in(id) >= 10_000)
+  claim identical(@files, old @files) and @versions.only_adds(old @versions, upload.new_id, id)
+  claim if fails {
+    identical(@versions, old @versions)
+  } else {
+    result == upload.new_id
+      and (old @versions).row(result) is none
+      and @versions.row(result) is some(made)
+      and made.sha256() == upload.content.sha256
+      and made.edit_of == edit_of
+      and made.repeats == repeats
+  }
+
+  claim if are_sources_fit { broken_reference never called }
+  claim if succeeds and are_sources_fit {
+    @is_valid() and not @versions.is_blocked(result) and every source in repeats {
+      every ancestor: Text {
+        if (old @versions).descends(source, ancestor) { @versions.descends(result, ancestor) }
+      }
+    }
+  }
+
+  spec before = self
+  @versions.add(upload.new_id, id, edit_of, repeats, upload.content, upload.at)
+  prove if are_sources_fit { @is_valid() } by { ancestry_is_kept(before, self) }
+  prove every source: Text {
+    if are_sources_fit and before.versions.row(source) is not none {
+      @versions.is_blocked(source) == before.versions.is_blocked(source) and every ancestor: Text {
+        @versions.descends(source, ancestor) == before.versions.descends(source, ancestor)
+      }
+    }
+  } by {
+    versions.block_is_kept(before.versions, @versions, source)
   }
 
   upload.new_id
 }
 
-// The versions with these bytes that were made in this file or an ancestor, nearest first.
+// The versions with these bytes that were made in this file or an ancestor.
 fn Catalog.earlier_uploads(self, id: Str, sha256: Str) -> List<VersionId> {
   claim @files.row(id) is not none
   claim every version: Text {
     result.has(version) == @is_earlier_upload(id, version, sha256)
   }
 
-  @lineage(id).filter_map(file => @versions.with_bytes(file, sha256))
+  var known = List<VersionId>()
+  line = @lineage(id)
+  for done, file in line {
+    invariant every version: Text {
+      known.has(version)
+        == (@versions.row(version) is some(stored)
+          and stored.sha256() == sha256
+          and line[..done].has(stored.made_in))
+    }
+
+    known.append(@versions.with_bytes(file, sha256))
+  }
+
+  known
 }
 
 pub fn Catalog.check_takes_new_bytes(self, id: Str) {

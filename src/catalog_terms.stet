@@ -94,9 +94,36 @@ pub spec fn Catalog.knows_bytes(self, id: Str, sha256: Str) -> Bool {
   any version: Text { @is_earlier_upload(id, version, sha256) }
 }
 
+// Whether it's an earlier upload that no other repeats.
+spec fn Catalog.is_latest_upload(self, id: Str, version: Str, sha256: Str) -> Bool {
+  @is_earlier_upload(id, version, sha256) and not any later: Text {
+    @is_earlier_upload(id, later, sha256) and @versions.repeats(later, version)
+  }
+}
+
+// Whether uploading these bytes would give the file this version, if they weren't its parent's.
+spec fn Catalog.brings_back(self, id: Str, version: Str, sha256: Str) -> Bool {
+  @is_latest_upload(id, version, sha256) and every other: Text {
+    if @is_latest_upload(id, other, sha256) { other == version }
+  }
+}
+
+spec fn Catalog.brings_back_any(self, id: Str, sha256: Str) -> Bool {
+  any version: Text { @brings_back(id, version, sha256) }
+}
+
+// Whether `made` has the sources that it should, as the file's next version.
+spec fn Catalog.has_right_sources(self, id: Str, made: Version) -> Bool {
+  is_edit = @files.row(id)?.parent() is not none and not @knows_bytes(id, made.sha256())
+  made.edit_of == (if is_edit { @held(id) } else { none }) and every version: Text {
+    made.repeats.has(version) == @is_latest_upload(id, version, made.sha256())
+  }
+}
+
 // Whether the file would refuse these bytes, if they weren't its parent's.
 spec fn Catalog.refuses_bytes(self, id: Str, sha256: Str) -> Bool {
   if not @knows_bytes(id, sha256) { return not @takes_new_bytes(id) }
+  if not @brings_back_any(id, sha256) and @versions.count_made_in(id) >= 10_000 { return true }
   any version: Text {
     @is_earlier_upload(id, version, sha256) and @versions.is_blocked(version)
   }
@@ -174,8 +201,9 @@ spec fn Catalog.files_are_in_line(self) -> Bool {
 spec fn Catalog.versions_are_in_line(self) -> Bool {
   every id: Text {
     if @versions.row(id) is some(version) {
-      @files.row(version.made_in) is not none
-        and (version.source is not some(source) or @is_in_line(version.made_in, source))
+      @files.row(version.made_in) is not none and every source: Text {
+        if version.has_source(source) { @is_in_line(version.made_in, source) }
+      }
     }
   }
 }

@@ -116,12 +116,13 @@ fn with_descendants(from: Versions, version: Str) -> Set<VersionId> {
     }
 
     invariant every other: Text {
-      if other == version or (from.source_of(other) is some(source) and found.has(source)) {
+      if other == version
+          or (any source: Text { from.comes_from(other, source) and found.has(source) }) {
         found.has(other) or pending.has(other)
       }
     }
 
-    pending.append(from.edits_of(id))
+    pending.append(from.with_source(id))
     found.add(id)
   }
 

@@ -68,11 +68,14 @@ fn Model.write(edit self, id: Str, bytes: Str, new_id: Str) -> Bool {
 
   seen = @family_line(id)
     .flat_map(other => @versions.filter(it => it.made_in == other and it.bytes == bytes))
-  var ancestry: List<Text> = [new_id]
-  if file.parent is not none { ancestry.append(file.version.ancestry) }
-  version = seen.first() else ModelVersion { id: new_id, made_in: id, bytes, ancestry }
-  if @is_blocked(version) or seen.any(it => @is_blocked(it)) { return false }
-  if seen.is_empty() { @versions.push(version) }
+  var sources = copy seen
+  if file.parent is not none and seen.is_empty() { sources.push(file.version) }
+  var ancestry = Set.of(sources.flat_map(it => it.ancestry)).keys()
+  earlier = seen.first_where(it => ancestry.all(source => it.ancestry.has(source)))
+  ancestry.push(new_id)
+  version = earlier else ModelVersion { id: new_id, made_in: id, bytes, ancestry }
+  if @is_blocked(version) { return false }
+  if earlier is none { @versions.push(version) }
   @files[id] = ModelFile { ..file, base: file.base else offered?.id }
   @hand_down(id, version)
   true
@@ -187,6 +190,22 @@ test "they agree on every short history of three generations" {
       for c in choices { check_history([a, b, c]) }
     }
   }
+}
+
+test "a version repeats only the latest of those that have its bytes" {
+  var real = Catalog()
+  real.add_master("master", "site/master", arriving("v1", "v1"))
+  real.add_copy("region", "site/region", "master")
+  real.add_copy("shop", "site/shop", "region")
+  for id in ["shop", "region", "master"] { real.write(id, arriving("oat", "{id}-1")) }
+  real.write("master", arriving("v3", "v3"))
+  real.write("region", arriving("oat", "region-2"))
+  expect real.versions.get("region-2").repeats == ["region-1", "master-1"]
+
+  real.write("region", arriving("v3", "unused"))
+  for new_id in ["shop-2", "unused"] { real.write("shop", arriving("oat", new_id)) }
+  expect real.version_of("shop") == "shop-2"
+  expect real.versions.get("shop-2").repeats == ["shop-1", "region-2"]
 }
 
 test "a file with 10,000 versions refuses new bytes and their preview, but can follow again" {

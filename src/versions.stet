@@ -20,19 +20,31 @@ pub fn broken_reference(expected: Literal) -> never { panic(expected) }
 
 pub data Withdrawal { reason: Text, at: Moment }
 
+// A version's *sources* are the one that it's an edit of, and those that it repeats.
 pub type Version {
   pub readonly made_in: FileId,
   pub readonly made_at: Moment,
-  pub readonly source: VersionId?,  // The version that this is an edit of. A master's have none.
+  pub readonly edit_of: VersionId?,            // A master's have none.
+  pub readonly repeats: List<VersionId> = [],  // Earlier versions that have the same bytes.
   pub readonly withdrawal: Withdrawal? = none,
-  depth: Size,                // How many sources there are above it.
+  depth: Size,                // The longest chain of sources above it.
   content: attachments.File,  // Private, so that `Versions.content` is the only way to it.
 }
 
-pub Version is store.Row
+pub Version is store.Row { edit_of as "source" }
 
 pub fn Version.size(self) -> Int { @content.blob.size }
 pub fn Version.sha256(self) -> Text { @content.sha256 }
+
+pub fn Version.has_source(self, id: Str) -> Bool { @edit_of == some(id) or @repeats.has(id) }
+
+fn Version.sources(self) -> List<VersionId> {
+  claim every id: Text { result.has(id) == @has_source(id) }
+
+  var ids = copy @repeats
+  if @edit_of is some(id) { ids.push(id) }
+  ids
+}
 
 // Whether this is `earlier` itself, apart from a first withdrawal.
 pub fn Version.is_still(self, earlier: Version) -> Bool {
@@ -47,9 +59,21 @@ data VersionIndexes {
 
 VersionIndexes is store.Indexes<VersionId, Version> {
   fn add_keys(edit self, _id: VersionId, version: Version) {
+    claim every file: Text {
+      @made_in.has(file) == ((old @made_in).has(file) or file == version.made_in)
+    }
+
+    claim every key: (Text, Text) {
+      @bytes.has(key) == ((old @bytes).has(key) or key == (version.made_in, version.sha256()))
+    }
+
+    claim every id: Text {
+      @source.has(id) == ((old @source).has(id) or version.has_source(id))
+    }
+
     @made_in.add(version.made_in)
-    @bytes.add_unique((version.made_in, version.sha256()))
-    if version.source is some(source) { @source.add(source) }
+    @bytes.add((version.made_in, version.sha256()))
+    for source in version.sources() { @source.add(source) }
   }
 }
 
@@ -65,23 +89,24 @@ pub spec fn Versions.row(self, id: Str) -> Version? { @rows.row(id) }
 
 pub spec fn Versions.depth_of(self, id: Str) -> Int { @row(id)?.depth else 0 }
 
-// The test of depths only shows that the next two end. `blocked_by` panics if it's ever false.
-pub spec fn Versions.source_of(self, id: Str) -> VersionId? {
-  source = try @row(id)?.source
-  if @depth_of(source) < @depth_of(id) { source } else { none }
+// The test of depths only shows that `descends` ends. In valid data, it's always true.
+pub spec fn Versions.comes_from(self, id: Str, source: Str) -> Bool {
+  @row(id) is some(version) and version.has_source(source) and @depth_of(source) < version.depth
+}
+
+pub spec fn Versions.repeats(self, id: Str, earlier: Str) -> Bool {
+  @row(id) is some(version) and version.repeats.has(earlier)
 }
 
 // Every version counts as descended from itself.
 pub spec fn Versions.descends(self, id: Str, ancestor: Str) -> Bool {
   decreases @depth_of(id)
 
-  id == ancestor or (@source_of(id) is some(source) and @descends(source, ancestor))
+  id == ancestor or any source: Text { @comes_from(id, source) and @descends(source, ancestor) }
 }
 
 pub spec fn Versions.is_blocked(self, id: Str) -> Bool {
-  decreases @depth_of(id)
-
-  @is_withdrawn(id) or (@source_of(id) is some(source) and @is_blocked(source))
+  any ancestor: Text { @descends(id, ancestor) and @is_withdrawn(ancestor) }
 }
 
 pub spec fn Versions.is_withdrawn(self, id: Str) -> Bool {
@@ -90,8 +115,10 @@ pub spec fn Versions.is_withdrawn(self, id: Str) -> Bool {
 
 pub spec fn Versions.has_sources(self) -> Bool {
   every id: Text {
-    if @row(id) is some(version) and version.source is some(source) {
-      @row(source) is some(earlier) and earlier.depth < version.depth
+    every source: Text {
+      if @row(id) is some(version) and version.has_source(source) {
+        @row(source) is some(earlier) and earlier.depth < version.depth
+      }
     }
   }
 }
@@ -137,17 +164,51 @@ pub fn Versions.get(self, id: Str) -> Version {
   @rows.get(id) else broken_reference("a version is kept for as long as anything refers to it")
 }
 
-pub fn Versions.with_bytes(self, made_in: Str, sha256: Str) -> VersionId? {
+pub fn Versions.with_bytes(self, made_in: Str, sha256: Str) -> List<VersionId> {
   claim every id: Text {
-    (result == some(id))
+    result.has(id)
       == (@row(id) is some(found) and found.made_in == made_in and found.sha256() == sha256)
   }
 
-  @rows.find(it => it.bytes, (made_in, sha256))?.0
+  @rows.all_with_key(it => it.bytes, (made_in, sha256)).keys()
 }
 
-pub fn Versions.edits_of(self, id: Str) -> List<VersionId> {
-  claim every other: Text { result.has(other) == (@row(other)?.source == some(id)) }
+// Leaves out each of these versions that another of them repeats.
+pub fn Versions.without_repeated(self, ids: [VersionId]) -> List<VersionId> {
+  claim every id: Text {
+    result.has(id) == (ids.has(id) and not ids.any(later => @repeats(later, id)))
+  }
+
+  claim if @has_sources() {
+    every id in ids { result.any(later => @descends(later, id)) }
+  }
+
+  claim if result.size > 1 { result[0] != result[1] }
+  claim if ids.all(id => @has(id)) { broken_reference never called }
+
+  var repeated = Set<VersionId>()
+  for done, id in ids {
+    invariant every other: Text {
+      repeated.has(other) == ids[..done].any(later => @repeats(later, other))
+    }
+
+    repeated.extend(@get(id).repeats)
+  }
+
+  latest = Set.of(ids).difference(repeated).keys()
+  prove every id in ids {
+    if @has_sources() { latest.any(later => @descends(later, id)) }
+  } by {
+    latest_covers(self, ids, latest, id)
+  }
+
+  latest
+}
+
+pub fn Versions.with_source(self, id: Str) -> List<VersionId> {
+  claim every other: Text {
+    result.has(other) == (@row(other) is some(version) and version.has_source(id))
+  }
 
   @rows.all_with_key(it => it.source, id).keys()
 }
@@ -175,18 +236,35 @@ pub fn Versions.add(
   edit self,
   id: Str,
   made_in: Str,
-  source: VersionId?,
+  edit_of: VersionId?,
+  repeats: List<VersionId>,
   content: attachments.File,
   now: Moment,
 ) {
-  claim if succeeds { @source_of(id) == source and not @is_withdrawn(id) }
-  claim if succeeds { @row(id) is some(added) and added.sha256() == content.sha256 }
+  claim if succeeds {
+    (old self).row(id) is none
+      and @row(id) is some(added)
+      and added.sha256() == content.sha256
+      and added.edit_of == edit_of
+      and added.repeats == repeats
+  }
+
+  claim if (old self).has_sources() { @has_sources() }
   claim @only_adds(old self, id, made_in)
   claim fails == ((old self).count_made_in(made_in) >= 10_000)
 
   @refuse_if_full(made_in)
-  depth = if source is some(earlier) { @get(earlier).depth + 1 } else { 0 }
-  @rows.insert(id, Version { made_in, made_at: now, source, depth, content })
+  var version = Version { made_in, made_at: now, edit_of, repeats, depth: 0, content }
+  sources = version.sources()
+  for done, source in sources {
+    invariant every other in sources[..done] {
+      @row(other) is some(earlier) and earlier.depth < version.depth
+    }
+
+    version.depth = max(version.depth, @get(source).depth + 1)
+  }
+
+  @rows.insert(id, version)
 }
 
 pub fn Versions.remove_made_in(edit self, file: Str) {
@@ -225,29 +303,62 @@ pub fn Versions.withdraw(edit self, id: Str, withdrawal: Withdrawal) {
     @rows.put(id, version)
   }
 
-  prove every other: Text {
-    @is_blocked(other) == (before.is_blocked(other) or before.descends(other, id))
-  } by {
-    withdrawal_spreads(before, self, id, other)
-  }
+  proof descent_is_kept(before, self)
 }
 
-// Returns the nearest withdrawn version among this one and those that it's descended from.
+// Returns a withdrawn version among this one and those that it's descended from. Along a chain of
+// edits, that's the nearest.
 pub fn Versions.blocked_by(self, id: Str) -> VersionId? {
   claim (result is not none) == @is_blocked(id)
+  claim if result is some(withdrawn) { @is_withdrawn(withdrawn) }
+  claim if @has_sources() and @has(id) { broken_reference never called }
 
-  var at: VersionId = id, version = @get(id)
-  while version.withdrawal is none {
-    invariant identical(@row(at), some(version)) and @is_blocked(at) == @is_blocked(id)
+  @find_ancestor(id, (_, version) => version.withdrawal is not none)
+}
 
-    source_id = try version.source
-    source = @get(source_id)
-    if source.depth >= version.depth { broken_reference("a version is deeper than its source") }
-    at = source_id
-    version = source
+inline fn Versions.find_ancestor(self, id: Str, is_wanted: fn(Str, Version) -> Bool) -> VersionId? {
+  proof descent_is_transitive(self)
+  var seen = Set<VersionId>()
+  var pending: List<(VersionId, Int)> = [(id, Int.max_value())]  // Each has a limit on its depth.
+  while pending.pop() is some((at, max_depth)) {
+    invariant every (other, limit) in pending {
+      if @depth_of(other) <= limit { @descends(id, other) }
+    }
+
+    invariant if @has_sources() and @has(id) {
+      every (other, limit) in pending { @has(other) and @depth_of(other) <= limit }
+    }
+
+    invariant every other: Text {
+      if seen.has(other) {
+        @row(other) is some(version) and not is_wanted(other, version)
+      }
+    }
+
+    invariant seen.has(id) or pending.any(it => it.0 == id)
+    invariant every other: Text {
+      every source: Text {
+        if seen.has(other) and @comes_from(other, source) {
+          seen.has(source) or pending.any(it => it.0 == source)
+        }
+      }
+    }
+
+    if seen.has(at) { continue }
+    version = @get(at)
+    if version.depth > max_depth { broken_reference("a version is deeper than its sources") }
+    if is_wanted(at, version) { return at }
+    pending.append(version.sources().map(source => (source, version.depth - 1)))
+    seen.add(at)
   }
 
-  at
+  prove every other: Text {
+    if @descends(id, other) { seen.has(other) }
+  } by {
+    has_ancestors(self, seen, id, other)
+  }
+
+  none
 }
 
 // For the rules in state.stet, which can't see the table.

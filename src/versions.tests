@@ -11,7 +11,7 @@ fn family() -> Versions {
     ("t1", "r1"),
   ]
   for (id, source) in sources {
-    versions.add(id, "file", source, fake_file(id), Moment.epoch())
+    versions.add(id, "file", source, [], fake_file(id), Moment.epoch())
   }
 
   versions
@@ -55,14 +55,18 @@ test "a second withdrawal keeps the first reason, and an unknown version isn't f
 test "a file has at most 10,000 versions, and a withdrawal reaches the last of them" {
   var versions = Versions(), source: VersionId? = none
   for n in 1..=10_000 {
-    versions.add("{n}", "file", source, fake_file("{n}"), Moment.epoch())
+    versions.add("{n}", "file", source, [], fake_file("{n}"), Moment.epoch())
     source = "{n}"
   }
 
-  expect versions.add("more", "file", source, fake_file("more"), Moment.epoch()) fails error.Error {
-    status: 409,
-    ..,
-  }
+  expect versions.add(
+    "more",
+    "file",
+    source,
+    [],
+    fake_file("more"),
+    Moment.epoch(),
+  ) fails error.Error { status: 409, .. }
 
   versions.withdraw("1", because("nuts"))
   expect versions.blocked_by("10000") == "1"

@@ -69,6 +69,7 @@ pub data VersionView {
   made_in: FileRef,
   made_at: Moment,
   edit_of: Text?,
+  repeats: List<Text>,
   blocked_by: WithdrawalView?,
   size: Int,
   sha256: Text,
@@ -82,7 +83,8 @@ pub fn version(from: Catalog, id: Str) -> VersionView {
     id,
     made_in: file_ref(from, stored.made_in),
     made_at: stored.made_at,
-    edit_of: stored.source,
+    edit_of: stored.edit_of,
+    repeats: stored.repeats,
     blocked_by: blocked_by(from, id),
     size: stored.size(),
     sha256: stored.sha256(),

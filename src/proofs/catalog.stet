@@ -133,12 +133,17 @@ proof fn sources_are_in_line(catalog: Catalog, id: Str, version: Str, ancestor: 
 
   claim catalog.is_in_line(id, ancestor)
 
-  if version != ancestor
-      and catalog.versions.row(version) is some(edited)
-      and edited.source is some(source)
-      and catalog.versions.row(source) is some(earlier) {
-    descent_is_transitive(catalog, id, edited.made_in, earlier.made_in)
-    sources_are_in_line(catalog, id, source, ancestor)
+  prove every source: Text {
+    if catalog.versions.comes_from(version, source)
+        and catalog.versions.descends(source, ancestor) {
+      catalog.is_in_line(id, ancestor)
+    }
+  } by {
+    if catalog.versions.row(version) is some(made)
+        and catalog.versions.row(source) is some(earlier) {
+      descent_is_transitive(catalog, id, made.made_in, earlier.made_in)
+      sources_are_in_line(catalog, id, source, ancestor)
+    }
   }
 }
 

@@ -115,7 +115,8 @@ proof fn descends_through_a_copy(files: Catalog, ancestor: Str, copies: [(FileId
 
 proof fn finds_descendants(from: Versions, found: Set<VersionId>, version: Str, id: Str) {
   require every other: Text {
-    if other == version or (from.source_of(other) is some(source) and found.has(source)) {
+    if other == version
+        or (any source: Text { from.comes_from(other, source) and found.has(source) }) {
       found.has(other)
     }
   }
@@ -125,7 +126,9 @@ proof fn finds_descendants(from: Versions, found: Set<VersionId>, version: Str, 
 
   claim found.has(id)
 
-  if id != version and from.source_of(id) is some(source) {
+  prove every source: Text {
+    if from.comes_from(id, source) and from.descends(source, version) { found.has(source) }
+  } by {
     finds_descendants(from, found, version, source)
   }
 }
