@@ -320,6 +320,37 @@ test "a saved download doesn't get round a withdrawal if head office adopted a r
   })
 }
 
+test "a withdrawal finds an update that a region merged, even if it first uploaded that while flagged" {
+  with_server(() => {
+    Bakery { head, north, .. } = open_bakery()
+    v1 = info(head, "head-office/rye", "version")
+    _ = upload(north, "north/rye", "ours")
+    v2 = upload(head, "head-office/rye", "v2").text_at("version")
+    merged = upload(north, "north/rye", "v2, our way").text_at("version")
+
+    // That left it flagged, so it uploads its parent's bytes, and then its edit.
+    for text in ["v2", "v2, our way"] { expect upload(north, "north/rye", text).status() == 200 }
+    expect flagged(head) == ""
+
+    _ = upload(head, "head-office/rye", "v3")
+    _ = withdraw(head, each(v1, merged, v2))
+    expect cards(head) == "v3 blocked blocked"
+  })
+}
+
+test "a withdrawal spares a copy that tries the update, and goes back to its older edit" {
+  with_server(() => {
+    Bakery { head, north, .. } = open_bakery()
+    _ = upload(north, "north/rye", "ours")
+    v2 = upload(head, "head-office/rye", "v2").text_at("version")
+    _ = upload(north, "north/rye", "v2")
+    if each(false, true) { _ = withdraw(head, v2) }
+    expect upload(north, "north/rye", "ours").status() == 200
+    _ = withdraw(head, v2)
+    expect cards(head) == "blocked ours ours"
+  })
+}
+
 test "If-Match refuses an edit of a download that has since been updated" {
   with_server(() => {
     Bakery { head, shop, .. } = open_bakery()
