@@ -315,6 +315,19 @@ pub fn Catalog.write(edit self, id: Str, upload: Upload) {
     }
   }
 
+  // Nor does editing a copy get round a withdrawal of what it was following, unless the bytes are
+  // older than that, or were made in an ancestor.
+  claim if succeeds
+      and (old self).is_valid()
+      and not (old self).is_edited(id)
+      and @is_edited(id)
+      and (old self).held(id) is some(followed) {
+    @is_made_from(id, followed) or any saved: Text {
+      (old self).is_earlier_upload(id, saved, sha256)
+        and (saved < followed or (old @versions).row(saved)?.made_in != some(id))
+    }
+  }
+
   // An upload never leaves the file blocked, unless it follows a parent that is.
   claim if succeeds and (old self).is_valid() and @files.row(id)?.own_version() is not none {
     not @is_blocked(id)

@@ -9,7 +9,7 @@ import server/attachments
 import server/store
 
 pub type FileId = Text
-pub type VersionId = Text
+pub type VersionId = Text  // From `tx.new_id()`, so a later version has a greater id.
 
 // A file's versions are deleted in one change, and finding a withdrawal can take a step for each.
 const max_versions_per_file = 10_000
