@@ -39,6 +39,9 @@ SPEC.md leaves these open. Each has the answer that the service gives today.
 - If those bytes may be any of several versions, as when head office adopted a region's edit, the
   upload makes a new one that `repeats` them, and is descended from them all. It counts toward the
   file's and the site's limits.
+- So does an edit of a following copy, if its site first uploaded those bytes after the version that
+  it follows was made, and they aren't yet descended from it. They may have been merged with that
+  version, so they count as an edit of it, and are refused if it's blocked.
 - A blocked copy can't be edited further. It can go back to its parent's bytes, or to an earlier
   version that isn't blocked. A blocked master can be replaced.
 - A copy can always go back to its parent's bytes, even if they're blocked. It's then blocked too.

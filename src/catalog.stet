@@ -407,7 +407,7 @@ pub fn Catalog.write(edit self, id: Str, upload: Upload) {
 
 // Bytes that this file or an ancestor has had before are that same version again. Otherwise anyone
 // who had saved a version could get round its withdrawal by uploading it. If they may be any of
-// several versions, a new one repeats them all.
+// several versions, or are an edit of another too, a new one is descended from them all.
 fn Catalog.version_for(edit self, id: Str, upload: Upload) -> VersionId {
   spec sha256 = upload.content.sha256
   claim if succeeds { @versions.row(result)?.sha256() == some(sha256) }
@@ -421,6 +421,10 @@ fn Catalog.version_for(edit self, id: Str, upload: Upload) -> VersionId {
     every saved: Text {
       if (old self).is_earlier_upload(id, saved, sha256) { @versions.descends(result, saved) }
     }
+  }
+
+  claim if succeeds and (old self).is_valid() and (old self).is_edit(id, sha256) {
+    (old self).held(id) is some(source) and @versions.descends(result, source)
   }
 
   claim if fails or (old self).brings_back_any(id, sha256) {
@@ -439,12 +443,13 @@ fn Catalog.version_for(edit self, id: Str, upload: Upload) -> VersionId {
     held_is_in_line(self, id)
   }
 
-  if known.is_empty() {
-    @check_takes_new_bytes(id)
-    return @add_version(id, upload, @source_of_next(id), [])
-  }
+  edit_of = @edit_of(id, known)
+  prove if known.size > 0 { @is_earlier_upload(id, known[0], sha256) }
+  prove @knows_bytes(id, sha256) == (known.size > 0)
+  prove edit_of == (if @is_edit(id, sha256) { @held(id) } else { none })
+  prove @is_edit(id, sha256) == (edit_of is not none)
+  if edit_of is some(source) { @versions.refuse_if_blocked(source) }
 
-  prove @is_earlier_upload(id, known[0], sha256) and @knows_bytes(id, sha256)
   latest = @versions.without_repeated(known)
   prove every version: Text {
     latest.has(version) == @is_latest_upload(id, version, sha256)
@@ -452,7 +457,6 @@ fn Catalog.version_for(edit self, id: Str, upload: Upload) -> VersionId {
 
   prove if latest.size > 0 { @is_latest_upload(id, latest[0], sha256) }
   prove if latest.size > 1 { @is_latest_upload(id, latest[1], sha256) }
-  prove @brings_back_any(id, sha256) == (latest.size == 1)
   for version in latest { @versions.refuse_if_blocked(version) }
   prove if @is_valid() {
     every version in known { not @versions.is_blocked(version) }
@@ -460,8 +464,13 @@ fn Catalog.version_for(edit self, id: Str, upload: Upload) -> VersionId {
     versions.descent_is_transitive(@versions)
   }
 
-  if latest is [only] { return only }
-  @add_version(id, upload, none, latest)
+  if latest is [only] and (edit_of is not some(source) or @versions.is_made_from(only, source)) {
+    prove @brings_back(id, only, sha256)
+    return only
+  }
+
+  prove not @brings_back_any(id, sha256)
+  @add_version(id, upload, edit_of, latest)
 }
 
 fn Catalog.add_version(
@@ -490,6 +499,10 @@ fn Catalog.add_version(
       and made.sha256() == upload.content.sha256
       and made.edit_of == edit_of
       and made.repeats == repeats
+  }
+
+  claim if succeeds and are_sources_fit and edit_of is some(source) {
+    @versions.descends(result, source)
   }
 
   claim if are_sources_fit { broken_reference never called }
@@ -545,13 +558,23 @@ pub fn Catalog.check_takes_new_bytes(self, id: Str) {
 
   // An edit of a blocked version would be blocked too, and would keep the copy from getting the
   // correction.
-  if @source_of_next(id) is some(source) { @versions.refuse_if_blocked(source) }
+  if @edit_of(id, []) is some(source) { @versions.refuse_if_blocked(source) }
   @versions.refuse_if_full(id)
 }
 
-// What this file's next new version would be an edit of. A master's replacement isn't an edit.
-fn Catalog.source_of_next(self, id: Str) -> VersionId? {
-  if @get(id).parent() is none { none } else { @version_of(id) }
+// What an upload to this file is an edit of, given the earlier versions that have its bytes. A
+// master's replacement isn't an edit, and nor is going back to an earlier version.
+fn Catalog.edit_of(self, id: Str, known: [VersionId]) -> VersionId? {
+  held = @version_of(id)
+  is_edit = match @get(id).link {
+    :master(_) => false
+    :edited(_) => known.is_empty()
+    // Its own site may have merged `held` into those bytes, while this copy was flagged.
+    :following(_) =>
+      not known.any(earlier => earlier < held or @versions.get(earlier).made_in != id)
+  }
+
+  if is_edit { held } else { none }
 }
 
 // This file, its parent, and so on up to its master.

@@ -101,8 +101,25 @@ spec fn Catalog.is_latest_upload(self, id: Str, version: Str, sha256: Str) -> Bo
   }
 }
 
+// Whether these bytes would count as an edit of what the file has, if they weren't its parent's.
+spec fn Catalog.is_edit(self, id: Str, sha256: Str) -> Bool {
+  file = @files.row(id) else return false
+  match file.link {
+    :master(_) => false
+    :edited(_) => not @knows_bytes(id, sha256)
+    :following(_) => @held(id) is some(followed) and not any saved: Text {
+      @is_earlier_upload(id, saved, sha256)
+        and (saved < followed or @versions.row(saved)?.made_in != some(id))
+    }
+  }
+}
+
 // Whether uploading these bytes would give the file this version, if they weren't its parent's.
 spec fn Catalog.brings_back(self, id: Str, version: Str, sha256: Str) -> Bool {
+  if @is_edit(id, sha256) and not (@held(id) is some(held) and @versions.descends(version, held)) {
+    return false
+  }
+
   @is_latest_upload(id, version, sha256) and every other: Text {
     if @is_latest_upload(id, other, sha256) { other == version }
   }
@@ -114,15 +131,16 @@ spec fn Catalog.brings_back_any(self, id: Str, sha256: Str) -> Bool {
 
 // Whether `made` has the sources that it should, as the file's next version.
 spec fn Catalog.has_right_sources(self, id: Str, made: Version) -> Bool {
-  is_edit = @files.row(id)?.parent() is not none and not @knows_bytes(id, made.sha256())
-  made.edit_of == (if is_edit { @held(id) } else { none }) and every version: Text {
-    made.repeats.has(version) == @is_latest_upload(id, version, made.sha256())
-  }
+  made.edit_of == (if @is_edit(id, made.sha256()) { @held(id) } else { none })
+    and every version: Text {
+      made.repeats.has(version) == @is_latest_upload(id, version, made.sha256())
+    }
 }
 
 // Whether the file would refuse these bytes, if they weren't its parent's.
 spec fn Catalog.refuses_bytes(self, id: Str, sha256: Str) -> Bool {
   if not @knows_bytes(id, sha256) { return not @takes_new_bytes(id) }
+  if @is_edit(id, sha256) and @is_blocked(id) { return true }
   if not @brings_back_any(id, sha256) and @versions.count_made_in(id) >= 10_000 { return true }
   any version: Text {
     @is_earlier_upload(id, version, sha256) and @versions.is_blocked(version)

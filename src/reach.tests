@@ -69,7 +69,13 @@ fn Model.write(edit self, id: Str, bytes: Str, new_id: Str) -> Bool {
   seen = @family_line(id)
     .flat_map(other => @versions.filter(it => it.made_in == other and it.bytes == bytes))
   var sources = copy seen
-  if file.parent is not none and seen.is_empty() { sources.push(file.version) }
+  if file.parent is not none {
+    held_at = @versions.find(file.version) else panic("no such version")
+    made_here_since = @versions[held_at..].filter(it => it.made_in == id)
+    is_redone = file.base is none and seen.all(it => made_here_since.has(it))
+    if seen.is_empty() or is_redone { sources.push(file.version) }
+  }
+
   var ancestry = Set.of(sources.flat_map(it => it.ancestry)).keys()
   earlier = seen.first_where(it => ancestry.all(source => it.ancestry.has(source)))
   ancestry.push(new_id)
@@ -161,7 +167,7 @@ fn check_history(steps: [Step]) {
   // A master, a region, two of its shops and a second region.
   start: List<Step> = [:add_master(:rye), :add_copy(0), :add_copy(1), :add_copy(1), :add_copy(0)]
   for n, step in start + steps {
-    take_step(edit real, edit model, step, "n{n}")
+    take_step(edit real, edit model, step, "n{n.zero_pad(3)}")
     expect real.files.size() == model.files.size
     for id, file in model.files {
       version = real.version_of(id)
@@ -185,9 +191,13 @@ test "they agree on every short history of three generations" {
     choices.extend([:write(n, :rye), :write(n, :oat), :write_new(n), :withdraw(n)])
   }
 
+  // Few random histories get as far as an update that a region merges, or an edit that's adopted.
+  merged: List<Step> = [:write_new(1), :write(0, :corn), :write(1, :oat), :write(1, :corn)]
+  adopted: List<Step> = [:write(1, :oat), :write(0, :oat), :write(1, :oat), :write_new(0)]
+  start = each(List<Step>(), merged, adopted)
   for a in choices {
     for b in choices {
-      for c in choices { check_history([a, b, c]) }
+      for c in choices { check_history(start + [a, b, c]) }
     }
   }
 }

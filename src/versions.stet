@@ -316,6 +316,13 @@ pub fn Versions.blocked_by(self, id: Str) -> VersionId? {
   @find_ancestor(id, (_, version) => version.withdrawal is not none)
 }
 
+pub fn Versions.is_made_from(self, id: Str, ancestor: Str) -> Bool {
+  claim result == @descends(id, ancestor)
+  claim if @has_sources() and @has(id) { broken_reference never called }
+
+  @find_ancestor(id, (other, _) => other == ancestor) is not none
+}
+
 inline fn Versions.find_ancestor(self, id: Str, is_wanted: fn(Str, Version) -> Bool) -> VersionId? {
   proof descent_is_transitive(self)
   var seen = Set<VersionId>()
