@@ -48,7 +48,8 @@ SPEC.md leaves these open. Each has the answer that the service gives today.
 - Not even head office can download a blocked version. A download that has begun runs to its end.
 - An edit counts as made from what the copy has when the upload arrives. The service can't see text
   that's pasted from another file or version, and an upload to a new path is an unrelated master.
-- Withdrawing a version again keeps the first reason.
+- Withdrawing a version again keeps the first reason. Withdrawing a repeat withdraws the first
+  version with those bytes in the same file, and so blocks both.
 - Head office can't change another site's files, and no file moves from one site to another.
 - Anyone who's signed in may see a preview.
 - A preview of an update is about new bytes from the file's own site. Like that upload, it's refused

@@ -54,7 +54,9 @@ data Why is Json { reason: Reason }
 fn withdraw(caller: Staff<Text>, request: Request, id: Str, why: Why) -> Response {
   database.write(request, caller, (state, tx) => {
     tx.allow_when_full()  // A full disk mustn't keep an unsafe recipe in use.
-    state.catalog.withdraw(id, Withdrawal { reason: why.reason, at: tx.now })
+    state.catalog.versions.check_exists(id)
+    original = state.catalog.versions.original_of(id)
+    state.catalog.withdraw(original, Withdrawal { reason: why.reason, at: tx.now })
     http.json_of(200, views.version(state.catalog, id))
   })
 }

@@ -351,6 +351,27 @@ test "a withdrawal spares a copy that tries the update, and goes back to its old
   })
 }
 
+test "withdrawing a repeat blocks what was made from the same bytes in that file, and no ancestor" {
+  with_server(() => {
+    Bakery { head, north, shop } = open_bakery()
+    _ = upload(north, "north/rye", "ours")
+    _ = upload(head, "head-office/rye", "v2")
+    merged = upload(north, "north/rye", "v2, our way").text_at("version")
+    _ = upload(shop, "shop/rye", "mine")
+    for text in ["v2", "v2, our way"] { _ = upload(north, "north/rye", text) }
+    expect head.get("/history/north/rye").text_at("versions.0.repeats.0") == merged
+
+    // This second repeat has a source in the master too.
+    adopted = upload(head, "head-office/rye", "v2, our way").text_at("version")
+    _ = upload(head, "head-office/rye", "v4")
+    repeat = upload(north, "north/rye", "v2, our way").text_at("version")
+    expect head.get("/preview/withdrawal/{repeat}").body == `{"blocked":["north/rye","shop/rye"]}`
+    expect withdraw(head, repeat).text_at("blocked_by.version") == merged
+    expect cards(head) == "v4 blocked blocked"
+    expect head.get("/versions/{adopted}").json_at("blocked_by") == "null"
+  })
+}
+
 test "If-Match refuses an edit of a download that has since been updated" {
   with_server(() => {
     Bakery { head, shop, .. } = open_bakery()

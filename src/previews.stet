@@ -30,8 +30,9 @@ data WithdrawalPreview is Json { blocked: List<Text> }
 fn withdrawal(_: SignedIn<Text>, request: Request, id: Str) -> WithdrawalPreview {
   database.read(request, state => {
     state.catalog.versions.check_exists(id)
+    original = state.catalog.versions.original_of(id)
     WithdrawalPreview {
-      blocked: sorted_paths(state.catalog, reach.of_withdrawal(state.catalog, id)),
+      blocked: sorted_paths(state.catalog, reach.of_withdrawal(state.catalog, original)),
     }
   })
 }

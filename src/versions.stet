@@ -173,6 +173,40 @@ pub fn Versions.with_bytes(self, made_in: Str, sha256: Str) -> List<VersionId> {
   @rows.all_with_key(it => it.bytes, (made_in, sha256)).keys()
 }
 
+// The first version with these bytes in the same file. That's the one to withdraw, since what was
+// made from it before it was repeated is just as unsafe.
+pub fn Versions.original_of(self, id: Str) -> VersionId {
+  claim @row(result)?.made_in == @row(id)?.made_in
+  claim every earlier: Text {
+    if @repeats(result, earlier) { @row(earlier)?.made_in != @row(id)?.made_in }
+  }
+
+  claim if result != id {
+    any later: Text { @repeats(later, result) }
+  }
+
+  claim if @has_sources() { @descends(id, result) }
+  claim if @has_sources() and @has(id) { broken_reference never called }
+
+  proof descent_is_transitive(self)
+  file = @get(id).made_in
+  var at: VersionId = id
+  while @get(at).repeats.first_where(other => @get(other).made_in == file) is some(earlier) {
+    invariant @row(at)?.made_in == some(file)
+    invariant if @has_sources() { @descends(id, at) }
+    invariant at == id or any later: Text { @repeats(later, at) }
+
+    prove @repeats(at, earlier)
+    prove if @has_sources() {
+      @comes_from(at, earlier) and @descends(earlier, earlier) and @descends(at, earlier)
+    }
+
+    at = earlier
+  }
+
+  at
+}
+
 // Leaves out each of these versions that another of them repeats.
 pub fn Versions.without_repeated(self, ids: [VersionId]) -> List<VersionId> {
   claim every id: Text {
