@@ -1,0 +1,75 @@
+// One shop fills its quota with copies of a master, at the longest paths. Head office can still
+// preview a change to that master, on the built server.
+import exec
+import json { Json }
+import settings
+import tasks
+import web
+
+data Session is Json { token: Text }
+data FromTo is Json { from: Text, to: Text }
+data Stored is Json { version: Text }
+data Preview is Json { follow: List<Text> = [], blocked: List<Text> = [], next: Text? }
+
+const copies = 100_000
+const password = "a long password"
+
+fn start() -> exec.Child {
+  program = settings.program("PROGRAM") else panic("PROGRAM isn't set")
+  env: List<exec.Variable> = [
+    exec.Variable { name: "ADMIN_NAME", value: "admin" },
+    exec.Variable { name: "ADMIN_PASSWORD", value: password },
+  ]
+
+  options = exec.Start { output: :pipe, env, overrides: exec.any_environment() }
+  :started(server) = exec.start(program, options) else panic("the server didn't start")
+  if Exec.stream(server, :output)?.next() is none { panic("the server didn't start") }
+  server
+}
+
+fn log_in(name: Str) -> web.Client {
+  url = settings.url("URL") else panic("URL isn't set")
+  var api = web.Client { site: web.site(url), timeout: 120s }
+  login = json.object().put("name", name).put("password", password).finish()
+  api.auth = web.bearer_from_secret(api.post_json<Session>("/login", login).token, url)
+  api
+}
+
+fn count_listed(api: web.Client, path: Url) -> Int {
+  var listed = 0, from = ""
+  loop {
+    reply = api.request("{path}?from={from}", web.Request { max_body: 32 << 20 })
+    page = reply.parse_json<Preview>()
+    listed += page.follow.size + page.blocked.size
+    from = page.next else return listed
+  }
+}
+
+fn main() {
+  server = start()
+  head = log_in("admin")
+  account = json.object().put("name", "shop").put("password", password).put("site", "shop")
+  _ = head.post_json<json.RawJson>("/accounts", account.finish())
+  upload = web.Request { method: "PUT", body: :bytes("text/plain", "v1") }
+  version = head.request("/files/head-office/rye", upload).parse_json<Stored>().version
+
+  shop = log_in("shop")
+  name = "\"".repeat(1000)  // In JSON, each of these takes two bytes.
+  _ = tasks.map_index(
+    50,
+    batch => for n in 0..copies / 50 {
+      paths = FromTo { from: "head-office/rye", to: "shop/{batch}-{n}{name}" }
+      _ = shop.post_json<Stored>("/copy", json.encode(paths))
+    },
+  )
+
+  if count_listed(head, "/preview/update/head-office/rye") != copies {
+    panic("the preview of the update is wrong")
+  }
+
+  if count_listed(head, "/preview/withdrawal/{version}") != copies + 1 {
+    panic("the preview of the withdrawal is wrong")
+  }
+
+  if exec.stop(server, :term, 60s) is not :exited(0) { panic("the server didn't stop cleanly") }
+}
