@@ -8,6 +8,9 @@ import ./reach
 import ./state { database }
 import ./versions { FileId, broken_reference }
 
+// A master may have any number of copies, and a reply has to fit in a request's time and memory.
+const max_paths = 10_000
+
 pub fn add_routes(edit router: http.Router<Text>) {
   router.read("GET /preview/update/*", update)
   router.read("GET /preview/withdrawal/:id", withdrawal)
@@ -38,6 +41,7 @@ fn withdrawal(_: SignedIn<Text>, request: Request, id: Str) -> WithdrawalPreview
 }
 
 fn sorted_paths(files: Catalog, ids: [FileId]) -> List<Text> {
+  proved require ids.size <= max_paths
   claim is_permutation(result, ids.map(id => files.files.row(id)?.path else ""))
   claim if ids.all(id => files.files.has(id)) { broken_reference never called }
 
