@@ -460,6 +460,26 @@ test "a preview of a withdrawal lists the files that it then blocks" {
   })
 }
 
+test "a preview comes a page at a time, and misses no file that moves meanwhile" {
+  with_server(() => {
+    Bakery { head, north, shop } = open_bakery()
+    _ = upload(shop, "shop/rye", "mine")
+    _ = copy_file(north, "north/rye", "north/spare")
+    update = "/preview/update/head-office/rye?limit=2"
+    first = head.get(update)
+    expect first.json_at("follow") == `["north/rye"]` and first.json_at("flagged") == `["shop/rye"]`
+    _ = move_file(north, "north/spare", "north/a")
+    expect head.get("{update}&from={first.text_at("next")}").body
+      == `{"follow":["north/a"],"flagged":[]}`
+
+    withdrawal = "/preview/withdrawal/{info(head, "head-office/rye", "version")}?limit=2"
+    page = head.get(withdrawal)
+    expect page.json_at("blocked") == `["head-office/rye","north/rye"]`
+    expect head.get("{withdrawal}&from={page.text_at("next")}").body
+      == `{"blocked":["north/a","shop/rye"]}`
+  })
+}
+
 // The region's card is edited, and that uses up its quota of two versions or of eight bytes.
 fn with_full_region(quota: attachments.Options, scene: fn(Bakery)) {
   options = saved_state.Options { ..store_options, files: quota }

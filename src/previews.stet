@@ -16,28 +16,53 @@ pub fn add_routes(edit router: http.Router<Text>) {
   router.read("GET /preview/withdrawal/:id", withdrawal)
 }
 
-data UpdatePreview is Json { follow: List<Text>, flagged: List<Text> }
+type PageSize = Int where 1 <= it <= max_paths
 
-fn update(_: SignedIn<Text>, request: Request, path: Rest) -> UpdatePreview {
+// `from` is the `next` of the page before. The last page has no `next`.
+data Paging is http.Query { from: FileId = "", limit: PageSize = max_paths }
+
+data UpdatePreview is Json { follow: List<Text>, flagged: List<Text>, next: FileId? }
+
+fn update(_: SignedIn<Text>, request: Request, path: Rest, paging: Paging) -> UpdatePreview {
   database.read(request, state => {
     found = reach.of_update(state.catalog, error.found(state.catalog.find(path.text)))
+    page = page_of(found.follow + found.flagged, paging)
+    flagged = Set.of(found.flagged)
     UpdatePreview {
-      follow: sorted_paths(state.catalog, found.follow),
-      flagged: sorted_paths(state.catalog, found.flagged),
+      follow: sorted_paths(state.catalog, page.ids.filter(id => not flagged.has(id))),
+      flagged: sorted_paths(state.catalog, page.ids.filter(id => flagged.has(id))),
+      next: page.next,
     }
   })
 }
 
-data WithdrawalPreview is Json { blocked: List<Text> }
+data WithdrawalPreview is Json { blocked: List<Text>, next: FileId? }
 
-fn withdrawal(_: SignedIn<Text>, request: Request, id: Str) -> WithdrawalPreview {
+fn withdrawal(_: SignedIn<Text>, request: Request, id: Str, paging: Paging) -> WithdrawalPreview {
   database.read(request, state => {
     state.catalog.versions.check_exists(id)
     original = state.catalog.versions.original_of(id)
-    WithdrawalPreview {
-      blocked: sorted_paths(state.catalog, reach.of_withdrawal(state.catalog, original)),
-    }
+    page = page_of(reach.of_withdrawal(state.catalog, original), paging)
+    WithdrawalPreview { blocked: sorted_paths(state.catalog, page.ids), next: page.next }
   })
+}
+
+data Page { ids: List<FileId>, next: FileId? }
+
+// Pages go by id, so a file that moves between two requests isn't missed.
+fn page_of(ids: [FileId], paging: Paging) -> Page {
+  claim result.ids.size <= paging.limit
+  claim every id in result.ids { ids.has(id) and id >= paging.from }
+  claim if result.next is not none { result.ids.size == paging.limit }
+
+  // A file that's left out is on an earlier page or a later one.
+  claim every id in ids {
+    result.ids.has(id) or id < paging.from or (result.next is some(next) and id >= next)
+  }
+
+  var rest = ids.filter(id => id >= paging.from)
+  rest.sort()
+  Page { ids: rest.first_items(paging.limit), next: rest.get(paging.limit) }
 }
 
 fn sorted_paths(files: Catalog, ids: [FileId]) -> List<Text> {
