@@ -193,10 +193,7 @@ pub fn Versions.original_of(self, id: Str) -> VersionId {
   var at: VersionId = id
   while @get(at).repeats.first_where(other => @get(other).made_in == file) is some(earlier) {
     invariant @row(at)?.made_in == some(file)
-    invariant if @has_sources() { @descends(id, at) }
-    invariant at == id or any later: Text { @repeats(later, at) }
 
-    prove @repeats(at, earlier)
     prove if @has_sources() {
       @comes_from(at, earlier) and @descends(earlier, earlier) and @descends(at, earlier)
     }

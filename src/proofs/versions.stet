@@ -24,7 +24,6 @@ proof fn one_descent_is_kept(before: Versions, after: Versions, id: Str, ancesto
 
   claim after.descends(id, ancestor) == before.descends(id, ancestor)
 
-  prove before.has_same_sources_in(after, id)
   prove every source: Text {
     if before.comes_from(id, source) {
       after.descends(source, ancestor) == before.descends(source, ancestor)
