@@ -279,7 +279,7 @@ pub fn Catalog.write(edit self, id: Str, upload: Upload) {
     @sha256_of(id) == some(upload.content.sha256)
   }
 
-  // It's only refused bytes that are blocked, or new ones if it's a blocked copy or has no room.
+  // It's only refused bytes that are blocked, an edit while it's blocked, or a 10,001st version.
   spec sha256 = upload.content.sha256
   claim if (old self).is_valid() {
     fails == (not (old self).parent_has_bytes(id, sha256) and (old self).refuses_bytes(id, sha256))
@@ -307,8 +307,8 @@ pub fn Catalog.write(edit self, id: Str, upload: Upload) {
     (old self).has_right_sources(id, made)
   }
 
-  // Uploading a saved download never gets round a later withdrawal, whichever version
-  // with those bytes it was a download of.
+  // Uploading a saved download never gets round a later withdrawal, whichever version with those
+  // bytes it was a download of.
   claim if succeeds and (old self).is_valid() and @files.row(id)?.own_version() is not none {
     every saved: Text {
       if (old self).is_earlier_upload(id, saved, sha256) { @is_made_from(id, saved) }
