@@ -57,8 +57,8 @@ SPEC.md leaves these open. Each has the answer that the service gives today.
 - So does an edit of a following copy, if its site first uploaded those bytes after the version that
   it follows was made, and they aren't yet descended from it. They may have been merged with that
   version, so they count as an edit of it, and are refused if it's blocked.
-- A blocked copy can't be edited further. It can go back to its parent's bytes, or, apart from that
-  case, to an earlier version that isn't blocked. A blocked master can be replaced.
+- A blocked copy can't be edited further. It can go back to its parent's bytes, or to an earlier
+  version that isn't blocked and doesn't count as an edit. A blocked master can be replaced.
 - A copy can always go back to its parent's bytes, even if they're blocked. It's then blocked too.
 - Not even head office can download a blocked version. A download that has begun runs to its end.
 - An edit counts as made from what the copy has when the upload arrives. The service can't see text
