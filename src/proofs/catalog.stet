@@ -58,6 +58,15 @@ proof fn held_is_in_line(catalog: Catalog, id: Str) {
   if catalog.origin(id) is some(parent) { held_is_in_line(catalog, parent) }
 }
 
+pub proof fn new_bytes_need_a_version(catalog: Catalog, id: Str, sha256: Str) {
+  require catalog.is_valid() and not catalog.knows_bytes(id, sha256)
+
+  claim not catalog.parent_has_bytes(id, sha256) and not catalog.brings_back_any(id, sha256)
+  claim catalog.refuses_bytes(id, sha256) == not catalog.takes_new_bytes(id)
+
+  if catalog.origin(id) is some(parent) { held_is_in_line(catalog, parent) }
+}
+
 proof fn leaf_has_no_descendants(catalog: Catalog, leaf: Str, id: Str) {
   require every other: Text { catalog.files.row(other)?.parent() != some(leaf) }
   decreases catalog.generation_of(id)
