@@ -41,8 +41,17 @@ pub fn move_file(by: TestClient, from: Str, to: Str) -> Reply {
   by.post("/move", json.object().put("from", from).put("to", to).finish())
 }
 
-pub fn withdraw(by: TestClient, version: Str) -> Reply {
-  by.post("/versions/{version}/withdraw", `{"reason":"undeclared nuts"}`)
+pub fn withdraw(by: TestClient, version: Str, reason: Str = "undeclared nuts") -> Reply {
+  by.post("/versions/{version}/withdraw", json.object().put("reason", reason).finish())
+}
+
+// Uploads bytes that have to be accepted, and returns their version.
+pub fn save(by: TestClient, path: Str, text: Str) -> Text {
+  upload(by, path, text).text_at("version")
+}
+
+pub fn is_blocked(reply: Reply) -> Bool {
+  reply.status() == 403 and reply.text_at("error") == "blocked"
 }
 
 // Returns one field of what the server says about a file.
@@ -70,4 +79,24 @@ pub fn flagged(by: TestClient) -> Text {
   ["head-office", "north", "shop"]
     .filter(site => by.get("/info/{site}/rye").json_at("flagged_by") != "null")
     .join(" ")
+}
+
+pub data Regions { head: TestClient, north: TestClient, south: TestClient }
+
+// Head office has a card with this name and text, and the sites in `copied_by` have copied it.
+pub fn open_regions(name: Str, text: Str, copied_by: [Str]) -> Regions {
+  head = log_in("admin")
+  (north, south) = (open_site(head, "north"), open_site(head, "south"))
+  expect upload(head, "head-office/{name}", text).status() == 201
+  for site in copied_by {
+    by = if site == "north" { north } else { south }
+    expect copy_file(by, "head-office/{name}", "{site}/{name}").status() == 201
+  }
+
+  Regions { head, north, south }
+}
+
+// What head office's, north's and south's cards with this name say.
+pub fn regions_cards(by: TestClient, name: Str) -> Text {
+  ["head-office", "north", "south"].map(site => download(by, "{site}/{name}")).join(" | ")
 }

@@ -7,7 +7,8 @@ import server/request_search
 import server/scenarios { anonymous, kill, start }
 import ./helpers {
   withdraw, flagged, move_file, Bakery, cards, copy_file, info, open_bakery, add_account, download,
-  upload, log_in, open_site, server_settings, try_login,
+  upload, log_in, open_site, server_settings, try_login, Regions, open_regions, regions_cards, save,
+  is_blocked,
 }
 
 with scenarios
@@ -369,6 +370,68 @@ test "withdrawing a repeat blocks what was made from the same bytes in that file
     expect withdraw(head, repeat).text_at("blocked_by.version") == merged
     expect cards(head) == "v4 blocked blocked"
     expect head.get("/versions/{adopted}").json_at("blocked_by") == "null"
+  })
+}
+
+test "a withdrawal blocks the same bytes in the whole family, and in no other" {
+  with_server(() => {
+    Regions { head, north, south } = open_regions("tart", "Tart", ["north", "south"])
+    shop = open_site(head, "shop-1")
+    _ = copy_file(shop, "north/tart", "shop-1/tart")
+    edited = save(north, "north/tart", "Tart, pecans")
+    _ = save(shop, "shop-1/tart", "Tart, pecans, cream")
+    _ = save(south, "south/tart", "Tart, lemon")
+    _ = save(south, "south/own", "Tart, pecans")
+    adopted = save(head, "head-office/tart", "Tart, pecans")
+
+    unsafe = each(adopted, edited)
+    expect head.get("/preview/withdrawal/{unsafe}").body
+      == `{"blocked":["head-office/tart","north/tart","shop-1/tart"]}`
+    _ = withdraw(head, unsafe, "Pecans")
+    for path in ["head-office/tart", "north/tart", "shop-1/tart"] {
+      expect is_blocked(head.get("/files/{path}"))
+      expect info(head, path, "blocked_by.reason") == "Pecans"
+      expect info(head, path, "blocked_by.version") == unsafe
+    }
+
+    for version in [adopted, edited] { expect is_blocked(head.get("/versions/{version}/content")) }
+    expect download(head, "south/tart") == "Tart, lemon"
+    expect download(head, "south/own") == "Tart, pecans"
+  })
+}
+
+test "deleting the copy whose version was withdrawn unblocks nothing" {
+  with_server(() => {
+    Regions { head, north, .. } = open_regions("pie", "Pie", ["north", "south"])
+    edited = save(north, "north/pie", "Pie, pecans")
+    adopted = save(head, "head-office/pie", "Pie, pecans")
+    _ = withdraw(head, edited, "Nuts")
+    expect regions_cards(head, "pie") == "blocked | blocked | blocked"
+
+    expect north.delete("/files/north/pie").status() == 204
+    expect regions_cards(head, "pie") == "blocked | not_found | blocked"
+    for path in ["head-office/pie", "south/pie"] {
+      expect info(head, path, "blocked_by.reason") == "Nuts"
+      expect info(head, path, "blocked_by.version") == adopted
+    }
+
+    expect upload(head, "head-office/pie", "Pie").status() == 200
+    expect regions_cards(head, "pie") == "Pie | not_found | Pie"
+  })
+}
+
+test "a copy can go back to its parent's bytes even if they're withdrawn" {
+  with_server(() => {
+    Regions { head, north, .. } = open_regions("sign", "Sign", ["north"])
+    _ = save(north, "north/sign", "Sign, north")
+    _ = withdraw(head, save(head, "head-office/sign", "Sign 2"))
+    expect download(head, "north/sign") == "Sign, north"
+
+    reply = upload(north, "north/sign", "Sign 2")
+    expect reply.status() == 200 and reply.text_at("status") == "following"
+    expect is_blocked(head.get("/files/north/sign"))
+    _ = save(head, "head-office/sign", "Sign 3")
+    expect download(head, "north/sign") == "Sign 3"
   })
 }
 
