@@ -246,10 +246,11 @@ pub fn Catalog.withdraw(edit self, version: Str, withdrawal: Withdrawal) {
   claim identical(@files, old @files)
   claim broken_reference never called
 
-  // It blocks every file that's descended from the version, and no other.
+  // It blocks every file that's descended from a version with those bytes in that family, and no
+  // other.
   claim if succeeds and (old self).is_valid() {
     every id: Text {
-      @is_blocked(id) == ((old self).is_blocked(id) or (old self).is_made_from(id, version))
+      @is_blocked(id) == ((old self).is_blocked(id) or (old self).is_made_from_card(id, version))
     }
   }
 

@@ -19,6 +19,21 @@ pub spec fn Catalog.descends(self, id: Str, ancestor: Str) -> Bool {
   id == ancestor or (@origin(id) is some(parent) and @descends(parent, ancestor))
 }
 
+// A family goes by its master's id.
+pub spec fn Catalog.family(self, id: Str) -> FileId {
+  decreases @generation_of(id)
+
+  if @origin(id) is some(parent) { @family(parent) } else { id }
+}
+
+// Whether these versions have the same bytes, in the same family.
+spec fn Catalog.is_same_card(self, id: Str, other: Str) -> Bool {
+  @versions.row(id) is some(first)
+    and @versions.row(other) is some(second)
+    and first.sha256() == second.sha256()
+    and @family(first.made_in) == @family(second.made_in)
+}
+
 // Whether the file is `leader`, or was copied from it with no edited copy on the way.
 pub spec fn Catalog.follows(self, id: Str, leader: Str) -> Bool {
   decreases @generation_of(id)
@@ -71,6 +86,11 @@ pub spec fn Catalog.is_blocked(self, id: Str) -> Bool {
 // Whether the file has this version, or one that's descended from it.
 pub spec fn Catalog.is_made_from(self, id: Str, version: Str) -> Bool {
   @held(id) is some(held) and @versions.descends(held, version)
+}
+
+// Whether the file is made from this version, or from another that's the same card.
+pub spec fn Catalog.is_made_from_card(self, id: Str, version: Str) -> Bool {
+  any same: Text { @is_made_from(id, same) and @is_same_card(same, version) }
 }
 
 spec fn Catalog.is_taken(self, path: Str) -> Bool {

@@ -49,6 +49,8 @@ fn Model.family_line(self, id: Str) -> List<Text> {
   line
 }
 
+fn Model.master_of(self, id: Str) -> Text { @family_line(id).last() else panic("an empty line") }
+
 fn Model.hand_down(edit self, id: Str, version: ModelVersion) {
   @files[id] = ModelFile { ..@file(id), version }
   for child in @files.keys() {
@@ -152,11 +154,16 @@ fn take_step(edit real: Catalog, edit model: Model, step: Step, fresh: Str) {
     }
     :withdraw(n) => {
       if model.versions.is_empty() { return }
-      id = model.versions[Int(n) % model.versions.size].id
-      descended = model.files.keys().filter(it => model.file(it).version.ancestry.has(id))
+      ModelVersion { id, made_in, bytes, .. } = model.versions[Int(n) % model.versions.size]
+      master = model.master_of(made_in)
+      same = model.versions
+        .filter(it => it.bytes == bytes and model.master_of(it.made_in) == master)
+        .map(it => it.id)
+      descended =
+        model.files.keys().filter(file => model.file(file).version.ancestry.any(it => same.has(it)))
       expect same_ids(of_withdrawal(real, id), descended)
       real.withdraw(id, Withdrawal { reason: "nuts", at: Moment.epoch() })
-      model.withdrawn.push(id)
+      model.withdrawn.append(same)
     }
   }
 }
