@@ -435,6 +435,30 @@ test "a copy can go back to its parent's bytes even if they're withdrawn" {
   })
 }
 
+test "a family refuses withdrawn bytes through a deletion and a restart, until its master goes" {
+  with_server(() => {
+    Regions { head, north, .. } = open_regions("bun", "Bun", ["north"])
+    _ = withdraw(head, save(north, "north/bun", "Bun, almonds"))
+    _ = copy_file(north, "head-office/bun", "north/second")
+    expect is_blocked(upload(north, "north/second", "Bun, almonds"))
+    for name in ["bun", "second"] { expect north.delete("/files/north/{name}").status() == 204 }
+    kill()
+    start([])
+
+    expect copy_file(north, "head-office/bun", "north/bun").status() == 201
+    expect is_blocked(upload(north, "north/bun", "Bun, almonds"))
+    expect is_blocked(upload(head, "head-office/bun", "Bun, almonds"))
+    expect regions_cards(head, "bun") == "Bun | Bun | not_found"
+    expect upload(north, "north/bun", "Bun, raisins").status() == 200
+    expect upload(north, "north/own", "Bun, almonds").status() == 201
+
+    expect north.delete("/files/north/bun").status() == 204
+    expect head.delete("/files/head-office/bun").status() == 204
+    expect upload(head, "head-office/bun", "Bun, almonds").status() == 201
+    expect download(head, "head-office/bun") == "Bun, almonds"
+  })
+}
+
 test "If-Match refuses an edit of a download that has since been updated" {
   with_server(() => {
     Bakery { head, shop, .. } = open_bakery()
