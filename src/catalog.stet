@@ -218,6 +218,17 @@ pub fn Catalog.remove(edit self, id: Str) {
   claim broken_reference never called
   claim if succeeds and (old self).is_valid() { @is_valid() and @only_changes(old self, id) }
 
+  // It never lets withdrawn bytes back in.
+  claim if succeeds and (old self).is_valid() {
+    every other: Text {
+      every sha256: Text {
+        if @files.row(other) is not none {
+          @is_withdrawn(other, sha256) == (old self).is_withdrawn(other, sha256)
+        }
+      }
+    }
+  }
+
   // Its own versions go, and no others.
   claim if succeeds {
     @files.row(id) is none and @versions.only_loses(old @versions, id)
@@ -284,6 +295,11 @@ pub fn Catalog.write(edit self, id: Str, upload: Upload) {
   spec sha256 = upload.content.sha256
   claim if (old self).is_valid() {
     fails == (not (old self).parent_has_bytes(id, sha256) and (old self).refuses_bytes(id, sha256))
+  }
+
+  // No file takes bytes that were withdrawn in its family, except to follow its parent.
+  claim if (old self).is_withdrawn(id, sha256) and not (old self).parent_has_bytes(id, sha256) {
+    fails
   }
 
   // Nothing refuses a copy its parent's bytes.

@@ -34,6 +34,16 @@ spec fn Catalog.is_same_card(self, id: Str, other: Str) -> Bool {
     and @family(first.made_in) == @family(second.made_in)
 }
 
+// Whether these bytes were withdrawn in the file's family.
+pub spec fn Catalog.is_withdrawn(self, id: Str, sha256: Str) -> Bool {
+  any version: Text {
+    @versions.is_withdrawn(version)
+      and @versions.row(version) is some(stored)
+      and stored.sha256() == sha256
+      and @family(stored.made_in) == @family(id)
+  }
+}
+
 // Whether the file is `leader`, or was copied from it with no edited copy on the way.
 pub spec fn Catalog.follows(self, id: Str, leader: Str) -> Bool {
   decreases @generation_of(id)

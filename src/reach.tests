@@ -29,6 +29,7 @@ data Model {
   files: Map<Text, ModelFile> = Map(),
   versions: List<ModelVersion> = [],
   withdrawn: List<Text> = [],
+  refused_by_all: List<(Text, Text)> = [],  // Each is a master's id, and bytes.
 }
 
 fn Model.file(self, id: Str) -> ModelFile { @files.get(id) else panic("no such file") }
@@ -68,6 +69,7 @@ fn Model.write(edit self, id: Str, bytes: Str, new_id: Str) -> Bool {
     return true
   }
 
+  if @refused_by_all.has((@master_of(id), bytes)) { return false }
   seen = @family_line(id)
     .flat_map(other => @versions.filter(it => it.made_in == other and it.bytes == bytes))
   var sources = copy seen
@@ -164,6 +166,7 @@ fn take_step(edit real: Catalog, edit model: Model, step: Step, fresh: Str) {
       expect same_ids(of_withdrawal(real, id), descended)
       real.withdraw(id, Withdrawal { reason: "nuts", at: Moment.epoch() })
       model.withdrawn.append(same)
+      model.refused_by_all.push((master, bytes))
     }
   }
 }
