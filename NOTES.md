@@ -1,54 +1,38 @@
 # Notes
 
 ## Open questions
-SPEC.md leaves these open. Each has the answer that the service gives today.
-
-- **Is a new version descended from the one before it?** A master's replacement isn't, or
-  withdrawing a bad card would block its correction too. So if two of a master's versions are
-  unsafe, withdraw both. An edit of a copy is descended from what that copy held, since nobody can
-  tell whether the edit took the unsafe part out.
-- **What if a master is replaced with the very bytes of an edited copy?** The copy stays edited,
-  or the next update would overwrite it. It follows again once its own site uploads those bytes.
-- **Does editing a flagged copy again clear its flag?** No. The site uploads its parent's bytes,
-  and then its edit. That records which version the edit was made from, so that withdrawing that
-  version finds it.
-- **Is an edit of a flagged copy made from the update that it missed?** Not until its site clears the
-  flag. So a withdrawal misses an update that was merged by hand, and any edit that a shop made of
-  that meanwhile. Counting every such edit would block copies that never took the update.
-- **Does a withdrawal block a relative that has the same bytes, but wasn't made from that version?**
-  No. If head office adopts a region's edit, and the region stays edited, each keeps its own version,
-  and head office has to withdraw both. The alternative is to block those bytes in the whole family.
-- **Should an edit of a copy need If-Match?** It doesn't. Without it, an edit of an old download
-  counts as made from the newest version, even one that came during the upload. It isn't flagged,
-  and withdrawing the old version misses it. Requiring it would refuse a plain PUT.
-- **Can a withdrawal be undone?** No, and the withdrawn bytes can't be brought back by uploading
-  them to the same file or its copies, unless the parent has a version of its own with those bytes.
-  A master can take any bytes that differ at all.
-- **What happens to the copies of a deleted file?** A file that has copies can't be deleted, so no
-  copy loses its origin. To retire a master, move it or withdraw it.
-- **Does deleting a file delete its withdrawn versions?** Yes, with their reasons, since no other
-  file can have them. The service then doesn't know those bytes if someone uploads them again.
-  So a shop can delete its blocked edit, copy the parent afresh and upload the same edit. The
-  alternative is to refuse that deletion, or to remember the hash.
-- **Can old versions be cleared out?** No, and a file that has copies can't be deleted. So a master
-  with 10,000 versions, or head office at its quota, can be withdrawn or rolled back but not
-  corrected. The alternative is a route that deletes the versions that nothing uses.
+None. The owner has settled the earlier ones, and their answers are among the other rules below.
 
 ## Rules that must always hold
+A *family* is a master and every file that was copied from it, at any remove.
+
 1. An update never overwrites a copy that we edited.
 2. A copy that we haven't edited, or have edited back to its parent's exact bytes, always has what
    its parent has.
-3. Withdrawing a version blocks every file descended from it, and no unrelated file. Nobody can
-   download or copy a blocked file.
+3. Withdrawing a version blocks every version in its family that has its bytes, and all that's
+   descended from any of them. It blocks nothing else, and nothing in another family. Nobody can
+   download or copy a blocked file, or download a blocked version.
 4. If our edited copy has missed an update, it's flagged, and so is everything copied from it.
 5. A copy always knows where it came from, whatever is moved or renamed.
 6. A preview shows what the change would do, and changes nothing.
 7. Only our own site can change our files, and only head office can withdraw a version.
-8. A version never changes, apart from its withdrawal, and is only deleted with the file that it was
-   made in. Adding, moving or deleting a file leaves every other file's bytes, flag and block alone.
+8. A version never changes, and is only deleted with the file that it was made in. Adding, moving or
+   deleting a file leaves every other file's bytes, flag and block alone.
 9. Nothing that's stored refers to a missing file or version.
+10. A withdrawal lasts until its family's master is deleted. Until then, every file in the family
+    refuses its bytes, except a copy whose parent has them.
 
 ## Other rules
+- A master's replacement isn't descended from the version before it, so if two of a master's
+  versions are unsafe, withdraw both. An edit of a copy is descended from what that copy held.
+- If a master is replaced with the very bytes of an edited copy, the copy stays edited. It follows
+  again once its own site uploads those bytes.
+- Editing a flagged copy again doesn't clear its flag, and isn't descended from the update that it
+  missed. For both, the site uploads its parent's bytes, and then its edit.
+- If-Match is optional. Without it, an edit of an old download counts as made from the newest
+  version, even one that came during the upload.
+- Old versions can't be cleared out. So a master with 10,000 versions, or head office at its quota,
+  can be withdrawn or rolled back but not corrected.
 - Uploading bytes that were made before in the same file or an ancestor brings back that version. So
   saving a master unchanged flags nothing, and rolling it back clears the flags that it caused.
 - If those bytes may be any of several versions, as when head office adopted a region's edit, the
@@ -63,11 +47,14 @@ SPEC.md leaves these open. Each has the answer that the service gives today.
 - Not even head office can download a blocked version. A download that has begun runs to its end.
 - An edit counts as made from what the copy has when the upload arrives. The service can't see text
   that's pasted from another file or version, and an upload to a new path is an unrelated master.
-- Withdrawing a version again keeps the first reason. Withdrawing a repeat withdraws the first
-  version with those bytes in the same file, and so blocks both.
+- Withdrawing the same bytes again in a family keeps the first reason, whichever version is named.
+- `blocked_by` names the version that head office withdrew, or for a repeat, the first with those
+  bytes in the same file. Once that's deleted, it names the version with those bytes that the
+  blocked one is, or is made from.
+- A withdrawal that an earlier build stored reaches its whole family as soon as this one starts.
 - Head office can't change another site's files, and no file moves from one site to another.
 - Anyone who's signed in may see a preview.
-- A preview of an update is about new bytes from the file's own site. Like that upload, it's refused
+- A preview of an update is about bytes that are new to the family. Like that upload, it's refused
   if the file is a blocked copy or has 10,000 versions. It doesn't look at the site's quota.
 - A preview's pages go from the oldest file to the newest, and each is sorted by path.
 - A path has up to 1,024 bytes, and is compared exactly, including its case. No part of it may be

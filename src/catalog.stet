@@ -8,7 +8,7 @@ import error
 import server/attachments
 import server/store
 import ./paths { FilePath, site_of }
-import ./versions { FileId, Version, VersionId, Versions, Withdrawal, broken_reference }
+import ./versions { Family, FileId, Version, VersionId, Versions, Withdrawal, broken_reference }
 
 // A copy names its parent by id, which stays the same when either of them moves.
 pub type Link = master(VersionId) | following(FileId) | edited(Edit)
@@ -107,6 +107,46 @@ pub fn Catalog.version_of(self, id: Str) -> VersionId {
   }
 }
 
+pub fn Catalog.family_of(self, id: Str) -> Family {
+  claim result == @family(id)
+
+  var at: FileId = id, file = @get(id)
+  while file.parent() is some(parent) {
+    invariant @files.row(at) == some(file) and @family(at) == @family(id)
+
+    at = parent
+    file = @parent_of(file)
+  }
+
+  at
+}
+
+pub fn Catalog.family_of_version(self, version: Str) -> Family {
+  @family_of(@versions.get(version).made_in)
+}
+
+pub fn Catalog.file_content(self, id: Str) -> attachments.File {
+  claim fails == @is_blocked(id)
+  claim if succeeds { @sha256_of(id) == some(result.sha256) }
+
+  // Nobody can download bytes that were withdrawn in this family.
+  claim if succeeds { not @is_withdrawn(id, result.sha256) }
+
+  @versions.content(@family_of(id), @version_of(id))
+}
+
+pub fn Catalog.version_content(self, version: Str) -> attachments.File {
+  claim @versions.row(version) is some(stored)
+    and if succeeds {
+      result.sha256 == stored.sha256() and not @is_withdrawn(stored.made_in, result.sha256)
+    }
+
+  claim @versions.row(version) is some(stored)
+    and fails == @versions.is_blocked(@family(stored.made_in), version)
+
+  @versions.content(@family_of_version(version), version)
+}
+
 // Returns the nearest edited copy that has missed an update, among this file and its ancestors.
 pub fn Catalog.flagged_by(self, id: Str) -> FileId? {
   claim (result is not none) == @is_flagged(id)
@@ -174,7 +214,7 @@ pub fn Catalog.add_copy(edit self, id: Str, path: FilePath, parent: Str) {
 
   spec before = self
   @refuse_if_taken(path)
-  @versions.refuse_if_blocked(@version_of(parent))
+  @versions.refuse_if_blocked(@family_of(parent), @version_of(parent))
   generation = Generation.of(@get(parent).generation + 1)
     else fail error.conflict("This is too many copies from its master.", code: "too_deep")
   @files.insert(id, File { path, generation, link: :following(parent) })
@@ -205,7 +245,8 @@ pub fn Catalog.move(edit self, id: Str, path: FilePath) {
   }
 }
 
-// Only a file's descendants can share its versions, so those go with it.
+// Only a file's descendants can share its versions, so those go with it. A family's withdrawals go
+// with its master.
 pub fn Catalog.remove(edit self, id: Str) {
   // No copy loses its origin.
   claim if succeeds {
@@ -215,7 +256,7 @@ pub fn Catalog.remove(edit self, id: Str) {
   }
 
   claim fails == (old self).has_copies(id)
-  claim broken_reference never called
+  claim if (old self).is_valid() and (old @files).has(id) { broken_reference never called }
   claim if succeeds and (old self).is_valid() { @is_valid() and @only_changes(old self, id) }
 
   // It never lets withdrawn bytes back in.
@@ -239,6 +280,8 @@ pub fn Catalog.remove(edit self, id: Str) {
     fail error.conflict("Other files were copied from this one.", code: "has_copies")
   }
 
+  family = @family_of(id)
+  if family == id { @versions.forget_family(id) } else { @versions.prepare_to_lose(family, id) }
   @files.remove(id)
   @versions.remove_made_in(id)
   prove if before.is_valid() { @is_valid() and @only_changes(before, id) } by {
@@ -255,7 +298,7 @@ pub fn Catalog.withdraw(edit self, version: Str, withdrawal: Withdrawal) {
   claim if succeeds and (old self).is_valid() { @is_valid() }
   claim succeeds == ((old @versions).row(version) is not none)
   claim identical(@files, old @files)
-  claim broken_reference never called
+  claim if (old self).is_valid() { broken_reference never called }
 
   // It blocks every file that's descended from a version with those bytes in that family, and no
   // other.
@@ -266,7 +309,8 @@ pub fn Catalog.withdraw(edit self, version: Str, withdrawal: Withdrawal) {
   }
 
   spec before = self
-  @versions.withdraw(version, withdrawal)
+  @versions.check_exists(version)
+  @versions.withdraw(@family_of_version(version), version, withdrawal)
   prove if before.is_valid() { @is_valid() } by { ancestry_is_kept(before, self) }
   prove every id: Text {
     if before.is_valid() and before.files.row(id) is not none { @held(id) == before.held(id) }
@@ -431,7 +475,7 @@ fn Catalog.version_for(edit self, id: Str, upload: Upload) -> VersionId {
   claim if (old self).is_valid() { fails == (old self).refuses_bytes(id, sha256) }
   claim if (old self).is_valid() and (old @files).has(id) { broken_reference never called }
   claim if succeeds and (old self).is_valid() {
-    @is_valid() and @is_in_line(id, result) and not @versions.is_blocked(result)
+    @is_valid() and @is_in_line(id, result) and not @versions.is_blocked(@family(id), result)
   }
 
   claim if succeeds and (old self).is_valid() {
@@ -455,6 +499,8 @@ fn Catalog.version_for(edit self, id: Str, upload: Upload) -> VersionId {
 
   claim identical(@files, old @files) and @versions.only_adds(old @versions, upload.new_id, id)
 
+  family = @family_of(id)
+  @versions.refuse_if_withdrawn(family, upload.content.sha256)
   known = @earlier_uploads(id, upload.content.sha256)
   prove if @is_valid() { @held(id) is some(held) and @is_in_line(id, held) } by {
     held_is_in_line(self, id)
@@ -465,7 +511,7 @@ fn Catalog.version_for(edit self, id: Str, upload: Upload) -> VersionId {
   prove @knows_bytes(id, sha256) == (known.size > 0)
   prove edit_of == (if @is_edit(id, sha256) { @held(id) } else { none })
   prove @is_edit(id, sha256) == (edit_of is not none)
-  if edit_of is some(source) { @versions.refuse_if_blocked(source) }
+  if edit_of is some(source) { @versions.refuse_if_blocked(family, source) }
 
   latest = @versions.without_repeated(known)
   prove every version: Text {
@@ -474,9 +520,9 @@ fn Catalog.version_for(edit self, id: Str, upload: Upload) -> VersionId {
 
   prove if latest.size > 0 { @is_latest_upload(id, latest[0], sha256) }
   prove if latest.size > 1 { @is_latest_upload(id, latest[1], sha256) }
-  for version in latest { @versions.refuse_if_blocked(version) }
+  for version in latest { @versions.refuse_if_blocked(family, version) }
   prove if @is_valid() {
-    every version in known { not @versions.is_blocked(version) }
+    every version in known { not @versions.is_blocked(family, version) }
   } by {
     versions.descent_is_transitive(@versions)
   }
@@ -497,11 +543,13 @@ fn Catalog.add_version(
   edit_of: VersionId?,
   repeats: List<VersionId>,
 ) -> VersionId {
+  spec family = (old self).family(id)
   spec are_sources_fit = (old self).is_valid()
+    and not (old self).is_withdrawn(id, upload.content.sha256)
     and (old @files).row(id) is not none
     and every source: Text {
       if edit_of == some(source) or repeats.has(source) {
-        (old self).is_in_line(id, source) and not (old @versions).is_blocked(source)
+        (old self).is_in_line(id, source) and not (old @versions).is_blocked(family, source)
       }
     }
 
@@ -524,7 +572,7 @@ fn Catalog.add_version(
 
   claim if are_sources_fit { broken_reference never called }
   claim if succeeds and are_sources_fit {
-    @is_valid() and not @versions.is_blocked(result) and every source in repeats {
+    @is_valid() and not @versions.is_blocked(family, result) and every source in repeats {
       every ancestor: Text {
         if (old @versions).descends(source, ancestor) { @versions.descends(result, ancestor) }
       }
@@ -536,12 +584,13 @@ fn Catalog.add_version(
   prove if are_sources_fit { @is_valid() } by { ancestry_is_kept(before, self) }
   prove every source: Text {
     if are_sources_fit and before.versions.row(source) is not none {
-      @versions.is_blocked(source) == before.versions.is_blocked(source) and every ancestor: Text {
-        @versions.descends(source, ancestor) == before.versions.descends(source, ancestor)
-      }
+      @versions.is_blocked(family, source) == before.versions.is_blocked(family, source)
+        and every ancestor: Text {
+          @versions.descends(source, ancestor) == before.versions.descends(source, ancestor)
+        }
     }
   } by {
-    versions.block_is_kept(before.versions, @versions, source)
+    versions.block_is_kept(before.versions, @versions, family, source)
   }
 
   upload.new_id
@@ -575,7 +624,7 @@ pub fn Catalog.check_takes_new_bytes(self, id: Str) {
 
   // An edit of a blocked version would be blocked too, and would keep the copy from getting the
   // correction.
-  if @edit_of(id, []) is some(source) { @versions.refuse_if_blocked(source) }
+  if @edit_of(id, []) is some(source) { @versions.refuse_if_blocked(@family_of(id), source) }
   @versions.refuse_if_full(id)
 }
 

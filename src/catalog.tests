@@ -1,5 +1,5 @@
 import server/attachments { fake_file }
-import ./rule_helpers { broken_rule }
+import ./rule_helpers { broken_rule, nuts }
 
 fn bytes(text: Str, new_id: Str) -> Upload {
   Upload { content: fake_file(text), new_id, at: Moment.epoch() }
@@ -23,6 +23,26 @@ test "a deleted file takes its own versions with it, and no others" {
   expect ["v1", "e1", "e2"].filter(id => catalog.versions.has(id)) == ["v1"]
 }
 
+test "an unknown version can't be withdrawn" {
+  var catalog = Catalog()
+  expect catalog.withdraw("v9", nuts) fails error.Error { status: 404, .. }
+}
+
+test "a withdrawal forgets a version that's deleted, and goes with its master" {
+  var catalog = Catalog()
+  for master in ["master", "master2"] {
+    catalog.add_master(master, "site/{master}", bytes("v1", master))
+  }
+
+  catalog.add_copy("copy", "site/copy", "master")
+  catalog.write("copy", bytes("e1", "e1"))
+  for version in ["e1", "master2"] { catalog.withdraw(version, nuts) }
+  catalog.remove("copy")
+  expect catalog.versions.withdrawn.all().values().map(it => it.version) == [none, some("master2")]
+  catalog.remove("master")
+  expect catalog.versions.withdrawn.all().keys().map(card => card.0) == ["master2"]
+}
+
 // The rest break the rules in state.stet, in ways that only this module could.
 test "a version is only deleted with its file, even if it's withdrawn" {
   expect broken_rule("north", state => state.catalog.remove(each("edited", "bun"))) is none
@@ -30,6 +50,17 @@ test "a version is only deleted with its file, even if it's withdrawn" {
     each("north", "south", "head-office"),
     state => state.catalog.versions.remove_made_in(each("rye", "edited", "bun")),
   ) == "a version is only deleted with its file"
+}
+
+test "a withdrawal lasts for as long as its family" {
+  expect broken_rule(each("north", "head-office"), state => {
+    state.catalog.versions.forget_family("bun")
+  }) == "a withdrawal lasts for as long as its family"
+
+  expect broken_rule("head-office", state => {
+    state.catalog.versions.forget_family("bun")
+    state.catalog.withdraw("b1", Withdrawal { ..nuts, reason: "another" })
+  }) == "a withdrawal lasts for as long as its family"
 }
 
 test "a copy never loses its origin" {

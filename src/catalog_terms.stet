@@ -19,8 +19,7 @@ pub spec fn Catalog.descends(self, id: Str, ancestor: Str) -> Bool {
   id == ancestor or (@origin(id) is some(parent) and @descends(parent, ancestor))
 }
 
-// A family goes by its master's id.
-pub spec fn Catalog.family(self, id: Str) -> FileId {
+pub spec fn Catalog.family(self, id: Str) -> Family {
   decreases @generation_of(id)
 
   if @origin(id) is some(parent) { @family(parent) } else { id }
@@ -36,12 +35,7 @@ spec fn Catalog.is_same_card(self, id: Str, other: Str) -> Bool {
 
 // Whether these bytes were withdrawn in the file's family.
 pub spec fn Catalog.is_withdrawn(self, id: Str, sha256: Str) -> Bool {
-  any version: Text {
-    @versions.is_withdrawn(version)
-      and @versions.row(version) is some(stored)
-      and stored.sha256() == sha256
-      and @family(stored.made_in) == @family(id)
-  }
+  @versions.is_withdrawn(@family(id), sha256)
 }
 
 // Whether the file is `leader`, or was copied from it with no edited copy on the way.
@@ -90,7 +84,7 @@ pub spec fn Catalog.is_edited(self, id: Str) -> Bool {
 pub spec fn Catalog.sha256_of(self, id: Str) -> Text? { @versions.row(try @held(id))?.sha256() }
 
 pub spec fn Catalog.is_blocked(self, id: Str) -> Bool {
-  @held(id) is some(version) and @versions.is_blocked(version)
+  @held(id) is some(version) and @versions.is_blocked(@family(id), version)
 }
 
 // Whether the file has this version, or one that's descended from it.
@@ -169,11 +163,12 @@ spec fn Catalog.has_right_sources(self, id: Str, made: Version) -> Bool {
 
 // Whether the file would refuse these bytes, if they weren't its parent's.
 spec fn Catalog.refuses_bytes(self, id: Str, sha256: Str) -> Bool {
+  if @is_withdrawn(id, sha256) { return true }
   if not @knows_bytes(id, sha256) { return not @takes_new_bytes(id) }
   if @is_edit(id, sha256) and @is_blocked(id) { return true }
   if not @brings_back_any(id, sha256) and @versions.count_made_in(id) >= 10_000 { return true }
   any version: Text {
-    @is_earlier_upload(id, version, sha256) and @versions.is_blocked(version)
+    @is_earlier_upload(id, version, sha256) and @versions.is_blocked(@family(id), version)
   }
 }
 

@@ -76,8 +76,7 @@ fn delete(caller: SignedIn<Text>, request: Request, path: Rest) -> Response {
 
 fn download(_: SignedIn<Text>, edit out: http.Stream, path: Rest, request: Request) {
   content = database.read(request, state => {
-    id = error.found(state.catalog.find(path.text))
-    state.catalog.versions.content(state.catalog.version_of(id))
+    state.catalog.file_content(error.found(state.catalog.find(path.text)))
   })
 
   media_type = "application/octet-stream"

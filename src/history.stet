@@ -3,6 +3,7 @@ import error
 import json { Json }
 import server/attachments
 import server/http { Request, Response, Rest, SignedIn, Staff }
+import server/rules
 import server/verbs { Verbs }
 import ./paths { name_of }
 import ./state { database }
@@ -41,7 +42,7 @@ fn download(_: SignedIn<Text>, edit out: http.Stream, id: Str, request: Request)
   (content, path) = database.read(request, state => {
     state.catalog.versions.check_exists(id)
     file = state.catalog.get(state.catalog.versions.get(id).made_in)
-    (state.catalog.versions.content(id), file.path)
+    (state.catalog.version_content(id), file.path)
   })
 
   media_type = "application/octet-stream"
@@ -59,4 +60,15 @@ fn withdraw(caller: Staff<Text>, request: Request, id: Str, why: Why) -> Respons
     state.catalog.withdraw(original, Withdrawal { reason: why.reason, at: tx.now })
     http.json_of(200, views.version(state.catalog, id))
   })
+}
+
+// Nothing else reads a withdrawal that an earlier build stored, so this has to come before any
+// request.
+pub fn carry_over_old_withdrawals() {
+  for (version, withdrawal) in database.state().catalog.versions.old_withdrawals() {
+    database.change(rules.no_caller(), (state, tx) => {
+      tx.allow_when_full()
+      state.catalog.withdraw(version, withdrawal)
+    })
+  }
 }

@@ -1,7 +1,8 @@
 // A file store in which copies follow their master until someone edits them.
 //
 // NOTES.md lists the rules that must always hold. catalog.stet keeps the files and where they came
-// from, versions.stet what's descended from what, and state.stet has the rules for every change.
+// from, versions.stet what's descended from what, and withdrawals.stet what's blocked. state.stet
+// has the rules for every change.
 
 import cores
 import settings
@@ -46,6 +47,7 @@ fn serve(options: saved_state.Options) {
   http_config.validate(host)
   with saved_state.Store = database.open(options) {
     accounts.add_first_account()
+    history.carry_over_old_withdrawals()
     cores.each(config.core_count(port), _ => {
       http.serve(
         host,

@@ -352,7 +352,7 @@ test "a withdrawal spares a copy that tries the update, and goes back to its old
   })
 }
 
-test "withdrawing a repeat blocks what was made from the same bytes in that file, and no ancestor" {
+test "withdrawing a repeat blocks what was made from the same bytes, and names the first of them" {
   with_server(() => {
     Bakery { head, north, shop } = open_bakery()
     _ = upload(north, "north/rye", "ours")
@@ -369,7 +369,7 @@ test "withdrawing a repeat blocks what was made from the same bytes in that file
     expect head.get("/preview/withdrawal/{repeat}").body == `{"blocked":["north/rye","shop/rye"]}`
     expect withdraw(head, repeat).text_at("blocked_by.version") == merged
     expect cards(head) == "v4 blocked blocked"
-    expect head.get("/versions/{adopted}").json_at("blocked_by") == "null"
+    expect head.get("/versions/{adopted}").text_at("blocked_by.version") == merged
   })
 }
 

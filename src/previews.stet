@@ -41,8 +41,7 @@ data WithdrawalPreview is Json { blocked: List<Text>, next: FileId? }
 fn withdrawal(_: SignedIn<Text>, request: Request, id: Str, paging: Paging) -> WithdrawalPreview {
   database.read(request, state => {
     state.catalog.versions.check_exists(id)
-    original = state.catalog.versions.original_of(id)
-    page = page_of(reach.of_withdrawal(state.catalog, original), paging)
+    page = page_of(reach.of_withdrawal(state.catalog, id), paging)
     WithdrawalPreview { blocked: sorted_paths(state.catalog, page.ids), next: page.next }
   })
 }

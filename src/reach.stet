@@ -2,7 +2,7 @@
 part proofs/reach
 
 import ./catalog { Catalog, File, Upload }
-import ./versions { FileId, VersionId, Versions, Withdrawal, broken_reference }
+import ./versions { FileId, VersionId, Withdrawal, broken_reference }
 
 // Every descendant of the file is in one of these.
 pub data UpdateReach { follow: List<FileId> = [], flagged: List<FileId> = [] }
@@ -47,89 +47,31 @@ pub fn of_update(files: Catalog, id: Str) -> UpdateReach {
   reach
 }
 
-// The files that withdrawing this version would block, or does block. A version never spreads
-// beyond the file that it was made in and that file's descendants.
+// The files that withdrawing this version would block, or does block.
 pub fn of_withdrawal(files: Catalog, version: Str) -> List<FileId> {
   claim if files.is_valid() and files.versions.has(version) { broken_reference never called }
   claim if files.is_valid() {
-    every id: Text { result.has(id) == files.is_made_from(id, version) }
+    every id: Text { result.has(id) == files.is_made_from_card(id, version) }
   }
 
-  unsafe = with_descendants(files.versions, version)
-  origin = files.versions.get(version).made_in
-  var blocked = List<FileId>()
-  var pending: List<(FileId, VersionId)> = [(origin, files.version_of(origin))]
-  prove every other: Text {
-    if files.is_valid() and files.is_made_from(other, version) { files.descends(other, origin) }
-  } by {
-    catalog.stays_in_line(files, other, version)
-  }
+  // A version never spreads beyond the file that it was made in and that file's descendants.
+  stored = files.versions.get(version)
+  is_unique = files.versions.with_sha256(stored.sha256()) == [version]
+  top = if is_unique { stored.made_in } else { files.family_of(stored.made_in) }
 
-  while pending.pop() is some((id, held)) {
-    invariant if files.is_valid() {
-      every other in blocked { files.is_made_from(other, version) }
-    }
-
-    invariant if files.is_valid() { hold_their_versions(files, pending) }
-    invariant every other: Text {
-      if files.is_valid() and files.is_made_from(other, version) {
-        blocked.has(other) or pending.any(it => files.descends(other, it.0))
-      }
-    }
-
-    if unsafe.has(held) { blocked.push(id) }
-    copies = files.copies_of(id)
-    prove every other: Text {
-      if other != id and files.descends(other, id) { copies.any(it => files.descends(other, it.0)) }
-    } by {
-      descends_through_a_copy(files, id, copies, other)
-    }
-
-    for done, (child, file) in copies {
-      invariant if files.is_valid() { hold_their_versions(files, pending) }
-      invariant every other: Text {
-        if files.is_valid() and files.is_made_from(other, version) {
-          blocked.has(other)
-            or pending.any(it => files.descends(other, it.0))
-            or copies[done..].any(it => files.descends(other, it.0))
-        }
-      }
-
-      pending.push((child, file.own_version() else held))
-    }
-  }
-
-  blocked
+  reached = with_descendants(files, top)
+  hashes = Set.of([stored.sha256()])
+  unsafe = Set.of(files.versions.made_from_bytes(reached.map(it => it.1), hashes))
+  reached.filter(it => unsafe.has(it.1)).map(it => it.0)
 }
 
-fn with_descendants(from: Versions, version: Str) -> Set<VersionId> {
-  claim if from.has_sources() {
-    every id: Text { result.has(id) == from.descends(id, version) }
-  }
-
-  var found = Set<VersionId>(), pending: List<VersionId> = [version]
-  while pending.pop() is some(id) {
-    invariant if from.has_sources() {
-      every other: Text {
-        if found.has(other) or pending.has(other) { from.descends(other, version) }
-      }
-    }
-
-    invariant every other: Text {
-      if other == version
-          or (any source: Text { from.comes_from(other, source) and found.has(source) }) {
-        found.has(other) or pending.has(other)
-      }
-    }
-
-    pending.append(from.with_source(id))
-    found.add(id)
-  }
-
-  prove every id: Text {
-    if from.descends(id, version) { found.has(id) }
-  } by {
-    finds_descendants(from, found, version, id)
+// This file and its descendants, each with the version that it has.
+fn with_descendants(files: Catalog, top: Str) -> List<(FileId, VersionId)> {
+  var found = List<(FileId, VersionId)>()
+  var pending: List<(FileId, VersionId)> = [(top, files.version_of(top))]
+  while pending.pop() is some((id, held)) {
+    found.push((id, held))
+    for (child, file) in files.copies_of(id) { pending.push((child, file.own_version() else held)) }
   }
 
   found

@@ -186,7 +186,12 @@ fn check_history(steps: [Step]) {
       expect real.get(id).parent() == file.parent
       expect (real.get(id).link is :edited(_)) == (file.base is not none)
       expect (real.flagged_by(id) is not none) == model.is_flagged(id)
-      expect (real.versions.blocked_by(version) is not none) == model.is_blocked(file.version)
+      expect is_accepted(() => { _ = real.file_content(id) }) == not model.is_blocked(file.version)
+    }
+
+    for version in model.versions {
+      expect is_accepted(() => { _ = real.version_content(version.id) })
+        == not model.is_blocked(version)
     }
   }
 }

@@ -4,6 +4,7 @@ import server/saved_state { Tx }
 import server/store
 import ./catalog { Catalog, File }
 import ./paths { Site, site_of }
+import ./versions { Card, Withdrawn }
 
 pub type State {
   pub sites: store.Table<Text, Site> = store.Table(),  // where each account works, by its id
@@ -53,6 +54,7 @@ pub State is saved_state.Stored {
 
     check_copies(before.catalog, catalog, edit tx)
     check_versions(before, after, edit tx)
+    check_withdrawals(before.catalog, catalog, edit tx)
 
     // A request may break this rule, so it has a message, which is sent with a 409.
     within_quota = catalog.files.all_new_values(
@@ -120,21 +122,13 @@ inline fn check_versions(before: State, after: State, edit tx: Tx) {
   proved require kept_own_versions
 
   never_edited = versions.all_changes(old_versions, (was, now) => match (was, now) {
-    (some(earlier), some(later)) => later.is_still(earlier)
+    (some(earlier), some(later)) => later == earlier
+    (none, some(added)) => added.old_withdrawal is none
     else => true
   })
 
-  kept_history = tx.keeps_rule("a version never changes, except to be withdrawn", never_edited)
+  kept_history = tx.keeps_rule("a version never changes", never_edited)
   proved require kept_history
-
-  withdraws_nothing = versions.all_changes(old_versions, (was, now) => {
-    now?.withdrawal is none or was?.withdrawal is not none
-  })
-
-  tx.guard_rule(
-    "only head office withdraws a version",
-    withdraws_nothing or tx.role >= head_office_role,
-  )
 
   // So it's that file's site that deletes it.
   go_with_files = versions.all_changes(old_versions, (was, now) => match (was, now) {
@@ -145,4 +139,36 @@ inline fn check_versions(before: State, after: State, edit tx: Tx) {
 
   kept_versions = tx.keeps_rule("a version is only deleted with its file", go_with_files)
   proved require kept_versions
+}
+
+inline fn check_withdrawals(before: Catalog, after: Catalog, edit tx: Tx) {
+  old_cards = before.versions.withdrawn
+  cards = after.versions.withdrawn
+
+  withdraws_nothing = cards.all_changes(old_cards, (card, was, now) => match (was, now) {
+    (none, some(added)) => is_carried_over(before, card, added)
+    else => true
+  })
+
+  tx.guard_rule(
+    "only head office withdraws a version",
+    withdraws_nothing or tx.role >= head_office_role,
+  )
+
+  are_final = cards.all_changes(old_cards, ((family, _), was, now) => {
+    was is not some(earlier)
+      or now?.withdrawal == some(earlier.withdrawal)
+      or not after.files.has(family)
+  })
+
+  kept_withdrawals = tx.keeps_rule("a withdrawal lasts for as long as its family", are_final)
+  proved require kept_withdrawals
+}
+
+// Whether an earlier build had already stored this withdrawal, in its version.
+fn is_carried_over(catalog: Catalog, card: Card, withdrawn: Withdrawn) -> Bool {
+  id = withdrawn.version else return false
+  catalog.versions.has(id)
+    and catalog.versions.get(id).old_withdrawal == some(withdrawn.withdrawal)
+    and card == (catalog.family_of_version(id), catalog.versions.get(id).sha256())
 }

@@ -71,19 +71,21 @@ test "only head office withdraws a version" {
 }
 
 test "a version never changes, and its withdrawal is never undone" {
+  (text, rule) = each(
+    ("b1", "a withdrawal lasts for as long as its family"),
+    ("forged", "a version never changes"),
+  )
+
   expect broken_rule("north", state => {
     state.catalog.remove("bun")
-    state.catalog.add_master("bun", "north/bun", Upload {
-      ..bytes(each("b1", "forged")),
-      new_id: "b1",
-    })
-  }) == "a version never changes, except to be withdrawn"
+    state.catalog.add_master("bun", "north/bun", Upload { ..bytes(text), new_id: "b1" })
+  }) == rule
 
   expect broken_rule("north", state => {
     state.catalog.remove("edited")
     state.catalog.add_copy("edited", "north/edited", "rye")
     state.catalog.write("edited", Upload { ..bytes("forged"), new_id: "e1" })
-  }) == "a version never changes, except to be withdrawn"
+  }) == "a version never changes"
 }
 
 test "a site has at most 100,000 files" {

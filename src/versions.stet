@@ -1,8 +1,5 @@
-// Versions, what each was made from, and which are blocked.
-//
-// A withdrawal marks just one version. Whether another is blocked is worked out when someone asks,
-// so a withdrawal takes effect everywhere at once, however far the version has spread.
-part proofs/versions
+// Versions, and what each was made from. withdrawals.stet says which are blocked.
+part withdrawals, proofs/versions
 
 import error
 import server/attachments
@@ -18,20 +15,22 @@ const max_versions_per_file = 10_000
 // say so cover the new call too.
 pub fn broken_reference(expected: Literal) -> never { panic(expected) }
 
-pub data Withdrawal { reason: Text, at: Moment }
-
 // A version's *sources* are the one that it's an edit of, and those that it repeats.
 pub type Version {
   pub readonly made_in: FileId,
   pub readonly made_at: Moment,
   pub readonly edit_of: VersionId?,            // A master's have none.
   pub readonly repeats: List<VersionId> = [],  // Earlier versions that have the same bytes.
-  pub readonly withdrawal: Withdrawal? = none,
+  // Only earlier builds set this. The server copies it to `Versions.withdrawn` as it starts.
+  pub readonly old_withdrawal: Withdrawal? = none,
   depth: Size,                // The longest chain of sources above it.
   content: attachments.File,  // Private, so that `Versions.content` is the only way to it.
 }
 
-pub Version is store.Row { edit_of as "source" }
+pub Version is store.Row {
+  edit_of as "source"
+  old_withdrawal as "withdrawal"
+}
 
 pub fn Version.size(self) -> Int { @content.blob.size }
 pub fn Version.sha256(self) -> Text { @content.sha256 }
@@ -46,39 +45,23 @@ fn Version.sources(self) -> List<VersionId> {
   ids
 }
 
-// Whether this is `earlier` itself, apart from a first withdrawal.
-pub fn Version.is_still(self, earlier: Version) -> Bool {
-  self == earlier or Version { ..self, withdrawal: none } == earlier
-}
-
 data VersionIndexes {
   made_in: store.Index<FileId>,
   bytes: store.Index<(FileId, Text)>,
-  source: store.Index<VersionId>,
+  sha256: store.Index<Text>,
 }
 
 VersionIndexes is store.Indexes<VersionId, Version> {
   fn add_keys(edit self, _id: VersionId, version: Version) {
-    claim every file: Text {
-      @made_in.has(file) == ((old @made_in).has(file) or file == version.made_in)
-    }
-
-    claim every key: (Text, Text) {
-      @bytes.has(key) == ((old @bytes).has(key) or key == (version.made_in, version.sha256()))
-    }
-
-    claim every id: Text {
-      @source.has(id) == ((old @source).has(id) or version.has_source(id))
-    }
-
     @made_in.add(version.made_in)
     @bytes.add((version.made_in, version.sha256()))
-    for source in version.sources() { @source.add(source) }
+    @sha256.add(version.sha256())
   }
 }
 
 pub type Versions {
   rows: store.Table<VersionId, Version, store.InMemory, VersionIndexes> = store.Table(),
+  pub readonly withdrawn: store.Table<Card, Withdrawn> = store.Table(),
 }
 
 pub Versions is store.Tables
@@ -105,12 +88,11 @@ pub spec fn Versions.descends(self, id: Str, ancestor: Str) -> Bool {
   id == ancestor or any source: Text { @comes_from(id, source) and @descends(source, ancestor) }
 }
 
-pub spec fn Versions.is_blocked(self, id: Str) -> Bool {
-  any ancestor: Text { @descends(id, ancestor) and @is_withdrawn(ancestor) }
-}
-
-pub spec fn Versions.is_withdrawn(self, id: Str) -> Bool {
-  @row(id) is some(version) and version.withdrawal is not none
+// Whether it has these bytes, or is descended from a version that has.
+pub spec fn Versions.descends_from_bytes(self, id: Str, sha256: Str) -> Bool {
+  any ancestor: Text {
+    @descends(id, ancestor) and @row(ancestor)?.sha256() == some(sha256)
+  }
 }
 
 pub spec fn Versions.has_sources(self) -> Bool {
@@ -130,15 +112,15 @@ pub spec fn Versions.are_all_in(self, others: Versions) -> Bool {
   }
 }
 
-// Whether these are the versions of `before`, and at most one more, which was made in this file.
+// Whether this is `before` with at most one more version, which was made in this file.
 pub spec fn Versions.only_adds(self, before: Versions, id: Str, made_in: Str) -> Bool {
-  every other: Text {
+  identical(@withdrawn, before.withdrawn) and every other: Text {
     identical(@row(other), before.row(other))
       or (other == id
         and before.row(other) is none
         and @row(other) is some(added)
         and added.made_in == made_in
-        and added.withdrawal is none)
+        and added.old_withdrawal is none)
   }
 }
 
@@ -173,8 +155,14 @@ pub fn Versions.with_bytes(self, made_in: Str, sha256: Str) -> List<VersionId> {
   @rows.all_with_key(it => it.bytes, (made_in, sha256)).keys()
 }
 
-// The first version with these bytes in the same file. That's the one to withdraw, since what was
-// made from it before it was repeated is just as unsafe.
+// In any family.
+pub fn Versions.with_sha256(self, sha256: Str) -> List<VersionId> {
+  claim every id: Text { result.has(id) == (@row(id)?.sha256() == some(sha256)) }
+
+  @rows.all_with_key(it => it.sha256, sha256).keys()
+}
+
+// The first version with these bytes in the same file, which is the one that a withdrawal names.
 pub fn Versions.original_of(self, id: Str) -> VersionId {
   claim @row(result)?.made_in == @row(id)?.made_in
   claim every earlier: Text {
@@ -234,14 +222,6 @@ pub fn Versions.without_repeated(self, ids: [VersionId]) -> List<VersionId> {
   }
 
   latest
-}
-
-pub fn Versions.with_source(self, id: Str) -> List<VersionId> {
-  claim every other: Text {
-    result.has(other) == (@row(other) is some(version) and version.has_source(id))
-  }
-
-  @rows.all_with_key(it => it.source, id).keys()
 }
 
 // One page of the versions that were made in a file, newest first.
@@ -316,37 +296,6 @@ pub fn Versions.remove_made_in(edit self, file: Str) {
   }
 }
 
-// Withdrawing a version again keeps the first reason.
-pub fn Versions.withdraw(edit self, id: Str, withdrawal: Withdrawal) {
-  claim succeeds == ((old self).row(id) is not none)
-
-  // It blocks every version that's descended from this one, and no other.
-  claim if succeeds {
-    every other: Text {
-      @is_blocked(other) == ((old self).is_blocked(other) or (old self).descends(other, id))
-    }
-  }
-
-  spec before = self
-  var version = error.found(@rows.get(id))
-  if version.withdrawal is none {
-    version.withdrawal = withdrawal
-    @rows.put(id, version)
-  }
-
-  proof descent_is_kept(before, self)
-}
-
-// Returns a withdrawn version among this one and those that it's descended from. Along a chain of
-// edits, that's the nearest.
-pub fn Versions.blocked_by(self, id: Str) -> VersionId? {
-  claim (result is not none) == @is_blocked(id)
-  claim if result is some(withdrawn) { @is_withdrawn(withdrawn) }
-  claim if @has_sources() and @has(id) { broken_reference never called }
-
-  @find_ancestor(id, (_, version) => version.withdrawal is not none)
-}
-
 pub fn Versions.is_made_from(self, id: Str, ancestor: Str) -> Bool {
   claim result == @descends(id, ancestor)
   claim if @has_sources() and @has(id) { broken_reference never called }
@@ -399,6 +348,26 @@ inline fn Versions.find_ancestor(self, id: Str, is_wanted: fn(Str, Version) -> B
   none
 }
 
+// Those of `ids` that have, or are descended from a version that has, one of these hashes. However
+// many of them share an ancestor, it's only looked at once.
+pub fn Versions.made_from_bytes(self, ids: [VersionId], hashes: Set<Text>) -> List<VersionId> {
+  var answers = Map<VersionId, Bool>(), pending: List<VersionId> = copy ids
+  while pending.pop() is some(id) {
+    if answers.has(id) { continue }
+    version = @get(id)
+    sources = version.sources()
+    unanswered = sources.filter(source => not answers.has(source))
+    if unanswered.is_empty() {
+      answers[id] = hashes.has(version.sha256()) or sources.any(it => answers.get(it) == some(true))
+    } else {
+      pending.push(id)
+      pending.append(unanswered)
+    }
+  }
+
+  ids.filter(id => answers.get(id) == some(true))
+}
+
 // For the rules in state.stet, which can't see the table.
 pub inline fn Versions.all_changes(
   self,
@@ -406,22 +375,4 @@ pub inline fn Versions.all_changes(
   rule: fn(Version?, Version?) -> Bool,
 ) -> Bool {
   @rows.all_changes(before.rows, (_, was, now) => rule(was, now))
-}
-
-pub fn Versions.refuse_if_blocked(self, id: Str) {
-  claim fails == @is_blocked(id)
-
-  if @blocked_by(id) is not none {
-    fail error.forbidden("This is, or is made from, a withdrawn version.", code: "blocked")
-  }
-}
-
-pub fn Versions.content(self, id: Str) -> attachments.File {
-  claim fails == @is_blocked(id)
-  claim if succeeds {
-    @row(id) is some(version) and identical(result, version.content)
-  }
-
-  @refuse_if_blocked(id)
-  @get(id).content
 }

@@ -21,8 +21,10 @@ fn because(reason: Str) -> Withdrawal { Withdrawal { reason, at: Moment.epoch() 
 
 fn blocked_after_withdrawing(id: Str) -> Text {
   var versions = family()
-  versions.withdraw(id, because("nuts"))
-  ["v1", "v2", "r1", "s1", "t1"].filter(other => versions.blocked_by(other) is not none).join(" ")
+  versions.withdraw("file", id, because("nuts"))
+  ["v1", "v2", "r1", "s1", "t1"]
+    .filter(other => versions.blocked_by("file", other) is not none)
+    .join(" ")
 }
 
 expect blocked_after_withdrawing("v1") == "v1 r1 s1 t1"
@@ -32,24 +34,23 @@ expect blocked_after_withdrawing("s1") == "s1"
 
 test "the nearest withdrawal is the one that's named" {
   var versions = family()
-  versions.withdraw("v1", because("nuts"))
-  expect versions.blocked_by("s1") == "v1"
-  versions.withdraw("r1", because("sesame"))
-  expect versions.blocked_by("s1") == "r1"
+  versions.withdraw("file", "v1", because("nuts"))
+  expect versions.blocked_by("file", "s1") == "v1"
+  versions.withdraw("file", "r1", because("sesame"))
+  expect versions.blocked_by("file", "s1") == "r1"
 }
 
 test "a blocked version's bytes aren't given out" {
   var versions = family()
-  versions.withdraw("r1", because("nuts"))
-  expect versions.content("v1").sha256 == fake_file("v1").sha256
-  expect versions.content("s1") fails error.Error { status: 403, .. }
+  versions.withdraw("file", "r1", because("nuts"))
+  expect versions.content("file", "v1").sha256 == fake_file("v1").sha256
+  expect versions.content("file", "s1") fails error.Error { status: 403, .. }
 }
 
-test "a second withdrawal keeps the first reason, and an unknown version isn't found" {
+test "a second withdrawal keeps the first reason" {
   var versions = family()
-  for reason in ["nuts", "sesame"] { versions.withdraw("v1", because(reason)) }
-  expect versions.get("v1").withdrawal == because("nuts")
-  expect versions.withdraw("v9", because("nuts")) fails error.Error { status: 404, .. }
+  for reason in ["nuts", "sesame"] { versions.withdraw("file", "v1", because(reason)) }
+  expect versions.withdrawn.get(("file", fake_file("v1").sha256))?.withdrawal == because("nuts")
 }
 
 test "a file has at most 10,000 versions, and a withdrawal reaches the last of them" {
@@ -68,6 +69,6 @@ test "a file has at most 10,000 versions, and a withdrawal reaches the last of t
     Moment.epoch(),
   ) fails error.Error { status: 409, .. }
 
-  versions.withdraw("1", because("nuts"))
-  expect versions.blocked_by("10000") == "1"
+  versions.withdraw("file", "1", because("nuts"))
+  expect versions.blocked_by("file", "10000") == "1"
 }

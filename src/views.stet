@@ -2,6 +2,7 @@
 import json { Json }
 import server/http
 import ./catalog { Catalog }
+import ./versions { Withdrawn }
 
 type Status = master | following | edited
 
@@ -25,10 +26,14 @@ pub FileView is Json { writes_null = true }
 
 fn file_ref(from: Catalog, id: Str) -> FileRef { FileRef { id, path: from.get(id).path } }
 
-fn blocked_by(from: Catalog, version_id: Str) -> WithdrawalView? {
-  withdrawn = try from.versions.blocked_by(version_id)
-  withdrawal = from.versions.get(withdrawn).withdrawal else panic("blocked_by finds a withdrawal")
-  WithdrawalView { version: withdrawn, reason: withdrawal.reason, at: withdrawal.at }
+// Once the version that head office named is deleted, this names another with the same bytes.
+fn blocked_by(from: Catalog, file_id: Str, version_id: Str) -> WithdrawalView? {
+  family = from.family_of(file_id)
+  found = try from.versions.blocked_by(family, version_id)
+  Withdrawn { withdrawal, version: named } = from.versions.withdrawn.get(
+    (family, from.versions.get(found).sha256())
+  ) else panic("blocked_by finds withdrawn bytes")
+  WithdrawalView { version: named else found, reason: withdrawal.reason, at: withdrawal.at }
 }
 
 pub fn file(from: Catalog, id: Str) -> FileView {
@@ -57,7 +62,7 @@ pub fn file(from: Catalog, id: Str) -> FileView {
     },
     copied_from: stored.parent().map(parent => file_ref(from, parent)),
     flagged_by: from.flagged_by(id).map(cause => file_ref(from, cause)),
-    blocked_by: blocked_by(from, version_id),
+    blocked_by: blocked_by(from, id, version_id),
     version: version_id,
     size: held.size(),
     sha256: held.sha256(),
@@ -85,7 +90,7 @@ pub fn version(from: Catalog, id: Str) -> VersionView {
     made_at: stored.made_at,
     edit_of: stored.edit_of,
     repeats: stored.repeats,
-    blocked_by: blocked_by(from, id),
+    blocked_by: blocked_by(from, stored.made_in, id),
     size: stored.size(),
     sha256: stored.sha256(),
   }

@@ -60,6 +60,7 @@ proof fn held_is_in_line(catalog: Catalog, id: Str) {
 
 pub proof fn new_bytes_need_a_version(catalog: Catalog, id: Str, sha256: Str) {
   require catalog.is_valid() and not catalog.knows_bytes(id, sha256)
+  require not catalog.is_withdrawn(id, sha256)
 
   claim not catalog.parent_has_bytes(id, sha256) and not catalog.brings_back_any(id, sha256)
   claim catalog.refuses_bytes(id, sha256) == not catalog.takes_new_bytes(id)
@@ -97,7 +98,7 @@ proof fn others_dont_matter(small: Catalog, large: Catalog) {
     links_decide(small, large, id)
     held_is_in_line(small, id)
     if small.held(id) is some(version) {
-      versions.block_is_kept(small.versions, large.versions, version)
+      versions.block_is_kept(small.versions, large.versions, small.family(id), version)
     }
   }
 }
@@ -119,7 +120,7 @@ proof fn write_spreads(before: Catalog, after: Catalog, id: Str, other: Str) {
 
   held_is_in_line(before, other)
   if before.held(other) is some(version) {
-    versions.block_is_kept(before.versions, after.versions, version)
+    versions.block_is_kept(before.versions, after.versions, before.family(other), version)
   }
 
   if before.origin(other) is some(parent) { write_spreads(before, after, id, parent) }

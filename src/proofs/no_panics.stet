@@ -10,7 +10,7 @@ pub fn read_file(files: Catalog, id: Str) {
   claim never panics
 
   _ = views.file(files, id)
-  _ = files.versions.content(files.version_of(id))
+  _ = files.file_content(id)
 }
 
 pub fn read_version(files: Catalog, id: Str) {
@@ -19,5 +19,5 @@ pub fn read_version(files: Catalog, id: Str) {
 
   _ = views.version(files, id)
   _ = files.get(files.versions.get(id).made_in)
-  _ = files.versions.content(id)
+  _ = files.version_content(id)
 }

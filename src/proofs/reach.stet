@@ -5,6 +5,7 @@ part of reach
 // the followers that it lists, the others that it lists are flagged, and no other file changes.
 pub fn update_is_as_previewed(before: Catalog, id: Str, upload: Upload) -> ProofOnly<Bool> {
   proved require before.is_valid() and not before.knows_bytes(id, upload.content.sha256)
+  proved require not before.is_withdrawn(id, upload.content.sha256)
   claim result
 
   // The proof takes much longer without this.
@@ -112,25 +113,5 @@ proof fn descends_through_a_copy(files: Catalog, ancestor: Str, copies: [(FileId
 
   if files.origin(id) is some(parent) and parent != ancestor {
     descends_through_a_copy(files, ancestor, copies, parent)
-  }
-}
-
-proof fn finds_descendants(from: Versions, found: Set<VersionId>, version: Str, id: Str) {
-  require every other: Text {
-    if other == version
-        or (any source: Text { from.comes_from(other, source) and found.has(source) }) {
-      found.has(other)
-    }
-  }
-
-  require from.descends(id, version)
-  decreases from.depth_of(id)
-
-  claim found.has(id)
-
-  prove every source: Text {
-    if from.comes_from(id, source) and from.descends(source, version) { found.has(source) }
-  } by {
-    finds_descendants(from, found, version, source)
   }
 }

@@ -33,10 +33,13 @@ proof fn one_descent_is_kept(before: Versions, after: Versions, id: Str, ancesto
   }
 }
 
-pub proof fn block_is_kept(few: Versions, more: Versions, id: Str) {
+pub proof fn block_is_kept(few: Versions, more: Versions, family: Str, id: Str) {
   require few.has_sources() and few.are_all_in(more) and few.row(id) is not none
+  require every sha256: Text {
+    more.is_withdrawn(family, sha256) == few.is_withdrawn(family, sha256)
+  }
 
-  claim more.is_blocked(id) == few.is_blocked(id)
+  claim more.is_blocked(family, id) == few.is_blocked(family, id)
   claim every ancestor: Text { more.descends(id, ancestor) == few.descends(id, ancestor) }
 
   prove every ancestor: Text { more.descends(id, ancestor) == few.descends(id, ancestor) } by {
