@@ -1,0 +1,2 @@
+
+4089318974 8983 15 2 4152
