@@ -459,6 +459,61 @@ test "a family refuses withdrawn bytes through a deletion and a restart, until i
   })
 }
 
+test "every copy refuses a blocked edit, even once the copy that held it is deleted" {
+  with_server(() => {
+    Regions { head, north, .. } = open_regions("rye", "Rye, nuts", ["north"])
+    unsafe = info(head, "head-office/rye", "version")
+    _ = save(north, "north/rye", "Rye, nuts, salt")
+    _ = withdraw(head, unsafe)
+    _ = save(head, "head-office/rye", "Rye")
+    _ = copy_file(north, "head-office/rye", "north/rye2")
+    expect is_blocked(upload(north, "north/rye2", "Rye, nuts, salt"))
+
+    for name in ["rye", "rye2"] { expect north.delete("/files/north/{name}").status() == 204 }
+    if each(false, true) {
+      kill()
+      start([])
+    }
+
+    _ = copy_file(north, "head-office/rye", "north/rye")
+    expect is_blocked(upload(north, "north/rye", "Rye, nuts, salt"))
+    expect info(head, "north/rye", "status") == "following"
+    expect upload(north, "north/rye", "Rye, salt").status() == 200
+  })
+}
+
+test "a master may take a blocked edit as its correction, and its copies may then go back to that" {
+  with_server(() => {
+    Regions { head, north, south } = open_regions("loaf", "Loaf, nuts", ["north", "south"])
+    unsafe = info(head, "head-office/loaf", "version")
+    _ = save(north, "north/loaf", "Loaf")
+    _ = withdraw(head, unsafe)
+    expect regions_cards(head, "loaf") == "blocked | blocked | blocked"
+
+    expect upload(head, "head-office/loaf", "Loaf").status() == 200
+    expect regions_cards(head, "loaf") == "Loaf | blocked | Loaf"
+    expect upload(north, "north/loaf", "Loaf").text_at("status") == "following"
+    expect regions_cards(head, "loaf") == "Loaf | Loaf | Loaf"
+
+    _ = save(head, "head-office/loaf", "Loaf, seeds")
+    reply = upload(south, "south/loaf", "Loaf")
+    expect reply.status() == 200 and reply.text_at("status") == "edited"
+    expect download(head, "south/loaf") == "Loaf"
+  })
+}
+
+test "an edit that was deleted before it was blocked is forgotten" {
+  with_server(() => {
+    Regions { head, north, south } = open_regions("rye", "Rye, nuts", ["north", "south"])
+    unsafe = info(head, "head-office/rye", "version")
+    _ = save(north, "north/rye", "Rye, nuts, salt")
+    expect north.delete("/files/north/rye").status() == 204
+    _ = withdraw(head, unsafe)
+    _ = save(head, "head-office/rye", "Rye")
+    expect upload(south, "south/rye", "Rye, nuts, salt").status() == 200
+  })
+}
+
 test "If-Match refuses an edit of a download that has since been updated" {
   with_server(() => {
     Bakery { head, shop, .. } = open_bakery()
@@ -650,6 +705,22 @@ test "an edit or a copy that races a withdrawal doesn't escape it" {
     expect cards(head) == "blocked blocked blocked"
     expect download(head, "shop/spare")
       == if replies[2].status() == 201 { "blocked" } else { "not_found" }
+  })
+}
+
+test "an upload of a blocked edit that races the deletion of its copy is refused" {
+  with_server(() => {
+    Regions { head, north, south } = open_regions("rye", "v1", ["north", "south"])
+    v1 = info(head, "head-office/rye", "version")
+    _ = save(north, "north/rye", "ours")
+    _ = withdraw(head, v1)
+    _ = save(head, "head-office/rye", "v2")
+    replies = simulate(only: [], () => tasks.map_index(2, i => {
+      if i == 0 { north.delete("/files/north/rye") } else { upload(south, "south/rye", "ours") }
+    }))
+
+    expect replies[0].status() == 204 and is_blocked(replies[1])
+    expect regions_cards(head, "rye") == "v2 | not_found | v2"
   })
 }
 
