@@ -259,12 +259,13 @@ pub fn Catalog.remove(edit self, id: Str) {
   claim if (old self).is_valid() and (old @files).has(id) { broken_reference never called }
   claim if succeeds and (old self).is_valid() { @is_valid() and @only_changes(old self, id) }
 
-  // It never lets withdrawn bytes back in.
+  // It never lets withdrawn or blocked bytes back in, and keeps no others out.
   claim if succeeds and (old self).is_valid() {
     every other: Text {
       every sha256: Text {
         if @files.row(other) is not none {
           @is_withdrawn(other, sha256) == (old self).is_withdrawn(other, sha256)
+            and @has_blocked_bytes(other, sha256) == (old self).has_blocked_bytes(other, sha256)
         }
       }
     }
@@ -343,6 +344,14 @@ pub fn Catalog.write(edit self, id: Str, upload: Upload) {
 
   // No file takes bytes that were withdrawn in its family, except to follow its parent.
   claim if (old self).is_withdrawn(id, sha256) and not (old self).parent_has_bytes(id, sha256) {
+    fails
+  }
+
+  // No copy takes bytes that are blocked in its family, if they're new to it and its ancestors.
+  claim if (old self).is_valid()
+      and (old @files).row(id)?.parent() is not none
+      and (old self).has_blocked_bytes(id, sha256)
+      and not (old self).knows_bytes(id, sha256) {
     fails
   }
 

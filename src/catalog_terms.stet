@@ -38,6 +38,16 @@ pub spec fn Catalog.is_withdrawn(self, id: Str, sha256: Str) -> Bool {
   @versions.is_withdrawn(@family(id), sha256)
 }
 
+// Whether a blocked version in the file's family has these bytes.
+pub spec fn Catalog.has_blocked_bytes(self, id: Str, sha256: Str) -> Bool {
+  any version: Text {
+    @versions.row(version) is some(stored)
+      and stored.sha256() == sha256
+      and @family(stored.made_in) == @family(id)
+      and @versions.is_blocked(@family(id), version)
+  }
+}
+
 // Whether the file is `leader`, or was copied from it with no edited copy on the way.
 pub spec fn Catalog.follows(self, id: Str, leader: Str) -> Bool {
   decreases @generation_of(id)

@@ -29,7 +29,9 @@ data Model {
   files: Map<Text, ModelFile> = Map(),
   versions: List<ModelVersion> = [],
   withdrawn: List<Text> = [],
-  refused_by_all: List<(Text, Text)> = [],  // Each is a master's id, and bytes.
+  // Each of these is a master's id, and bytes. They're listed when a version is withdrawn.
+  refused_by_all: List<(Text, Text)> = [],
+  refused_by_copies: List<(Text, Text)> = [],
 }
 
 fn Model.file(self, id: Str) -> ModelFile { @files.get(id) else panic("no such file") }
@@ -74,6 +76,7 @@ fn Model.write(edit self, id: Str, bytes: Str, new_id: Str) -> Bool {
     .flat_map(other => @versions.filter(it => it.made_in == other and it.bytes == bytes))
   var sources = copy seen
   if file.parent is not none {
+    if seen.is_empty() and @refused_by_copies.has((@master_of(id), bytes)) { return false }
     held_at = @versions.find(file.version) else panic("no such version")
     made_here_since = @versions[held_at..].filter(it => it.made_in == id)
     is_redone = file.base is none and seen.all(it => made_here_since.has(it))
@@ -167,6 +170,9 @@ fn take_step(edit real: Catalog, edit model: Model, step: Step, fresh: Str) {
       real.withdraw(id, Withdrawal { reason: "nuts", at: Moment.epoch() })
       model.withdrawn.append(same)
       model.refused_by_all.push((master, bytes))
+      for blocked in model.versions.filter(it => model.is_blocked(it)) {
+        model.refused_by_copies.push_unique((model.master_of(blocked.made_in), blocked.bytes))
+      }
     }
   }
 }
@@ -210,6 +216,21 @@ test "they agree on every short history of three generations" {
   merged: List<Step> = [:write_new(1), :write(0, :corn), :write(1, :oat), :write(1, :corn)]
   adopted: List<Step> = [:write(1, :oat), :write(0, :oat), :write(1, :oat), :write_new(0)]
   start = each(List<Step>(), merged, adopted)
+  for a in choices {
+    for b in choices {
+      for c in choices { check_history(start + [a, b, c]) }
+    }
+  }
+}
+
+test "they agree on every short history of two regions, one of which is deleted and copied again" {
+  var choices: List<Step> = [:remove(2), :add_copy(0), :withdraw(0), :withdraw(2)]
+  for n in [u8(0), 1, 2] { choices.extend([:write(n, :oat), :write(n, :corn)]) }
+
+  // This leaves the master and two copies of it. The second has an edit of the master's old
+  // version.
+  edited: List<Step> = [:remove(3), :remove(2), :write(2, :oat), :write_new(0)]
+  start = edited + each(List<Step>(), [:withdraw(0)], [:withdraw(1)])
   for a in choices {
     for b in choices {
       for c in choices { check_history(start + [a, b, c]) }
