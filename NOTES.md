@@ -21,6 +21,8 @@ A *family* is a master and every file that was copied from it, at any remove.
 9. Nothing that's stored refers to a missing file or version.
 10. A withdrawal lasts until its family's master is deleted. Until then, every file in the family
     refuses its bytes, except a copy whose parent has them.
+11. Every copy refuses bytes that are blocked anywhere in its family, if they're new to it and its
+    ancestors. That too outlasts the file that held them. The master may take them.
 
 ## Other rules
 - A master's replacement isn't descended from the version before it, so if two of a master's

@@ -245,7 +245,7 @@ pub fn Catalog.move(edit self, id: Str, path: FilePath) {
   }
 }
 
-// Only a file's descendants can share its versions, so those go with it. A family's withdrawals go
+// Only a file's descendants can share its versions, so those go with it. What a family refuses goes
 // with its master.
 pub fn Catalog.remove(edit self, id: Str) {
   // No copy loses its origin.
@@ -282,7 +282,7 @@ pub fn Catalog.remove(edit self, id: Str) {
   }
 
   family = @family_of(id)
-  if family == id { @versions.forget_family(id) } else { @versions.prepare_to_lose(family, id) }
+  if family == id { @versions.forget_family(id) } else { @versions.remember_blocked(family, id) }
   @files.remove(id)
   @versions.remove_made_in(id)
   prove if before.is_valid() { @is_valid() and @only_changes(before, id) } by {
@@ -511,6 +511,12 @@ fn Catalog.version_for(edit self, id: Str, upload: Upload) -> VersionId {
   family = @family_of(id)
   @versions.refuse_if_withdrawn(family, upload.content.sha256)
   known = @earlier_uploads(id, upload.content.sha256)
+
+  // A master may take bytes that are only blocked by descent, since they may be the correction.
+  if known.is_empty() and family != id and @is_blocked_in(family, upload.content.sha256) {
+    fail versions.blocked_error()
+  }
+
   prove if @is_valid() { @held(id) is some(held) and @is_in_line(id, held) } by {
     held_is_in_line(self, id)
   }
@@ -603,6 +609,16 @@ fn Catalog.add_version(
   }
 
   upload.new_id
+}
+
+// Whether a blocked version in this family has these bytes, or had when it was deleted.
+fn Catalog.is_blocked_in(self, family: Str, sha256: Str) -> Bool {
+  if @versions.deleted_while_blocked.has((family, sha256)) { return true }
+
+  // Many files may have the same bytes, and most families have nothing to look for.
+  @versions.has_withdrawals(family)
+    and @versions.blocked_among(family, @versions.with_sha256(sha256))
+      .any(version => @family_of_version(version) == family)
 }
 
 // The versions with these bytes that were made in this file or an ancestor.

@@ -39,7 +39,9 @@ test "a withdrawal forgets a version that's deleted, and goes with its master" {
   for version in ["e1", "master2"] { catalog.withdraw(version, nuts) }
   catalog.remove("copy")
   expect catalog.versions.withdrawn.all().values().map(it => it.version) == [none, some("master2")]
+  expect catalog.versions.deleted_while_blocked.size() == 1
   catalog.remove("master")
+  expect catalog.versions.deleted_while_blocked.size() == 0
   expect catalog.versions.withdrawn.all().keys().map(card => card.0) == ["master2"]
 }
 

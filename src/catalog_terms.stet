@@ -38,9 +38,9 @@ pub spec fn Catalog.is_withdrawn(self, id: Str, sha256: Str) -> Bool {
   @versions.is_withdrawn(@family(id), sha256)
 }
 
-// Whether a blocked version in the file's family has these bytes.
+// Whether a blocked version in the file's family has these bytes, or had when it was deleted.
 pub spec fn Catalog.has_blocked_bytes(self, id: Str, sha256: Str) -> Bool {
-  any version: Text {
+  @versions.deleted_while_blocked.row((@family(id), sha256)) is not none or any version: Text {
     @versions.row(version) is some(stored)
       and stored.sha256() == sha256
       and @family(stored.made_in) == @family(id)
@@ -174,7 +174,11 @@ spec fn Catalog.has_right_sources(self, id: Str, made: Version) -> Bool {
 // Whether the file would refuse these bytes, if they weren't its parent's.
 spec fn Catalog.refuses_bytes(self, id: Str, sha256: Str) -> Bool {
   if @is_withdrawn(id, sha256) { return true }
-  if not @knows_bytes(id, sha256) { return not @takes_new_bytes(id) }
+  if not @knows_bytes(id, sha256) {
+    is_copy = @files.row(id)?.parent() is not none
+    return not @takes_new_bytes(id) or (is_copy and @has_blocked_bytes(id, sha256))
+  }
+
   if @is_edit(id, sha256) and @is_blocked(id) { return true }
   if not @brings_back_any(id, sha256) and @versions.count_made_in(id) >= 10_000 { return true }
   any version: Text {

@@ -69,6 +69,7 @@ fn delete(caller: SignedIn<Text>, request: Request, path: Rest) -> Response {
   database.write(request, caller, (state, tx) => {
     id = access.own_file(state, tx, path.text)
     check_preconditions(request, state.catalog, path.text)
+    tx.allow_when_full()  // It frees more than it adds, even if it saves blocked versions' hashes.
     state.catalog.remove(id)
     http.empty(204)
   })

@@ -672,6 +672,18 @@ test "a site at its quota can still go back to its parent's bytes, follow and co
   })
 }
 
+test "deleting a blocked copy frees its quota, even on a full disk" {
+  with_full_region(each(two_versions, eight_bytes), (Bakery { head, north, shop }) => {
+    _ = withdraw(head, info(head, "head-office/rye", "version"))
+    expect shop.delete("/files/shop/rye").status() == 204
+    scenarios.main_host().edit_disk(disk => disk.free_bytes = 0)
+    expect upload(shop, "shop/bun", "x").status() == 507
+    expect north.delete("/files/north/rye").status() == 204
+    scenarios.main_host().edit_disk(disk => disk.free_bytes = 1 << 30)
+    expect upload(north, "north/bun", "12345678").status() == 201
+  })
+}
+
 // `simulate` runs these many times. With `only: []`, just the order of the server's tasks changes.
 test "an edit that races an update is kept" {
   with_server(() => {

@@ -163,6 +163,14 @@ inline fn check_withdrawals(before: Catalog, after: Catalog, edit tx: Tx) {
 
   kept_withdrawals = tx.keeps_rule("a withdrawal lasts for as long as its family", are_final)
   proved require kept_withdrawals
+
+  are_remembered = after.versions.deleted_while_blocked.all_changes(
+    before.versions.deleted_while_blocked,
+    ((family, _), _, now) => now is not none or not after.files.has(family),
+  )
+
+  kept_hashes = tx.keeps_rule("a family never forgets blocked bytes", are_remembered)
+  proved require kept_hashes
 }
 
 // Whether an earlier build had already stored this withdrawal, in its version.

@@ -62,6 +62,7 @@ VersionIndexes is store.Indexes<VersionId, Version> {
 pub type Versions {
   rows: store.Table<VersionId, Version, store.InMemory, VersionIndexes> = store.Table(),
   pub readonly withdrawn: store.Table<Card, Withdrawn> = store.Table(),
+  pub readonly deleted_while_blocked: store.Table<Card, ()> = store.Table(),
 }
 
 pub Versions is store.Tables
@@ -114,7 +115,7 @@ pub spec fn Versions.are_all_in(self, others: Versions) -> Bool {
 
 // Whether this is `before` with at most one more version, which was made in this file.
 pub spec fn Versions.only_adds(self, before: Versions, id: Str, made_in: Str) -> Bool {
-  identical(@withdrawn, before.withdrawn) and every other: Text {
+  identical(self, Versions { ..before, rows: @rows }) and every other: Text {
     identical(@row(other), before.row(other))
       or (other == id
         and before.row(other) is none

@@ -38,6 +38,8 @@ pub fn Versions.withdraw(edit self, family: Str, id: Str, withdrawal: Withdrawal
   }
 }
 
+pub fn Versions.has_withdrawals(self, family: Str) -> Bool { @withdrawn.count_under(family) > 0 }
+
 // Returns a version with withdrawn bytes, among this one and those that it's descended from. Along
 // a chain of edits, that's the nearest.
 pub fn Versions.blocked_by(self, family: Str, id: Str) -> VersionId? {
@@ -48,8 +50,14 @@ pub fn Versions.blocked_by(self, family: Str, id: Str) -> VersionId? {
 
   claim if @has_sources() and @has(id) { broken_reference never called }
 
-  if @withdrawn.count_under(family) == 0 { return none }
+  if not @has_withdrawals(family) { return none }
   @find_ancestor(id, (_, version) => @withdrawn.has((family, version.sha256())))
+}
+
+// Those of `ids` that this family's withdrawals block.
+pub fn Versions.blocked_among(self, family: Str, ids: [VersionId]) -> List<VersionId> {
+  if ids.is_empty() or not @has_withdrawals(family) { return [] }
+  @made_from_bytes(ids, Set.of(@withdrawn.keys_in(:under(family)).map(card => card.1)))
 }
 
 pub fn Versions.refuse_if_blocked(self, family: Str, id: Str) {
@@ -64,7 +72,7 @@ pub fn Versions.refuse_if_withdrawn(self, family: Str, sha256: Str) {
   if @withdrawn.has((family, sha256)) { fail blocked_error() }
 }
 
-fn blocked_error() -> error.Error {
+pub fn blocked_error() -> error.Error {
   error.forbidden("This is, or is made from, a withdrawn version.", code: "blocked")
 }
 
@@ -78,10 +86,12 @@ pub fn Versions.content(self, family: Str, id: Str) -> attachments.File {
   @get(id).content
 }
 
-// Keeps a family's withdrawals from naming the versions of a copy that's about to be deleted.
-pub fn Versions.prepare_to_lose(edit self, family: Str, file: Str) {
-  for id in @rows.all_with_key(it => it.made_in, file).keys() {
+// For a copy that's about to be deleted. Its family remembers its blocked versions' hashes, and
+// stops naming any of them.
+pub fn Versions.remember_blocked(edit self, family: Str, file: Str) {
+  for id in @blocked_among(family, @rows.all_with_key(it => it.made_in, file).keys()) {
     card: Card = (family, @get(id).sha256())
+    @deleted_while_blocked.put(card, ())
     if @withdrawn.get(card) is some(found) and found.version == some(id) {
       @withdrawn.put(card, Withdrawn { ..found, version: none })
     }
@@ -90,6 +100,7 @@ pub fn Versions.prepare_to_lose(edit self, family: Str, file: Str) {
 
 pub fn Versions.forget_family(edit self, family: Str) {
   _ = @withdrawn.remove_range(:under(family))
+  _ = @deleted_while_blocked.remove_range(:under(family))
 }
 
 // The withdrawals that an earlier build kept in their versions, oldest first.

@@ -6,6 +6,7 @@ part of reach
 pub fn update_is_as_previewed(before: Catalog, id: Str, upload: Upload) -> ProofOnly<Bool> {
   proved require before.is_valid() and not before.knows_bytes(id, upload.content.sha256)
   proved require not before.is_withdrawn(id, upload.content.sha256)
+  proved require not before.has_blocked_bytes(id, upload.content.sha256)
   claim result
 
   // The proof takes much longer without this.
