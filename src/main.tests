@@ -528,6 +528,27 @@ test "If-Match refuses an edit of a download that has since been updated" {
   })
 }
 
+test "If-Match with a download's ETag is told what to send, and not that the file has changed" {
+  with_server(() => {
+    Regions { head, north, .. } = open_regions("sign", "Sign", ["north"])
+    first = json.quote(info(head, "north/sign", "sha256"))
+    _ = save(head, "head-office/sign", "Sign 3")
+
+    with_etag = north.with_header("if-match", north.get("/files/north/sign").header("etag"))
+    for reply in [
+      upload(with_etag, "north/sign", "Sign 4"),
+      with_etag.delete("/files/north/sign"),
+    ] {
+      expect reply.status() == 400 and reply.text_at("message").contains("SHA-256")
+    }
+
+    expect download(head, "north/sign") == "Sign 3"
+    expect upload(north.with_header("if-match", first), "north/sign", "Sign 4").status() == 412
+    present = json.quote(info(head, "north/sign", "sha256"))
+    expect upload(north.with_header("if-match", present), "north/sign", "Sign 4").status() == 200
+  })
+}
+
 test "files are listed in the order of their paths, a page at a time" {
   with_server(() => {
     Bakery { north, .. } = open_bakery()
