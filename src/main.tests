@@ -549,6 +549,44 @@ test "If-Match with a download's ETag is told what to send, and not that the fil
   })
 }
 
+// What a client might put in If-Match.
+type Tag = present_hash | earlier_hash | etag | version_id | cut_hash | long_hash | number(u64)
+type Tags = List<Tag> where 1 <= it.size <= 3
+
+test "a write is only told that its file has changed if it sent another hash" (tags: Tags) {
+  with_server(() => {
+    head = log_in("admin")
+    path = "head-office/rye"
+    earlier = upload(head, path, "v1").text_at("sha256")
+    present = upload(head, path, "v2").text_at("sha256")
+    header = tags.map(tag => match tag {
+      :present_hash => json.quote(present)
+      :earlier_hash => json.quote(earlier)
+      :etag => "{head.get("/files/{path}").header("etag")}"
+      :version_id => json.quote(info(head, path, "version"))
+      :cut_hash => json.quote(present.first_bytes(63))
+      :long_hash => json.quote("{present}0")
+      :number(n) => json.quote("{n}")
+    })
+
+    client = head.with_header("if-match", header.join(", "))
+    refusal = if tags.has(:earlier_hash) { 412 } else { 400 }
+    expect upload(client, path, "v2").status()
+      == if tags.has(:present_hash) { 200 } else { refusal }
+    expect client.delete("/files/{path}").status()
+      == if tags.has(:present_hash) { 204 } else { refusal }
+  })
+}
+
+test "If-Match: * only asks that the file exists" {
+  with_server(() => {
+    Bakery { north, .. } = open_bakery()
+    client = north.with_header("if-match", "*")
+    expect upload(client, "north/rye", "ours").status() == 200
+    expect upload(client, "north/bun", "ours").status() == 412
+  })
+}
+
 test "files are listed in the order of their paths, a page at a time" {
   with_server(() => {
     Bakery { north, .. } = open_bakery()
