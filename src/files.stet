@@ -124,9 +124,22 @@ fn upload(caller: SignedIn<Text>, edit out: http.Stream, rest: Rest, request: Re
 // told so, and their edit isn't recorded as made from a version that they never saw. The tag is the
 // bytes' SHA-256, since attachments.send makes up a download's ETag and doesn't say what it is.
 fn check_preconditions(request: Request, files: Catalog, path: Str) {
+  if request.header("if-match") is some(tags) and tags.trim() != "*" and not has_sha256(tags) {
+    fail error.bad_request(
+      "In If-Match, send the SHA-256 of the bytes that you downloaded, in lower-case hex and in quotes, or else *. A download's ETag can't be used."
+    )
+  }
+
   current = files.find(path)
     .map(id => http.Version { tag: files.versions.get(files.version_of(id)).sha256() })
   if request.check_preconditions(current) is :precondition_failed {
     fail error.new(412, "The file isn't as you last saw it.", code: "changed")
   }
+}
+
+const around_tags = ascii_set("\", \t")
+
+fn has_sha256(tags: Str) -> Bool {
+  tags.split_in(around_tags)
+    .any(tag => tag.size == 64 and tag.bytes.all(byte => byte.to_digit(16) is not none))
 }
