@@ -8,7 +8,9 @@ import error
 import server/attachments
 import server/store
 import ./paths { FilePath, site_of }
-import ./versions { Family, FileId, Version, VersionId, Versions, Withdrawal, broken_reference }
+import ./versions {
+  Card, Family, FileId, Version, VersionId, Versions, Withdrawal, broken_reference,
+}
 
 // A copy names its parent by id, which stays the same when either of them moves.
 pub type Link = master(VersionId) | following(FileId) | edited(Edit)
@@ -108,7 +110,8 @@ pub fn Catalog.version_of(self, id: Str) -> VersionId {
 }
 
 pub fn Catalog.family_of(self, id: Str) -> Family {
-  claim result == @family(id)
+  claim result == @family(id) and @files.row(id) is not none
+  claim if @is_valid() and @files.has(id) { broken_reference never called }
 
   var at: FileId = id, file = @get(id)
   while file.parent() is some(parent) {
@@ -177,12 +180,12 @@ pub fn Catalog.add_master(edit self, id: Str, path: FilePath, upload: Upload) {
     fails == (old self).is_taken(path)
   }
 
-  // It has the bytes that were uploaded, and no withdrawal of another file's version blocks it.
+  // It has the bytes that were uploaded, and no other family's withdrawal blocks it.
   claim if succeeds {
     (old @files).row(id) is none
       and @files.row(id) == some(File { path, generation: 0, link: :master(upload.new_id) })
       and @sha256_of(id) == some(upload.content.sha256)
-      and not @is_blocked(id)
+      and if (old self).is_valid() { not @is_blocked(id) }
   }
 
   spec before = self
@@ -276,6 +279,11 @@ pub fn Catalog.remove(edit self, id: Str) {
     @files.row(id) is none and @versions.only_loses(old @versions, id)
   }
 
+  // Only a master takes its family's withdrawals with it.
+  claim if succeeds {
+    every card: Card { card.0 == id or @versions.keeps_card(old @versions, card) }
+  }
+
   spec before = self
   if @files.count_by(it => it.parent, id) > 0 {
     fail error.conflict("Other files were copied from this one.", code: "has_copies")
@@ -293,6 +301,19 @@ pub fn Catalog.remove(edit self, id: Str) {
     ancestry_is_kept(self, before)
     others_dont_matter(self, before)
   }
+
+  prove every other: Text {
+    every sha256: Text {
+      if before.is_valid() and @files.row(other) is not none {
+        @is_withdrawn(other, sha256) == before.is_withdrawn(other, sha256)
+          and @has_blocked_bytes(other, sha256) == before.has_blocked_bytes(other, sha256)
+      }
+    }
+  } by {
+    ancestry_is_kept(self, before)
+    family_has_a_master(self, other)
+    blocked_bytes_are_kept(before, self, id, @family(other), sha256)
+  }
 }
 
 pub fn Catalog.withdraw(edit self, version: Str, withdrawal: Withdrawal) {
@@ -300,6 +321,11 @@ pub fn Catalog.withdraw(edit self, version: Str, withdrawal: Withdrawal) {
   claim succeeds == ((old @versions).row(version) is not none)
   claim identical(@files, old @files)
   claim if (old self).is_valid() { broken_reference never called }
+
+  // It withdraws that version's bytes in that version's family, and nothing else.
+  claim if succeeds and (old @versions).row(version) is some(stored) {
+    @versions.only_withdraws(old @versions, (old self).family(stored.made_in), stored.sha256())
+  }
 
   // It blocks every file that's descended from a version with those bytes in that family, and no
   // other.
@@ -312,11 +338,19 @@ pub fn Catalog.withdraw(edit self, version: Str, withdrawal: Withdrawal) {
   spec before = self
   @versions.check_exists(version)
   @versions.withdraw(@family_of_version(version), version, withdrawal)
-  prove if before.is_valid() { @is_valid() } by { ancestry_is_kept(before, self) }
+  prove if before.is_valid() { @is_valid() } by {
+    ancestry_is_kept(before, self)
+    family_has_a_master(before, before.versions.get(version).made_in)
+  }
+
   prove every id: Text {
-    if before.is_valid() and before.files.row(id) is not none { @held(id) == before.held(id) }
+    if before.is_valid() and before.files.row(id) is not none {
+      @is_blocked(id) == (before.is_blocked(id) or before.is_made_from_card(id, version))
+    }
   } by {
     links_decide(before, self, id)
+    one_ancestry_is_kept(before, self, id, id)
+    card_is_bytes_in_family(before, id, version, before.versions.get(version))
   }
 }
 
@@ -336,7 +370,8 @@ pub fn Catalog.write(edit self, id: Str, upload: Upload) {
     @sha256_of(id) == some(upload.content.sha256)
   }
 
-  // It's only refused bytes that are blocked, an edit while it's blocked, or a 10,001st version.
+  // It's only refused bytes that are withdrawn or blocked, an edit while it's blocked, or a
+  // 10,001st version.
   spec sha256 = upload.content.sha256
   claim if (old self).is_valid() {
     fails == (not (old self).parent_has_bytes(id, sha256) and (old self).refuses_bytes(id, sha256))
@@ -482,6 +517,7 @@ fn Catalog.version_for(edit self, id: Str, upload: Upload) -> VersionId {
   spec sha256 = upload.content.sha256
   claim if succeeds { @versions.row(result)?.sha256() == some(sha256) }
   claim if (old self).is_valid() { fails == (old self).refuses_bytes(id, sha256) }
+  claim if (old self).is_withdrawn(id, sha256) { fails }
   claim if (old self).is_valid() and (old @files).has(id) { broken_reference never called }
   claim if succeeds and (old self).is_valid() {
     @is_valid() and @is_in_line(id, result) and not @versions.is_blocked(@family(id), result)
@@ -536,10 +572,11 @@ fn Catalog.version_for(edit self, id: Str, upload: Upload) -> VersionId {
   prove if latest.size > 0 { @is_latest_upload(id, latest[0], sha256) }
   prove if latest.size > 1 { @is_latest_upload(id, latest[1], sha256) }
   for version in latest { @versions.refuse_if_blocked(family, version) }
+  prove every version in latest { not @versions.is_blocked(family, version) }
   prove if @is_valid() {
     every version in known { not @versions.is_blocked(family, version) }
   } by {
-    versions.descent_is_transitive(@versions)
+    versions.blocks_are_inherited(@versions, family, known, latest)
   }
 
   if latest is [only] and (edit_of is not some(source) or @versions.is_made_from(only, source)) {
@@ -613,6 +650,9 @@ fn Catalog.add_version(
 
 // Whether a blocked version in this family has these bytes, or had when it was deleted.
 fn Catalog.is_blocked_in(self, family: Str, sha256: Str) -> Bool {
+  claim if @is_valid() { result == @family_has_blocked_bytes(family, sha256) }
+  claim if @is_valid() { broken_reference never called }
+
   if @versions.deleted_while_blocked.has((family, sha256)) { return true }
 
   // Many files may have the same bytes, and most families have nothing to look for.

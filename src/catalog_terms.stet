@@ -15,12 +15,16 @@ pub spec fn Catalog.descends(self, id: Str, ancestor: Str) -> Bool {
   decreases @generation_of(id)
 
   claim if result and id != ancestor { @generation_of(ancestor) < @generation_of(id) }
+  claim if result { @family(id) == @family(ancestor) }
 
   id == ancestor or (@origin(id) is some(parent) and @descends(parent, ancestor))
 }
 
 pub spec fn Catalog.family(self, id: Str) -> Family {
   decreases @generation_of(id)
+
+  // A proof's texts have no limit, and a table's keys do.
+  claim result == id or result.size <= Size.max_items()
 
   if @origin(id) is some(parent) { @family(parent) } else { id }
 }
@@ -38,13 +42,17 @@ pub spec fn Catalog.is_withdrawn(self, id: Str, sha256: Str) -> Bool {
   @versions.is_withdrawn(@family(id), sha256)
 }
 
-// Whether a blocked version in the file's family has these bytes, or had when it was deleted.
 pub spec fn Catalog.has_blocked_bytes(self, id: Str, sha256: Str) -> Bool {
-  @versions.deleted_while_blocked.row((@family(id), sha256)) is not none or any version: Text {
+  @family_has_blocked_bytes(@family(id), sha256)
+}
+
+// Whether a blocked version in the family has these bytes, or had when it was deleted.
+spec fn Catalog.family_has_blocked_bytes(self, family: Str, sha256: Str) -> Bool {
+  @versions.deleted_while_blocked.row((family, sha256)) is not none or any version: Text {
     @versions.row(version) is some(stored)
       and stored.sha256() == sha256
-      and @family(stored.made_in) == @family(id)
-      and @versions.is_blocked(@family(id), version)
+      and @family(stored.made_in) == family
+      and @versions.is_blocked(family, version)
   }
 }
 
@@ -227,7 +235,11 @@ spec fn Catalog.only_changes(self, before: Catalog, id: Str) -> Bool {
 // that it was made in and that file's descendants. state.stet proves that every change keeps this
 // true.
 pub spec fn Catalog.is_valid(self) -> Bool {
-  @has_parents() and @versions.has_sources() and @files_are_in_line() and @versions_are_in_line()
+  @has_parents()
+    and @versions.has_sources()
+    and @files_are_in_line()
+    and @versions_are_in_line()
+    and @cards_are_in_families()
 }
 
 spec fn Catalog.has_parents(self) -> Bool {
@@ -262,5 +274,23 @@ spec fn Catalog.versions_are_in_line(self) -> Bool {
         if version.has_source(source) { @is_in_line(version.made_in, source) }
       }
     }
+  }
+}
+
+spec fn Catalog.is_master(self, id: Str) -> Bool {
+  @files.row(id) is some(file) and file.parent() is none
+}
+
+spec fn Catalog.cards_are_in_families(self) -> Bool {
+  every card: Card {
+    (if @versions.deleted_while_blocked.row(card) is not none { @is_master(card.0) })
+      and if @versions.withdrawn.row(card) is some(withdrawn) {
+        @is_master(card.0)
+          and if withdrawn.version is some(version) {
+            @versions.row(version) is some(stored)
+              and stored.sha256() == card.1
+              and @family(stored.made_in) == card.0
+          }
+      }
   }
 }

@@ -62,16 +62,64 @@ pub fn of_withdrawal(files: Catalog, version: Str) -> List<FileId> {
   reached = with_descendants(files, top)
   hashes = Set.of([stored.sha256()])
   unsafe = Set.of(files.versions.made_from_bytes(reached.map(it => it.1), hashes))
+  prove every id: Text {
+    if files.is_valid() {
+      files.is_made_from_card(id, version)
+        == (files.descends(id, top)
+          and files.held(id) is some(held)
+          and files.versions.descends_from_bytes(held, stored.sha256()))
+    }
+  } by {
+    catalog.card_is_bytes_in_family(files, id, version, stored)
+    catalog.family_has_a_master(files, stored.made_in)
+    if files.files.row(id) is not none { catalog.family_has_a_master(files, id) }
+    if files.is_made_from(id, version) { catalog.stays_in_line(files, id, version) }
+  }
+
   reached.filter(it => unsafe.has(it.1)).map(it => it.0)
 }
 
 // This file and its descendants, each with the version that it has.
 fn with_descendants(files: Catalog, top: Str) -> List<(FileId, VersionId)> {
+  claim if files.is_valid() and files.files.has(top) { broken_reference never called }
+  claim if files.is_valid() { hold_their_versions(files, top, result) }
+  claim every id: Text {
+    if files.descends(id, top) { result.any(it => it.0 == id) }
+  }
+
   var found = List<(FileId, VersionId)>()
   var pending: List<(FileId, VersionId)> = [(top, files.version_of(top))]
   while pending.pop() is some((id, held)) {
+    invariant if files.is_valid() {
+      hold_their_versions(files, top, found) and hold_their_versions(files, top, pending)
+    }
+
+    invariant every other: Text {
+      if files.descends(other, top) {
+        found.any(it => it.0 == other) or pending.any(it => files.descends(other, it.0))
+      }
+    }
+
     found.push((id, held))
-    for (child, file) in files.copies_of(id) { pending.push((child, file.own_version() else held)) }
+    copies = files.copies_of(id)
+    prove every other: Text {
+      if other != id and files.descends(other, id) { copies.any(it => files.descends(other, it.0)) }
+    } by {
+      descends_through_a_copy(files, id, copies, other)
+    }
+
+    for done, (child, file) in copies {
+      invariant if files.is_valid() { hold_their_versions(files, top, pending) }
+      invariant every other: Text {
+        if files.descends(other, top) {
+          found.any(it => it.0 == other)
+            or pending.any(it => files.descends(other, it.0))
+            or copies[done..].any(it => files.descends(other, it.0))
+        }
+      }
+
+      pending.push((child, file.own_version() else held))
+    }
   }
 
   found

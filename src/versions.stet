@@ -96,6 +96,12 @@ pub spec fn Versions.descends_from_bytes(self, id: Str, sha256: Str) -> Bool {
   }
 }
 
+spec fn Versions.descends_from_any(self, id: Str, hashes: Set<Text>) -> Bool {
+  any ancestor: Text {
+    @descends(id, ancestor) and @row(ancestor) is some(version) and hashes.has(version.sha256())
+  }
+}
+
 pub spec fn Versions.has_sources(self) -> Bool {
   every id: Text {
     every source: Text {
@@ -281,6 +287,7 @@ pub fn Versions.add(
 
 pub fn Versions.remove_made_in(edit self, file: Str) {
   claim @only_loses(old self, file)
+  claim identical(self, Versions { ..old self, rows: @rows })
 
   // A proof wouldn't know which rows `remove_range_by` takes.
   ids = @rows.all_with_key(it => it.made_in, file).keys()
@@ -352,13 +359,33 @@ inline fn Versions.find_ancestor(self, id: Str, is_wanted: fn(Str, Version) -> B
 // Those of `ids` that have, or are descended from a version that has, one of these hashes. However
 // many of them share an ancestor, it's only looked at once.
 pub fn Versions.made_from_bytes(self, ids: [VersionId], hashes: Set<Text>) -> List<VersionId> {
+  claim if @has_sources() {
+    every id: Text {
+      result.has(id) == (ids.has(id) and @descends_from_any(id, hashes))
+    }
+  }
+
+  claim if @has_sources() and ids.all(id => @has(id)) { broken_reference never called }
+
   var answers = Map<VersionId, Bool>(), pending: List<VersionId> = copy ids
   while pending.pop() is some(id) {
+    invariant every other in ids { answers.has(other) or pending.has(other) }
+    invariant if @has_sources() and ids.all(other => @has(other)) {
+      every other in pending { @has(other) }
+    }
+
+    invariant if @has_sources() {
+      every other: Text {
+        if answers.get(other) is some(answer) { answer == @descends_from_any(other, hashes) }
+      }
+    }
+
     if answers.has(id) { continue }
     version = @get(id)
     sources = version.sources()
     unanswered = sources.filter(source => not answers.has(source))
     if unanswered.is_empty() {
+      proof descent_from_any_is_inherited(self, id, hashes)
       answers[id] = hashes.has(version.sha256()) or sources.any(it => answers.get(it) == some(true))
     } else {
       pending.push(id)

@@ -28,17 +28,56 @@ pub spec fn Versions.is_blocked(self, family: Str, id: Str) -> Bool {
   }
 }
 
+// Whether this is `before`, with this card withdrawn if it wasn't already.
+pub spec fn Versions.only_withdraws(self, before: Versions, family: Str, sha256: Str) -> Bool {
+  identical(self, Versions { ..before, withdrawn: @withdrawn })
+    and @is_withdrawn(family, sha256)
+    and every card: Card {
+      @withdrawn.row(card) == before.withdrawn.row(card)
+        or (card.0 == family and card.1 == sha256 and before.withdrawn.row(card) is none)
+    }
+}
+
+// Whether the card has the withdrawal that it had, if any, and isn't forgotten.
+pub spec fn Versions.keeps_card(self, before: Versions, card: Card) -> Bool {
+  @withdrawn.row(card)?.withdrawal == before.withdrawn.row(card)?.withdrawal
+    and if before.deleted_while_blocked.row(card) is not none {
+      @deleted_while_blocked.row(card) is not none
+    }
+}
+
 // Withdrawing the same bytes again keeps the first reason.
 pub fn Versions.withdraw(edit self, family: Str, id: Str, withdrawal: Withdrawal) {
-  claim identical(@rows, old @rows)
+  claim if (old self).has(id) { broken_reference never called }
+  claim (old self).row(id) is some(version)
+    and @only_withdraws(old self, family, version.sha256())
+    and if not (old self).is_withdrawn(family, version.sha256()) {
+      @withdrawn.row((family, version.sha256())) == some(Withdrawn { withdrawal, version: id })
+    }
 
+  // It blocks every version in the family that's descended from those bytes, and no other.
+  claim (old self).row(id) is some(version) and every whose: Text {
+    every other: Text {
+      @is_blocked(whose, other)
+        == ((old self).is_blocked(whose, other)
+          or (whose == family and (old self).descends_from_bytes(other, version.sha256())))
+    }
+  }
+
+  spec before = self
   card: Card = (family, @get(id).sha256())
   if not @withdrawn.has(card) {
     @withdrawn.insert(card, Withdrawn { withdrawal, version: id })
   }
+
+  proof descent_is_kept(before, self)
 }
 
-pub fn Versions.has_withdrawals(self, family: Str) -> Bool { @withdrawn.count_under(family) > 0 }
+pub fn Versions.has_withdrawals(self, family: Str) -> Bool {
+  claim result or every sha256: Text { not @is_withdrawn(family, sha256) }
+
+  @withdrawn.all().under(family).count() > 0
+}
 
 // Returns a version with withdrawn bytes, among this one and those that it's descended from. Along
 // a chain of edits, that's the nearest.
@@ -56,8 +95,16 @@ pub fn Versions.blocked_by(self, family: Str, id: Str) -> VersionId? {
 
 // Those of `ids` that this family's withdrawals block.
 pub fn Versions.blocked_among(self, family: Str, ids: [VersionId]) -> List<VersionId> {
+  claim if @has_sources() {
+    every id: Text { result.has(id) == (ids.has(id) and @is_blocked(family, id)) }
+  }
+
+  claim if @has_sources() and ids.all(id => @has(id)) { broken_reference never called }
+
   if ids.is_empty() or not @has_withdrawals(family) { return [] }
-  @made_from_bytes(ids, Set.of(@withdrawn.keys_in(:under(family)).map(card => card.1)))
+  hashes = Set.of(@withdrawn.keys_in(:under(family)).map(card => card.1))
+  prove every sha256: Text { hashes.has(sha256) == @is_withdrawn(family, sha256) }
+  @made_from_bytes(ids, hashes)
 }
 
 pub fn Versions.refuse_if_blocked(self, family: Str, id: Str) {
@@ -86,10 +133,61 @@ pub fn Versions.content(self, family: Str, id: Str) -> attachments.File {
   @get(id).content
 }
 
+spec fn Versions.is_made_in_with(self, id: Str, file: Str, sha256: Str) -> Bool {
+  @row(id) is some(version) and version.made_in == file and version.sha256() == sha256
+}
+
+// Whether a blocked version with these bytes was made in this file.
+pub spec fn Versions.has_blocked(self, family: Str, file: Str, sha256: Str) -> Bool {
+  any id: Text {
+    @is_made_in_with(id, file, sha256) and @is_blocked(family, id)
+  }
+}
+
 // For a copy that's about to be deleted. Its family remembers its blocked versions' hashes, and
 // stops naming any of them.
 pub fn Versions.remember_blocked(edit self, family: Str, file: Str) {
-  for id in @blocked_among(family, @rows.all_with_key(it => it.made_in, file).keys()) {
+  claim identical(@rows, old @rows)
+  claim if (old self).has_sources() { broken_reference never called }
+  claim every card: Card { @keeps_card(old self, card) }
+  claim if (old self).has_sources() {
+    every card: Card {
+      (@deleted_while_blocked.row(card) is not none)
+        == ((old @deleted_while_blocked).row(card) is not none
+          or (card.0 == family and (old self).has_blocked(family, file, card.1)))
+    }
+  }
+
+  claim if (old self).has_sources() {
+    every card: Card {
+      if @withdrawn.row(card)?.version is some(id) {
+        (old @withdrawn).row(card)?.version == some(id)
+          and not (card.0 == family and (old self).is_made_in_with(id, file, card.1))
+      }
+    }
+  }
+
+  spec before = self
+  blocked = @blocked_among(family, @rows.all_with_key(it => it.made_in, file).keys())
+  for done, id in blocked {
+    invariant identical(@rows, before.rows)
+    invariant every card: Card { @keeps_card(before, card) }
+    invariant every card: Card {
+      (@deleted_while_blocked.row(card) is not none)
+        == (before.deleted_while_blocked.row(card) is not none
+          or (card.0 == family
+            and blocked[..done].any(it => before.row(it)?.sha256() == some(card.1))))
+    }
+
+    invariant every card: Card {
+      if @withdrawn.row(card)?.version is some(named) {
+        before.withdrawn.row(card)?.version == some(named)
+          and not (card.0 == family
+            and blocked[..done].has(named)
+            and before.row(named)?.sha256() == some(card.1))
+      }
+    }
+
     card: Card = (family, @get(id).sha256())
     @deleted_while_blocked.put(card, ())
     if @withdrawn.get(card) is some(found) and found.version == some(id) {
@@ -99,6 +197,16 @@ pub fn Versions.remember_blocked(edit self, family: Str, file: Str) {
 }
 
 pub fn Versions.forget_family(edit self, family: Str) {
+  claim identical(@rows, old @rows)
+  claim every card: Card {
+    if card.0 == family {
+      @withdrawn.row(card) is none and @deleted_while_blocked.row(card) is none
+    } else {
+      @withdrawn.row(card) == (old @withdrawn).row(card)
+        and @deleted_while_blocked.row(card) == (old @deleted_while_blocked).row(card)
+    }
+  }
+
   _ = @withdrawn.remove_range(:under(family))
   _ = @deleted_while_blocked.remove_range(:under(family))
 }

@@ -37,6 +37,12 @@ proof fn ancestry_is_kept(small: Catalog, large: Catalog) {
   } by {
     one_ancestry_is_kept(small, large, id, ancestor)
   }
+
+  claim every id: Text {
+    if small.files.row(id) is not none { large.family(id) == small.family(id) }
+  } by {
+    one_ancestry_is_kept(small, large, id, id)
+  }
 }
 
 proof fn one_ancestry_is_kept(small: Catalog, large: Catalog, id: Str, ancestor: Str) {
@@ -45,8 +51,18 @@ proof fn one_ancestry_is_kept(small: Catalog, large: Catalog, id: Str, ancestor:
   decreases small.generation_of(id)
 
   claim large.descends(id, ancestor) == small.descends(id, ancestor)
+  claim large.family(id) == small.family(id)
 
   if small.origin(id) is some(parent) { one_ancestry_is_kept(small, large, parent, ancestor) }
+}
+
+pub proof fn family_has_a_master(catalog: Catalog, id: Str) {
+  require catalog.is_valid() and catalog.files.row(id) is not none
+  decreases catalog.generation_of(id)
+
+  claim catalog.is_master(catalog.family(id)) and catalog.descends(id, catalog.family(id))
+
+  if catalog.origin(id) is some(parent) { family_has_a_master(catalog, parent) }
 }
 
 proof fn held_is_in_line(catalog: Catalog, id: Str) {
@@ -91,15 +107,55 @@ proof fn links_decide(small: Catalog, large: Catalog, id: Str) {
 proof fn others_dont_matter(small: Catalog, large: Catalog) {
   require small.is_valid() and small.has_same_links_in(large)
   require small.versions.are_all_in(large.versions)
+  require every card: Card {
+    if small.files.row(card.0) is not none {
+      large.versions.is_withdrawn(card.0, card.1) == small.versions.is_withdrawn(card.0, card.1)
+    }
+  }
 
   claim every id: Text {
     if small.files.row(id) is not none { large.is_as_before(small, id) }
   } by {
     links_decide(small, large, id)
+    one_ancestry_is_kept(small, large, id, id)
+    family_has_a_master(small, id)
     held_is_in_line(small, id)
     if small.held(id) is some(version) {
       versions.block_is_kept(small.versions, large.versions, small.family(id), version)
     }
+  }
+}
+
+// A family that remembers a deleted file's blocked versions has the blocked bytes that it had.
+proof fn blocked_bytes_are_kept(
+  before: Catalog,
+  after: Catalog,
+  deleted: Str,
+  family: Str,
+  sha256: Str,
+) {
+  require after.is_valid() and after.has_same_origins_in(before)
+  require after.versions.only_loses(before.versions, deleted)
+  require every other: Text {
+    after.versions.is_withdrawn(family, other) == before.versions.is_withdrawn(family, other)
+  }
+
+  require (after.versions.deleted_while_blocked.row((family, sha256)) is not none)
+    == (before.versions.deleted_while_blocked.row((family, sha256)) is not none
+      or (before.family(deleted) == family
+        and before.versions.has_blocked(family, deleted, sha256)))
+
+  claim after.family_has_blocked_bytes(family, sha256)
+    == before.family_has_blocked_bytes(family, sha256)
+
+  prove every version: Text {
+    if after.versions.row(version) is some(stored) {
+      after.versions.is_blocked(family, version) == before.versions.is_blocked(family, version)
+        and after.family(stored.made_in) == before.family(stored.made_in)
+    }
+  } by {
+    ancestry_is_kept(after, before)
+    versions.block_is_kept(after.versions, before.versions, family, version)
   }
 }
 
@@ -109,6 +165,7 @@ spec fn Catalog.is_write_to(self, before: Catalog, id: Str) -> Bool {
     and @files.differs_only_at(before.files, id)
     and before.has_same_origins_in(self)
     and before.versions.are_all_in(@versions)
+    and identical(@versions.withdrawn, before.versions.withdrawn)
 }
 
 proof fn write_spreads(before: Catalog, after: Catalog, id: Str, other: Str) {
@@ -119,11 +176,28 @@ proof fn write_spreads(before: Catalog, after: Catalog, id: Str, other: Str) {
   claim if before.follows(other, id) { before.held(other) == before.held(id) }
 
   held_is_in_line(before, other)
+  one_ancestry_is_kept(before, after, other, other)
   if before.held(other) is some(version) {
     versions.block_is_kept(before.versions, after.versions, before.family(other), version)
   }
 
   if before.origin(other) is some(parent) { write_spreads(before, after, id, parent) }
+}
+
+// A file is made from a card just if it's in that card's family, and made from its bytes.
+pub proof fn card_is_bytes_in_family(catalog: Catalog, id: Str, version: Str, stored: Version) {
+  require catalog.is_valid() and identical(catalog.versions.row(version), some(stored))
+
+  claim catalog.is_made_from_card(id, version)
+    == (catalog.family(id) == catalog.family(stored.made_in)
+      and catalog.held(id) is some(held)
+      and catalog.versions.descends_from_bytes(held, stored.sha256()))
+
+  prove every same: Text {
+    if catalog.is_made_from(id, same) { catalog.is_in_line(id, same) }
+  } by {
+    stays_in_line(catalog, id, same)
+  }
 }
 
 // What's made from a version never leaves the descendants of the file that it was made in.

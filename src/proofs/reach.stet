@@ -98,8 +98,8 @@ proof fn lists_descendants(reach: UpdateReach, files: Catalog, updated: Str, id:
   }
 }
 
-spec fn hold_their_versions(files: Catalog, pending: [(FileId, VersionId)]) -> Bool {
-  every (id, version) in pending { files.held(id) == some(version) }
+spec fn hold_their_versions(files: Catalog, top: Str, pairs: [(FileId, VersionId)]) -> Bool {
+  every (id, version) in pairs { files.descends(id, top) and files.held(id) == some(version) }
 }
 
 proof fn descends_through_a_copy(files: Catalog, ancestor: Str, copies: [(FileId, File)], id: Str) {

@@ -84,6 +84,20 @@ pub proof fn descent_is_transitive(versions: Versions) {
   }
 }
 
+pub proof fn blocks_are_inherited(
+  versions: Versions,
+  family: Str,
+  earlier: [VersionId],
+  later: [VersionId],
+) {
+  require every id in earlier { later.any(other => versions.descends(other, id)) }
+  require every id in later { not versions.is_blocked(family, id) }
+
+  claim every id in earlier { not versions.is_blocked(family, id) }
+
+  descent_is_transitive(versions)
+}
+
 proof fn descends_through(versions: Versions, id: Str, middle: Str, top: Str) {
   require versions.descends(id, middle) and versions.descends(middle, top)
   decreases versions.depth_of(id)
@@ -97,6 +111,15 @@ proof fn descends_through(versions: Versions, id: Str, middle: Str, top: Str) {
   } by {
     descends_through(versions, source, middle, top)
   }
+}
+
+proof fn descent_from_any_is_inherited(versions: Versions, id: Str, hashes: Set<Text>) {
+  claim versions.descends_from_any(id, hashes)
+    == ((versions.row(id) is some(version) and hashes.has(version.sha256())) or any source: Text {
+      versions.comes_from(id, source) and versions.descends_from_any(source, hashes)
+    })
+
+  prove versions.descends(id, id)
 }
 
 proof fn has_ancestors(versions: Versions, seen: Set<VersionId>, id: Str, ancestor: Str) {
