@@ -339,7 +339,6 @@ pub fn Catalog.withdraw(edit self, version: Str, withdrawal: Withdrawal) {
   @versions.check_exists(version)
   @versions.withdraw(@family_of_version(version), version, withdrawal)
   prove if before.is_valid() { @is_valid() } by {
-    ancestry_is_kept(before, self)
     family_has_a_master(before, before.versions.get(version).made_in)
   }
 
@@ -348,8 +347,6 @@ pub fn Catalog.withdraw(edit self, version: Str, withdrawal: Withdrawal) {
       @is_blocked(id) == (before.is_blocked(id) or before.is_made_from_card(id, version))
     }
   } by {
-    links_decide(before, self, id)
-    one_ancestry_is_kept(before, self, id, id)
     card_is_bytes_in_family(before, id, version, before.versions.get(version))
   }
 }
@@ -633,7 +630,7 @@ fn Catalog.add_version(
 
   spec before = self
   @versions.add(upload.new_id, id, edit_of, repeats, upload.content, upload.at)
-  prove if are_sources_fit { @is_valid() } by { ancestry_is_kept(before, self) }
+  prove if are_sources_fit { @is_valid() }
   prove every source: Text {
     if are_sources_fit and before.versions.row(source) is not none {
       @versions.is_blocked(family, source) == before.versions.is_blocked(family, source)

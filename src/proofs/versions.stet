@@ -118,8 +118,6 @@ proof fn descent_from_any_is_inherited(versions: Versions, id: Str, hashes: Set<
     == ((versions.row(id) is some(version) and hashes.has(version.sha256())) or any source: Text {
       versions.comes_from(id, source) and versions.descends_from_any(source, hashes)
     })
-
-  prove versions.descends(id, id)
 }
 
 proof fn has_ancestors(versions: Versions, seen: Set<VersionId>, id: Str, ancestor: Str) {
