@@ -48,6 +48,10 @@ fn make_copy(api: web.Client, from: Str, to: Str) {
   _ = api.post_json<Stored>("/copy", json.encode(paths))
 }
 
+fn delete(api: web.Client, name: Str) {
+  _ = api.request("/files/head-office/{name}", web.Request { method: "DELETE" })
+}
+
 // A file's versions are all deleted in one change, which has to fit in that change's time.
 fn fill_and_delete(api: web.Client) {
   _ = tasks.map_index(
@@ -58,7 +62,28 @@ fn fill_and_delete(api: web.Client) {
     panic("a file has room for too many versions")
   }
 
-  _ = api.request("/files/head-office/busy", web.Request { method: "DELETE" })
+  delete(api, "busy")
+}
+
+// So does finding and remembering the blocked ones, even in the longest chain of edits.
+fn block_and_delete(api: web.Client) {
+  unsafe = upload(api, "recalled", "nuts")
+  make_copy(api, "recalled", "chain")
+  _ = tasks.map_index(
+    20,
+    batch => for n in 0..most_versions / 20 { _ = upload(api, "chain", "{batch} {n}") },
+  )
+  _ = api.post_json<json.RawJson>("/versions/{unsafe}/withdraw", `{"reason":"nuts"}`)
+  _ = upload(api, "recalled", "seeds")
+  delete(api, "chain")
+
+  make_copy(api, "recalled", "chain")
+  saved = web.Request { method: "PUT", body: :bytes("text/plain", "19 499") }
+  if api.send("/files/head-office/chain", saved).status() != 403 {
+    panic("a blocked edit came back")
+  }
+
+  for name in ["chain", "recalled"] { delete(api, name) }
 }
 
 fn main() {
@@ -80,6 +105,7 @@ fn main() {
   }
 
   fill_and_delete(api)
+  block_and_delete(api)
   poster = List.filled_by(largest_file, at => u8(at % 251))
   _ = upload(api, "card-0", poster)
   _ = api.post_json<json.RawJson>("/versions/{first}/withdraw", `{"reason":"nuts"}`)
