@@ -65,6 +65,13 @@ test "a withdrawal lasts for as long as its family" {
   }) == "a withdrawal lasts for as long as its family"
 }
 
+test "a family never forgets blocked bytes" {
+  expect broken_rule("head-office", state => {
+    state.catalog.versions.forget_family("bun")
+    state.catalog.withdraw("b1", nuts)
+  }) == "a family never forgets blocked bytes"
+}
+
 test "a copy never loses its origin" {
   rule = "a copy never loses its origin"
   expect broken_rule("north", state => state.catalog.files.remove("rye")) == rule
