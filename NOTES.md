@@ -33,6 +33,7 @@ A *family* is a master and every file that was copied from it, at any remove.
   missed. For both, the site uploads its parent's bytes, and then its edit.
 - If-Match is optional. Without it, an edit of an old download counts as made from the newest
   version, even one that came during the upload.
+- A SHA-256 in If-Match gets 412 unless it's in lower case and in quotes, with no `W/`.
 - Old versions can't be cleared out. So a master with 10,000 versions, or head office at its quota,
   can be withdrawn or rolled back but not corrected.
 - Uploading bytes that were made before in the same file or an ancestor brings back that version. So
