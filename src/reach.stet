@@ -54,7 +54,8 @@ pub fn of_withdrawal(files: Catalog, version: Str) -> List<FileId> {
     every id: Text { result.has(id) == files.is_made_from_card(id, version) }
   }
 
-  // A version never spreads beyond the file that it was made in and that file's descendants.
+  // A version never spreads beyond the file that it was made in and that file's descendants. So the
+  // rest of the family only matters if another version has the same bytes.
   stored = files.versions.get(version)
   is_unique = files.versions.with_sha256(stored.sha256()) == [version]
   top = if is_unique { stored.made_in } else { files.family_of(stored.made_in) }
