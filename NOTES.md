@@ -1,7 +1,12 @@
 # Notes
 
 ## Open questions
-None. The owner has settled the earlier ones, and their answers are among the other rules below.
+- Is a `made_from` whose ID isn't 32 lower-case hex digits a bad form, or a bad source? For now it's
+  a bad form, and gets 400.
+- Should a preview that names sources at a path with no file get the upload's 409 `bad_source`? For
+  now it gets 404, as any preview of that path does.
+- Should a preview say that naming those sources would flag the copy itself, and so its followers?
+  For now it lists files as it does with no sources, so those followers are in `follow`.
 
 ## Rules that must always hold
 A *family* is a master and every file that was copied from it, at any remove.
@@ -23,16 +28,30 @@ A *family* is a master and every file that was copied from it, at any remove.
     refuses its bytes, except a copy whose parent has them.
 11. Every copy refuses bytes that are blocked anywhere in its family, if they're new to it and its
     ancestors. That too outlasts the file that held them. The master may take them.
+12. Withdrawing a version blocks every version that names it as a source, and all that's descended
+    from those.
+13. An upload never clears its own copy's flag, unless it names the version that the parent then
+    has, or has the parent's bytes.
+14. Naming sources never changes or unblocks a stored version, or lets withdrawn bytes back in.
 
 ## Other rules
-- A master's replacement isn't descended from the version before it, so if two of a master's
-  versions are unsafe, withdraw both. An edit of a copy is descended from what that copy held.
+- An upload that names its sources is descended from those, and doesn't count as an edit. Each has
+  to have been made in its file or an ancestor, and none may be blocked.
+- A master's replacement isn't descended from the version before it unless it names that. So if two
+  of a master's versions are unsafe, and neither is made from the other, withdraw both. An edit of a
+  copy that names nothing is descended from what that copy held.
 - If a master is replaced with the very bytes of an edited copy, the copy stays edited. It follows
   again once its own site uploads those bytes.
 - Editing a flagged copy again doesn't clear its flag, and isn't descended from the update that it
-  missed. For both, the site uploads its parent's bytes, and then its edit.
-- If-Match is optional. Without it, an edit of an old download counts as made from the newest
-  version, even one that came during the upload.
+  missed. For both, the site names its parent's version, or uploads its parent's bytes and then its
+  edit.
+- A copy that names sources, but not the version that its parent has when the upload ends, is
+  flagged until it names its parent's version or follows again, even if the parent is rolled back.
+  But if it was already edited, and names only the version that it had or still has that version,
+  its flag works as if it had named nothing.
+- To catch up, a copy has to name its parent's very version. Another with the same bytes won't do.
+- If-Match is optional. Without it or `made_from`, an edit of an old download counts as made from
+  the newest version, even one that came during the upload.
 - A SHA-256 in If-Match gets 412 unless it's in lower case and in quotes, with no `W/`.
 - Old versions can't be cleared out. So a master with 10,000 versions, or head office at its quota,
   can be withdrawn or rolled back but not corrected.
@@ -41,15 +60,23 @@ A *family* is a master and every file that was copied from it, at any remove.
 - If those bytes may be any of several versions, as when head office adopted a region's edit, the
   upload makes a new one that `repeats` them, and is descended from them all. It counts toward the
   file's and the site's limits.
-- So does an edit of a following copy, if its site first uploaded those bytes after the version that
-  it follows was made, and they aren't yet descended from it. They may have been merged with that
-  version, so they count as an edit of it, and are refused if it's blocked.
-- A blocked copy can't be edited further. It can go back to its parent's bytes, or to an earlier
-  version that isn't blocked and doesn't count as an edit. A blocked master can be replaced.
+- So does an upload of earlier bytes that names a source which they aren't yet descended from. Like
+  any new version, it flags the edited copies below.
+- So does an edit of a following copy that names nothing, if its site first uploaded those bytes
+  after the version that it follows was made, and they aren't yet descended from it. They may have
+  been merged with that version, so they count as an edit of it, and are refused if it's blocked.
+- A blocked copy can't be edited further, but can be redone from named sources that aren't blocked.
+  It can also go back to its parent's bytes, or to an earlier version that isn't blocked and doesn't
+  count as an edit. A blocked master can be replaced.
+- No file takes the bytes of a blocked version that was made in it or an ancestor, whatever it
+  names, unless its parent has them. That goes for a master too.
 - A copy can always go back to its parent's bytes, even if they're blocked. It's then blocked too.
+  It may name blocked sources as it does, but one that it can't name still gets 409 `bad_source`.
+- A badly formed `made_from` gets its 400 before the checks of site and If-Match.
 - Not even head office can download a blocked version. A download that has begun runs to its end.
-- An edit counts as made from what the copy has when the upload arrives. The service can't see text
-  that's pasted from another file or version, and an upload to a new path is an unrelated master.
+- An edit that names nothing counts as made from what the copy has when the upload arrives. The
+  service can't see text that's pasted from another file or version, and an upload to a new path is
+  an unrelated master.
 - Withdrawing the same bytes again in a family keeps the first reason, whichever version is named.
 - `blocked_by` names the version that head office withdrew, or for a repeat, the first with those
   bytes in the same file. Once that's deleted, it names the version with those bytes that the
@@ -58,7 +85,10 @@ A *family* is a master and every file that was copied from it, at any remove.
 - Head office can't change another site's files, and no file moves from one site to another.
 - Anyone who's signed in may see a preview.
 - A preview of an update is about bytes that are new to the family. Like that upload, it's refused
-  if the file is a blocked copy or has 10,000 versions. It doesn't look at the site's quota.
+  if a source is bad or blocked, if the file is a blocked copy and it names none, or if the file has
+  10,000 versions. It doesn't look at the site's quota.
+- A list with `only` has a short page, even an empty one, only at its end or once that page has
+  passed over 5,000 files that it doesn't list.
 - A preview's pages go from the oldest file to the newest, and each is sorted by path.
 - A path has up to 1,024 bytes, and is compared exactly, including its case. No part of it may be
   empty, start with a dot, or have ";.", a backslash or a control character.
