@@ -190,7 +190,7 @@ pub fn Catalog.add_master(edit self, id: Str, path: FilePath, upload: Upload) {
 
   spec before = self
   @refuse_if_taken(path)
-  @versions.add(upload.new_id, id, none, [], upload.content, upload.at)
+  @versions.add(upload.new_id, id, none, [], [], upload.content, upload.at)
   @files.insert(id, File { path, generation: 0, link: :master(upload.new_id) })
   prove if before.is_valid() { @is_valid() and @only_changes(before, id) } by {
     ancestry_is_kept(before, self)
@@ -629,7 +629,7 @@ fn Catalog.add_version(
   }
 
   spec before = self
-  @versions.add(upload.new_id, id, edit_of, repeats, upload.content, upload.at)
+  @versions.add(upload.new_id, id, edit_of, [], repeats, upload.content, upload.at)
   prove if are_sources_fit { @is_valid() }
   prove every source: Text {
     if are_sources_fit and before.versions.row(source) is not none {

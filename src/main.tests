@@ -610,6 +610,7 @@ test "a file's earlier versions can be listed and downloaded, unless they're blo
     for text in ["ours", "ours again", "v1"] { _ = upload(north, "north/rye", text) }
     listed = north.get("/history/north/rye")
     expect listed.int_at("versions.size") == 2 and listed.text_at("versions.1.edit_of") == v1
+    expect listed.json_at("versions.1.made_from") == "[]"
 
     latest = listed.text_at("versions.0.id")
     expect north.get("/versions/{latest}/content").body == "ours again"

@@ -15,12 +15,14 @@ const max_versions_per_file = 10_000
 // say so cover the new call too.
 pub fn broken_reference(expected: Literal) -> never { panic(expected) }
 
-// A version's *sources* are the one that it's an edit of, and those that it repeats.
+// A version's *sources* are the one that it's an edit of or those that its upload named, and those
+// that it repeats.
 pub type Version {
   pub readonly made_in: FileId,
   pub readonly made_at: Moment,
-  pub readonly edit_of: VersionId?,            // A master's have none.
-  pub readonly repeats: List<VersionId> = [],  // Earlier versions that have the same bytes.
+  pub readonly edit_of: VersionId?,              // A master's have none.
+  pub readonly repeats: List<VersionId> = [],    // Earlier versions that have the same bytes.
+  pub readonly made_from: List<VersionId> = [],  // Those that its upload named, in that order.
   // Only earlier builds set this. The server copies it to `Versions.withdrawn` as it starts.
   pub readonly old_withdrawal: Withdrawal? = none,
   depth: Size,                // The longest chain of sources above it.
@@ -35,12 +37,14 @@ pub Version is store.Row {
 pub fn Version.size(self) -> Int { @content.blob.size }
 pub fn Version.sha256(self) -> Text { @content.sha256 }
 
-pub fn Version.has_source(self, id: Str) -> Bool { @edit_of == some(id) or @repeats.has(id) }
+pub fn Version.has_source(self, id: Str) -> Bool {
+  @edit_of == some(id) or @made_from.has(id) or @repeats.has(id)
+}
 
 fn Version.sources(self) -> List<VersionId> {
   claim every id: Text { result.has(id) == @has_source(id) }
 
-  var ids = copy @repeats
+  var ids = @repeats + @made_from
   if @edit_of is some(id) { ids.push(id) }
   ids
 }
@@ -255,6 +259,7 @@ pub fn Versions.add(
   id: Str,
   made_in: Str,
   edit_of: VersionId?,
+  made_from: List<VersionId>,
   repeats: List<VersionId>,
   content: attachments.File,
   now: Moment,
@@ -264,6 +269,7 @@ pub fn Versions.add(
       and @row(id) is some(added)
       and added.sha256() == content.sha256
       and added.edit_of == edit_of
+      and added.made_from == made_from
       and added.repeats == repeats
   }
 
@@ -272,7 +278,7 @@ pub fn Versions.add(
   claim fails == ((old self).count_made_in(made_in) >= 10_000)
 
   @refuse_if_full(made_in)
-  var version = Version { made_in, made_at: now, edit_of, repeats, depth: 0, content }
+  var version = Version { made_in, made_at: now, edit_of, made_from, repeats, depth: 0, content }
   sources = version.sources()
   for done, source in sources {
     invariant every other in sources[..done] {

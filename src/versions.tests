@@ -11,7 +11,7 @@ fn family() -> Versions {
     ("t1", "r1"),
   ]
   for (id, source) in sources {
-    versions.add(id, "file", source, [], fake_file(id), Moment.epoch())
+    versions.add(id, "file", source, [], [], fake_file(id), Moment.epoch())
   }
 
   versions
@@ -31,6 +31,14 @@ expect blocked_after_withdrawing("v1") == "v1 r1 s1 t1"
 expect blocked_after_withdrawing("v2") == "v2"
 expect blocked_after_withdrawing("r1") == "r1 s1 t1"
 expect blocked_after_withdrawing("s1") == "s1"
+
+test "a version is blocked by each source that it names, and by theirs" {
+  var versions = family()
+  versions.add("merged", "file", none, ["s1", "v2"], [], fake_file("merged"), Moment.epoch())
+  unsafe = each("v1", "v2", "r1", "s1", "t1")
+  versions.withdraw("file", unsafe, because("nuts"))
+  expect versions.blocked_by("file", "merged") == if unsafe == "t1" { none } else { unsafe }
+}
 
 test "the nearest withdrawal is the one that's named" {
   var versions = family()
@@ -56,7 +64,7 @@ test "a second withdrawal keeps the first reason" {
 test "a file has at most 10,000 versions, and a withdrawal reaches the last of them" {
   var versions = Versions(), source: VersionId? = none
   for n in 1..=10_000 {
-    versions.add("{n}", "file", source, [], fake_file("{n}"), Moment.epoch())
+    versions.add("{n}", "file", source, [], [], fake_file("{n}"), Moment.epoch())
     source = "{n}"
   }
 
@@ -64,6 +72,7 @@ test "a file has at most 10,000 versions, and a withdrawal reaches the last of t
     "more",
     "file",
     source,
+    [],
     [],
     fake_file("more"),
     Moment.epoch(),

@@ -74,6 +74,7 @@ pub data VersionView {
   made_in: FileRef,
   made_at: Moment,
   edit_of: Text?,
+  made_from: List<Text>,
   repeats: List<Text>,
   blocked_by: WithdrawalView?,
   size: Int,
@@ -89,6 +90,7 @@ pub fn version(from: Catalog, id: Str) -> VersionView {
     made_in: file_ref(from, stored.made_in),
     made_at: stored.made_at,
     edit_of: stored.edit_of,
+    made_from: stored.made_from,
     repeats: stored.repeats,
     blocked_by: blocked_by(from, stored.made_in, id),
     size: stored.size(),
