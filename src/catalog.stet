@@ -171,13 +171,34 @@ fn Catalog.refuse_if_taken(self, path: Str) {
 }
 
 // Bytes that have arrived, and the id that they get if they're a new version.
-pub data Upload { content: attachments.File, new_id: VersionId, at: Moment }
+pub data Upload {
+  content: attachments.File,
+  new_id: VersionId,
+  at: Moment,
+  made_from: List<VersionId> = [],  // The sources that its site named, if any.
+}
+
+fn bad_source_error() -> error.Error {
+  error.conflict("A source has to have been made in this file or an ancestor.", code: "bad_source")
+}
+
+// Only those versions can be named, since no others are sure to last for as long as this file does.
+fn Catalog.check_can_name(self, id: Str, made_from: [VersionId]) {
+  claim succeeds == @can_name(id, made_from)
+  claim if @is_valid() and @files.has(id) { broken_reference never called }
+
+  if made_from.is_empty() { return }
+  line = @lineage(id)
+  if not made_from.all(it => @versions.has(it) and line.has(@versions.get(it).made_in)) {
+    fail bad_source_error()
+  }
+}
 
 pub fn Catalog.add_master(edit self, id: Str, path: FilePath, upload: Upload) {
   claim broken_reference never called
   claim if succeeds and (old self).is_valid() { @is_valid() and @only_changes(old self, id) }
   claim if (old self).is_valid() and (old @files).row(id) is none {
-    fails == (old self).is_taken(path)
+    fails == ((old self).is_taken(path) or not upload.made_from.is_empty())
   }
 
   // It has the bytes that were uploaded, and no other family's withdrawal blocks it.
@@ -190,6 +211,7 @@ pub fn Catalog.add_master(edit self, id: Str, path: FilePath, upload: Upload) {
 
   spec before = self
   @refuse_if_taken(path)
+  if not upload.made_from.is_empty() { fail bad_source_error() }
   @versions.add(upload.new_id, id, none, [], [], upload.content, upload.at)
   @files.insert(id, File { path, generation: 0, link: :master(upload.new_id) })
   prove if before.is_valid() { @is_valid() and @only_changes(before, id) } by {
@@ -367,12 +389,16 @@ pub fn Catalog.write(edit self, id: Str, upload: Upload) {
     @sha256_of(id) == some(upload.content.sha256)
   }
 
-  // It's only refused bytes that are withdrawn or blocked, an edit while it's blocked, or a
-  // 10,001st version.
+  // It's only refused a source that's bad or blocked, bytes that are withdrawn or blocked, an edit
+  // while it's blocked, or a 10,001st version.
   spec sha256 = upload.content.sha256
   claim if (old self).is_valid() {
-    fails == (not (old self).parent_has_bytes(id, sha256) and (old self).refuses_bytes(id, sha256))
+    fails
+      == (not (old self).can_name(id, upload.made_from)
+        or (not (old self).parent_has_bytes(id, sha256) and (old self).refuses(id, upload)))
   }
+
+  claim if fails { identical(self, old self) }
 
   // No file takes bytes that were withdrawn in its family, except to follow its parent.
   claim if (old self).is_withdrawn(id, sha256) and not (old self).parent_has_bytes(id, sha256) {
@@ -387,8 +413,9 @@ pub fn Catalog.write(edit self, id: Str, upload: Upload) {
     fails
   }
 
-  // Nothing refuses a copy its parent's bytes.
-  claim if (old @files).row(id)?.parent() is some(parent)
+  // Nothing but a bad source refuses a copy its parent's bytes.
+  claim if (old self).can_name(id, upload.made_from)
+      and (old @files).row(id)?.parent() is some(parent)
       and (old self).sha256_of(parent) == some(upload.content.sha256) {
     succeeds
   }
@@ -402,11 +429,16 @@ pub fn Catalog.write(edit self, id: Str, upload: Upload) {
     }
   }
 
-  // A new version has just the sources that it should. A master's new bytes have none, so they
-  // correct a withdrawn version.
+  // A new version has just the sources that it should. A master's new bytes have only those
+  // that it names, so they can correct a withdrawn version.
   claim if (old @versions).row(upload.new_id) is none
       and @versions.row(upload.new_id) is some(made) {
-    (old self).has_right_sources(id, made)
+    (old self).has_right_sources(id, upload, made)
+  }
+
+  // A withdrawal of any source that it names will find it, even if an earlier version came back.
+  claim if succeeds and (old self).is_valid() and @files.row(id)?.own_version() is not none {
+    every source in upload.made_from { @is_made_from(id, source) }
   }
 
   // Uploading a saved download never gets round a later withdrawal, whichever version with those
@@ -417,10 +449,11 @@ pub fn Catalog.write(edit self, id: Str, upload: Upload) {
     }
   }
 
-  // Nor does editing a copy get round a withdrawal of what it was following, unless the bytes are
-  // older than that, or were made in an ancestor.
+  // Nor does editing a copy get round a withdrawal of what it was following, unless it names its
+  // sources, or the bytes are older than that, or were made in an ancestor.
   claim if succeeds
       and (old self).is_valid()
+      and upload.made_from.is_empty()
       and not (old self).is_edited(id)
       and @is_edited(id)
       and (old self).held(id) is some(followed) {
@@ -437,7 +470,7 @@ pub fn Catalog.write(edit self, id: Str, upload: Upload) {
 
   // It makes a version just if these aren't its parent's bytes, and bring back no earlier version.
   claim if succeeds and (old self).is_valid() {
-    if (old self).parent_has_bytes(id, sha256) or (old self).brings_back_any(id, sha256) {
+    if (old self).parent_has_bytes(id, sha256) or (old self).brings_back_any(id, upload) {
       identical(@versions, old @versions)
     } else {
       @held(id) == some(upload.new_id) and (old @versions).row(upload.new_id) is none
@@ -478,6 +511,7 @@ pub fn Catalog.write(edit self, id: Str, upload: Upload) {
 
   spec before = self
   file = @get(id)
+  @check_can_name(id, upload.made_from)
   link: Link = if file.parent() is some(parent) {
     offered = @version_of(parent)
     if @versions.get(offered).sha256() == upload.content.sha256 {
@@ -509,11 +543,12 @@ pub fn Catalog.write(edit self, id: Str, upload: Upload) {
 
 // Bytes that this file or an ancestor has had before are that same version again. Otherwise anyone
 // who had saved a version could get round its withdrawal by uploading it. If they may be any of
-// several versions, or are an edit of another too, a new one is descended from them all.
+// several versions, or are made from another too, a new one is descended from them all.
 fn Catalog.version_for(edit self, id: Str, upload: Upload) -> VersionId {
+  proved require @can_name(id, upload.made_from)
   spec sha256 = upload.content.sha256
   claim if succeeds { @versions.row(result)?.sha256() == some(sha256) }
-  claim if (old self).is_valid() { fails == (old self).refuses_bytes(id, sha256) }
+  claim if (old self).is_valid() { fails == (old self).refuses(id, upload) }
   claim if (old self).is_withdrawn(id, sha256) { fails }
   claim if (old self).is_valid() and (old @files).has(id) { broken_reference never called }
   claim if succeeds and (old self).is_valid() {
@@ -526,17 +561,21 @@ fn Catalog.version_for(edit self, id: Str, upload: Upload) -> VersionId {
     }
   }
 
-  claim if succeeds and (old self).is_valid() and (old self).is_edit(id, sha256) {
+  claim if succeeds and (old self).is_valid() and (old self).is_edit(id, upload) {
     (old self).held(id) is some(source) and @versions.descends(result, source)
   }
 
-  claim if fails or (old self).brings_back_any(id, sha256) {
+  claim if succeeds and (old self).is_valid() {
+    every source in upload.made_from { @versions.descends(result, source) }
+  }
+
+  claim if fails or (old self).brings_back_any(id, upload) {
     identical(@versions, old @versions)
   } else {
     result == upload.new_id
       and (old @versions).row(result) is none
       and @versions.row(result) is some(made)
-      and (old self).has_right_sources(id, made)
+      and (old self).has_right_sources(id, upload, made)
   }
 
   claim identical(@files, old @files) and @versions.only_adds(old @versions, upload.new_id, id)
@@ -554,12 +593,13 @@ fn Catalog.version_for(edit self, id: Str, upload: Upload) -> VersionId {
     held_is_in_line(self, id)
   }
 
-  edit_of = @edit_of(id, known)
+  edit_of = @edit_of(id, upload.made_from, known)
   prove if known.size > 0 { @is_earlier_upload(id, known[0], sha256) }
   prove @knows_bytes(id, sha256) == (known.size > 0)
-  prove edit_of == (if @is_edit(id, sha256) { @held(id) } else { none })
-  prove @is_edit(id, sha256) == (edit_of is not none)
+  prove edit_of == (if @is_edit(id, upload) { @held(id) } else { none })
+  prove @is_edit(id, upload) == (edit_of is not none)
   if edit_of is some(source) { @versions.refuse_if_blocked(family, source) }
+  @versions.refuse_if_any_blocked(family, upload.made_from)
 
   latest = @versions.without_repeated(known)
   prove every version: Text {
@@ -576,12 +616,14 @@ fn Catalog.version_for(edit self, id: Str, upload: Upload) -> VersionId {
     versions.blocks_are_inherited(@versions, family, known, latest)
   }
 
-  if latest is [only] and (edit_of is not some(source) or @versions.is_made_from(only, source)) {
-    prove @brings_back(id, only, sha256)
+  if latest is [only]
+      and (edit_of is not some(source) or @versions.is_made_from(only, source))
+      and upload.made_from.all(named => @versions.is_made_from(only, named)) {
+    prove @brings_back(id, only, upload)
     return only
   }
 
-  prove not @brings_back_any(id, sha256)
+  prove not @brings_back_any(id, upload)
   @add_version(id, upload, edit_of, latest)
 }
 
@@ -597,7 +639,7 @@ fn Catalog.add_version(
     and not (old self).is_withdrawn(id, upload.content.sha256)
     and (old @files).row(id) is not none
     and every source: Text {
-      if edit_of == some(source) or repeats.has(source) {
+      if edit_of == some(source) or upload.made_from.has(source) or repeats.has(source) {
         (old self).is_in_line(id, source) and not (old @versions).is_blocked(family, source)
       }
     }
@@ -612,11 +654,16 @@ fn Catalog.add_version(
       and @versions.row(result) is some(made)
       and made.sha256() == upload.content.sha256
       and made.edit_of == edit_of
+      and made.made_from == upload.made_from
       and made.repeats == repeats
   }
 
   claim if succeeds and are_sources_fit and edit_of is some(source) {
     @versions.descends(result, source)
+  }
+
+  claim if succeeds and are_sources_fit {
+    every source in upload.made_from { @versions.descends(result, source) }
   }
 
   claim if are_sources_fit { broken_reference never called }
@@ -629,7 +676,7 @@ fn Catalog.add_version(
   }
 
   spec before = self
-  @versions.add(upload.new_id, id, edit_of, [], repeats, upload.content, upload.at)
+  @versions.add(upload.new_id, id, edit_of, upload.made_from, repeats, upload.content, upload.at)
   prove if are_sources_fit { @is_valid() }
   prove every source: Text {
     if are_sources_fit and before.versions.row(source) is not none {
@@ -686,13 +733,15 @@ pub fn Catalog.check_takes_new_bytes(self, id: Str) {
 
   // An edit of a blocked version would be blocked too, and would keep the copy from getting the
   // correction.
-  if @edit_of(id, []) is some(source) { @versions.refuse_if_blocked(@family_of(id), source) }
+  if @edit_of(id, [], []) is some(source) { @versions.refuse_if_blocked(@family_of(id), source) }
   @versions.refuse_if_full(id)
 }
 
 // What an upload to this file is an edit of, given the earlier versions that have its bytes. A
-// master's replacement isn't an edit, and nor is going back to an earlier version.
-fn Catalog.edit_of(self, id: Str, known: [VersionId]) -> VersionId? {
+// master's replacement isn't an edit, and nor is naming sources or going back to an earlier
+// version.
+fn Catalog.edit_of(self, id: Str, made_from: [VersionId], known: [VersionId]) -> VersionId? {
+  if not made_from.is_empty() { return none }
   held = @version_of(id)
   is_edit = match @get(id).link {
     :master(_) => false

@@ -23,6 +23,13 @@ test "a deleted file takes its own versions with it, and no others" {
   expect ["v1", "e1", "e2"].filter(id => catalog.versions.has(id)) == ["v1"]
 }
 
+test "a new master can't name a source" {
+  var catalog = Catalog()
+  catalog.add_master("master", "site/master", bytes("v1", "v1"))
+  upload = Upload { ..bytes("v2", "v2"), made_from: ["v1"] }
+  expect catalog.add_master("other", "site/other", upload) fails error.Error { status: 409, .. }
+}
+
 test "an unknown version can't be withdrawn" {
   var catalog = Catalog()
   expect catalog.withdraw("v9", nuts) fails error.Error { status: 404, .. }

@@ -143,52 +143,64 @@ spec fn Catalog.is_latest_upload(self, id: Str, version: Str, sha256: Str) -> Bo
   }
 }
 
-// Whether these bytes would count as an edit of what the file has, if they weren't its parent's.
-spec fn Catalog.is_edit(self, id: Str, sha256: Str) -> Bool {
+spec fn Catalog.can_name(self, id: Str, made_from: [VersionId]) -> Bool {
+  every source in made_from { @is_in_line(id, source) }
+}
+
+spec fn Catalog.is_any_blocked(self, id: Str, made_from: [VersionId]) -> Bool {
+  any source in made_from { @versions.is_blocked(@family(id), source) }
+}
+
+// Whether the upload would count as an edit of what the file has, if it hadn't its parent's bytes.
+spec fn Catalog.is_edit(self, id: Str, upload: Upload) -> Bool {
+  if not upload.made_from.is_empty() { return false }
   file = @files.row(id) else return false
   match file.link {
     :master(_) => false
-    :edited(_) => not @knows_bytes(id, sha256)
+    :edited(_) => not @knows_bytes(id, upload.content.sha256)
     :following(_) => @held(id) is some(followed) and not any saved: Text {
-      @is_earlier_upload(id, saved, sha256)
+      @is_earlier_upload(id, saved, upload.content.sha256)
         and (saved < followed or @versions.row(saved)?.made_in != some(id))
     }
   }
 }
 
-// Whether uploading these bytes would give the file this version, if they weren't its parent's.
-spec fn Catalog.brings_back(self, id: Str, version: Str, sha256: Str) -> Bool {
-  if @is_edit(id, sha256) and not (@held(id) is some(held) and @versions.descends(version, held)) {
+// Whether the upload would give the file this version, if it hadn't its parent's bytes.
+spec fn Catalog.brings_back(self, id: Str, version: Str, upload: Upload) -> Bool {
+  if @is_edit(id, upload) and not (@held(id) is some(held) and @versions.descends(version, held)) {
     return false
   }
 
-  @is_latest_upload(id, version, sha256) and every other: Text {
-    if @is_latest_upload(id, other, sha256) { other == version }
-  }
-}
-
-spec fn Catalog.brings_back_any(self, id: Str, sha256: Str) -> Bool {
-  any version: Text { @brings_back(id, version, sha256) }
-}
-
-// Whether `made` has the sources that it should, as the file's next version.
-spec fn Catalog.has_right_sources(self, id: Str, made: Version) -> Bool {
-  made.edit_of == (if @is_edit(id, made.sha256()) { @held(id) } else { none })
-    and every version: Text {
-      made.repeats.has(version) == @is_latest_upload(id, version, made.sha256())
+  (every source in upload.made_from { @versions.descends(version, source) })
+    and @is_latest_upload(id, version, upload.content.sha256)
+    and every other: Text {
+      if @is_latest_upload(id, other, upload.content.sha256) { other == version }
     }
 }
 
-// Whether the file would refuse these bytes, if they weren't its parent's.
-spec fn Catalog.refuses_bytes(self, id: Str, sha256: Str) -> Bool {
-  if @is_withdrawn(id, sha256) { return true }
+spec fn Catalog.brings_back_any(self, id: Str, upload: Upload) -> Bool {
+  any version: Text { @brings_back(id, version, upload) }
+}
+
+// Whether `made` has the sources that it should, as the upload's version.
+spec fn Catalog.has_right_sources(self, id: Str, upload: Upload, made: Version) -> Bool {
+  made.edit_of == (if @is_edit(id, upload) { @held(id) } else { none })
+    and made.made_from == upload.made_from
+    and every version: Text {
+      made.repeats.has(version) == @is_latest_upload(id, version, upload.content.sha256)
+    }
+}
+
+// Whether the file would refuse the upload, if it hadn't its parent's bytes or a bad source.
+spec fn Catalog.refuses(self, id: Str, upload: Upload) -> Bool {
+  sha256 = upload.content.sha256
+  if @is_withdrawn(id, sha256) or @is_any_blocked(id, upload.made_from) { return true }
+  if @is_edit(id, upload) and @is_blocked(id) { return true }
+  if not @brings_back_any(id, upload) and @versions.count_made_in(id) >= 10_000 { return true }
   if not @knows_bytes(id, sha256) {
-    is_copy = @files.row(id)?.parent() is not none
-    return not @takes_new_bytes(id) or (is_copy and @has_blocked_bytes(id, sha256))
+    return @files.row(id)?.parent() is not none and @has_blocked_bytes(id, sha256)
   }
 
-  if @is_edit(id, sha256) and @is_blocked(id) { return true }
-  if not @brings_back_any(id, sha256) and @versions.count_made_in(id) >= 10_000 { return true }
   any version: Text {
     @is_earlier_upload(id, version, sha256) and @versions.is_blocked(@family(id), version)
   }

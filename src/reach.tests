@@ -10,12 +10,15 @@ import ./versions { Withdrawal }
 // With so few, an upload often has bytes that were seen before.
 type Bytes = rye | spelt | wheat | oat | corn
 
+type Picks = List<u8> where 1 <= it.size <= 3
+
 // A number picks among the files or versions that there are by then.
 type Step =
   | add_master(Bytes)
   | add_copy(u8)
   | write(u8, Bytes)
   | write_new(u8)
+  | write_from(u8, Bytes, Picks)
   | rename(u8)
   | remove(u8)
   | withdraw(u8)
@@ -62,7 +65,8 @@ fn Model.hand_down(edit self, id: Str, version: ModelVersion) {
 }
 
 // Returns false if the upload is refused.
-fn Model.write(edit self, id: Str, bytes: Str, new_id: Str) -> Bool {
+fn Model.write(edit self, id: Str, bytes: Str, new_id: Str, named: [ModelVersion] = []) -> Bool {
+  if named.any(it => not @family_line(id).has(it.made_in)) { return false }
   file = @file(id)
   offered = file.parent.map(parent => @file(parent).version)
   if offered is some(theirs) and theirs.bytes == bytes {
@@ -74,13 +78,13 @@ fn Model.write(edit self, id: Str, bytes: Str, new_id: Str) -> Bool {
   if @refused_by_all.has((@master_of(id), bytes)) { return false }
   seen = @family_line(id)
     .flat_map(other => @versions.filter(it => it.made_in == other and it.bytes == bytes))
-  var sources = copy seen
+  var sources = seen + named
   if file.parent is not none {
     if seen.is_empty() and @refused_by_copies.has((@master_of(id), bytes)) { return false }
     held_at = @versions.find(file.version) else panic("no such version")
     made_here_since = @versions[held_at..].filter(it => it.made_in == id)
     is_redone = file.base is none and seen.all(it => made_here_since.has(it))
-    if seen.is_empty() or is_redone { sources.push(file.version) }
+    if named.is_empty() and (seen.is_empty() or is_redone) { sources.push(file.version) }
   }
 
   var ancestry = Set.of(sources.flat_map(it => it.ancestry)).keys()
@@ -98,8 +102,24 @@ fn Model.pick_file(self, n: u8) -> Text? {
   if @files.is_empty() { none } else { @files.keys()[Int(n) % @files.size] }
 }
 
-fn arriving(bytes: Str, new_id: Str) -> Upload {
-  Upload { content: fake_file(bytes), new_id, at: Moment.epoch() }
+// A number below 200 picks among the versions that the file can name, and any other among them all.
+fn Model.pick_sources(self, id: Str, picks: Picks) -> List<ModelVersion> {
+  var named = List<ModelVersion>()
+  for n in picks {
+    choices = @versions.filter(it => n >= 200 or @family_line(id).has(it.made_in))
+    named.push_unique(choices[Int(n) % choices.size])
+  }
+
+  named
+}
+
+fn arriving(bytes: Str, new_id: Str, named: [ModelVersion] = []) -> Upload {
+  Upload {
+    content: fake_file(bytes),
+    new_id,
+    at: Moment.epoch(),
+    made_from: named.map(it => it.id),
+  }
 }
 
 fn is_accepted(change: fn() fails error.Error) -> Bool {
@@ -134,6 +154,12 @@ fn take_step(edit real: Catalog, edit model: Model, step: Step, fresh: Str) {
       id = model.pick_file(n) else return
       expect is_accepted(() => real.write(id, arriving(bytes.name, fresh)))
         == model.write(id, bytes.name, fresh)
+    }
+    :write_from(n, bytes, picks) => {
+      id = model.pick_file(n) else return
+      named = model.pick_sources(id, picks)
+      expect is_accepted(() => real.write(id, arriving(bytes.name, fresh, named)))
+        == model.write(id, bytes.name, fresh, named)
     }
     :write_new(n) => {
       id = model.pick_file(n) else return
@@ -183,7 +209,8 @@ fn check_history(steps: [Step]) {
   // A master, a region, two of its shops and a second region.
   start: List<Step> = [:add_master(:rye), :add_copy(0), :add_copy(1), :add_copy(1), :add_copy(0)]
   for n, step in start + steps {
-    take_step(edit real, edit model, step, "n{n.zero_pad(3)}")
+    fresh = "n{n.zero_pad(3)}"
+    take_step(edit real, edit model, step, fresh)
     expect real.files.size() == model.files.size
     for id, file in model.files {
       version = real.version_of(id)
@@ -195,6 +222,7 @@ fn check_history(steps: [Step]) {
       expect is_accepted(() => { _ = real.file_content(id) }) == not model.is_blocked(file.version)
     }
 
+    expect real.versions.has(fresh) == model.versions.any(it => it.id == fresh)
     for version in model.versions {
       expect is_accepted(() => { _ = real.version_content(version.id) })
         == not model.is_blocked(version)
@@ -231,6 +259,23 @@ test "they agree on every short history of two regions, one of which is deleted 
   // version.
   edited: List<Step> = [:remove(3), :remove(2), :write(2, :oat), :write_new(0)]
   start = edited + each(List<Step>(), [:withdraw(0)], [:withdraw(1)])
+  for a in choices {
+    for b in choices {
+      for c in choices { check_history(start + [a, b, c]) }
+    }
+  }
+}
+
+test "they agree on every short history of uploads that name their sources" {
+  var choices: List<Step> = [:write(0, :rye), :write(1, :oat), :withdraw(1), :withdraw(2)]
+  for picks in [Picks([0]), [1], [2], [1, 2]] {
+    choices.extend([:write_from(1, :oat, picks), :write_from(1, :wheat, picks)])
+  }
+
+  choices.extend([:write_from(0, :corn, [0]), :write_from(0, :oat, [1]), :write_from(2, :rye, [1])])
+
+  // The master has a second version, and the region has either followed it or missed it.
+  start = each(List<Step>(), [:write(1, :oat)]) + [Step.write(0, :corn)]
   for a in choices {
     for b in choices {
       for c in choices { check_history(start + [a, b, c]) }

@@ -113,6 +113,13 @@ pub fn Versions.refuse_if_blocked(self, family: Str, id: Str) {
   if @blocked_by(family, id) is not none { fail blocked_error() }
 }
 
+pub fn Versions.refuse_if_any_blocked(self, family: Str, ids: [VersionId]) {
+  claim if @has_sources() { fails == ids.any(id => @is_blocked(family, id)) }
+  claim if @has_sources() and ids.all(id => @has(id)) { broken_reference never called }
+
+  if not @blocked_among(family, ids).is_empty() { fail blocked_error() }
+}
+
 pub fn Versions.refuse_if_withdrawn(self, family: Str, sha256: Str) {
   claim fails == @is_withdrawn(family, sha256)
 

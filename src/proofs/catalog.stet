@@ -74,12 +74,14 @@ proof fn held_is_in_line(catalog: Catalog, id: Str) {
   if catalog.origin(id) is some(parent) { held_is_in_line(catalog, parent) }
 }
 
-pub proof fn new_bytes_need_a_version(catalog: Catalog, id: Str, sha256: Str) {
-  require catalog.is_valid() and not catalog.knows_bytes(id, sha256)
+pub proof fn new_bytes_need_a_version(catalog: Catalog, id: Str, upload: Upload) {
+  spec sha256 = upload.content.sha256
+
+  require catalog.is_valid() and not catalog.knows_bytes(id, sha256) and upload.made_from.is_empty()
   require not catalog.is_withdrawn(id, sha256) and not catalog.has_blocked_bytes(id, sha256)
 
-  claim not catalog.parent_has_bytes(id, sha256) and not catalog.brings_back_any(id, sha256)
-  claim catalog.refuses_bytes(id, sha256) == not catalog.takes_new_bytes(id)
+  claim not catalog.parent_has_bytes(id, sha256) and not catalog.brings_back_any(id, upload)
+  claim catalog.refuses(id, upload) == not catalog.takes_new_bytes(id)
 
   if catalog.origin(id) is some(parent) { held_is_in_line(catalog, parent) }
 }
