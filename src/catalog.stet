@@ -15,8 +15,9 @@ import ./versions {
 // A copy names its parent by id, which stays the same when either of them moves.
 pub type Link = master(VersionId) | following(FileId) | edited(Edit)
 
-// `base` is the version that the parent had when this copy stopped following it.
-pub data Edit { parent: FileId, version: VersionId, base: VersionId }
+// `base` is the version that the parent had when this copy stopped following it, or last caught up.
+// It's none if the copy was made from other sources, and has to catch up whatever its parent has.
+pub data Edit { parent: FileId, version: VersionId, base: VersionId? }
 
 // Finding a file's version takes a step for each generation, so they're limited.
 pub const max_generation = 100
@@ -158,7 +159,10 @@ pub fn Catalog.flagged_by(self, id: Str) -> FileId? {
   loop {
     invariant @files.row(at) == some(file) and @is_flagged(at) == @is_flagged(id)
 
-    if file.link is :edited(edited) and edited.base != @version_of(edited.parent) { return at }
+    if file.link is :edited(edited) and edited.base != some(@version_of(edited.parent)) {
+      return at
+    }
+
     at = try file.parent()
     file = @parent_of(file)
   }
@@ -478,17 +482,41 @@ pub fn Catalog.write(edit self, id: Str, upload: Upload) {
   }
 
   // A copy that stops following records its parent's version, and further edits keep that.
-  claim if succeeds and @files.row(id)?.link is some(:edited(now)) {
+  claim if succeeds and upload.made_from.is_empty() and @files.row(id)?.link is some(:edited(now)) {
     if (old @files).row(id)?.link is some(:edited(earlier)) {
       now.base == earlier.base
     } else {
-      (old self).held(now.parent) == some(now.base)
+      now.base is not none and now.base == (old self).held(now.parent)
     }
   }
 
-  // So a copy's own edit never flags it, and doesn't clear its flag.
-  claim if succeeds and (old self).is_valid() and @is_edited(id) {
+  // So an edit that names nothing never flags its copy, and doesn't clear its flag.
+  claim if succeeds and (old self).is_valid() and upload.made_from.is_empty() and @is_edited(id) {
     @is_flagged(id) == (old self).is_flagged(id)
+  }
+
+  // One that names its sources catches up, carries on from its own edit, or falls behind.
+  claim if succeeds
+      and not upload.made_from.is_empty()
+      and @files.row(id)?.link is some(:edited(now)) {
+    if (old self).names_parents_version(id, upload) {
+      now.base == (old self).held(now.parent)
+    } else if (old @files).row(id)?.link is some(:edited(earlier))
+        and ((every source in upload.made_from { source == earlier.version })
+          or now.version == earlier.version) {
+      now.base == earlier.base
+    } else {
+      now.base is none
+    }
+  }
+
+  // A missed update is never hidden by an upload that doesn't take it in, and nor is an ancestor's.
+  claim if succeeds and (old self).is_valid() and (old self).is_behind(id) and not @is_behind(id) {
+    (old self).names_parents_version(id, upload) or (old self).parent_has_bytes(id, sha256)
+  }
+
+  claim if succeeds and (old self).is_valid() and (old self).origin(id) is some(parent) {
+    @is_flagged(id) == (@is_behind(id) or (old self).is_flagged(parent))
   }
 
   // Untouched copies follow, edited ones are flagged with their descendants, and no other changes.
@@ -517,8 +545,9 @@ pub fn Catalog.write(edit self, id: Str, upload: Upload) {
     if @versions.get(offered).sha256() == upload.content.sha256 {
       :following(parent)
     } else {
-      base = if file.link is :edited(earlier) { earlier.base } else { offered }
-      :edited(Edit { parent, version: @version_for(id, upload), base })
+      version = @version_for(id, upload)
+      base = base_after(file.link, offered, upload.made_from, version)
+      :edited(Edit { parent, version, base })
     }
   } else {
     :master(@version_for(id, upload))
@@ -538,6 +567,17 @@ pub fn Catalog.write(edit self, id: Str, upload: Upload) {
     }
   } by {
     write_spreads(before, self, id, other)
+  }
+}
+
+// A copy's `base`, once an upload has left it edited with `version`. Its parent has `offered`.
+fn base_after(was: Link, offered: Str, made_from: [VersionId], version: Str) -> VersionId? {
+  if made_from.has(offered) { return offered }
+  if was is :edited(earlier) {
+    carries_on = made_from.all(it => it == earlier.version) or version == earlier.version
+    if carries_on { earlier.base } else { none }
+  } else {
+    if made_from.is_empty() { offered } else { none }
   }
 }
 

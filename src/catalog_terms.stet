@@ -83,6 +83,12 @@ pub spec fn Catalog.held(self, id: Str) -> VersionId? {
   }
 }
 
+// Whether it's an edited copy that's flagged on its own account.
+spec fn Catalog.is_behind(self, id: Str) -> Bool {
+  @files.row(id)?.link is some(:edited(edited))
+    and (edited.base is none or edited.base != @held(edited.parent))
+}
+
 pub spec fn Catalog.is_flagged(self, id: Str) -> Bool {
   decreases @generation_of(id)
 
@@ -90,7 +96,7 @@ pub spec fn Catalog.is_flagged(self, id: Str) -> Bool {
   match file.link {
     :master(_) => false
     :following(parent) => @generation_of(parent) < file.generation and @is_flagged(parent)
-    :edited(edited) => @held(edited.parent) != some(edited.base)
+    :edited(edited) => @is_behind(id)
       or (@generation_of(edited.parent) < file.generation and @is_flagged(edited.parent))
   }
 }
@@ -125,6 +131,12 @@ pub spec fn Catalog.has_copies(self, id: Str) -> Bool {
 
 spec fn Catalog.parent_has_bytes(self, id: Str, sha256: Str) -> Bool {
   @files.row(id)?.parent() is some(parent) and @sha256_of(parent) == some(sha256)
+}
+
+spec fn Catalog.names_parents_version(self, id: Str, upload: Upload) -> Bool {
+  @files.row(id)?.parent() is some(parent)
+    and @held(parent) is some(offered)
+    and upload.made_from.has(offered)
 }
 
 // Whether the version has these bytes, and was made in this file or an ancestor.
@@ -273,7 +285,8 @@ spec fn Catalog.files_are_in_line(self) -> Bool {
       match file.link {
         :master(version) => @is_in_line(id, version)
         :following(_) => true
-        :edited(edited) => @is_in_line(id, edited.version) and @is_in_line(id, edited.base)
+        :edited(edited) => @is_in_line(id, edited.version)
+          and (edited.base is not some(base) or @is_in_line(id, base))
       }
     }
   }

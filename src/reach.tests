@@ -26,7 +26,12 @@ type Step =
 data ModelVersion { id: Text, made_in: Text, bytes: Text, ancestry: List<Text> }
 
 // Only an edited copy has a `base`, which is the last version that it took from its parent.
-data ModelFile { parent: Text?, version: ModelVersion, base: Text? = none }
+data ModelFile {
+  parent: Text?,
+  version: ModelVersion,
+  base: Text? = none,
+  must_catch_up: Bool = false,
+}
 
 data Model {
   files: Map<Text, ModelFile> = Map(),
@@ -46,7 +51,9 @@ fn Model.is_blocked(self, version: ModelVersion) -> Bool {
 fn Model.is_flagged(self, id: Str) -> Bool {
   file = @file(id)
   parent = file.parent else return false
-  (file.base is some(base) and base != @file(parent).version.id) or @is_flagged(parent)
+  file.must_catch_up
+    or (file.base is some(base) and base != @file(parent).version.id)
+    or @is_flagged(parent)
 }
 
 fn Model.family_line(self, id: Str) -> List<Text> {
@@ -70,7 +77,7 @@ fn Model.write(edit self, id: Str, bytes: Str, new_id: Str, named: [ModelVersion
   file = @file(id)
   offered = file.parent.map(parent => @file(parent).version)
   if offered is some(theirs) and theirs.bytes == bytes {
-    @files[id] = ModelFile { ..file, base: none }
+    @files[id] = ModelFile { ..file, base: none, must_catch_up: false }
     @hand_down(id, theirs)
     return true
   }
@@ -94,6 +101,14 @@ fn Model.write(edit self, id: Str, bytes: Str, new_id: Str, named: [ModelVersion
   if @is_blocked(version) { return false }
   if earlier is none { @versions.push(version) }
   @files[id] = ModelFile { ..file, base: file.base else offered?.id }
+  if offered is some(theirs) and not named.is_empty() {
+    if named.has(theirs) {
+      @files[id] = ModelFile { ..file, base: theirs.id, must_catch_up: false }
+    } else if file.base is none or not (named == [file.version] or version == file.version) {
+      @files[id] = ModelFile { ..@file(id), must_catch_up: true }
+    }
+  }
+
   @hand_down(id, version)
   true
 }
