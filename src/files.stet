@@ -8,6 +8,7 @@ import server/verbs { Verbs }
 import ./access
 import ./catalog { Catalog, Upload }
 import ./paths { FilePath, name_of, site_of }
+import ./sources { Sources }
 import ./state { database }
 import ./views { FileView, Paging }
 
@@ -91,7 +92,13 @@ fn download(_: SignedIn<Text>, edit out: http.Stream, path: Rest, request: Reque
   )
 }
 
-fn upload(caller: SignedIn<Text>, edit out: http.Stream, rest: Rest, request: Request) {
+fn upload(
+  caller: SignedIn<Text>,
+  edit out: http.Stream,
+  rest: Rest,
+  sources: Sources,
+  request: Request,
+) {
   path = error.check_field("path", FilePath.of(rest.text), "must be a site and a file's name")
   attachments.receive(
     request,
@@ -107,7 +114,7 @@ fn upload(caller: SignedIn<Text>, edit out: http.Stream, rest: Rest, request: Re
     (state, tx, content) => {
       access.check_may_change(state, tx, path)
       check_preconditions(request, state.catalog, path)
-      arrived = Upload { content, new_id: tx.new_id(), at: tx.now }
+      arrived = Upload { content, new_id: tx.new_id(), at: tx.now, made_from: sources.ids() }
       if state.catalog.find(path) is some(id) {
         state.catalog.write(id, arrived)
         http.json_of(200, views.file(state.catalog, id))

@@ -50,6 +50,24 @@ pub fn save(by: TestClient, path: Str, text: Str) -> Text {
   upload(by, path, text).text_at("version")
 }
 
+pub fn upload_from(by: TestClient, path: Str, text: Str, made_from: [Text]) -> Reply {
+  upload(by, "{path}?made_from={made_from.join(",")}", text)
+}
+
+pub fn save_from(by: TestClient, path: Str, text: Str, made_from: [Text]) -> Text {
+  upload_from(by, path, text, made_from).text_at("version")
+}
+
+pub fn is_bad_source(reply: Reply) -> Bool {
+  reply.status() == 409 and reply.text_at("error") == "bad_source"
+}
+
+// The path of the copy that a file is flagged by.
+pub fn flagged_by(by: TestClient, path: Str) -> Text? {
+  reply = by.get("/info/{path}")
+  if reply.json_at("flagged_by") == "null" { none } else { reply.text_at("flagged_by.path") }
+}
+
 pub fn is_blocked(reply: Reply) -> Bool {
   reply.status() == 403 and reply.text_at("error") == "blocked"
 }

@@ -8,7 +8,7 @@ import server/scenarios { anonymous, kill, start }
 import ./helpers {
   withdraw, flagged, move_file, Bakery, cards, copy_file, info, open_bakery, add_account, download,
   upload, log_in, open_site, server_settings, try_login, Regions, open_regions, regions_cards, save,
-  is_blocked,
+  is_blocked, upload_from, save_from, is_bad_source, flagged_by,
 }
 
 with scenarios
@@ -514,6 +514,134 @@ test "an edit that was deleted before it was blocked is forgotten" {
   })
 }
 
+test "an edit of an old download is descended from that, and flagged until it catches up" {
+  with_server(() => {
+    Regions { head, south, .. } = open_regions("sign", "Nut free", ["south"])
+    v1 = info(head, "head-office/sign", "version")
+    v2 = save(head, "head-office/sign", "May contain nuts")
+    edited = save_from(south, "south/sign", "Nut free! 2 pounds", [v1])
+    expect info(head, "south/sign", "status") == "edited"
+    expect flagged_by(head, "south/sign") == "south/sign"
+    expect head.get("/preview/withdrawal/{v1}").body == `{"blocked":["south/sign"]}`
+    expect head.get("/preview/withdrawal/{v2}").body == `{"blocked":["head-office/sign"]}`
+
+    expect save(head, "head-office/sign", "Nut free") == v1
+    expect flagged_by(head, "south/sign") == "south/sign"
+    if each(false, true) {
+      kill()
+      start([])
+      expect flagged_by(head, "south/sign") == "south/sign"
+    }
+
+    expect save_from(south, "south/sign", "Nut free! 2 pounds", [v1]) == edited
+    expect flagged_by(head, "south/sign") is none
+  })
+}
+
+test "the sources that a copy names decide its own flag, and never an ancestor's" {
+  with_server(() => {
+    Regions { head, north, .. } = open_regions("bun", "Bun", ["north"])
+    shop = open_site(head, "shop-1")
+    n1 = save(north, "north/bun", "Bun, raisins")
+    _ = copy_file(shop, "north/bun", "shop-1/bun")
+    s1 = save(shop, "shop-1/bun", "Bun, raisins, icing")
+    v2 = save(head, "head-office/bun", "Bun 2")
+    _ = save_from(shop, "shop-1/bun", "Bun, raisins, more icing", [s1, n1])
+    expect flagged_by(head, "shop-1/bun") == "north/bun"
+
+    n2 = save_from(north, "north/bun", "Bun, raisins", [n1, v2])
+    expect n2 != n1 and head.get("/versions/{n2}").json_at("repeats") == `["` + n1 + `"]`
+    expect flagged_by(head, "north/bun") is none
+    expect flagged_by(head, "shop-1/bun") == "shop-1/bun"
+
+    _ = save_from(north, "north/bun", "Bun, sultanas", [n2])
+    expect flagged_by(head, "north/bun") is none
+    _ = save_from(north, "north/bun", "Bun, currants", [n1])
+    expect flagged_by(head, "north/bun") == "north/bun"
+  })
+}
+
+test "a merge that's sent again after an update has a flag that a rollback clears" {
+  with_server(() => {
+    Bakery { head, north, .. } = open_bakery()
+    ours = save(north, "north/rye", "ours")
+    v2 = save(head, "head-office/rye", "v2")
+    merged = save_from(north, "north/rye", "merged", [ours, v2])
+    _ = save(head, "head-office/rye", "v3")
+    expect save_from(north, "north/rye", "merged", [ours, v2]) == merged
+    expect flagged(head) == "north shop"
+    _ = save(head, "head-office/rye", "v2")
+    expect flagged(head) == ""
+  })
+}
+
+test "naming a safe source doesn't let withdrawn bytes in, nor a blocked one keep a parent's out" {
+  with_server(() => {
+    Regions { head, north, .. } = open_regions("pie", "Pie, nuts", ["north"])
+    v1 = info(head, "head-office/pie", "version")
+    _ = save(north, "north/pie", "Pie, nuts, cream")
+    _ = withdraw(head, v1)
+    v2 = save(head, "head-office/pie", "Pie")
+    expect is_blocked(upload_from(north, "north/pie", "Pie, nuts", [v2]))
+    expect is_blocked(upload_from(head, "head-office/pie", "Pie, nuts", [v2]))
+    _ = copy_file(north, "head-office/pie", "north/second")
+    expect is_blocked(upload_from(north, "north/second", "Pie, nuts, cream", [v2]))
+
+    expect is_bad_source(upload_from(north, "north/pie", "Pie", [v1, "0".repeat(32)]))
+    expect upload_from(north, "north/pie", "Pie", [v1]).text_at("status") == "following"
+    expect download(head, "north/pie") == "Pie"
+    expect head.get("/history/north/pie").int_at("versions.size") == 1
+  })
+}
+
+test "an upload can only name up to ten different versions, made in its file or an ancestor" {
+  with_server(() => {
+    Regions { head, north, south } = open_regions("tart", "Tart", ["north", "south"])
+    v1 = info(head, "head-office/tart", "version")
+    s1 = save(south, "south/tart", "Tart, lemon")
+    for source in [s1, "0".repeat(32)] {
+      expect is_bad_source(upload_from(north, "north/tart", "Tart, lime", [source]))
+    }
+
+    expect is_bad_source(upload_from(north, "north/new", "Tart, lime", [v1]))
+    expect is_bad_source(upload_from(head, "head-office/tart", "Tart, lime", [s1]))
+
+    eleven = List.filled_by(11, n => save(head, "head-office/tart", "Tart {n}"))
+    for form in [
+      "",
+      "{v1},{v1}",
+      eleven.join(","),
+      "{v1}&made_from={v1}",
+      "{v1}&made_from={eleven[0]}",
+      "{v1}&made_from=",
+      "v1",
+    ] {
+      expect upload(north, "north/tart?made_from={form}", "Tart, lime").status() == 400
+    }
+
+    expect upload(north, "north/tart?made_from", "Tart, lime").status() == 400
+    expect info(head, "north/tart", "status") == "following"
+    expect download(head, "north/new") == "not_found"
+
+    ten = eleven[..10].reversed()
+    made = save_from(north, "north/tart", "Tart, lime", ten)
+    expect head.get("/versions/{made}").json_at("made_from") == json.encode(ten)
+  })
+}
+
+test "an upload's site and If-Match are checked first, then bad sources, and then blocked ones" {
+  with_server(() => {
+    Bakery { head, north, shop } = open_bakery()
+    named: List<Text> = [info(head, "head-office/rye", "version"), save(shop, "shop/rye", "mine")]
+    _ = withdraw(head, named[0])
+    expect upload_from(shop, "north/rye", "ours", named).text_at("error") == "other_site"
+    stale = north.with_header("if-match", json.quote("0".repeat(64)))
+    expect upload_from(stale, each("north/rye", "north/new"), "ours", named).status() == 412
+    expect is_bad_source(upload_from(north, "north/rye", "ours", named))
+    expect is_blocked(upload_from(north, "north/rye", "ours", named[..1]))
+  })
+}
+
 test "If-Match refuses an edit of a download that has since been updated" {
   with_server(() => {
     Bakery { head, shop, .. } = open_bakery()
@@ -780,6 +908,47 @@ test "an edit or a copy that races a withdrawal doesn't escape it" {
   })
 }
 
+test "a merge only catches up if the parent still has that version when the upload ends" {
+  with_server(() => {
+    Bakery { head, north, .. } = open_bakery()
+    ours = save(north, "north/rye", "ours")
+    v2 = save(head, "head-office/rye", "v2")
+    replies = tasks.map_index(2, i => {
+      if i == 0 {
+        return upload_from(north.with_slow_body(10s), "north/rye", "merged", [ours, v2])
+      }
+
+      scenarios.wait(5s)
+      upload(head, "head-office/rye", "v3")
+    })
+
+    expect replies.all(reply => reply.status() == 200)
+    expect flagged(head) == "north shop"
+    _ = save(head, "head-office/rye", "v2")
+    expect flagged(head) == "north shop"
+  })
+}
+
+test "a merge that's sent twice, and races a withdrawal of its source, doesn't escape it" {
+  with_server(() => {
+    Bakery { head, north, .. } = open_bakery()
+    ours = save(north, "north/rye", "ours")
+    v2 = save(head, "head-office/rye", "v2")
+    replies = simulate(only: [], () => tasks.map_index(3, i => {
+      if i == 2 {
+        withdraw(head, v2)
+      } else {
+        upload_from(north, "north/rye", "merged", [ours, v2])
+      }
+    }))
+
+    expect replies.all(reply => reply.status() == 200 or is_blocked(reply))
+    is_merged = replies[..2].any(reply => reply.status() == 200)
+    expect cards(head) == if is_merged { "blocked blocked blocked" } else { "blocked ours ours" }
+    expect head.get("/history/north/rye").int_at("versions.size") == if is_merged { 2 } else { 1 }
+  })
+}
+
 test "an upload of a blocked edit that races the deletion of its copy is refused" {
   with_server(() => {
     Regions { head, north, south } = open_regions("rye", "v1", ["north", "south"])
@@ -844,6 +1013,7 @@ fn set_up_site(name: Str) -> Customer {
   _ = copy_file(site, "{name}/rye", "{name}/spare")
   _ = move_file(site, "{name}/spare", "{name}/window")
   version = upload(site, "{name}/rye", "{name}'s own").text_at("version")
+  _ = upload_from(site, "{name}/rye", "{name}'s merge", [version])
   for path in ["files", "info", "history", "preview/update"] { _ = site.get("/{path}/{name}/rye") }
   _ = site.get("/preview/withdrawal/{version}")
   _ = site.get("/versions/{version}/content")
