@@ -768,12 +768,16 @@ fn Catalog.earlier_uploads(self, id: Str, sha256: Str) -> List<VersionId> {
   known
 }
 
-pub fn Catalog.check_takes_new_bytes(self, id: Str) {
-  claim succeeds == @takes_new_bytes(id)
+pub fn Catalog.check_takes_new_bytes(self, id: Str, made_from: [VersionId]) {
+  claim if @is_valid() { succeeds == @takes_new_bytes(id, made_from) }
+
+  @check_can_name(id, made_from)
+  family = @family_of(id)
+  @versions.refuse_if_any_blocked(family, made_from)
 
   // An edit of a blocked version would be blocked too, and would keep the copy from getting the
   // correction.
-  if @edit_of(id, [], []) is some(source) { @versions.refuse_if_blocked(@family_of(id), source) }
+  if @edit_of(id, made_from, []) is some(source) { @versions.refuse_if_blocked(family, source) }
   @versions.refuse_if_full(id)
 }
 

@@ -218,9 +218,12 @@ spec fn Catalog.refuses(self, id: Str, upload: Upload) -> Bool {
   }
 }
 
-pub spec fn Catalog.takes_new_bytes(self, id: Str) -> Bool {
+pub spec fn Catalog.takes_new_bytes(self, id: Str, made_from: [VersionId]) -> Bool {
   is_copy = @files.row(id)?.parent() is not none
-  not (is_copy and @is_blocked(id)) and @versions.count_made_in(id) < 10_000
+  @can_name(id, made_from)
+    and not @is_any_blocked(id, made_from)
+    and not (made_from.is_empty() and is_copy and @is_blocked(id))
+    and @versions.count_made_in(id) < 10_000
 }
 
 // Whether the file has the same origin, edit, version, bytes, flag and block as it had.

@@ -776,6 +776,22 @@ test "a preview of an update is refused if the upload would be" {
   })
 }
 
+test "a preview that names sources is refused if an upload that named them would be" {
+  with_server(() => {
+    Bakery { head, north, shop } = open_bakery()
+    v1 = info(head, "head-office/rye", "version")
+    mine = save(shop, "shop/rye", "mine")
+    v2 = save(head, "head-office/rye", "v2")
+    _ = withdraw(head, v2)
+    preview = "/preview/update/north/rye?made_from="
+    expect north.get("{preview}{v1}").body == `{"follow":[],"flagged":["shop/rye"]}`
+    expect is_blocked(north.get("{preview}{v1},{v2}"))
+    expect is_bad_source(north.get("{preview}{v2},{mine}"))
+    for form in ["", "{v1},{v1}"] { expect north.get("{preview}{form}").status() == 400 }
+    expect north.get("/preview/update/north/new?made_from={v1}").status() == 404
+  })
+}
+
 test "a preview of a withdrawal lists the files that it then blocks" {
   with_server(() => {
     Bakery { head, north, .. } = open_bakery()

@@ -5,6 +5,7 @@ import server/http { Request, Rest, SignedIn }
 import server/verbs { Verbs }
 import ./catalog { Catalog }
 import ./reach
+import ./sources { Sources }
 import ./state { database }
 import ./versions { FileId, broken_reference }
 
@@ -23,9 +24,16 @@ data Paging is http.Query { from: FileId = "", limit: PageSize = max_paths }
 
 data UpdatePreview is Json { follow: List<Text>, flagged: List<Text>, next: FileId? }
 
-fn update(_: SignedIn<Text>, request: Request, path: Rest, paging: Paging) -> UpdatePreview {
+fn update(
+  _: SignedIn<Text>,
+  request: Request,
+  path: Rest,
+  sources: Sources,
+  paging: Paging,
+) -> UpdatePreview {
   database.read(request, state => {
-    found = reach.of_update(state.catalog, error.found(state.catalog.find(path.text)))
+    file = error.found(state.catalog.find(path.text))
+    found = reach.of_update(state.catalog, file, sources.ids())
     page = page_of(found.follow + found.flagged, paging)
     flagged = Set.of(found.flagged)
     UpdatePreview {

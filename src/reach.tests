@@ -19,6 +19,7 @@ type Step =
   | write(u8, Bytes)
   | write_new(u8)
   | write_from(u8, Bytes, Picks)
+  | write_new_from(u8, Picks)
   | rename(u8)
   | remove(u8)
   | withdraw(u8)
@@ -143,8 +144,8 @@ fn is_accepted(change: fn() fails error.Error) -> Bool {
 }
 
 // Returns none if the preview is refused.
-fn preview_update(real: Catalog, id: Str) -> UpdateReach? {
-  of_update(real, id) catch _ { return none }
+fn preview_update(real: Catalog, id: Str, named: [ModelVersion]) -> UpdateReach? {
+  of_update(real, id, named.map(it => it.id)) catch _ { return none }
 }
 
 fn same_ids(a: [Text], b: [Text]) -> Bool { a.sorted() == b.sorted() }
@@ -176,11 +177,12 @@ fn take_step(edit real: Catalog, edit model: Model, step: Step, fresh: Str) {
       expect is_accepted(() => real.write(id, arriving(bytes.name, fresh, named)))
         == model.write(id, bytes.name, fresh, named)
     }
-    :write_new(n) => {
+    :write_new(n) | :write_new_from(n, _) => {
       id = model.pick_file(n) else return
-      shown = preview_update(real, id)
-      accepted = is_accepted(() => real.write(id, arriving(fresh, fresh)))
-      expect accepted == model.write(id, fresh, fresh)
+      named = if step is :write_new_from(_, picks) { model.pick_sources(id, picks) } else { [] }
+      shown = preview_update(real, id, named)
+      accepted = is_accepted(() => real.write(id, arriving(fresh, fresh, named)))
+      expect accepted == model.write(id, fresh, fresh, named)
       expect accepted == (shown is not none)
       preview = shown else return
 
@@ -284,7 +286,7 @@ test "they agree on every short history of two regions, one of which is deleted 
 test "they agree on every short history of uploads that name their sources" {
   var choices: List<Step> = [:write(0, :rye), :write(1, :oat), :withdraw(1), :withdraw(2)]
   for picks in [Picks([0]), [1], [2], [1, 2]] {
-    choices.extend([:write_from(1, :oat, picks), :write_from(1, :wheat, picks)])
+    choices.extend([:write_from(1, :oat, picks), :write_new_from(1, picks)])
   }
 
   choices.extend([:write_from(0, :corn, [0]), :write_from(0, :oat, [1]), :write_from(2, :rye, [1])])
@@ -321,11 +323,12 @@ test "a file with 10,000 versions refuses new bytes and their preview, but can f
   for n in 1..=10_000 {
     // Going back first keeps each edit one step from v1, so that this is quick.
     real.write("copy", arriving("v1", "unused"))
-    expect of_update(real, "copy") succeeds
+    expect of_update(real, "copy", []) succeeds
     real.write("copy", arriving("e{n}", "e{n}"))
   }
 
-  expect of_update(real, "copy") fails error.Error { status: 409, .. }
+  expect of_update(real, "copy", []) fails error.Error { status: 409, .. }
+  expect of_update(real, "copy", ["v1"]) fails error.Error { status: 409, .. }
   expect real.write("copy", arriving("more", "more")) fails error.Error { status: 409, .. }
   real.write("copy", arriving("v1", "unused"))
   expect real.get("copy").link == :following("master")

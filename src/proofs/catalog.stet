@@ -77,11 +77,12 @@ proof fn held_is_in_line(catalog: Catalog, id: Str) {
 pub proof fn new_bytes_need_a_version(catalog: Catalog, id: Str, upload: Upload) {
   spec sha256 = upload.content.sha256
 
-  require catalog.is_valid() and not catalog.knows_bytes(id, sha256) and upload.made_from.is_empty()
+  require catalog.is_valid() and not catalog.knows_bytes(id, sha256)
   require not catalog.is_withdrawn(id, sha256) and not catalog.has_blocked_bytes(id, sha256)
 
   claim not catalog.parent_has_bytes(id, sha256) and not catalog.brings_back_any(id, upload)
-  claim catalog.refuses(id, upload) == not catalog.takes_new_bytes(id)
+  claim catalog.takes_new_bytes(id, upload.made_from)
+    == (catalog.can_name(id, upload.made_from) and not catalog.refuses(id, upload))
 
   if catalog.origin(id) is some(parent) { held_is_in_line(catalog, parent) }
 }

@@ -7,13 +7,12 @@ pub fn update_is_as_previewed(before: Catalog, id: Str, upload: Upload) -> Proof
   proved require before.is_valid() and not before.knows_bytes(id, upload.content.sha256)
   proved require not before.is_withdrawn(id, upload.content.sha256)
   proved require not before.has_blocked_bytes(id, upload.content.sha256)
-  proved require upload.made_from.is_empty()
   claim result
 
   // The proof takes much longer without this.
   proof catalog.new_bytes_need_a_version(before, id, upload)
   written = after_write(copy before, id, upload)
-  preview = of_update(before, id) catch _ { return proof_only(written is none) }
+  preview = of_update(before, id, upload.made_from) catch _ { return proof_only(written is none) }
   after = written else return proof_only(false)
   proof_only(
     every other: Text {
