@@ -168,6 +168,22 @@ pub fn Catalog.flagged_by(self, id: Str) -> FileId? {
   }
 }
 
+// Those of these files that are blocked, in the same order. Each family is searched once, since
+// many files may share a long chain of edits.
+pub fn Catalog.blocked_among(self, ids: [FileId]) -> List<FileId> {
+  claim if @is_valid() {
+    every id: Text { result.has(id) == (ids.has(id) and @is_blocked(id)) }
+  }
+
+  var blocked = Set<FileId>()
+  for family, members in ids.group_by(id => @family_of(id)) {
+    unsafe = Set.of(@versions.blocked_among(family, members.map(id => @version_of(id))))
+    blocked.extend(members.filter(id => unsafe.has(@version_of(id))))
+  }
+
+  ids.filter(id => blocked.has(id))
+}
+
 fn Catalog.refuse_if_taken(self, path: Str) {
   if @find(path) is not none {
     fail error.conflict("A file is already there.", code: "exists")

@@ -10,12 +10,11 @@ import ./catalog { Catalog, Upload }
 import ./paths { FilePath, name_of, site_of }
 import ./sources { Sources }
 import ./state { database }
-import ./views { FileView, Paging }
+import ./views { FileView }
 
 const max_file_bytes = 100 << 20
 
 pub fn add_routes(edit router: http.Router<Text>) {
-  router.read("GET /files", list)
   router.read("GET /info/*", describe)
   router.write("POST /copy", make_copy)
   router.write("POST /move", move)
@@ -23,19 +22,6 @@ pub fn add_routes(edit router: http.Router<Text>) {
   router.stream("GET /files/*", download)
   router.with(http.Options { max_body: max_file_bytes, stream_body: true }, group => {
     group.write_stream("PUT /files/*", upload)
-  })
-}
-
-data Filter is http.Query { prefix: Text = "" }
-
-data FilePage { files: List<FileView>, next: Text? }
-FilePage is Json { writes_null = true }
-
-fn list(_: SignedIn<Text>, request: Request, filter: Filter, paging: Paging) -> FilePage {
-  database.read(request, state => {
-    rows = state.catalog.files.all_by(it => it.path).with_prefix(filter.prefix)
-    page = rows.page(paging.from, paging.limit, (id, _) => views.file(state.catalog, id))
-    FilePage { files: page.items, next: page.next }
   })
 }
 

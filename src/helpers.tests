@@ -68,6 +68,11 @@ pub fn flagged_by(by: TestClient, path: Str) -> Text? {
   if reply.json_at("flagged_by") == "null" { none } else { reply.text_at("flagged_by.path") }
 }
 
+// The paths on a page of files.
+pub fn paths_in(page: Reply) -> Text {
+  List.filled_by(page.int_at("files.size"), n => page.text_at("files.{n}.path")).join(" ")
+}
+
 pub fn is_blocked(reply: Reply) -> Bool {
   reply.status() == 403 and reply.text_at("error") == "blocked"
 }

@@ -15,6 +15,7 @@ import server/saved_state
 import ./accounts
 import ./files
 import ./history
+import ./listing
 import ./previews
 import ./state { database, head_office_role, store_options }
 
@@ -22,6 +23,7 @@ fn add_routes(edit router: http.Router<Text>) {
   accounts.add_routes(edit router)
   files.add_routes(edit router)
   history.add_routes(edit router)
+  listing.add_routes(edit router)
   previews.add_routes(edit router)
   router.health("/healthz", () => true)
 }

@@ -8,7 +8,7 @@ import server/scenarios { anonymous, kill, start }
 import ./helpers {
   withdraw, flagged, move_file, Bakery, cards, copy_file, info, open_bakery, add_account, download,
   upload, log_in, open_site, server_settings, try_login, Regions, open_regions, regions_cards, save,
-  is_blocked, upload_from, save_from, is_bad_source, flagged_by,
+  is_blocked, upload_from, save_from, is_bad_source, flagged_by, paths_in,
 }
 
 with scenarios
@@ -514,6 +514,52 @@ test "an edit that was deleted before it was blocked is forgotten" {
   })
 }
 
+test "a recall finds a master's later version and a region's merge, and both can be redone" {
+  with_server(() => {
+    Regions { head, north, .. } = open_regions("rye", "Rye, salt", ["north", "south"])
+    _ = copy_file(open_site(head, "shop-1"), "north/rye", "shop-1/rye")
+    v1 = info(head, "head-office/rye", "version")
+    n1 = save(north, "north/rye", "Rye, sea salt")
+    v2 = save_from(head, "head-office/rye", "Rye, salt, nuts", [v1])
+    expect paths_in(head.get("/files?only=flagged")) == "north/rye shop-1/rye"
+
+    n2 = save_from(north, "north/rye", "Rye, sea salt, nuts", [n1, v2])
+    merged = head.get("/versions/{n2}")
+    expect merged.json_at("made_from") == json.encode([n1, v2])
+      and merged.json_at("edit_of") == "null"
+    expect paths_in(head.get("/files?only=flagged")) == ""
+    expect download(head, "shop-1/rye") == "Rye, sea salt, nuts"
+    expect save_from(north, "north/rye", "Rye, sea salt, nuts", [n1, v2]) == n2
+    expect head.get("/history/north/rye").int_at("versions.size") == 2
+
+    v3 = save_from(head, "head-office/rye", "Rye, salt, nuts. 40 min", [v2])
+    expect paths_in(head.get("/files?only=flagged")) == "north/rye shop-1/rye"
+    all_four = ["head-office/rye", "north/rye", "shop-1/rye", "south/rye"]
+    expect head.get("/preview/withdrawal/{v2}").json_at("blocked") == json.encode(all_four)
+    _ = withdraw(head, v2)
+    expect paths_in(head.get("/files?only=blocked")) == all_four.join(" ")
+    expect head.get("/versions/{n1}/content").body == "Rye, sea salt"
+
+    expect is_blocked(upload_from(head, "head-office/rye", "Rye, salt, seeds", [v3]))
+    expect is_blocked(head.get("/preview/update/head-office/rye?made_from={v3}"))
+    expect is_blocked(upload_from(head, "head-office/rye", "Rye, salt, nuts. 40 min", [v1]))
+    v4 = save_from(head, "head-office/rye", "Rye, salt, seeds", [v1])
+    expect download(head, "south/rye") == "Rye, salt, seeds"
+    expect is_blocked(upload(north, "north/rye", "Rye, sea salt, seeds"))
+    expect is_blocked(upload_from(north, "north/rye", "Rye, sea salt, seeds", [n2, v4]))
+    expect is_blocked(upload_from(north, "north/rye", "Rye, sea salt, nuts", [v4]))
+    expect north.get("/preview/update/north/rye?made_from={n1},{v4}").body
+      == `{"follow":["shop-1/rye"],"flagged":[]}`
+
+    expect upload_from(north, "north/rye", "Rye, sea salt, seeds", [n1, v4]).status() == 200
+    for site in ["north", "shop-1"] {
+      expect download(head, "{site}/rye") == "Rye, sea salt, seeds"
+    }
+
+    for only in ["flagged", "blocked"] { expect paths_in(head.get("/files?only={only}")) == "" }
+  })
+}
+
 test "an edit of an old download is descended from that, and flagged until it catches up" {
   with_server(() => {
     Regions { head, south, .. } = open_regions("sign", "Nut free", ["south"])
@@ -728,6 +774,42 @@ test "files are listed in the order of their paths, a page at a time" {
     expect second.text_at("files.0.path") == "north/signs/open"
     expect second.int_at("files.size") == 1 and second.json_at("next") == "null"
     expect north.get("/files?prefix={"a".repeat(20_000)}").int_at("files.size") == 0
+  })
+}
+
+test "a site finds its few flagged cards among many, a page at a time" {
+  set_time_limit(120s)
+  with_server(() => {
+    head = log_in("admin")
+    north = open_site(head, "north")
+    for n in 0..300 {
+      name = "c{n.zero_pad(3)}"
+      expect upload(head, "head-office/{name}", name).status() == 201
+      expect copy_file(north, "head-office/{name}", "north/{name}").status() == 201
+    }
+
+    for name in ["c007", "c150", "c299"] {
+      _ = save(north, "north/{name}", "ours")
+      _ = save(head, "head-office/{name}", "v2")
+    }
+
+    list = "/files?prefix=north/&only=flagged&limit=2"
+    first = north.get(list)
+    expect paths_in(first) == "north/c007 north/c150"
+    second = north.get("{list}&from={first.text_at("next")}")
+    expect paths_in(second) == "north/c299" and second.json_at("next") == "null"
+    expect paths_in(north.get("/files?prefix=north/c1&only=flagged")) == "north/c150"
+  })
+}
+
+test "a list can only be narrowed to flagged or blocked files" {
+  with_server(() => {
+    head = log_in("admin")
+    for only in ["edited", "", "Flagged", "flagged,blocked", "flagged&only=blocked"] {
+      expect head.get("/files?only={only}").status() == 400
+    }
+
+    expect head.get("/files?prefix=&from=&only=blocked").body == `{"files":[],"next":null}`
   })
 }
 
@@ -1031,6 +1113,7 @@ fn set_up_site(name: Str) -> Customer {
   version = upload(site, "{name}/rye", "{name}'s own").text_at("version")
   _ = upload_from(site, "{name}/rye", "{name}'s merge", [version])
   for path in ["files", "info", "history", "preview/update"] { _ = site.get("/{path}/{name}/rye") }
+  _ = site.get("/files?only=flagged")
   _ = site.get("/preview/withdrawal/{version}")
   _ = site.get("/versions/{version}/content")
   _ = withdraw(head, upload(site, "{name}/old", "{name}'s old card").text_at("version"))

@@ -239,6 +239,8 @@ fn check_history(steps: [Step]) {
       expect is_accepted(() => { _ = real.file_content(id) }) == not model.is_blocked(file.version)
     }
 
+    ids = model.files.keys()
+    expect real.blocked_among(ids) == ids.filter(id => model.is_blocked(model.file(id).version))
     expect real.versions.has(fresh) == model.versions.any(it => it.id == fresh)
     for version in model.versions {
       expect is_accepted(() => { _ = real.version_content(version.id) })

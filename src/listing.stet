@@ -1,0 +1,70 @@
+// The route that lists files, or just those that need work.
+import json { Json }
+import system
+import server/http { Request, SignedIn }
+import server/store { Page }
+import server/verbs { Verbs }
+import ./catalog { Catalog }
+import ./state { database }
+import ./versions { FileId }
+import ./views { FileView, Paging }
+
+// No index can find flagged or blocked files, since that's worked out when someone asks. So a page
+// may end early, once it has passed over this many others.
+const max_passed_over = 5000
+
+pub fn add_routes(edit router: http.Router<Text>) { router.read("GET /files", list) }
+
+type Only = flagged | blocked
+
+data Filter { prefix: Text = "", only: Only? }
+Filter is http.Query { null_is_none = false }
+
+data FilePage { files: List<FileView>, next: Text? }
+FilePage is Json { writes_null = true }
+
+fn list(_: SignedIn<Text>, request: Request, filter: Filter, paging: Paging) -> FilePage {
+  database.read(request, state => {
+    if filter.only is some(only) {
+      page = page_of_only(state.catalog, only, filter.prefix, paging)
+      FilePage { files: page.items.map(id => views.file(state.catalog, id)), next: page.next }
+    } else {
+      rows = state.catalog.files.all_by(it => it.path).with_prefix(filter.prefix)
+      page = rows.page(paging.from, paging.limit, (id, _) => views.file(state.catalog, id))
+      FilePage { files: page.items, next: page.next }
+    }
+  })
+}
+
+fn page_of_only(files: Catalog, only: Only, prefix: Str, paging: Paging) -> Page<FileId> {
+  searched = page_of_ids(files, prefix, paging.from, paging.limit + max_passed_over)
+  found = keep_only(files, only, searched.items)
+  if found.size <= paging.limit { return Page { items: found, next: searched.next } }
+
+  // Only the store can make a cursor, so it's asked for a page that ends where this one does.
+  end = searched.items.find(found[paging.limit]) else panic("it was found among these")
+  Page { items: found[..paging.limit], next: page_of_ids(files, prefix, paging.from, end).next }
+}
+
+fn page_of_ids(files: Catalog, prefix: Str, from: Str, limit: Int) -> Page<FileId> {
+  rows = files.files.all_by(it => it.path).with_prefix(prefix)
+  rows.page<FileId>(from, limit, (id, _) => id, max_bytes: system.no_limit)
+}
+
+// Keeps their order.
+fn keep_only(files: Catalog, only: Only, ids: [FileId]) -> List<FileId> {
+  claim if files.is_valid() {
+    every id: Text {
+      result.has(id)
+        == (ids.has(id) and match only {
+          :flagged => files.is_flagged(id)
+          :blocked => files.is_blocked(id)
+        })
+    }
+  }
+
+  match only {
+    :flagged => ids.filter(id => files.flagged_by(id) is not none)
+    :blocked => files.blocked_among(ids)
+  }
+}
