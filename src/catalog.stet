@@ -674,7 +674,7 @@ fn Catalog.version_for(edit self, id: Str, upload: Upload) -> VersionId {
 
   if latest is [only]
       and (edit_of is not some(source) or @versions.is_made_from(only, source))
-      and upload.made_from.all(named => @versions.is_made_from(only, named)) {
+      and @versions.is_made_from_all(only, upload.made_from) {
     prove @brings_back(id, only, upload)
     return only
   }

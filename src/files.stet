@@ -20,7 +20,9 @@ pub fn add_routes(edit router: http.Router<Text>) {
   router.write("POST /move", move)
   router.write("DELETE /files/*", delete)
   router.stream("GET /files/*", download)
-  router.with(http.Options { max_body: max_file_bytes, stream_body: true }, group => {
+
+  // An upload may have to walk all that its sources are descended from, a few times over.
+  router.with(http.Options { max_body: max_file_bytes, stream_body: true, cpu: 1s }, group => {
     group.write_stream("PUT /files/*", upload)
   })
 }

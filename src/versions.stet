@@ -314,10 +314,23 @@ pub fn Versions.is_made_from(self, id: Str, ancestor: Str) -> Bool {
   claim result == @descends(id, ancestor)
   claim if @has_sources() and @has(id) { broken_reference never called }
 
-  @find_ancestor(id, (other, _) => other == ancestor) is not none
+  @search_ancestors(id, (other, _) => other == ancestor).found is not none
 }
 
-inline fn Versions.find_ancestor(self, id: Str, is_wanted: fn(Str, Version) -> Bool) -> VersionId? {
+// This takes one walk, however many it looks for.
+pub fn Versions.is_made_from_all(self, id: Str, ancestors: [VersionId]) -> Bool {
+  claim result == every ancestor in ancestors { @descends(id, ancestor) }
+  claim if @has_sources() and @has(id) { broken_reference never called }
+
+  if ancestors.is_empty() { return true }
+  search = @search_ancestors(id, (_, _) => false)
+  ancestors.all(ancestor => search.seen.has(ancestor))
+}
+
+// If nothing was found, `seen` is the version and all that it's descended from.
+data Search { found: VersionId?, seen: Set<VersionId> }
+
+inline fn Versions.search_ancestors(self, id: Str, is_wanted: fn(Str, Version) -> Bool) -> Search {
   proof descent_is_transitive(self)
   var seen = Set<VersionId>()
   var pending: List<(VersionId, Int)> = [(id, Int.max_value())]  // Each has a limit on its depth.
@@ -332,7 +345,7 @@ inline fn Versions.find_ancestor(self, id: Str, is_wanted: fn(Str, Version) -> B
 
     invariant every other: Text {
       if seen.has(other) {
-        @row(other) is some(version) and not is_wanted(other, version)
+        @descends(id, other) and @row(other) is some(version) and not is_wanted(other, version)
       }
     }
 
@@ -348,7 +361,7 @@ inline fn Versions.find_ancestor(self, id: Str, is_wanted: fn(Str, Version) -> B
     if seen.has(at) { continue }
     version = @get(at)
     if version.depth > max_depth { broken_reference("a version is deeper than its sources") }
-    if is_wanted(at, version) { return at }
+    if is_wanted(at, version) { return Search { found: at, seen } }
     pending.append(version.sources().map(source => (source, version.depth - 1)))
     seen.add(at)
   }
@@ -359,7 +372,7 @@ inline fn Versions.find_ancestor(self, id: Str, is_wanted: fn(Str, Version) -> B
     has_ancestors(self, seen, id, other)
   }
 
-  none
+  Search { found: none, seen }
 }
 
 // Those of `ids` that have, or are descended from a version that has, one of these hashes. However

@@ -90,7 +90,7 @@ pub fn Versions.blocked_by(self, family: Str, id: Str) -> VersionId? {
   claim if @has_sources() and @has(id) { broken_reference never called }
 
   if not @has_withdrawals(family) { return none }
-  @find_ancestor(id, (_, version) => @withdrawn.has((family, version.sha256())))
+  @search_ancestors(id, (_, version) => @withdrawn.has((family, version.sha256()))).found
 }
 
 // Those of `ids` that this family's withdrawals block.
