@@ -168,20 +168,24 @@ pub fn Catalog.flagged_by(self, id: Str) -> FileId? {
   }
 }
 
-// Those of these files that are blocked, in the same order. Each family is searched once, since
-// many files may share a long chain of edits.
-pub fn Catalog.blocked_among(self, ids: [FileId]) -> List<FileId> {
+// For each of these files that's blocked, a version with the withdrawn bytes that block it. Each
+// family is searched once, since many files may share a long chain of edits.
+pub fn Catalog.blockers(self, ids: [FileId]) -> Map<FileId, VersionId> {
   claim if @is_valid() {
-    every id: Text { result.has(id) == (ids.has(id) and @is_blocked(id)) }
+    every id in ids { @is_right_blocker(id, result.get(id)) }
   }
 
-  var blocked = Set<FileId>()
+  claim if @is_valid() and ids.all(id => @files.has(id)) { broken_reference never called }
+
+  var blockers = Map<FileId, VersionId>()
   for family, members in ids.group_by(id => @family_of(id)) {
-    unsafe = Set.of(@versions.blocked_among(family, members.map(id => @version_of(id))))
-    blocked.extend(members.filter(id => unsafe.has(@version_of(id))))
+    found = @versions.blockers(family, members.map(id => @version_of(id)))
+    for id in members {
+      if found.get(@version_of(id)) is some(some(blocker)) { blockers[id] = blocker }
+    }
   }
 
-  ids.filter(id => blocked.has(id))
+  blockers
 }
 
 fn Catalog.refuse_if_taken(self, path: Str) {

@@ -111,6 +111,10 @@ pub spec fn Catalog.is_blocked(self, id: Str) -> Bool {
   @held(id) is some(version) and @versions.is_blocked(@family(id), version)
 }
 
+pub spec fn Catalog.is_right_blocker(self, id: Str, blocker: VersionId?) -> Bool {
+  @held(id) is some(version) and @versions.is_right_blocker(@family(id), version, blocker)
+}
+
 // Whether the file has this version, or one that's descended from it.
 pub spec fn Catalog.is_made_from(self, id: Str, version: Str) -> Bool {
   @held(id) is some(held) and @versions.descends(held, version)

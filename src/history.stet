@@ -24,10 +24,7 @@ fn list(_: SignedIn<Text>, request: Request, path: Rest, paging: Paging) -> Vers
   database.read(request, state => {
     file = error.found(state.catalog.find(path.text))
     page = state.catalog.versions.page_made_in(file, paging.from, paging.limit)
-    VersionPage {
-      versions: page.items.map(id => views.version(state.catalog, id)),
-      next: page.next,
-    }
+    VersionPage { versions: views.history(state.catalog, file, page.items), next: page.next }
   })
 }
 

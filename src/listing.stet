@@ -25,14 +25,13 @@ FilePage is Json { writes_null = true }
 
 fn list(_: SignedIn<Text>, request: Request, filter: Filter, paging: Paging) -> FilePage {
   database.read(request, state => {
-    if filter.only is some(only) {
-      page = page_of_only(state.catalog, only, filter.prefix, paging)
-      FilePage { files: page.items.map(id => views.file(state.catalog, id)), next: page.next }
+    page = if filter.only is some(only) {
+      page_of_only(state.catalog, only, filter.prefix, paging)
     } else {
-      rows = state.catalog.files.all_by(it => it.path).with_prefix(filter.prefix)
-      page = rows.page(paging.from, paging.limit, (id, _) => views.file(state.catalog, id))
-      FilePage { files: page.items, next: page.next }
+      page_of_ids(state.catalog, filter.prefix, paging.from, paging.limit)
     }
+
+    FilePage { files: views.files(state.catalog, page.items), next: page.next }
   })
 }
 
@@ -65,6 +64,9 @@ fn keep_only(files: Catalog, only: Only, ids: [FileId]) -> List<FileId> {
 
   match only {
     :flagged => ids.filter(id => files.flagged_by(id) is not none)
-    :blocked => files.blocked_among(ids)
+    :blocked => {
+      blockers = files.blockers(ids)
+      ids.filter(id => blockers.has(id))
+    }
   }
 }

@@ -6,6 +6,7 @@ import error
 import server/attachments { fake_file }
 import ./catalog { Upload }
 import ./versions { Withdrawal }
+import ./views
 
 // With so few, an upload often has bytes that were seen before.
 type Bytes = rye | spelt | wheat | oat | corn
@@ -239,13 +240,21 @@ fn check_history(steps: [Step]) {
       expect is_accepted(() => { _ = real.file_content(id) }) == not model.is_blocked(file.version)
     }
 
-    ids = model.files.keys()
-    expect real.blocked_among(ids) == ids.filter(id => model.is_blocked(model.file(id).version))
+    blockers = real.blockers(model.files.keys())
+    for id, file in model.files { expect blockers.has(id) == model.is_blocked(file.version) }
     expect real.versions.has(fresh) == model.versions.any(it => it.id == fresh)
     for version in model.versions {
       expect is_accepted(() => { _ = real.version_content(version.id) })
         == not model.is_blocked(version)
     }
+  }
+
+  // A list names the same withdrawals as each description does.
+  ids = model.files.keys()
+  expect views.files(real, ids) == ids.map(id => views.file(real, id))
+  for id in ids {
+    made = model.versions.filter(it => it.made_in == id).map(it => it.id)
+    expect views.history(real, id, made) == made.map(it => views.version(real, it))
   }
 }
 

@@ -375,8 +375,7 @@ inline fn Versions.search_ancestors(self, id: Str, is_wanted: fn(Str, Version) -
   Search { found: none, seen }
 }
 
-// Those of `ids` that have, or are descended from a version that has, one of these hashes. However
-// many of them share an ancestor, it's only looked at once.
+// Those of `ids` that have, or are descended from a version that has, one of these hashes.
 pub fn Versions.made_from_bytes(self, ids: [VersionId], hashes: Set<Text>) -> List<VersionId> {
   claim if @has_sources() {
     every id: Text {
@@ -386,7 +385,30 @@ pub fn Versions.made_from_bytes(self, ids: [VersionId], hashes: Set<Text>) -> Li
 
   claim if @has_sources() and ids.all(id => @has(id)) { broken_reference never called }
 
-  var answers = Map<VersionId, Bool>(), pending: List<VersionId> = copy ids
+  found = @find_bytes(ids, hashes)
+  ids.filter(id => found.get(id) is some(some(_)))
+}
+
+// Whether this is a version with one of the hashes, or none just if `id` is descended from none.
+spec fn Versions.is_right_find(self, id: Str, hashes: Set<Text>, answer: VersionId?) -> Bool {
+  (answer is not none) == @descends_from_any(id, hashes)
+    and if answer is some(found) {
+      @row(found) is some(version) and hashes.has(version.sha256())
+    }
+}
+
+// For each of `ids`, the version with one of these hashes that `search_ancestors` would find.
+// However many of them share an ancestor, it's only looked at once.
+fn Versions.find_bytes(self, ids: [VersionId], hashes: Set<Text>) -> Map<VersionId, VersionId?> {
+  claim if @has_sources() {
+    every id in ids {
+      result.get(id) is some(answer) and @is_right_find(id, hashes, answer)
+    }
+  }
+
+  claim if @has_sources() and ids.all(id => @has(id)) { broken_reference never called }
+
+  var answers = Map<VersionId, VersionId?>(), pending: List<VersionId> = copy ids
   while pending.pop() is some(id) {
     invariant every other in ids { answers.has(other) or pending.has(other) }
     invariant if @has_sources() and ids.all(other => @has(other)) {
@@ -395,7 +417,7 @@ pub fn Versions.made_from_bytes(self, ids: [VersionId], hashes: Set<Text>) -> Li
 
     invariant if @has_sources() {
       every other: Text {
-        if answers.get(other) is some(answer) { answer == @descends_from_any(other, hashes) }
+        if answers.get(other) is some(answer) { @is_right_find(other, hashes, answer) }
       }
     }
 
@@ -405,14 +427,21 @@ pub fn Versions.made_from_bytes(self, ids: [VersionId], hashes: Set<Text>) -> Li
     unanswered = sources.filter(source => not answers.has(source))
     if unanswered.is_empty() {
       proof descent_from_any_is_inherited(self, id, hashes)
-      answers[id] = hashes.has(version.sha256()) or sources.any(it => answers.get(it) == some(true))
+      source = sources.last_where(it => answers.get(it) is some(some(_)))
+      answers[id] = if hashes.has(version.sha256()) {
+        id
+      } else if source is some(last) {
+        answers[last]
+      } else {
+        none
+      }
     } else {
       pending.push(id)
       pending.append(unanswered)
     }
   }
 
-  ids.filter(id => answers.get(id) == some(true))
+  answers
 }
 
 // For the rules in state.stet, which can't see the table.

@@ -2,7 +2,7 @@
 import json { Json }
 import server/http
 import ./catalog { Catalog }
-import ./versions { Withdrawn }
+import ./versions { Card, FileId, VersionId, Withdrawn }
 
 type Status = master | following | edited
 
@@ -26,28 +26,45 @@ pub FileView is Json { writes_null = true }
 
 fn file_ref(from: Catalog, id: Str) -> FileRef { FileRef { id, path: from.get(id).path } }
 
-// Once the version that head office named is deleted, this names another with the same bytes.
-fn blocked_by(from: Catalog, file_id: Str, version_id: Str) -> WithdrawalView? {
-  family = from.family_of(file_id)
-  found = try from.versions.blocked_by(family, version_id)
-  Withdrawn { withdrawal, version: named } = from.versions.withdrawn.get(
-    (family, from.versions.get(found).sha256())
-  ) else panic("blocked_by finds withdrawn bytes")
-  WithdrawalView { version: named else found, reason: withdrawal.reason, at: withdrawal.at }
+// Once the version that head office named is deleted, this names `blocker`, which has the same
+// bytes.
+fn withdrawal_view(from: Catalog, file_id: Str, blocker: Str) -> WithdrawalView {
+  card: Card = (from.family_of(file_id), from.versions.get(blocker).sha256())
+  Withdrawn { withdrawal, version: named } =
+    from.versions.withdrawn.get(card) else panic("a blocker has withdrawn bytes")
+  WithdrawalView { version: named else blocker, reason: withdrawal.reason, at: withdrawal.at }
+}
+
+spec fn FileView.describes(self, from: Catalog, id: Str) -> Bool {
+  from.held(id) == some(@version)
+    and from.sha256_of(id) == some(@sha256)
+    and (@flagged_by is not none) == from.is_flagged(id)
+    and (@blocked_by is not none) == from.is_blocked(id)
+    and (@status is :edited) == from.is_edited(id)
+    and (@status is :master) == (@copied_from is none)
+    // It names the parent by the path that that has now.
+    and @copied_from?.id == from.files.row(id)?.parent()
+    and if @copied_from is some(parent) { from.files.row(parent.id)?.path == some(parent.path) }
 }
 
 pub fn file(from: Catalog, id: Str) -> FileView {
-  claim from.held(id) == some(result.version) and from.sha256_of(id) == some(result.sha256)
-  claim (result.flagged_by is not none) == from.is_flagged(id)
-  claim (result.blocked_by is not none) == from.is_blocked(id)
-  claim (result.status is :edited) == from.is_edited(id)
-  claim (result.status is :master) == (result.copied_from is none)
+  claim result.describes(from, id)
 
-  // It names the parent by the path that that has now.
-  claim result.copied_from?.id == from.files.row(id)?.parent()
-  claim if result.copied_from is some(parent) {
-    from.files.row(parent.id)?.path == some(parent.path)
+  file_view(from, id, from.versions.blocked_by(from.family_of(id), from.version_of(id)))
+}
+
+pub fn files(from: Catalog, ids: [FileId]) -> List<FileView> {
+  claim result.size == ids.size
+  claim if from.is_valid() {
+    every at in 0..ids.size { result[at].describes(from, ids[at]) }
   }
+
+  blockers = from.blockers(ids)
+  ids.map(id => file_view(from, id, blockers.get(id)))
+}
+
+fn file_view(from: Catalog, id: Str, blocker: VersionId?) -> FileView {
+  claim if from.is_right_blocker(id, blocker) { result.describes(from, id) }
 
   stored = from.get(id)
   version_id = from.version_of(id)
@@ -62,7 +79,7 @@ pub fn file(from: Catalog, id: Str) -> FileView {
     },
     copied_from: stored.parent().map(parent => file_ref(from, parent)),
     flagged_by: from.flagged_by(id).map(cause => file_ref(from, cause)),
-    blocked_by: blocked_by(from, id, version_id),
+    blocked_by: blocker.map(it => withdrawal_view(from, id, it)),
     version: version_id,
     size: held.size(),
     sha256: held.sha256(),
@@ -84,6 +101,16 @@ pub data VersionView {
 pub VersionView is Json { writes_null = true }
 
 pub fn version(from: Catalog, id: Str) -> VersionView {
+  version_view(from, id, from.versions.blocked_by(from.family_of_version(id), id))
+}
+
+// These were all made in that file.
+pub fn history(from: Catalog, file_id: Str, ids: [VersionId]) -> List<VersionView> {
+  blockers = from.versions.blockers(from.family_of(file_id), ids)
+  ids.map(id => version_view(from, id, blockers.get(id) else none))
+}
+
+fn version_view(from: Catalog, id: Str, blocker: VersionId?) -> VersionView {
   stored = from.versions.get(id)
   VersionView {
     id,
@@ -92,7 +119,7 @@ pub fn version(from: Catalog, id: Str) -> VersionView {
     edit_of: stored.edit_of,
     made_from: stored.made_from,
     repeats: stored.repeats,
-    blocked_by: blocked_by(from, stored.made_in, id),
+    blocked_by: blocker.map(it => withdrawal_view(from, stored.made_in, it)),
     size: stored.size(),
     sha256: stored.sha256(),
   }

@@ -79,14 +79,18 @@ pub fn Versions.has_withdrawals(self, family: Str) -> Bool {
   @withdrawn.all().under(family).count() > 0
 }
 
+// Whether this is a version with withdrawn bytes, or none just if `id` isn't blocked.
+pub spec fn Versions.is_right_blocker(self, family: Str, id: Str, blocker: VersionId?) -> Bool {
+  (blocker is not none) == @is_blocked(family, id)
+    and if blocker is some(found) {
+      @row(found) is some(version) and @is_withdrawn(family, version.sha256())
+    }
+}
+
 // Returns a version with withdrawn bytes, among this one and those that it's descended from. Along
 // a chain of edits, that's the nearest.
 pub fn Versions.blocked_by(self, family: Str, id: Str) -> VersionId? {
-  claim (result is not none) == @is_blocked(family, id)
-  claim if result is some(found) {
-    @row(found) is some(version) and @is_withdrawn(family, version.sha256())
-  }
-
+  claim @is_right_blocker(family, id, result)
   claim if @has_sources() and @has(id) { broken_reference never called }
 
   if not @has_withdrawals(family) { return none }
@@ -101,10 +105,22 @@ pub fn Versions.blocked_among(self, family: Str, ids: [VersionId]) -> List<Versi
 
   claim if @has_sources() and ids.all(id => @has(id)) { broken_reference never called }
 
-  if ids.is_empty() or not @has_withdrawals(family) { return [] }
+  blockers = @blockers(family, ids)
+  ids.filter(id => (blockers.get(id) else none) is not none)
+}
+
+// What `blocked_by` gives for each of `ids`, from one walk. It may leave out those that give none.
+pub fn Versions.blockers(self, family: Str, ids: [VersionId]) -> Map<VersionId, VersionId?> {
+  claim if @has_sources() {
+    every id in ids { @is_right_blocker(family, id, result.get(id) else none) }
+  }
+
+  claim if @has_sources() and ids.all(id => @has(id)) { broken_reference never called }
+
+  if ids.is_empty() or not @has_withdrawals(family) { return Map() }
   hashes = Set.of(@withdrawn.keys_in(:under(family)).map(card => card.1))
   prove every sha256: Text { hashes.has(sha256) == @is_withdrawn(family, sha256) }
-  @made_from_bytes(ids, hashes)
+  @find_bytes(ids, hashes)
 }
 
 pub fn Versions.refuse_if_blocked(self, family: Str, id: Str) {
