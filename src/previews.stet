@@ -1,7 +1,7 @@
 // The routes that show what a change would do, without making it.
 import error
 import json { Json }
-import server/http { Request, Rest, SignedIn }
+import server/http { Request, Response, Rest, SignedIn }
 import server/verbs { Verbs }
 import ./catalog { Catalog }
 import ./reach
@@ -10,6 +10,7 @@ import ./state { database }
 import ./versions { FileId, broken_reference }
 
 // A master may have any number of copies, and a reply has to fit in a request's time and memory.
+// Even so it may have 20 MB, so it's encoded inside `database.read`, which shares the core.
 const max_paths = 10_000
 
 pub fn add_routes(edit router: http.Router<Text>) {
@@ -30,27 +31,30 @@ fn update(
   path: Rest,
   sources: Sources,
   paging: Paging,
-) -> UpdatePreview {
+) -> Response {
   database.read(request, state => {
     file = error.found(state.catalog.find(path.text))
     found = reach.of_update(state.catalog, file, sources.ids())
     page = page_of(found.follow + found.flagged, paging)
     flagged = Set.of(found.flagged)
-    UpdatePreview {
+    preview = UpdatePreview {
       follow: sorted_paths(state.catalog, page.ids.filter(id => not flagged.has(id))),
       flagged: sorted_paths(state.catalog, page.ids.filter(id => flagged.has(id))),
       next: page.next,
     }
+
+    http.json_of(200, preview)
   })
 }
 
 data WithdrawalPreview is Json { blocked: List<Text>, next: FileId? }
 
-fn withdrawal(_: SignedIn<Text>, request: Request, id: Str, paging: Paging) -> WithdrawalPreview {
+fn withdrawal(_: SignedIn<Text>, request: Request, id: Str, paging: Paging) -> Response {
   database.read(request, state => {
     state.catalog.versions.check_exists(id)
     page = page_of(reach.of_withdrawal(state.catalog, id), paging)
-    WithdrawalPreview { blocked: sorted_paths(state.catalog, page.ids), next: page.next }
+    preview = WithdrawalPreview { blocked: sorted_paths(state.catalog, page.ids), next: page.next }
+    http.json_of(200, preview)
   })
 }
 
