@@ -16,7 +16,8 @@ const data_folder: Path = "data"
 
 data Session is Json { token: Text }
 data Block is Json { reason: Text }
-data FileView is Json { version: Text, blocked_by: Block? }
+data FileRef is Json { path: Text }
+data FileView is Json { version: Text, blocked_by: Block?, flagged_by: FileRef? }
 
 fn start() -> exec.Child {
   program = settings.program("PROGRAM") else panic("PROGRAM isn't set")
@@ -39,6 +40,14 @@ fn check_blocks(api: web.Client) {
   }
 }
 
+// An edit that was stored then still knows which version it left.
+fn check_rollback(api: web.Client) {
+  if describe(api, "south").flagged_by is none { panic("a flag was lost") }
+  upload = web.Request { method: "PUT", body: :bytes("text/plain", "Pie") }
+  _ = api.request("/files/head-office/pie", upload)
+  if describe(api, "south").flagged_by is not none { panic("a rollback didn't clear its flag") }
+}
+
 fn main() {
   io.make_folders("data/blobs")
   for (name, bytes) in old_data {
@@ -59,5 +68,6 @@ fn main() {
   _ = exec.stop(server, :kill, 0s)
   server = start()
   check_blocks(api)
+  check_rollback(api)
   if exec.stop(server, :term, 10s) is not :exited(0) { panic("the server didn't stop cleanly") }
 }

@@ -1,5 +1,5 @@
 // One shop fills its quota with copies of a master, at the longest paths. Head office can still
-// preview a change to that master, on the built server.
+// preview a change to that master, and list the copies that are blocked, on the built server.
 import exec
 import json { Json }
 import settings
@@ -10,6 +10,7 @@ data Session is Json { token: Text }
 data FromTo is Json { from: Text, to: Text }
 data Stored is Json { version: Text }
 data Preview is Json { follow: List<Text> = [], blocked: List<Text> = [], next: Text? }
+data FilePage is Json { files: List<Stored>, next: Text? }
 
 const copies = 100_000
 const password = "a long password"
@@ -45,6 +46,10 @@ fn count_listed(api: web.Client, path: Url) -> Int {
   }
 }
 
+fn blocked_page(api: web.Client, from: Str) -> FilePage {
+  api.get_json<FilePage>("/files?prefix=shop/&only=blocked&limit=200&from={from}")
+}
+
 fn main() {
   server = start()
   head = log_in("admin")
@@ -70,6 +75,16 @@ fn main() {
   if count_listed(head, "/preview/withdrawal/{version}") != copies + 1 {
     panic("the preview of the withdrawal is wrong")
   }
+
+  var page = blocked_page(head, "")
+  for _ in 1..copies / 5000 {
+    if not page.files.is_empty() { panic("a file is listed that isn't blocked") }
+    page = blocked_page(head, page.next else break)
+  }
+
+  if page.next is not none { panic("a page ended too early") }
+  _ = head.post_json<json.RawJson>("/versions/{version}/withdraw", `{"reason":"nuts"}`)
+  if blocked_page(head, "").files.size != 200 { panic("a page of blocked files isn't full") }
 
   if exec.stop(server, :term, 60s) is not :exited(0) { panic("the server didn't stop cleanly") }
 }
