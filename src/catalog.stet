@@ -177,15 +177,55 @@ pub fn Catalog.blockers(self, ids: [FileId]) -> Map<FileId, VersionId> {
 
   claim if @is_valid() and ids.all(id => @files.has(id)) { broken_reference never called }
 
-  var blockers = Map<FileId, VersionId>()
-  for family, members in ids.group_by(id => @family_of(id)) {
-    found = @versions.blockers(family, members.map(id => @version_of(id)))
-    for id in members {
-      if found.get(@version_of(id)) is some(some(blocker)) { blockers[id] = blocker }
+  held = ids.map(id => Holding { id, family: @family_of(id), version: @version_of(id) })
+  prove every it in held {
+    it.family == @family(it.id) and @held(it.id) == some(it.version)
+  }
+
+  prove every id in ids { held.any(it => it.id == id) }
+  prove every it in held {
+    if @is_valid() { @versions.has(it.version) }
+  } by {
+    held_is_in_line(self, it.id)
+  }
+
+  var found = Map<Family, Map<VersionId, VersionId?>>()
+  by_family = held.group_by(it => it.family)
+  for family, members in by_family {
+    invariant if @is_valid() {
+      every it in held {
+        _rest.has(it.family) or @is_right_blocker(it.id, it.blocker_in(found))
+      }
     }
+
+    prove every it in members { held.has(it) }
+    prove every it in held { it.family != family or members.has(it) }
+    wanted = members.map(it => it.version)
+    prove if @is_valid() { wanted.all(version => @versions.has(version)) }
+    prove every it in members { wanted.has(it.version) }
+    found[family] = @versions.blockers(family, wanted)
+  }
+
+  var blockers = Map<FileId, VersionId>()
+  for done, holding in held {
+    invariant if @is_valid() {
+      every id: Text {
+        if blockers.has(id) or held[..done].any(it => it.id == id) {
+          @is_right_blocker(id, blockers.get(id))
+        }
+      }
+    }
+
+    if holding.blocker_in(found) is some(blocker) { blockers[holding.id] = blocker }
   }
 
   blockers
+}
+
+data Holding { id: FileId, family: Family, version: VersionId }
+
+fn Holding.blocker_in(self, found: Map<Family, Map<VersionId, VersionId?>>) -> VersionId? {
+  (try found.get(@family)).get(@version) else none
 }
 
 fn Catalog.refuse_if_taken(self, path: Str) {
@@ -548,6 +588,18 @@ pub fn Catalog.write(edit self, id: Str, upload: Upload) {
   claim @files.differs_only_at(old @files, id)
     and @files.row(id)?.path == (old @files).row(id)?.path
   claim @versions.only_adds(old @versions, upload.new_id, id)
+
+  // Whatever it names, no stored version is blocked or unblocked.
+  claim every version: Text {
+    if (old self).is_valid() and (old @versions).row(version) is some(stored) {
+      @versions.is_blocked((old self).family(stored.made_in), version)
+        == (old @versions).is_blocked((old self).family(stored.made_in), version)
+    }
+  } by {
+    if (old @versions).row(version) is some(stored) {
+      versions.block_is_kept(old @versions, @versions, (old self).family(stored.made_in), version)
+    }
+  }
 
   // No file gets another parent.
   claim every other: Text {

@@ -2,7 +2,7 @@
 import json { Json }
 import server/http
 import ./catalog { Catalog }
-import ./versions { Card, FileId, VersionId, Withdrawn }
+import ./versions { Card, FileId, VersionId, Withdrawn, broken_reference }
 
 type Status = master | following | edited
 
@@ -59,12 +59,15 @@ pub fn files(from: Catalog, ids: [FileId]) -> List<FileView> {
     every at in 0..ids.size { result[at].describes(from, ids[at]) }
   }
 
+  claim if from.is_valid() and ids.all(id => from.files.has(id)) { broken_reference never called }
+
   blockers = from.blockers(ids)
   ids.map(id => file_view(from, id, blockers.get(id)))
 }
 
 fn file_view(from: Catalog, id: Str, blocker: VersionId?) -> FileView {
   claim if from.is_right_blocker(id, blocker) { result.describes(from, id) }
+  claim if from.is_valid() and from.is_right_blocker(id, blocker) { broken_reference never called }
 
   stored = from.get(id)
   version_id = from.version_of(id)
@@ -106,11 +109,21 @@ pub fn version(from: Catalog, id: Str) -> VersionView {
 
 // These were all made in that file.
 pub fn history(from: Catalog, file_id: Str, ids: [VersionId]) -> List<VersionView> {
+  claim if from.is_valid() and from.files.has(file_id) and ids.all(id => from.versions.has(id)) {
+    broken_reference never called
+  }
+
   blockers = from.versions.blockers(from.family_of(file_id), ids)
   ids.map(id => version_view(from, id, blockers.get(id) else none))
 }
 
 fn version_view(from: Catalog, id: Str, blocker: VersionId?) -> VersionView {
+  claim if from.is_valid()
+      and from.versions.has(id)
+      and (blocker is not some(it) or from.versions.has(it)) {
+    broken_reference never called
+  }
+
   stored = from.versions.get(id)
   VersionView {
     id,
