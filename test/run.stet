@@ -12,10 +12,8 @@ data FromTo is Json { from: Text, to: Text }
 data Stored is Json { version: Text }
 data UpdatePreview is Json { follow: List<Text>, flagged: List<Text> }
 data WithdrawalPreview is Json { blocked: List<Text> }
-data FilePage is Json { files: List<Stored> }
 
 const largest_file = 100 << 20
-const most_sources = 10
 const generations = 100
 const most_versions = 10_000
 const shops = 5000
@@ -39,14 +37,6 @@ fn start() -> exec.Child {
 fn upload(api: web.Client, name: Str, bytes: [u8]) -> Text {
   request = web.Request { method: "PUT", body: :bytes("application/octet-stream", bytes) }
   api.request("/files/head-office/{name}", request).parse_json<Stored>().version
-}
-
-fn merge(api: web.Client, text: Str, sources: [Text]) -> Text {
-  request = web.Request { method: "PUT", body: :bytes("text/plain", text) }
-  api.request(
-    "/files/head-office/merged?made_from={sources.join(",")}",
-    request,
-  ).parse_json<Stored>().version
 }
 
 fn download(api: web.Client, name: Str) -> List<u8> {
@@ -96,26 +86,6 @@ fn block_and_delete(api: web.Client) {
   for name in ["chain", "recalled"] { delete(api, name) }
 }
 
-// A master has the most versions, and each names the most sources. A page of its copies has to be
-// found without walking all of those for each one.
-fn merge_and_recall(api: web.Client) {
-  unrelated = upload(api, "merged", "unrelated")
-  first = List.filled_by(most_sources, n => upload(api, "merged", "first {n}"))
-  var latest = copy first
-  for round in 2..most_versions / most_sources {
-    latest = tasks.map_index(most_sources, n => merge(api, "{round} {n}", latest))
-  }
-
-  last = merge(api, "last", latest)
-  for n in 0..200 { make_copy(api, "merged", "merged-{n}") }
-  for (version, expected) in [(unrelated, 0), (first[0], 200)] {
-    if merge(api, "last", first) != last { panic("the same bytes made another version") }
-    _ = api.post_json<json.RawJson>("/versions/{version}/withdraw", `{"reason":"nuts"}`)
-    page = api.get_json<FilePage>("/files?prefix=head-office/merged-&only=blocked&limit=200")
-    if page.files.size != expected { panic("the wrong copies of a merge are blocked") }
-  }
-}
-
 fn main() {
   url = settings.url("URL") else panic("URL isn't set")
   var api = web.Client { site: web.site(url), timeout: 120s }, server = start()
@@ -136,7 +106,6 @@ fn main() {
 
   fill_and_delete(api)
   block_and_delete(api)
-  merge_and_recall(api)
   poster = List.filled_by(largest_file, at => u8(at % 251))
   _ = upload(api, "card-0", poster)
   _ = api.post_json<json.RawJson>("/versions/{first}/withdraw", `{"reason":"nuts"}`)

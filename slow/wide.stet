@@ -1,6 +1,10 @@
 // One shop fills its quota with copies of a master, at the longest paths. Head office can still
-// preview a change to that master, and list the copies that are blocked, on the built server.
+// preview a change to that master, and list the copies that are blocked, on the built server. It
+// takes about a minute:
+//
+//     stet build && PROGRAM=tmp/main stet run slow/wide.stet
 import exec
+import io
 import json { Json }
 import settings
 import tasks
@@ -12,14 +16,17 @@ data Stored is Json { version: Text }
 data Preview is Json { follow: List<Text> = [], blocked: List<Text> = [], next: Text? }
 data FilePage is Json { files: List<Stored>, next: Text? }
 
+const url: Url = "http://127.0.0.1:8098"
 const copies = 100_000
 const password = "a long password"
 
-fn start() -> exec.Child {
+fn start(data_folder: Path) -> exec.Child {
   program = settings.program("PROGRAM") else panic("PROGRAM isn't set")
   env: List<exec.Variable> = [
     exec.Variable { name: "ADMIN_NAME", value: "admin" },
     exec.Variable { name: "ADMIN_PASSWORD", value: password },
+    exec.Variable { name: "PORT", value: "8098" },
+    exec.Variable { name: "DATA", value: data_folder.display() },
   ]
 
   options = exec.Start { output: :pipe, env, overrides: exec.any_environment() }
@@ -29,7 +36,6 @@ fn start() -> exec.Child {
 }
 
 fn log_in(name: Str) -> web.Client {
-  url = settings.url("URL") else panic("URL isn't set")
   var api = web.Client { site: web.site(url), timeout: 120s }
   login = json.object().put("name", name).put("password", password).finish()
   api.auth = web.bearer_from_secret(api.post_json<Session>("/login", login).token, url)
@@ -51,7 +57,10 @@ fn blocked_page(api: web.Client, from: Str) -> FilePage {
 }
 
 fn main() {
-  server = start()
+  io.with_temp_folder(folder => fill_and_preview(start(folder)))
+}
+
+fn fill_and_preview(take server: exec.Child) {
   head = log_in("admin")
   account = json.object().put("name", "shop").put("password", password).put("site", "shop")
   _ = head.post_json<json.RawJson>("/accounts", account.finish())
