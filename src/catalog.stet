@@ -203,7 +203,27 @@ pub fn Catalog.blockers(self, ids: [FileId]) -> Map<FileId, VersionId> {
     wanted = members.map(it => it.version)
     prove if @is_valid() { wanted.all(version => @versions.has(version)) }
     prove every it in members { wanted.has(it.version) }
-    found[family] = @versions.blockers(family, wanted)
+    answers = @versions.blockers(family, wanted)
+    prove every it in held {
+      if @is_valid() and it.family == family {
+        @is_right_blocker(it.id, answers.get(it.version) else none)
+      }
+    } by {
+      prove wanted.has(it.version)
+      prove @versions.is_right_blocker(family, it.version, answers.get(it.version) else none)
+    }
+
+    spec earlier = found
+    spec added = answers
+    found[family] = answers
+    prove every it in held {
+      it.blocker_in(found)
+        == if it.family == family {
+          added.get(it.version) else none
+        } else {
+          it.blocker_in(earlier)
+        }
+    }
   }
 
   var blockers = Map<FileId, VersionId>()
