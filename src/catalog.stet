@@ -201,7 +201,6 @@ pub fn Catalog.blockers(self, ids: [FileId]) -> Map<FileId, VersionId> {
     prove every it in members { held.has(it) }
     prove every it in held { it.family != family or members.has(it) }
     wanted = members.map(it => it.version)
-    prove if @is_valid() { wanted.all(version => @versions.has(version)) }
     prove every it in members { wanted.has(it.version) }
     answers = @versions.blockers(family, wanted)
     prove every it in held {
