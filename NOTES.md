@@ -1,12 +1,14 @@
 # Notes
 
 ## Open questions
-- Is a `made_from` whose ID isn't 32 lower-case hex digits a bad form, or a bad source? For now it's
-  a bad form, and gets 400.
-- Should a preview that names sources at a path with no file get the upload's 409 `bad_source`? For
-  now it gets 404, as any preview of that path does.
-- Should a preview say that naming those sources would flag the copy itself, and so its followers?
-  For now it lists files as it does with no sources, so those followers are in `follow`.
+- Should a version that no file has, but that another was made from, be deletable? For now it gets
+  409 `in_use`, or a recall couldn't reach what was made from it (rules 3, 9 and 12). So a mistake
+  that a copy then edited again can only go once the later edit has, and a master that names each
+  version in the next can't clear out any that its present one is descended from.
+- Should a version be deletable while an edited copy's flag is measured against it? For now that's
+  `in_use` too (rules 7 and 9), so another site's copy can keep a version until it catches up.
+- Should a master take the bytes of its own blocked version, once it has deleted that? For now it
+  still refuses them (rule 18).
 
 ## Rules that must always hold
 A *family* is a master and every file that was copied from it, at any remove.
@@ -21,8 +23,9 @@ A *family* is a master and every file that was copied from it, at any remove.
 5. A copy always knows where it came from, whatever is moved or renamed.
 6. A preview shows what the change would do, and changes nothing.
 7. Only our own site can change our files, and only head office can withdraw a version.
-8. A version never changes, and is only deleted with the file that it was made in. Adding, moving or
-   deleting a file leaves every other file's bytes, flag and block alone.
+8. A version never changes, and is only deleted with the file that it was made in, or alone if it
+   isn't in use. Adding, moving or deleting a file leaves every other file's bytes, flag and block
+   alone.
 9. Nothing that's stored refers to a missing file or version.
 10. A withdrawal lasts until its family's master is deleted. Until then, every file in the family
     refuses its bytes, except a copy whose parent has them.
@@ -33,6 +36,10 @@ A *family* is a master and every file that was copied from it, at any remove.
 13. An upload never clears its own copy's flag, unless it names the version that the parent then
     has, or has the parent's bytes.
 14. Naming sources never changes or unblocks a stored version, or lets withdrawn bytes back in.
+15. Only a version's own site can delete it.
+16. Deleting a version never changes which bytes any file has, or whether it follows its parent.
+17. A refused deletion changes nothing.
+18. Deleting a version never lets a file take bytes that it refused as withdrawn or blocked.
 
 ## Other rules
 - An upload that names its sources is descended from those, and doesn't count as an edit. Each has
@@ -53,8 +60,9 @@ A *family* is a master and every file that was copied from it, at any remove.
 - If-Match is optional. Without it or `made_from`, an edit of an old download counts as made from
   the newest version, even one that came during the upload.
 - A SHA-256 in If-Match gets 412 unless it's in lower case and in quotes, with no `W/`.
-- Old versions can't be cleared out. So a master with 10,000 versions, or head office at its quota,
-  can be withdrawn or rolled back but not corrected.
+- A withdrawn or blocked version can be deleted like any other, and so can a file's first.
+- A deleted version can't be withdrawn, and a preview of that gets 404. Deleting one ignores
+  If-Match, and works on a full disk.
 - Uploading bytes that were made before in the same file or an ancestor brings back that version. So
   saving a master unchanged flags nothing, and rolling it back clears the flags that it caused.
 - If those bytes may be any of several versions, as when head office adopted a region's edit, the
@@ -69,10 +77,11 @@ A *family* is a master and every file that was copied from it, at any remove.
   It can also go back to its parent's bytes, or to an earlier version that isn't blocked and doesn't
   count as an edit. A blocked master can be replaced.
 - No file takes the bytes of a blocked version that was made in it or an ancestor, whatever it
-  names, unless its parent has them. That goes for a master too.
+  names, unless its parent has them. That goes for a master too, and once the version is deleted.
 - A copy can always go back to its parent's bytes, even if they're blocked. It's then blocked too.
   It may name blocked sources as it does, but one that it can't name still gets 409 `bad_source`.
-- A badly formed `made_from` gets its 400 before the checks of site and If-Match.
+- A badly formed `made_from` gets its 400 before the checks of site and If-Match. An ID that isn't
+  32 lower-case hex digits is a bad form, and not a bad source.
 - Not even head office can download a blocked version. A download that has begun runs to its end.
 - An edit that names nothing counts as made from what the copy has when the upload arrives. The
   service can't see text that's pasted from another file or version, and an upload to a new path is
@@ -87,6 +96,9 @@ A *family* is a master and every file that was copied from it, at any remove.
 - A preview of an update is about bytes that are new to the family. Like that upload, it's refused
   if a source is bad or blocked, if the file is a blocked copy and it names none, or if the file has
   10,000 versions. It doesn't look at the site's quota.
+- A preview of a path with no file gets 404, even if it names sources.
+- A preview lists the same files whatever sources it names. It doesn't say that those would flag the
+  copy itself, so that copy's followers are in `follow`.
 - A list with `only` has a short page, even an empty one, only at its end or once that page has
   passed over 5,000 files that it doesn't list.
 - A preview's pages go from the oldest file to the newest, and each is sorted by path.
