@@ -46,6 +46,7 @@ pub data FileIndexes {
   path: store.Index<Text>,
   parent: store.Index<FileId>,
   site: store.Index<Text>,
+  version: store.Index<VersionId>,  // A file's own, and its base.
 }
 
 pub FileIndexes is store.Indexes<FileId, File> {
@@ -53,6 +54,8 @@ pub FileIndexes is store.Indexes<FileId, File> {
     @path.add_unique(file.path)
     @site.add(site_of(file.path))
     if file.parent() is some(parent) { @parent.add(parent) }
+    if file.own_version() is some(version) { @version.add(version) }
+    if file.link is :edited(edited) and edited.base is some(base) { @version.add(base) }
   }
 }
 
@@ -265,7 +268,7 @@ fn bad_source_error() -> error.Error {
   error.conflict("A source has to have been made in this file or an ancestor.", code: "bad_source")
 }
 
-// Only those versions can be named, since no others are sure to last for as long as this file does.
+// Only those versions can be named, since any other might go with its file while this one is left.
 fn Catalog.check_can_name(self, id: Str, made_from: [VersionId]) {
   claim succeeds == @can_name(id, made_from)
   claim if @is_valid() and @files.has(id) { broken_reference never called }
@@ -419,6 +422,23 @@ pub fn Catalog.remove(edit self, id: Str) {
     family_has_a_master(self, other)
     blocked_bytes_are_kept(before, self, id, @family(other), sha256)
   }
+}
+
+// A file's bytes and flag depend on its version and its base, and a withdrawal finds a version
+// through its sources.
+pub fn Catalog.is_in_use(self, version: Str) -> Bool {
+  @files.count_by(it => it.version, version) > 0 or @versions.is_source(version)
+}
+
+pub fn Catalog.remove_version(edit self, version: Str) {
+  if @is_in_use(version) {
+    fail error.conflict(
+      "A file has this version, or a copy's flag or another version depends on it.",
+      code: "in_use",
+    )
+  }
+
+  @versions.remove(@family_of_version(version), version)
 }
 
 pub fn Catalog.withdraw(edit self, version: Str, withdrawal: Withdrawal) {

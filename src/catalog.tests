@@ -23,6 +23,29 @@ test "a deleted file takes its own versions with it, and no others" {
   expect ["v1", "e1", "e2"].filter(id => catalog.versions.has(id)) == ["v1"]
 }
 
+test "a version is in use until the last version that was made from it is deleted" {
+  var catalog = Catalog()
+  catalog.add_master("master", "site/master", bytes("v1", "v1"))
+  catalog.write("master", bytes("v2", "v2"))
+
+  // This both names v1 and repeats it.
+  catalog.write("master", Upload { ..bytes("v1", "v3"), made_from: ["v1", "v2"] })
+  catalog.write("master", bytes("v4", "v4"))
+  expect catalog.remove_version(each("v1", "v2", "v4")) fails error.Error { status: 409, .. }
+  for id in ["v3", "v2", "v1"] { catalog.remove_version(id) }
+  expect ["v1", "v2", "v3", "v4"].filter(id => catalog.versions.has(id)) == ["v4"]
+}
+
+test "a withdrawal outlasts the version that it names" {
+  var catalog = Catalog()
+  catalog.add_master("master", "site/master", bytes("v1", "v1"))
+  catalog.write("master", bytes("v2", "v2"))
+  catalog.withdraw("v1", nuts)
+  catalog.remove_version("v1")
+  expect catalog.versions.withdrawn.all().values().map(it => it.version) == [none]
+  expect catalog.write("master", bytes("v1", "v3")) fails error.Error { status: 403, .. }
+}
+
 test "a new master can't name a source" {
   var catalog = Catalog()
   catalog.add_master("master", "site/master", bytes("v1", "v1"))

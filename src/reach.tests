@@ -23,6 +23,7 @@ type Step =
   | write_new_from(u8, Picks)
   | rename(u8)
   | remove(u8)
+  | remove_version(u8)
   | withdraw(u8)
 
 data ModelVersion { id: Text, made_in: Text, bytes: Text, ancestry: List<Text> }
@@ -48,6 +49,11 @@ fn Model.file(self, id: Str) -> ModelFile { @files.get(id) else panic("no such f
 
 fn Model.is_blocked(self, version: ModelVersion) -> Bool {
   version.ancestry.any(id => @withdrawn.has(id))
+}
+
+fn Model.is_in_use(self, id: Str) -> Bool {
+  @files.values().any(it => it.version.id == id or (it.base == some(id) and not it.must_catch_up))
+    or @versions.any(it => it.id != id and it.ancestry.has(id))
 }
 
 fn Model.is_flagged(self, id: Str) -> Bool {
@@ -200,6 +206,13 @@ fn take_step(edit real: Catalog, edit model: Model, step: Step, fresh: Str) {
       if has_copies { return }
       model.files.retain((other, _) => other != id)
       model.versions.retain(version => version.made_in != id)
+    }
+    :remove_version(n) => {
+      if model.versions.is_empty() { return }
+      id = model.versions[Int(n) % model.versions.size].id
+      expect is_accepted(() => real.remove_version(id)) == not model.is_in_use(id)
+      expect real.versions.has(id) == model.is_in_use(id)
+      if not model.is_in_use(id) { model.versions.retain(version => version.id != id) }
     }
     :withdraw(n) => {
       if model.versions.is_empty() { return }

@@ -53,6 +53,7 @@ data VersionIndexes {
   made_in: store.Index<FileId>,
   bytes: store.Index<(FileId, Text)>,
   sha256: store.Index<Text>,
+  source: store.Index<VersionId>,
 }
 
 VersionIndexes is store.Indexes<VersionId, Version> {
@@ -60,6 +61,7 @@ VersionIndexes is store.Indexes<VersionId, Version> {
     @made_in.add(version.made_in)
     @bytes.add((version.made_in, version.sha256()))
     @sha256.add(version.sha256())
+    for source in version.sources() { @source.add(source) }
   }
 }
 
@@ -172,6 +174,9 @@ pub fn Versions.with_sha256(self, sha256: Str) -> List<VersionId> {
 
   @rows.all_with_key(it => it.sha256, sha256).keys()
 }
+
+// Whether another version has this one among its sources.
+pub fn Versions.is_source(self, id: Str) -> Bool { @rows.count_by(it => it.source, id) > 0 }
 
 // The first version with these bytes in the same file, which is the one that a withdrawal names.
 pub fn Versions.original_of(self, id: Str) -> VersionId {
@@ -308,6 +313,11 @@ pub fn Versions.remove_made_in(edit self, file: Str) {
 
     @rows.remove(id)
   }
+}
+
+pub fn Versions.remove(edit self, family: Str, id: Str) {
+  if @blocked_by(family, id) is not none { @remember(family, id) }
+  @rows.remove(id)
 }
 
 pub fn Versions.is_made_from(self, id: Str, ancestor: Str) -> Bool {

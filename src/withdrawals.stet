@@ -167,8 +167,7 @@ pub spec fn Versions.has_blocked(self, family: Str, file: Str, sha256: Str) -> B
   }
 }
 
-// For a copy that's about to be deleted. Its family remembers its blocked versions' hashes, and
-// stops naming any of them.
+// For a copy that's about to be deleted, with its versions.
 pub fn Versions.remember_blocked(edit self, family: Str, file: Str) {
   claim identical(@rows, old @rows)
   claim if (old self).has_sources() { broken_reference never called }
@@ -211,11 +210,17 @@ pub fn Versions.remember_blocked(edit self, family: Str, file: Str) {
       }
     }
 
-    card: Card = (family, @get(id).sha256())
-    @deleted_while_blocked.put(card, ())
-    if @withdrawn.get(card) is some(found) and found.version == some(id) {
-      @withdrawn.put(card, Withdrawn { ..found, version: none })
-    }
+    @remember(family, id)
+  }
+}
+
+// For a blocked version that's about to be deleted. Its family remembers its hash, and stops naming
+// it.
+fn Versions.remember(edit self, family: Str, id: Str) {
+  card: Card = (family, @get(id).sha256())
+  @deleted_while_blocked.put(card, ())
+  if @withdrawn.get(card) is some(found) and found.version == some(id) {
+    @withdrawn.put(card, Withdrawn { ..found, version: none })
   }
 }
 
