@@ -399,6 +399,7 @@ pub fn Catalog.remove(edit self, id: Str) {
 
   family = @family_of(id)
   if family == id { @versions.forget_family(id) } else { @versions.remember_blocked(family, id) }
+  @versions.forget_file(id)
   @files.remove(id)
   @versions.remove_made_in(id)
   prove if before.is_valid() { @is_valid() and @only_changes(before, id) } by {
@@ -733,6 +734,7 @@ fn Catalog.version_for(edit self, id: Str, upload: Upload) -> VersionId {
 
   family = @family_of(id)
   @versions.refuse_if_withdrawn(family, upload.content.sha256)
+  if @had_blocked_version(id, upload.content.sha256) { fail versions.blocked_error() }
   known = @earlier_uploads(id, upload.content.sha256)
 
   // A master may take bytes that are only blocked by descent, since they may be the correction.
@@ -854,6 +856,13 @@ fn Catalog.is_blocked_in(self, family: Str, sha256: Str) -> Bool {
   @versions.has_withdrawals(family)
     and @versions.blocked_among(family, @versions.with_sha256(sha256))
       .any(version => @family_of_version(version) == family)
+}
+
+// Whether a blocked version with these bytes was deleted from this file or an ancestor. The
+// family's memory of it isn't enough: that doesn't stop a master, or a copy that has other such
+// versions.
+fn Catalog.had_blocked_version(self, id: Str, sha256: Str) -> Bool {
+  @lineage(id).any(file => @versions.refused_by_file.has((file, sha256)))
 }
 
 // The versions with these bytes that were made in this file or an ancestor.

@@ -46,6 +46,28 @@ test "a withdrawal outlasts the version that it names" {
   expect catalog.write("master", bytes("v1", "v3")) fails error.Error { status: 403, .. }
 }
 
+test "a file and its copies refuse a blocked version that it deleted, until it's deleted too" {
+  var catalog = Catalog()
+  catalog.add_master("master", "site/master", bytes("v1", "v1"))
+  catalog.add_copy("region", "site/region", "master")
+  catalog.add_copy("shop", "site/shop", "region")
+  catalog.write("region", bytes("oat", "e1"))
+  catalog.write("master", bytes("v2", "v2"))
+
+  // Only the second of the region's versions with these bytes is blocked.
+  catalog.write("region", Upload { ..bytes("oat", "e2"), made_from: ["v2"] })
+  catalog.write("region", bytes("v1", "unused"))
+  catalog.withdraw("v2", nuts)
+  catalog.remove_version("e2")
+  for id in ["region", "shop"] {
+    expect catalog.write(id, bytes("oat", "e3")) fails error.Error { status: 403, .. }
+  }
+
+  catalog.write("master", bytes("oat", "v3"))
+  for id in ["shop", "region"] { catalog.remove(id) }
+  expect catalog.versions.refused_by_file.size() == 0
+}
+
 test "a new master can't name a source" {
   var catalog = Catalog()
   catalog.add_master("master", "site/master", bytes("v1", "v1"))
@@ -100,6 +122,11 @@ test "a family never forgets blocked bytes" {
     state.catalog.versions.forget_family("bun")
     state.catalog.withdraw("b1", nuts)
   }) == "a family never forgets blocked bytes"
+}
+
+test "a file never forgets its blocked bytes" {
+  expect broken_rule("north", state => state.catalog.versions.forget_file("bun"))
+    == "a file never forgets its blocked bytes"
 }
 
 test "a copy never loses its origin" {

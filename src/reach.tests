@@ -43,6 +43,8 @@ data Model {
   // Each of these is a master's id, and bytes. They're listed when a version is withdrawn.
   refused_by_all: List<(Text, Text)> = [],
   refused_by_copies: List<(Text, Text)> = [],
+  // The same, but with the id of the file that a blocked version was made in.
+  refused_from_file_down: List<(Text, Text)> = [],
 }
 
 fn Model.file(self, id: Str) -> ModelFile { @files.get(id) else panic("no such file") }
@@ -91,6 +93,7 @@ fn Model.write(edit self, id: Str, bytes: Str, new_id: Str, named: [ModelVersion
   }
 
   if @refused_by_all.has((@master_of(id), bytes)) { return false }
+  if @family_line(id).any(it => @refused_from_file_down.has((it, bytes))) { return false }
   seen = @family_line(id)
     .flat_map(other => @versions.filter(it => it.made_in == other and it.bytes == bytes))
   var sources = seen + named
@@ -229,6 +232,7 @@ fn take_step(edit real: Catalog, edit model: Model, step: Step, fresh: Str) {
       model.refused_by_all.push((master, bytes))
       for blocked in model.versions.filter(it => model.is_blocked(it)) {
         model.refused_by_copies.push_unique((model.master_of(blocked.made_in), blocked.bytes))
+        model.refused_from_file_down.push_unique((blocked.made_in, blocked.bytes))
       }
     }
   }
@@ -317,6 +321,27 @@ test "they agree on every short history of uploads that name their sources" {
 
   // The master has a second version, and the region has either followed it or missed it.
   start = each(List<Step>(), [:write(1, :oat)]) + [Step.write(0, :corn)]
+  for a in choices {
+    for b in choices {
+      for c in choices { check_history(start + [a, b, c]) }
+    }
+  }
+}
+
+test "they agree on every short history in which versions are deleted" {
+  var choices: List<Step> = [:withdraw(0), :withdraw(1), :write_new(0)]
+  for n in [u8(0), 1] { choices.extend([:write(n, :oat), :write(n, :corn)]) }
+  for n in [u8(0), 1, 2, 3] { choices.push(:remove_version(n)) }
+
+  // Each leaves a version that no file has: the master's own edit, a region's edit that the master
+  // then adopted, a region's repeat, and the base of a region that went back to the first version.
+  start: List<Step> = each(
+    [:write_from(0, :oat, [0]), :write(0, :corn)],
+    [:write(1, :oat), :write(0, :oat), :write(1, :oat), :write(0, :corn)],
+    [:write(0, :corn), :write(1, :oat), :write_from(1, :oat, [0]), :write(1, :corn)],
+    [:write(0, :oat), :write(1, :rye), :write(0, :corn)],
+  )
+
   for a in choices {
     for b in choices {
       for c in choices { check_history(start + [a, b, c]) }

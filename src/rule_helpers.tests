@@ -15,7 +15,7 @@ pub fn bytes(text: Str) -> Upload {
 
 // Returns the first rule that refuses an edit by this site's account. North has three files: a
 // master, an edited copy of it, and another master whose version is withdrawn. A blocked copy of
-// that has been deleted.
+// that has been deleted, and so has a blocked version of its own.
 pub fn broken_rule(site: Site, make_edit: fn(edit State) fails error.Error) -> Text? {
   var before = State {}
   before.sites.insert("account", site)
@@ -25,7 +25,10 @@ pub fn broken_rule(site: Site, make_edit: fn(edit State) fails error.Error) -> T
   before.catalog.add_master("bun", "north/bun", bytes("b1"))
   before.catalog.add_copy("gone", "north/gone", "bun")
   before.catalog.write("gone", bytes("g1"))
+  before.catalog.write("bun", Upload { ..bytes("b2"), made_from: ["b1"] })
+  before.catalog.write("bun", bytes("b1"))
   before.catalog.withdraw("b1", nuts)
+  before.catalog.remove_version("b2")
   before.catalog.remove("gone")
 
   role = if site == "head-office" { head_office_role } else { 0 }

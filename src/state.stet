@@ -171,6 +171,14 @@ inline fn check_withdrawals(before: Catalog, after: Catalog, edit tx: Tx) {
 
   kept_hashes = tx.keeps_rule("a family never forgets blocked bytes", are_remembered)
   proved require kept_hashes
+
+  are_still_refused = after.versions.refused_by_file.all_changes(
+    before.versions.refused_by_file,
+    ((file, _), _, now) => now is not none or not after.files.has(file),
+  )
+
+  kept_refusals = tx.keeps_rule("a file never forgets its blocked bytes", are_still_refused)
+  proved require kept_refusals
 }
 
 // Whether an earlier build had already stored this withdrawal, in its version.

@@ -69,6 +69,8 @@ pub type Versions {
   rows: store.Table<VersionId, Version, store.InMemory, VersionIndexes> = store.Table(),
   pub readonly withdrawn: store.Table<Card, Withdrawn> = store.Table(),
   pub readonly deleted_while_blocked: store.Table<Card, ()> = store.Table(),
+  // The hashes of those that were deleted alone, under the file that each was made in.
+  pub readonly refused_by_file: store.Table<(FileId, Text), ()> = store.Table(),
 }
 
 pub Versions is store.Tables
@@ -316,7 +318,12 @@ pub fn Versions.remove_made_in(edit self, file: Str) {
 }
 
 pub fn Versions.remove(edit self, family: Str, id: Str) {
-  if @blocked_by(family, id) is not none { @remember(family, id) }
+  if @blocked_by(family, id) is not none {
+    version = @get(id)
+    @refused_by_file.put((version.made_in, version.sha256()), ())
+    @remember(family, id)
+  }
+
   @rows.remove(id)
 }
 

@@ -224,6 +224,10 @@ fn Versions.remember(edit self, family: Str, id: Str) {
   }
 }
 
+pub fn Versions.forget_file(edit self, file: Str) {
+  _ = @refused_by_file.remove_range(:under(file))
+}
+
 pub fn Versions.forget_family(edit self, family: Str) {
   claim identical(@rows, old @rows)
   claim every card: Card {
