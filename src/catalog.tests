@@ -1,4 +1,5 @@
 import server/attachments { fake_file }
+import ./paths { Site }
 import ./rule_helpers { broken_rule, nuts }
 
 fn bytes(text: Str, new_id: Str) -> Upload {
@@ -98,12 +99,18 @@ test "a withdrawal forgets a version that's deleted, and goes with its master" {
 }
 
 // The rest break the rules in state.stet, in ways that only this module could.
-test "a version is only deleted with its file, even if it's withdrawn" {
+test "a version in use is only deleted with its file, even if it's withdrawn" {
   expect broken_rule("north", state => state.catalog.remove(each("edited", "bun"))) is none
+  (site, rule) = each(
+    (Site("north"), "a version in use is only deleted with its file"),
+    (Site("south"), "only its own site deletes a version"),
+    (Site("head-office"), "only its own site deletes a version"),
+  )
+
   expect broken_rule(
-    each("north", "south", "head-office"),
+    site,
     state => state.catalog.versions.remove_made_in(each("rye", "edited", "bun")),
-  ) == "a version is only deleted with its file"
+  ) == rule
 }
 
 test "a withdrawal lasts for as long as its family" {

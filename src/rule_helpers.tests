@@ -14,12 +14,13 @@ pub fn bytes(text: Str) -> Upload {
 }
 
 // Returns the first rule that refuses an edit by this site's account. North has three files: a
-// master, an edited copy of it, and another master whose version is withdrawn. A blocked copy of
-// that has been deleted, and so has a blocked version of its own.
+// master with an unused version, an edited copy of it, and another master whose version is
+// withdrawn. A blocked copy of that has been deleted, and so has a blocked version of its own.
 pub fn broken_rule(site: Site, make_edit: fn(edit State) fails error.Error) -> Text? {
   var before = State {}
   before.sites.insert("account", site)
   before.catalog.add_master("rye", "north/rye", bytes("v1"))
+  for text in ["unused", "v1"] { before.catalog.write("rye", bytes(text)) }
   before.catalog.add_copy("edited", "north/edited", "rye")
   before.catalog.write("edited", bytes("e1"))
   before.catalog.add_master("bun", "north/bun", bytes("b1"))

@@ -4,7 +4,7 @@ import server/saved_state { Tx }
 import server/store
 import ./catalog { Catalog, File }
 import ./paths { Site, site_of }
-import ./versions { Card, Withdrawn }
+import ./versions { Card, Version, Withdrawn }
 
 pub type State {
   pub sites: store.Table<Text, Site> = store.Table(),  // where each account works, by its id
@@ -54,6 +54,7 @@ pub State is saved_state.Stored {
 
     check_copies(before.catalog, catalog, edit tx)
     check_versions(before, after, edit tx)
+    check_deleted_versions(before, catalog, edit tx)
     check_withdrawals(before.catalog, catalog, edit tx)
 
     // A request may break this rule, so it has a message, which is sent with a 409.
@@ -112,7 +113,7 @@ inline fn check_versions(before: State, after: State, edit tx: Tx) {
   old_versions = before.catalog.versions
   versions = after.catalog.versions
 
-  made_in_own_files = versions.all_changes(old_versions, (was, now) => match (was, now) {
+  made_in_own_files = versions.all_changes(old_versions, (_, was, now) => match (was, now) {
     (none, some(added)) => after.catalog.files.get(added.made_in) is some(file)
       and before.is_own_path(tx.user_id, file.path)
     else => true
@@ -121,7 +122,7 @@ inline fn check_versions(before: State, after: State, edit tx: Tx) {
   kept_own_versions = tx.keeps_rule("only its own site adds a version to a file", made_in_own_files)
   proved require kept_own_versions
 
-  never_edited = versions.all_changes(old_versions, (was, now) => match (was, now) {
+  never_edited = versions.all_changes(old_versions, (_, was, now) => match (was, now) {
     (some(earlier), some(later)) => later == earlier
     (none, some(added)) => added.old_withdrawal is none
     else => true
@@ -129,16 +130,38 @@ inline fn check_versions(before: State, after: State, edit tx: Tx) {
 
   kept_history = tx.keeps_rule("a version never changes", never_edited)
   proved require kept_history
+}
 
-  // So it's that file's site that deletes it.
-  go_with_files = versions.all_changes(old_versions, (was, now) => match (was, now) {
-    (some(deleted), none) =>
-      before.catalog.files.has(deleted.made_in) and not after.catalog.files.has(deleted.made_in)
+inline fn check_deleted_versions(before: State, after: Catalog, edit tx: Tx) {
+  old_versions = before.catalog.versions
+
+  from_own_files = after.versions.all_changes(old_versions, (_, was, now) => match (was, now) {
+    (some(deleted), none) => before.catalog.files.get(deleted.made_in) is some(file)
+      and before.is_own_path(tx.user_id, file.path)
     else => true
   })
 
-  kept_versions = tx.keeps_rule("a version is only deleted with its file", go_with_files)
+  kept_others_versions = tx.keeps_rule("only its own site deletes a version", from_own_files)
+  proved require kept_others_versions
+
+  were_unused = after.versions.all_changes(old_versions, (id, was, now) => {
+    not is_deleted_alone(after, was, now) or not before.catalog.is_in_use(id)
+  })
+
+  kept_versions = tx.keeps_rule("a version in use is only deleted with its file", were_unused)
   proved require kept_versions
+
+  leave_files_alone = after.versions.all_changes(old_versions, (_, was, now) => {
+    not is_deleted_alone(after, was, now)
+      or after.files.all_changes(before.catalog.files, (_, _, _) => false)
+  })
+
+  kept_files = tx.keeps_rule("deleting a version changes no file", leave_files_alone)
+  proved require kept_files
+}
+
+fn is_deleted_alone(after: Catalog, was: Version?, now: Version?) -> Bool {
+  was is some(deleted) and now is none and after.files.has(deleted.made_in)
 }
 
 inline fn check_withdrawals(before: Catalog, after: Catalog, edit tx: Tx) {

@@ -60,6 +60,19 @@ test "only its own site adds a version to a file" {
   }
 }
 
+test "only its own site deletes a version" {
+  expect broken_rule("north", state => state.catalog.remove_version("unused")) is none
+  expect broken_rule(each("south", "head-office"), state => state.catalog.remove_version("unused"))
+    == "only its own site deletes a version"
+}
+
+test "deleting a version changes no file" {
+  expect broken_rule("north", state => {
+    state.catalog.remove_version("unused")
+    state.catalog.write("edited", bytes("v1"))
+  }) == "deleting a version changes no file"
+}
+
 test "only head office withdraws a version" {
   expect broken_rule("head-office", state => state.catalog.withdraw("v1", nuts)) is none
   expect broken_rule("north", state => state.catalog.withdraw("v1", nuts))

@@ -465,7 +465,7 @@ fn Versions.find_bytes(self, ids: [VersionId], hashes: Set<Text>) -> Map<Version
 pub inline fn Versions.all_changes(
   self,
   before: Versions,
-  rule: fn(Version?, Version?) -> Bool,
+  rule: fn(VersionId, Version?, Version?) -> Bool,
 ) -> Bool {
-  @rows.all_changes(before.rows, (_, was, now) => rule(was, now))
+  @rows.all_changes(before.rows, (id, was, now) => rule(id, was, now))
 }
