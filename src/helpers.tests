@@ -62,6 +62,22 @@ pub fn is_bad_source(reply: Reply) -> Bool {
   reply.status() == 409 and reply.text_at("error") == "bad_source"
 }
 
+pub fn delete_version(by: TestClient, id: Str) -> Reply { by.delete("/versions/{id}") }
+
+pub fn is_in_use(reply: Reply) -> Bool {
+  reply.status() == 409 and reply.text_at("error") == "in_use"
+}
+
+pub fn is_other_site(reply: Reply) -> Bool {
+  reply.status() == 403 and reply.text_at("error") == "other_site"
+}
+
+// The versions that were made in a file, newest first.
+pub fn history_of(by: TestClient, path: Str) -> List<Text> {
+  page = by.get("/history/{path}")
+  List.filled_by(page.int_at("versions.size"), n => page.text_at("versions.{n}.id"))
+}
+
 // The path of the copy that a file is flagged by.
 pub fn flagged_by(by: TestClient, path: Str) -> Text? {
   reply = by.get("/info/{path}")

@@ -5,6 +5,7 @@ import server/attachments
 import server/http { Request, Response, Rest, SignedIn, Staff }
 import server/rules
 import server/verbs { Verbs }
+import ./access
 import ./paths { name_of }
 import ./state { database }
 import ./versions { Withdrawal }
@@ -15,6 +16,9 @@ pub fn add_routes(edit router: http.Router<Text>) {
   router.read("GET /versions/:id", describe)
   router.stream("GET /versions/:id/content", download)
   router.write("POST /versions/:id/withdraw", withdraw)
+
+  // Finding out whether it's blocked may walk all that it's descended from.
+  router.with(http.Options { cpu: 1s }, group => group.write("DELETE /versions/:id", delete))
 }
 
 data VersionPage { versions: List<VersionView>, next: Text? }
@@ -44,6 +48,17 @@ fn download(_: SignedIn<Text>, edit out: http.Stream, id: Str, request: Request)
 
   media_type = "application/octet-stream"
   attachments.send(request, database.upload_folder(), content, media_type, name_of(path), edit out)
+}
+
+fn delete(caller: SignedIn<Text>, request: Request, id: Str) -> Response {
+  database.write(request, caller, (state, tx) => {
+    state.catalog.versions.check_exists(id)
+    file = state.catalog.get(state.catalog.versions.get(id).made_in)
+    access.check_may_change(state, tx, file.path)
+    tx.allow_when_full()  // It frees a version, and at most saves its hash.
+    state.catalog.remove_version(id)
+    http.empty(204)
+  })
 }
 
 type Reason = Text where not it.is_blank() and it.size <= 2000, "must have 1 to 2,000 bytes"

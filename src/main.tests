@@ -8,7 +8,8 @@ import server/scenarios { anonymous, kill, start }
 import ./helpers {
   withdraw, flagged, move_file, Bakery, cards, copy_file, info, open_bakery, add_account, download,
   upload, log_in, open_site, server_settings, try_login, Regions, open_regions, regions_cards, save,
-  is_blocked, upload_from, save_from, is_bad_source, flagged_by, paths_in,
+  is_blocked, upload_from, save_from, is_bad_source, flagged_by, paths_in, delete_version,
+  history_of, is_in_use, is_other_site,
 }
 
 with scenarios
@@ -831,6 +832,140 @@ test "a file's earlier versions can be listed and downloaded, unless they're blo
   })
 }
 
+test "a mistake is deleted from the history for good, and only by its own site" {
+  with_server(() => {
+    Regions { head, north, .. } = open_regions("rye", "Rye", ["north"])
+    v1 = info(head, "head-office/rye", "version")
+    v2 = save(head, "head-office/rye", "Payroll")
+    v3 = save(head, "head-office/rye", "Rye, salt")
+    expect delete_version(head, v2).status() == 204
+    if each(false, true) {
+      kill()
+      start([])
+    }
+
+    for path in ["/versions/{v2}", "/versions/{v2}/content", "/preview/withdrawal/{v2}"] {
+      expect head.get(path).status() == 404
+    }
+
+    expect withdraw(head, v2).status() == 404
+    expect history_of(head, "head-office/rye") == [v3, v1]
+    expect info(head, "north/rye", "status") == "following"
+    expect download(head, "north/rye") == "Rye, salt"
+    expect head.get("/versions/{v1}/content").body == "Rye"
+
+    for id in [v2, "0".repeat(32), "x"] {
+      expect delete_version(head, id).status() == 404 and delete_version(north, id).status() == 404
+    }
+
+    expect is_in_use(delete_version(head, v3))
+    for id in [v1, v3] { expect is_other_site(delete_version(north, id)) }
+    expect delete_version(anonymous(), v1).status() == 401
+    expect history_of(head, "head-office/rye") == [v3, v1]
+
+    expect is_bad_source(upload_from(head, "head-office/rye", "Rye, seeds", [v2]))
+    again = save(head, "head-office/rye", "Payroll")
+    expect again != v2 and history_of(head, "head-office/rye") == [again, v3, v1]
+  })
+}
+
+test "a region deletes its edit once it follows again, and head office can't" {
+  with_server(() => {
+    Regions { head, north, .. } = open_regions("bun", "Bun", ["north"])
+    n1 = save(north, "north/bun", "Bun, raisins")
+    _ = copy_file(open_site(head, "shop-1"), "north/bun", "shop-1/bun")
+    expect is_in_use(delete_version(north, n1))
+
+    _ = save(north, "north/bun", "Bun")
+    _ = move_file(north, "north/bun", "north/old/bun")
+    expect is_other_site(delete_version(head, n1))
+    expect delete_version(north, n1).status() == 204
+    expect history_of(head, "north/old/bun").is_empty()
+    for path in ["north/old/bun", "shop-1/bun"] {
+      expect info(head, path, "status") == "following" and download(head, path) == "Bun"
+    }
+  })
+}
+
+test "an old version is in use while a copy has it, or has a flag that depends on it" {
+  with_server(() => {
+    Regions { head, south, .. } = open_regions("sign", "Open at 7", [])
+    v1 = info(head, "head-office/sign", "version")
+    v2 = save(head, "head-office/sign", "Open at 8")
+    _ = copy_file(south, "head-office/sign", "south/sign")
+    expect save(south, "south/sign", "Open at 7") == v1
+    expect info(head, "south/sign", "status") == "edited"
+    expect is_in_use(delete_version(head, v1))
+    expect is_other_site(delete_version(south, v1))
+    expect download(head, "south/sign") == "Open at 7"
+
+    // No file has v2 now, and nothing was made from it, but a rollback to it would clear the flag.
+    _ = save(head, "head-office/sign", "Open at 9")
+    expect is_in_use(delete_version(head, v2))
+    expect flagged_by(head, "south/sign") == "south/sign"
+    _ = save(south, "south/sign", "Open at 9")
+    for id in [v1, v2] { expect delete_version(head, id).status() == 204 }
+  })
+}
+
+test "a version that another was made from is in use, so a recall still finds that one" {
+  with_server(() => {
+    Bakery { head, north, .. } = open_bakery()
+    first = save(north, "north/rye", "ours")
+    second = save_from(north, "north/rye", "ours again", [first])
+    _ = save(north, "north/rye", "ours at last")
+    for id in [first, second] { expect is_in_use(delete_version(north, id)) }
+    _ = withdraw(head, first)
+    expect cards(head) == "v1 blocked blocked"
+  })
+}
+
+test "deleting withdrawn and blocked versions lets none of their bytes back in" {
+  with_server(() => {
+    Regions { head, north, south } = open_regions("rye", "Nuts", ["north", "south"])
+    v1 = info(head, "head-office/rye", "version")
+    n1 = save(north, "north/rye", "Nuts, salt")
+    v2 = save_from(head, "head-office/rye", "Nuts, 40 min", [v1])
+    _ = withdraw(head, v1)
+    _ = save(head, "head-office/rye", "Rye")
+    _ = save(north, "north/rye", "Rye")
+    expect delete_version(north, n1).status() == 204
+    for id in [v2, v1] { expect delete_version(head, id).status() == 204 }
+    if each(false, true) {
+      kill()
+      start([])
+    }
+
+    for text in ["Nuts", "Nuts, salt", "Nuts, 40 min"] {
+      expect is_blocked(upload(north, "north/rye", text))
+      expect is_blocked(upload(south, "south/rye", text))
+    }
+
+    for text in ["Nuts", "Nuts, 40 min"] {
+      expect is_blocked(upload(head, "head-office/rye", text))
+    }
+
+    expect regions_cards(head, "rye") == "Rye | Rye | Rye"
+
+    // A region's edit may still be the correction.
+    expect upload(head, "head-office/rye", "Nuts, salt").status() == 200
+  })
+}
+
+test "deleting a withdrawn version leaves another with its bytes blocked" {
+  with_server(() => {
+    Regions { head, north, .. } = open_regions("pie", "Pie", ["north", "south"])
+    edited = save(north, "north/pie", "Pie, pecans")
+    adopted = save(head, "head-office/pie", "Pie, pecans")
+    _ = save(north, "north/pie", "Pie, pecans")
+    _ = withdraw(head, edited, "Nuts")
+    expect delete_version(north, edited).status() == 204
+    expect regions_cards(head, "pie") == "blocked | blocked | blocked"
+    expect info(head, "south/pie", "blocked_by.reason") == "Nuts"
+    expect info(head, "south/pie", "blocked_by.version") == adopted
+  })
+}
+
 test "a preview of an update says who would follow and who would be flagged" {
   with_server(() => {
     Bakery { head, north, shop } = open_bakery()
@@ -1118,6 +1253,9 @@ fn set_up_site(name: Str) -> Customer {
   _ = site.get("/versions/{version}/content")
   _ = withdraw(head, upload(site, "{name}/old", "{name}'s old card").text_at("version"))
   _ = site.delete("/files/{name}/old")
+  mistake = save(site, "{name}/sign", "{name}'s mistake")
+  _ = upload(site, "{name}/sign", "{name}'s sign")
+  _ = delete_version(site, mistake)
   _ = add_account(head, "{name}-leaver", name)
   _ = head.delete("/accounts/{name}-leaver")
   Customer { people: [site], staff: [head], staff_only: ["/accounts/*", "/versions/:id/withdraw"] }
