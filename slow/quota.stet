@@ -1,5 +1,6 @@
 // Fills the built server's real quotas, of 100,000 versions and of 20 GiB, and sees that a copy can
-// still go back to its parent's bytes. It takes minutes, and 21 GiB of disk:
+// still go back to its parent's bytes, and that deleting a version makes room. It takes minutes,
+// and 21 GiB of disk:
 //
 //     stet build && PROGRAM=tmp/main stet run slow/quota.stet
 import exec
@@ -10,7 +11,7 @@ import tasks
 import web
 
 data Session is Json { token: Text }
-data FileView is Json { status: Text }
+data FileView is Json { status: Text, version: Text }
 
 const url: Url = "http://127.0.0.1:8097"
 
@@ -53,12 +54,17 @@ fn try_full_site<E>(head: web.Client, site: Str, refusal: Int, fill: fn(web.Clie
   _ = api.post_json<FileView>("/copy", paths.finish())
   upload(api, site, "rye", "ours", 200)
 
+  edited = api.get_json<FileView>("/info/{site}/rye").version
   fill(api)
   upload(api, site, "rye", "x", refusal)
   upload(api, site, "rye", "v1", 200)
   if api.get_json<FileView>("/info/{site}/rye").status != "following" {
     panic("{site}'s copy doesn't follow again")
   }
+
+  _ = api.request("/versions/{edited}", web.Request { method: "DELETE" })
+  upload(api, site, "rye", "mine", 200)
+  upload(api, site, "rye", "x", refusal)
 }
 
 fn main() { io.with_temp_folder(folder => fill_quotas(start(folder))) }

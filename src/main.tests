@@ -1043,24 +1043,24 @@ test "a preview comes a page at a time, and misses no file that moves meanwhile"
   })
 }
 
+fn with_quota(quota: attachments.Options, scene: fn()) {
+  options = saved_state.Options { ..store_options, files: quota }
+  scenarios.run(() => {
+    serve(options)
+    0
+  }, settings: server_settings, scene)
+}
+
 // The region's card is edited, and that uses up its quota of two versions or of eight bytes.
 fn with_full_region(quota: attachments.Options, scene: fn(Bakery)) {
-  options = saved_state.Options { ..store_options, files: quota }
-  scenarios.run(
-    () => {
-      serve(options)
-      0
-    },
-    settings: server_settings,
-    () => {
-      bakery = open_bakery()
-      for text in ["ours", "mine"] {
-        expect upload(bakery.north, "north/rye", text).status() == 200
-      }
+  with_quota(quota, () => {
+    bakery = open_bakery()
+    for text in ["ours", "mine"] {
+      expect upload(bakery.north, "north/rye", text).status() == 200
+    }
 
-      scene(bakery)
-    },
-  )
+    scene(bakery)
+  })
 }
 
 const two_versions = attachments.Options { max_files_per_owner: 2 }
@@ -1100,6 +1100,37 @@ test "deleting a blocked copy frees its quota, even on a full disk" {
     scenarios.main_host().edit_disk(disk => disk.free_bytes = 0)
     expect upload(shop, "shop/bun", "x").status() == 507
     expect north.delete("/files/north/rye").status() == 204
+    scenarios.main_host().edit_disk(disk => disk.free_bytes = 1 << 30)
+    expect upload(north, "north/bun", "12345678").status() == 201
+  })
+}
+
+test "head office at its quota makes room by deleting an old version, even on a full disk" {
+  two_signs = attachments.Options { max_bytes_per_owner: 2 << 20 }
+  (quota, refusal) = each((two_versions, "too_many_files"), (two_signs, "over_quota"))
+  with_quota(quota, () => {
+    head = log_in("admin")
+    path = "head-office/sign"
+    first = save(head, path, "a".repeat(1 << 20))
+    _ = save(head, path, "b".repeat(1 << 20))
+    correction = "c".repeat(1 << 20)
+    expect upload(head, path, correction).text_at("error") == refusal
+
+    expect delete_version(head, first).status() == 204
+    expect upload(head, path, correction).status() == 200
+    expect upload(head, path, "d").text_at("error") == refusal
+
+    scenarios.main_host().edit_disk(disk => disk.free_bytes = 0)
+    expect delete_version(head, history_of(head, path)[1]).status() == 204
+  })
+}
+
+test "a region deletes a blocked edit on a full disk, and gets its quota back" {
+  with_full_region(each(two_versions, eight_bytes), (Bakery { head, north, .. }) => {
+    _ = withdraw(head, info(head, "head-office/rye", "version"))
+    _ = save(north, "north/rye", "v1")
+    scenarios.main_host().edit_disk(disk => disk.free_bytes = 0)
+    for id in history_of(head, "north/rye") { expect delete_version(north, id).status() == 204 }
     scenarios.main_host().edit_disk(disk => disk.free_bytes = 1 << 30)
     expect upload(north, "north/bun", "12345678").status() == 201
   })
@@ -1210,6 +1241,74 @@ test "of a copy and a deletion of its parent, exactly one succeeds" {
     }))
 
     expect statuses == [201, 409] or statuses == [404, 204]
+  })
+}
+
+test "of a version's deletion and an upload that names it, exactly one succeeds" {
+  with_server(() => {
+    Bakery { head, north, .. } = open_bakery()
+    v1 = info(head, "head-office/rye", "version")
+    _ = save(head, "head-office/rye", "v2")
+    replies = simulate(only: [], () => tasks.map_index(2, i => {
+      if i == 0 { delete_version(head, v1) } else { upload_from(north, "north/rye", "ours", [v1]) }
+    }))
+
+    if replies[0].status() == 204 {
+      expect is_bad_source(replies[1]) and cards(head) == "v2 v2 v2"
+    } else {
+      expect is_in_use(replies[0]) and cards(head) == "v2 ours ours"
+    }
+  })
+}
+
+test "a copy that goes back to a version as it's deleted has those bytes either way" {
+  with_server(() => {
+    Bakery { head, north, .. } = open_bakery()
+    v1 = info(head, "head-office/rye", "version")
+    _ = save(head, "head-office/rye", "v2")
+    replies = simulate(only: [], () => tasks.map_index(2, i => {
+      if i == 0 { delete_version(head, v1) } else { upload(north, "north/rye", "v1") }
+    }))
+
+    is_back = replies[1].text_at("version") == v1
+    expect if is_back { is_in_use(replies[0]) } else { replies[0].status() == 204 }
+    expect cards(head) == "v2 v1 v1"
+  })
+}
+
+test "a version that's deleted, withdrawn and downloaded at once is refused only if it was withdrawn" {
+  with_server(() => {
+    Bakery { head, north, .. } = open_bakery()
+    v1 = info(head, "head-office/rye", "version")
+    _ = save(head, "head-office/rye", "v2")
+    replies = simulate(only: [], () => tasks.map_index(3, i => match i {
+      0 => delete_version(head, v1)
+      1 => withdraw(head, v1)
+      else => north.get("/versions/{v1}/content")
+    }))
+
+    expect replies[0].status() == 204 and replies[1].status() is 200 | 404
+    expect replies[2].body == "v1" or replies[2].status() == 404 or is_blocked(replies[2])
+    expect upload(north, "north/rye", "v1").status()
+      == if replies[1].status() == 200 { 403 } else { 200 }
+  })
+}
+
+test "whatever fails, a blocked version is deleted whole or not at all, and stays refused" {
+  set_time_limit(5m)
+  with_server(() => {
+    Bakery { head, .. } = open_bakery()
+    v1 = info(head, "head-office/rye", "version")
+    v2 = save_from(head, "head-office/rye", "v2", [v1])
+    v3 = save(head, "head-office/rye", "v3")
+    _ = withdraw(head, v1)
+    deleted = simulate(() => delete_version(head, v2))
+
+    is_kept = head.get("/versions/{v2}").status() == 200
+    if deleted.end is :status(204) { expect not is_kept }
+    expect history_of(head, "head-office/rye") == if is_kept { [v3, v2, v1] } else { [v3, v1] }
+    expect is_blocked(upload(head, "head-office/rye", "v2"))
+    expect cards(head) == "v3 v3 v3"
   })
 }
 

@@ -52,12 +52,28 @@ fn delete(api: web.Client, name: Str) {
   _ = api.request("/files/head-office/{name}", web.Request { method: "DELETE" })
 }
 
-// A file's versions are all deleted in one change, which has to fit in that change's time.
+fn is_full(api: web.Client, name: Str, text: Str) -> Bool {
+  request = web.Request { method: "PUT", body: :bytes("text/plain", text) }
+  api.send("/files/head-office/{name}", request) is :response(reply)
+    and reply.status == 409
+    and reply.body.contains("too_many_versions")
+}
+
+// Deleting one version makes room for one more. The rest are all deleted with their file, in one
+// change, which has to fit in that change's time.
 fn fill_and_delete(api: web.Client) {
+  _ = upload(api, "busy", "0 0")
+  second = upload(api, "busy", "0 1")
+
+  // Uploading those two again makes no new version.
   _ = tasks.map_index(
     20,
     batch => for n in 0..most_versions / 20 { _ = upload(api, "busy", "{batch} {n}") },
   )
+  if not is_full(api, "busy", "more") { panic("a file took too many versions") }
+  _ = api.request("/versions/{second}", web.Request { method: "DELETE" })
+  _ = upload(api, "busy", "more")
+  if not is_full(api, "busy", "yet more") { panic("a deletion made too much room") }
   if api.send("/preview/update/head-office/busy", web.Request {}).status() != 409 {
     panic("a file has room for too many versions")
   }
