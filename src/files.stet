@@ -18,8 +18,10 @@ pub fn add_routes(edit router: http.Router<Text>) {
   router.read("GET /info/*", describe)
   router.write("POST /copy", make_copy)
   router.write("POST /move", move)
-  router.write("DELETE /files/*", delete)
   router.stream("GET /files/*", download)
+
+  // A file's versions may have 100,000 sources between them, and each has to leave an index.
+  router.with(http.Options { cpu: 5s }, group => group.write("DELETE /files/*", delete))
 
   // An upload may have to walk all that its sources are descended from, a few times over.
   router.with(http.Options { max_body: max_file_bytes, stream_body: true, cpu: 1s }, group => {

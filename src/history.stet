@@ -18,7 +18,7 @@ pub fn add_routes(edit router: http.Router<Text>) {
   router.write("POST /versions/:id/withdraw", withdraw)
 
   // Finding out whether it's blocked may walk all that it's descended from.
-  router.with(http.Options { cpu: 1s }, group => group.write("DELETE /versions/:id", delete))
+  router.with(http.Options { cpu: 5s }, group => group.write("DELETE /versions/:id", delete))
 }
 
 data VersionPage { versions: List<VersionView>, next: Text? }

@@ -1,5 +1,6 @@
 // A master has the most versions, and each names the most sources. On the built server, a page of
-// its copies has to be found without walking all of those for each one.
+// its copies has to be found without walking all of those for each one. Its last version has to
+// be deleted in time, and then the whole file.
 import exec
 import json { Json }
 import settings
@@ -49,6 +50,10 @@ fn make_copy(api: web.Client, from: Str, to: Str) {
   _ = api.post_json<Stored>("/copy", json.encode(paths))
 }
 
+fn delete(api: web.Client, path: Url) -> Int {
+  api.send(path, web.Request { method: "DELETE" }).status() else panic("there was no answer")
+}
+
 fn main() {
   url = settings.url("URL") else panic("URL isn't set")
   var api = web.Client { site: web.site(url), timeout: 120s }
@@ -70,6 +75,13 @@ fn main() {
     page = api.get_json<FilePage>("/files?prefix=head-office/merged-&only=blocked&limit=200")
     if page.files.size != expected { panic("the wrong copies of a merge are blocked") }
   }
+
+  if delete(api, "/versions/{unrelated}") != 204 { panic("an unused version wasn't deleted") }
+  _ = upload(api, "merged", "corrected")
+  if delete(api, "/versions/{latest[0]}") != 409 { panic("a source was deleted") }
+  if delete(api, "/versions/{last}") != 204 { panic("a blocked merge wasn't deleted") }
+  for n in 0..200 { _ = delete(api, "/files/head-office/merged-{n}") }
+  if delete(api, "/files/head-office/merged") != 204 { panic("the master wasn't deleted") }
 
   if exec.stop(server, :term, 10s) is not :exited(0) { panic("the server didn't stop cleanly") }
 }
