@@ -392,6 +392,11 @@ pub fn Catalog.remove(edit self, id: Str) {
     every card: Card { card.0 == id or @versions.keeps_card(old @versions, card) }
   }
 
+  // Every other file still refuses the blocked versions that were deleted from it.
+  claim every key: (FileId, Text) {
+    key.0 == id or @versions.refused_by_file.row(key) == (old @versions).refused_by_file.row(key)
+  }
+
   spec before = self
   if @files.count_by(it => it.parent, id) > 0 {
     fail error.conflict("Other files were copied from this one.", code: "has_copies")
@@ -428,10 +433,58 @@ pub fn Catalog.remove(edit self, id: Str) {
 // A file's bytes and flag depend on its version and its base, and a withdrawal finds a version
 // through its sources.
 pub fn Catalog.is_in_use(self, version: Str) -> Bool {
+  claim result == @is_needed(version)
+
   @files.count_by(it => it.version, version) > 0 or @versions.is_source(version)
 }
 
 pub fn Catalog.remove_version(edit self, version: Str) {
+  claim fails == (old self).is_needed(version)
+  claim if fails {
+    identical(self, old self)
+  } else {
+    @versions.only_loses_one(old @versions, version)
+  }
+
+  claim if (old self).is_valid() and (old @versions).has(version) { broken_reference never called }
+  claim if (old self).is_valid() { @is_valid() }
+
+  // Every file keeps its bytes, its flag and its block, and goes on following or keeps its edit.
+  claim identical(@files, old @files)
+  claim if (old self).is_valid() {
+    every id: Text { @is_as_before(old self, id) }
+  }
+
+  // A withdrawal, now or later, finds each version that's left just as it would have.
+  claim every card: Card { @versions.keeps_card(old @versions, card) }
+  claim if (old self).is_valid() {
+    every other: Text {
+      every ancestor: Text {
+        if @versions.row(other) is not none {
+          @versions.descends(other, ancestor) == (old @versions).descends(other, ancestor)
+        }
+      }
+    }
+  }
+
+  // It never lets withdrawn or blocked bytes back in.
+  claim every key: (FileId, Text) {
+    if (old @versions).refused_by_file.row(key) is not none {
+      @versions.refused_by_file.row(key) is not none
+    }
+  }
+
+  claim if (old self).is_valid() {
+    every id: Text {
+      every sha256: Text {
+        if @files.row(id) is not none and (old self).refuses_bytes(id, sha256) {
+          @refuses_bytes(id, sha256)
+        }
+      }
+    }
+  }
+
+  spec before = self
   if @is_in_use(version) {
     fail error.conflict(
       "A file has this version, or a copy's flag or another version depends on it.",
@@ -440,6 +493,36 @@ pub fn Catalog.remove_version(edit self, version: Str) {
   }
 
   @versions.remove(@family_of_version(version), version)
+  prove if before.is_valid() { @is_valid() } by {
+    ancestry_is_kept(before, self)
+    family_has_a_master(before, before.versions.get(version).made_in)
+  }
+
+  prove if before.is_valid() {
+    every id: Text { @is_as_before(before, id) }
+  } by {
+    others_dont_matter(self, before)
+  }
+
+  prove every other: Text {
+    every ancestor: Text {
+      if before.is_valid() and @versions.row(other) is not none {
+        @versions.descends(other, ancestor) == before.versions.descends(other, ancestor)
+      }
+    }
+  } by {
+    versions.block_is_kept(@versions, before.versions, "", other)
+  }
+
+  prove every id: Text {
+    every sha256: Text {
+      if before.is_valid() and @files.row(id) is not none and before.refuses_bytes(id, sha256) {
+        @refuses_bytes(id, sha256)
+      }
+    }
+  } by {
+    refusal_is_kept(before, self, version, id, sha256)
+  }
 }
 
 pub fn Catalog.withdraw(edit self, version: Str, withdrawal: Withdrawal) {
@@ -862,6 +945,9 @@ fn Catalog.is_blocked_in(self, family: Str, sha256: Str) -> Bool {
 // family's memory of it isn't enough: that doesn't stop a master, or a copy that has other such
 // versions.
 fn Catalog.had_blocked_version(self, id: Str, sha256: Str) -> Bool {
+  claim result == @lost_blocked_version(id, sha256)
+  claim if @is_valid() and @files.has(id) { broken_reference never called }
+
   @lineage(id).any(file => @versions.refused_by_file.has((file, sha256)))
 }
 

@@ -133,6 +133,18 @@ pub spec fn Catalog.has_copies(self, id: Str) -> Bool {
   any other: Text { @files.row(other)?.parent() == some(id) }
 }
 
+// Whether it's a file's own version, an edited copy's base, or another version's source.
+spec fn Catalog.is_needed(self, version: Str) -> Bool {
+  (any id: Text {
+    @files.row(id) is some(file)
+      and (file.own_version() == some(version)
+        or (file.link is :edited(edited) and edited.base == some(version)))
+  })
+    or any later: Text {
+      @versions.row(later) is some(made) and made.has_source(version)
+    }
+}
+
 spec fn Catalog.parent_has_bytes(self, id: Str, sha256: Str) -> Bool {
   @files.row(id)?.parent() is some(parent) and @sha256_of(parent) == some(sha256)
 }
@@ -207,12 +219,16 @@ spec fn Catalog.has_right_sources(self, id: Str, upload: Upload, made: Version) 
     }
 }
 
-// Whether the file would refuse the upload, if it hadn't its parent's bytes or a bad source.
-spec fn Catalog.refuses(self, id: Str, upload: Upload) -> Bool {
-  sha256 = upload.content.sha256
-  if @is_withdrawn(id, sha256) or @is_any_blocked(id, upload.made_from) { return true }
-  if @is_edit(id, upload) and @is_blocked(id) { return true }
-  if not @brings_back_any(id, upload) and @versions.count_made_in(id) >= 10_000 { return true }
+// Whether a blocked version with these bytes was deleted from this file or an ancestor.
+spec fn Catalog.lost_blocked_version(self, id: Str, sha256: Str) -> Bool {
+  any file: Text {
+    @descends(id, file) and @versions.refused_by_file.row((file, sha256)) is not none
+  }
+}
+
+// Whether the file would refuse these bytes whatever it named, if they weren't its parent's.
+spec fn Catalog.refuses_bytes(self, id: Str, sha256: Str) -> Bool {
+  if @is_withdrawn(id, sha256) or @lost_blocked_version(id, sha256) { return true }
   if not @knows_bytes(id, sha256) {
     return @files.row(id)?.parent() is not none and @has_blocked_bytes(id, sha256)
   }
@@ -220,6 +236,14 @@ spec fn Catalog.refuses(self, id: Str, upload: Upload) -> Bool {
   any version: Text {
     @is_earlier_upload(id, version, sha256) and @versions.is_blocked(@family(id), version)
   }
+}
+
+// Whether the file would refuse the upload, if it hadn't its parent's bytes or a bad source.
+spec fn Catalog.refuses(self, id: Str, upload: Upload) -> Bool {
+  @refuses_bytes(id, upload.content.sha256)
+    or @is_any_blocked(id, upload.made_from)
+    or (@is_edit(id, upload) and @is_blocked(id))
+    or (not @brings_back_any(id, upload) and @versions.count_made_in(id) >= 10_000)
 }
 
 pub spec fn Catalog.takes_new_bytes(self, id: Str, made_from: [VersionId]) -> Bool {
@@ -271,6 +295,7 @@ pub spec fn Catalog.is_valid(self) -> Bool {
     and @files_are_in_line()
     and @versions_are_in_line()
     and @cards_are_in_families()
+    and @refusals_are_in_families()
 }
 
 spec fn Catalog.has_parents(self) -> Bool {
@@ -324,5 +349,15 @@ spec fn Catalog.cards_are_in_families(self) -> Bool {
               and @family(stored.made_in) == card.0
           }
       }
+  }
+}
+
+// What a file remembers, its family does too.
+spec fn Catalog.refusals_are_in_families(self) -> Bool {
+  every key: (FileId, Text) {
+    if @versions.refused_by_file.row(key) is not none {
+      @files.row(key.0) is not none
+        and @versions.deleted_while_blocked.row((@family(key.0), key.1)) is not none
+    }
   }
 }

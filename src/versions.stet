@@ -58,6 +58,22 @@ data VersionIndexes {
 
 VersionIndexes is store.Indexes<VersionId, Version> {
   fn add_keys(edit self, _id: VersionId, version: Version) {
+    claim every key: FileId {
+      @made_in.has(key) == ((old @made_in).has(key) or key == version.made_in)
+    }
+
+    claim every key: (FileId, Text) {
+      @bytes.has(key) == ((old @bytes).has(key) or key == (version.made_in, version.sha256()))
+    }
+
+    claim every key: Text {
+      @sha256.has(key) == ((old @sha256).has(key) or key == version.sha256())
+    }
+
+    claim every key: VersionId {
+      @source.has(key) == ((old @source).has(key) or version.has_source(key))
+    }
+
     @made_in.add(version.made_in)
     @bytes.add((version.made_in, version.sha256()))
     @sha256.add(version.sha256())
@@ -150,6 +166,12 @@ pub spec fn Versions.only_loses(self, before: Versions, made_in: Str) -> Bool {
   }
 }
 
+// Whether these are the versions of `before`, without this one.
+pub spec fn Versions.only_loses_one(self, before: Versions, id: Str) -> Bool {
+  @row(id) is none
+    and every other: Text { other == id or identical(@row(other), before.row(other)) }
+}
+
 pub fn Versions.has(self, id: Str) -> Bool { @rows.has(id) }
 
 // For an id that came from a client.
@@ -177,8 +199,11 @@ pub fn Versions.with_sha256(self, sha256: Str) -> List<VersionId> {
   @rows.all_with_key(it => it.sha256, sha256).keys()
 }
 
-// Whether another version has this one among its sources.
-pub fn Versions.is_source(self, id: Str) -> Bool { @rows.count_by(it => it.source, id) > 0 }
+pub fn Versions.is_source(self, id: Str) -> Bool {
+  claim result == any later: Text { @row(later) is some(version) and version.has_source(id) }
+
+  @rows.count_by(it => it.source, id) > 0
+}
 
 // The first version with these bytes in the same file, which is the one that a withdrawal names.
 pub fn Versions.original_of(self, id: Str) -> VersionId {
@@ -318,6 +343,11 @@ pub fn Versions.remove_made_in(edit self, file: Str) {
 }
 
 pub fn Versions.remove(edit self, family: Str, id: Str) {
+  claim @only_loses_one(old self, id)
+  claim if (old self).has_sources() and (old self).has(id) { broken_reference never called }
+  claim every card: Card { @keeps_card(old self, card) }
+  claim if (old self).row(id) is some(deleted) { @remembers(old self, family, id, deleted) }
+
   if @blocked_by(family, id) is not none {
     version = @get(id)
     @refused_by_file.put((version.made_in, version.sha256()), ())

@@ -46,6 +46,28 @@ pub spec fn Versions.keeps_card(self, before: Versions, card: Card) -> Bool {
     }
 }
 
+// Whether this has the hashes that `before` had, and the deleted version's too if that was blocked.
+// Its own card no longer names it.
+pub spec fn Versions.remembers(
+  self,
+  before: Versions,
+  family: Str,
+  id: Str,
+  deleted: Version,
+) -> Bool {
+  every card: Card {
+    is_new = before.is_blocked(family, id) and card.1 == deleted.sha256()
+    (@deleted_while_blocked.row(card) is not none)
+        == (before.deleted_while_blocked.row(card) is not none or (is_new and card.0 == family))
+      and (@refused_by_file.row(card) is not none)
+        == (before.refused_by_file.row(card) is not none or (is_new and card.0 == deleted.made_in))
+      and if @withdrawn.row(card)?.version is some(named) {
+        before.withdrawn.row(card)?.version == some(named)
+          and not (named == id and card.0 == family and card.1 == deleted.sha256())
+      }
+  }
+}
+
 // Withdrawing the same bytes again keeps the first reason.
 pub fn Versions.withdraw(edit self, family: Str, id: Str, withdrawal: Withdrawal) {
   claim if (old self).has(id) { broken_reference never called }
@@ -169,7 +191,7 @@ pub spec fn Versions.has_blocked(self, family: Str, file: Str, sha256: Str) -> B
 
 // For a copy that's about to be deleted, with its versions.
 pub fn Versions.remember_blocked(edit self, family: Str, file: Str) {
-  claim identical(@rows, old @rows)
+  claim identical(@rows, old @rows) and identical(@refused_by_file, old @refused_by_file)
   claim if (old self).has_sources() { broken_reference never called }
   claim every card: Card { @keeps_card(old self, card) }
   claim if (old self).has_sources() {
@@ -192,7 +214,7 @@ pub fn Versions.remember_blocked(edit self, family: Str, file: Str) {
   spec before = self
   blocked = @blocked_among(family, @rows.all_with_key(it => it.made_in, file).keys())
   for done, id in blocked {
-    invariant identical(@rows, before.rows)
+    invariant identical(@rows, before.rows) and identical(@refused_by_file, before.refused_by_file)
     invariant every card: Card { @keeps_card(before, card) }
     invariant every card: Card {
       (@deleted_while_blocked.row(card) is not none)
@@ -225,11 +247,16 @@ fn Versions.remember(edit self, family: Str, id: Str) {
 }
 
 pub fn Versions.forget_file(edit self, file: Str) {
+  claim identical(self, Versions { ..old self, refused_by_file: @refused_by_file })
+  claim every key: (FileId, Text) {
+    @refused_by_file.row(key) == if key.0 == file { none } else { (old @refused_by_file).row(key) }
+  }
+
   _ = @refused_by_file.remove_range(:under(file))
 }
 
 pub fn Versions.forget_family(edit self, family: Str) {
-  claim identical(@rows, old @rows)
+  claim identical(@rows, old @rows) and identical(@refused_by_file, old @refused_by_file)
   claim every card: Card {
     if card.0 == family {
       @withdrawn.row(card) is none and @deleted_while_blocked.row(card) is none

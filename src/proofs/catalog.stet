@@ -162,6 +162,29 @@ proof fn blocked_bytes_are_kept(
   }
 }
 
+// What a deleted version made a file refuse, the hashes that it leaves behind still do.
+proof fn refusal_is_kept(before: Catalog, after: Catalog, deleted: Str, id: Str, sha256: Str) {
+  require before.is_valid() and after.is_valid() and identical(after.files, before.files)
+  require after.versions.only_loses_one(before.versions, deleted)
+  require every card: Card { after.versions.keeps_card(before.versions, card) }
+  require before.versions.row(deleted) is some(stored)
+    and after.versions.remembers(before.versions, before.family(stored.made_in), deleted, stored)
+
+  require before.files.row(id) is not none and before.refuses_bytes(id, sha256)
+
+  claim after.refuses_bytes(id, sha256)
+
+  ancestry_is_kept(before, after)
+  prove every version: Text {
+    if after.versions.row(version) is not none {
+      after.versions.is_blocked(before.family(id), version)
+        == before.versions.is_blocked(before.family(id), version)
+    }
+  } by {
+    versions.block_is_kept(after.versions, before.versions, before.family(id), version)
+  }
+}
+
 spec fn Catalog.is_write_to(self, before: Catalog, id: Str) -> Bool {
   before.is_valid()
     and before.files.row(id) is not none
