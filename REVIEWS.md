@@ -49,7 +49,7 @@ and could hurt someone. The worst are first.
    master is deleted, and the master can't be while any site keeps a copy.
 7. **A download can get 500 `over_cpu` at the limits.** Two sites made 20 generations of 9,900
    versions, each naming the ten before, and head office withdrew an unrelated version of the master.
-   The last file isn't blocked, but its download takes about all of its 250 ms, and failed in 2 of 12
+   The last file isn't blocked, but its download takes about all of its 250 ms, and failed in 2 of 11
    tries. With half of those versions, it takes 0.12 s and never failed.
 
 ### What was tried
