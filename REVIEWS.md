@@ -66,3 +66,58 @@ All of it ran on the built server, and nothing panicked.
 - 20,000 copies in the 100th generation, and deleting a master with 440,000 remembered hashes (1.6 s).
 
 Not tried: a full disk, and the real quotas in slow/.
+
+## 2027-01-08, at a5e25d6
+
+No new bug. The code is as it was in the review above, so its bug and its questions still stand. This
+one looked elsewhere: at the disk, memory, crashes, accounts, names and HTTP.
+
+### For the owner to decide
+Each was seen, and could hurt someone, but an owner could have wanted it. The worst are first.
+
+1. **Saving a card that a colleague has renamed makes a master, which a recall misses.** North moves
+   `north/bun` to `north/cards/bun`, and then an edit is uploaded to `north/bun`. It gets 201, and is
+   still served once the master's version is withdrawn. That's so even if the upload began before the
+   move. With If-Match it gets 412, and with `made_from` 409, but both are optional.
+2. **A rollback that names the bad version loses the good card.** The master goes from `Rye` (V1) to
+   `Rye, nuts` (V2), and back to `Rye` with `made_from=V2`, as a client would send that always names
+   what it replaces. Withdrawing V2 blocks the master and its followers, as the preview says. Head
+   office then gets 403 for `Rye`, even naming V1, though V1 is still served. Deleting the blocked
+   version doesn't help, so it has to change a byte.
+3. **A preview with a bad `from` can say that nothing would be reached.** `?from=null`, `None` or
+   `undefined`, as a script might send for its first page, gets 200 with `{"blocked":[]}` or
+   `{"follow":[],"flagged":[]}` and no `next`, for a master that has copies. `GET /files` gives its
+   first page for those, so the same loop works there.
+4. **A head-office account can't be fully shut out.** Any of them can add an account at head office
+   or at north, use that to change or delete north's files, and keep using it once its own is removed.
+   No route lists the accounts. Nor can anyone remove the first account if it's stolen: a second one
+   from a new `ADMIN_NAME` gets 403 `outranked`.
+5. **A crash on a disk that stays full can stop recalls.** With 2,000 copies, and no free space even
+   after the server frees some, a kill and a restart left the store read-only. Logging in, withdrawing
+   and deleting a 30 MiB version all got 507, while the card was still served and `/healthz` said 200.
+   It recovered by itself once there was room. That's how the store starts, but NOTES.md says that
+   deleting a version works on a full disk. It didn't happen when the server's own data filled it.
+6. **Adopting a region's edit cuts that region off from updates.** The master takes north's exact
+   bytes, and north is flagged and stays `edited`. It misses the next update too, unless it first
+   uploads the card that it already has.
+
+### What was tried
+All of it ran on the built server, and nothing panicked.
+- slow/quota.stet and slow/wide.stet pass, and README.md's examples give what they show.
+- A full disk, faked by failing the server's system calls, and filled by uploads, by copies or from
+  outside. Logins, withdrawals and both deletions worked, through restarts and kills, except as in 5.
+- 117 kills and 46 stops during 134,880 requests from 12 callers, each retried under its idempotency
+  key. No change was lost or made twice, and no stored file was left over.
+- Each of the journal's files removed, cut, changed or swapped for an older one. The server refused
+  to start, or warned, or still had the files and blocks that were checked. Also a linked blobs
+  folder, and two servers on one DATA.
+- A store that fills a memory limit of 256 MB, with 68,000 copies at long paths. Withdrawals, uploads
+  and deletions worked. Previews of that master got 503, even with a small `limit`.
+- 27,440 odd paths: each one that a copy may have can be downloaded, paged through and deleted. Also
+  35 odd account names, and logging out, a new password or an account's removal during an upload.
+- Resumed and conditional downloads across an update and a withdrawal, partial, gzipped and form
+  uploads, a 100 MiB download piped into its own upload, and 24 such transfers at once.
+- 100,020 copies racing for a site's 100,000 places, a withdrawal during 40 previews of them, and an
+  upload straight after deleting 50,000 versions (2.5 s).
+
+Not tried: a clock that's set back, a real full disk or power cut, and restoring a backup.
