@@ -1,14 +1,7 @@
 # Notes
 
 ## Open questions
-- Should a version that no file has, but that another was made from, be deletable? For now it gets
-  409 `in_use`, or a recall couldn't reach what was made from it (rules 3, 9 and 12). So a mistake
-  that a copy then edited again can only go once the later edit has, and a master that names each
-  version in the next can't clear out any that its present one is descended from.
-- Should a version be deletable while an edited copy's flag is measured against it? For now that's
-  `in_use` too (rules 7 and 9), so another site's copy can keep a version until it catches up.
-- Should a master take the bytes of its own blocked version, once it has deleted that? For now it
-  still refuses them (rule 18).
+None.
 
 ## Rules that must always hold
 A *family* is a master and every file that was copied from it, at any remove.
@@ -62,7 +55,8 @@ A *family* is a master and every file that was copied from it, at any remove.
 - A SHA-256 in If-Match gets 412 unless it's in lower case and in quotes, with no `W/`.
 - A withdrawn or blocked version can be deleted like any other, and so can a file's first.
 - A deleted version can't be withdrawn, and a preview of that gets 404. Deleting one ignores
-  If-Match, and works on a full disk.
+  If-Match, and works on a full disk. But a server that starts after a crash, on a disk with no room
+  at all, may refuse every change until there's some.
 - Uploading bytes that were made before in the same file or an ancestor brings back that version. So
   saving a master unchanged flags nothing, and rolling it back clears the flags that it caused.
 - If those bytes may be any of several versions, as when head office adopted a region's edit, the
