@@ -622,6 +622,65 @@ test "a merge that's sent again after an update has a flag that a rollback clear
   })
 }
 
+test "a rollback that names the version it replaces keeps the good card from its withdrawal" {
+  with_server(() => {
+    Regions { head, south, .. } = open_regions("rye", "Rye", ["north", "south"])
+    path = "head-office/rye"
+    v1 = info(head, path, "version")
+    _ = save(south, "south/rye", "Rye, seeds")
+    v2 = save_from(head, path, "Rye, nuts", [v1])
+    expect flagged_by(head, "south/rye") == "south/rye"
+
+    for _ in 0..2 { expect save_from(head, path, "Rye", [v2]) == v1 }
+    expect history_of(head, path) == [v2, v1]
+    expect flagged_by(head, "south/rye") is none
+    expect head.get("/preview/withdrawal/{v2}").body == `{"blocked":[]}`
+
+    expect withdraw(head, v2).status() == 200
+    expect regions_cards(head, "rye") == "Rye | Rye | Rye, seeds"
+    expect is_blocked(upload_from(head, path, "Rye", [v2]))
+    expect upload_from(head, path, "Rye", [v1]).status() == 200
+    expect upload(head, path, "Rye").status() == 200
+  })
+}
+
+test "a region that undoes its merge isn't descended from it, but is from an update that it names" {
+  with_server(() => {
+    Regions { head, north, .. } = open_regions("bun", "Bun", ["north"])
+    n1 = save(north, "north/bun", "Bun, raisins")
+    v2 = save(head, "head-office/bun", "Bun, nuts")
+    n2 = save_from(north, "north/bun", "Bun, raisins, nuts", [n1, v2])
+    expect save_from(north, "north/bun", "Bun, raisins", [n2]) == n1
+    expect head.get("/preview/withdrawal/{v2}").body == `{"blocked":["head-office/bun"]}`
+
+    n3 = save_from(north, "north/bun", "Bun, raisins", [n2, v2])
+    expect history_of(head, "north/bun") == [n3, n2, n1]
+    made = head.get("/versions/{n3}")
+    expect made.json_at("repeats") == json.encode([n1])
+    expect made.json_at("made_from") == json.encode([v2])
+    expect flagged_by(head, "north/bun") is none
+    expect head.get("/preview/withdrawal/{v2}").body
+      == `{"blocked":["head-office/bun","north/bun"]}`
+  })
+}
+
+test "a card that's sent again to name an older source is descended from that" {
+  with_server(() => {
+    head = log_in("admin")
+    path = "head-office/pie"
+    v1 = save(head, path, "Pie, nuts")
+    v2 = save(head, path, "Pie, nuts, cream")
+    v3 = save_from(head, path, "Pie, nuts, cream", [v1])
+    expect history_of(head, path) == [v3, v2, v1]
+    made = head.get("/versions/{v3}")
+    expect made.json_at("repeats") == json.encode([v2])
+    expect made.json_at("made_from") == json.encode([v1])
+
+    _ = withdraw(head, v1)
+    expect is_blocked(head.get("/files/{path}"))
+  })
+}
+
 test "naming a safe source doesn't let withdrawn bytes in, nor a blocked one keep a parent's out" {
   with_server(() => {
     Regions { head, north, .. } = open_regions("pie", "Pie, nuts", ["north"])
