@@ -628,6 +628,22 @@ pub fn Catalog.write(edit self, id: Str, upload: Upload) {
     every source in upload.made_from { @is_made_from(id, source) }
   }
 
+  // Going back to earlier bytes never makes them descend from a later card of this file, unless a
+  // version with those bytes already did, or the upload counts as an edit.
+  claim if succeeds
+      and (old self).is_valid()
+      and (old @versions).sources_are_older()
+      and @files.row(id)?.own_version() is not none
+      and not (old self).is_edit(id, upload) {
+    every later: Text {
+      if (old self).is_later_card(id, later, sha256) and @is_made_from(id, later) {
+        any saved: Text {
+          (old self).is_earlier_upload(id, saved, sha256) and (old @versions).descends(saved, later)
+        }
+      }
+    }
+  }
+
   // Uploading a saved download never gets round a later withdrawal, whichever version with those
   // bytes it was a download of.
   claim if succeeds and (old self).is_valid() and @files.row(id)?.own_version() is not none {

@@ -171,6 +171,14 @@ spec fn Catalog.is_latest_upload(self, id: Str, version: Str, sha256: Str) -> Bo
   }
 }
 
+// Whether the version has other bytes, and was made in this file after an earlier upload of these.
+spec fn Catalog.is_later_card(self, id: Str, version: Str, sha256: Str) -> Bool {
+  @versions.row(version) is some(stored)
+    and stored.made_in == id
+    and stored.sha256() != sha256
+    and any saved: Text { @is_earlier_upload(id, saved, sha256) and saved < version }
+}
+
 spec fn Catalog.can_name(self, id: Str, made_from: [VersionId]) -> Bool {
   every source in made_from { @is_in_line(id, source) }
 }

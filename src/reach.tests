@@ -96,7 +96,10 @@ fn Model.write(edit self, id: Str, bytes: Str, new_id: Str, named: [ModelVersion
   if @family_line(id).any(it => @refused_from_file_down.has((it, bytes))) { return false }
   seen = @family_line(id)
     .flat_map(other => @versions.filter(it => it.made_in == other and it.bytes == bytes))
-  var sources = seen + named
+  if named.any(it => @is_blocked(it)) { return false }
+  first_at = @versions.find_where(it => seen.has(it)) else @versions.size
+  undone = @versions[first_at..].filter(it => it.made_in == id and it.bytes != bytes)
+  var sources = seen + named.filter(it => not undone.has(it))
   if file.parent is not none {
     if seen.is_empty() and @refused_by_copies.has((@master_of(id), bytes)) { return false }
     held_at = @versions.find(file.version) else panic("no such version")
@@ -321,6 +324,23 @@ test "they agree on every short history of uploads that name their sources" {
 
   // The master has a second version, and the region has either followed it or missed it.
   start = each(List<Step>(), [:write(1, :oat)]) + [Step.write(0, :corn)]
+  for a in choices {
+    for b in choices {
+      for c in choices { check_history(start + [a, b, c]) }
+    }
+  }
+}
+
+test "they agree on every short history of going back to earlier bytes" {
+  var choices: List<Step> = [:withdraw(1), :withdraw(3), :remove_version(0), :write(0, :oat)]
+  for picks in [Picks([1]), [3], [2, 3]] {
+    choices.extend([:write_from(0, :rye, picks), :write_from(1, :oat, picks)])
+  }
+
+  choices.extend([:write_from(1, :rye, [3]), :write_from(2, :oat, [3])])
+
+  // The region edits its card, the master is updated, and the region merges that.
+  start: List<Step> = [:write(1, :oat), :write_from(0, :corn, [0]), :write_from(1, :spelt, [1, 2])]
   for a in choices {
     for b in choices {
       for c in choices { check_history(start + [a, b, c]) }

@@ -136,6 +136,15 @@ pub spec fn Versions.has_sources(self) -> Bool {
   }
 }
 
+// Ids from `tx.new_id()` make this true, though a proof doesn't know that.
+pub spec fn Versions.sources_are_older(self) -> Bool {
+  every id: Text {
+    every source: Text {
+      if @comes_from(id, source) { source < id }
+    }
+  }
+}
+
 // Whether each of these versions is in `others` too, unchanged.
 pub spec fn Versions.are_all_in(self, others: Versions) -> Bool {
   every id: Text {
