@@ -24,8 +24,8 @@ A *family* is a master and every file that was copied from it, at any remove.
     refuses its bytes, except a copy whose parent has them.
 11. Every copy refuses bytes that are blocked anywhere in its family, if they're new to it and its
     ancestors. That too outlasts the file that held them. The master may take them.
-12. Withdrawing a version blocks every version that names it as a source, and all that's descended
-    from those.
+12. Withdrawing a version blocks every version that has it in `made_from`, and all that's descended
+    from those. Only rule 19 keeps a version that an upload named out of that list.
 13. An upload never clears its own copy's flag, unless it names the version that the parent then
     has, or has the parent's bytes.
 14. Naming sources never changes or unblocks a stored version, or lets withdrawn bytes back in.
@@ -33,10 +33,13 @@ A *family* is a master and every file that was copied from it, at any remove.
 16. Deleting a version never changes which bytes any file has, or whether it follows its parent.
 17. A refused deletion changes nothing.
 18. Deleting a version never lets a file take bytes that it refused as withdrawn or blocked.
+19. Going back to earlier bytes never makes them descend from a later, different card of the same
+    file just because the upload names it.
 
 ## Other rules
-- An upload that names its sources is descended from those, and doesn't count as an edit. Each has
+- An upload that names versions doesn't count as an edit, even if none of them is a source. Each has
   to have been made in its file or an ancestor, and none may be blocked.
+- A version that an earlier build made by a rollback keeps the later card as its source.
 - A master's replacement isn't descended from the version before it unless it names that. So if two
   of a master's versions are unsafe, and neither is made from the other, withdraw both. An edit of a
   copy that names nothing is descended from what that copy held.

@@ -261,7 +261,7 @@ pub data Upload {
   content: attachments.File,
   new_id: VersionId,
   at: Moment,
-  made_from: List<VersionId> = [],  // The sources that its site named, if any.
+  made_from: List<VersionId> = [],  // The versions that its site named, if any.
 }
 
 fn bad_source_error() -> error.Error {
@@ -625,7 +625,9 @@ pub fn Catalog.write(edit self, id: Str, upload: Upload) {
 
   // A withdrawal of any source that it names will find it, even if an earlier version came back.
   claim if succeeds and (old self).is_valid() and @files.row(id)?.own_version() is not none {
-    every source in upload.made_from { @is_made_from(id, source) }
+    every source: Text {
+      if (old self).is_named_source(id, source, upload) { @is_made_from(id, source) }
+    }
   }
 
   // Going back to earlier bytes never makes them descend from a later card of this file, unless a
@@ -817,7 +819,9 @@ fn Catalog.version_for(edit self, id: Str, upload: Upload) -> VersionId {
   }
 
   claim if succeeds and (old self).is_valid() {
-    every source in upload.made_from { @versions.descends(result, source) }
+    every source: Text {
+      if (old self).is_named_source(id, source, upload) { @versions.descends(result, source) }
+    }
   }
 
   claim if fails or (old self).brings_back_any(id, upload) {
@@ -868,15 +872,27 @@ fn Catalog.version_for(edit self, id: Str, upload: Upload) -> VersionId {
     versions.blocks_are_inherited(@versions, family, known, latest)
   }
 
+  made_from = @named_sources(id, upload, known)
   if latest is [only]
       and (edit_of is not some(source) or @versions.is_made_from(only, source))
-      and @versions.is_made_from_all(only, upload.made_from) {
+      and @versions.is_made_from_all(only, made_from) {
     prove @brings_back(id, only, upload)
     return only
   }
 
   prove not @brings_back_any(id, upload)
-  @add_version(id, upload, edit_of, latest)
+  @add_version(id, Upload { ..upload, made_from }, edit_of, latest)
+}
+
+// Which of the versions that an upload named are its sources, given the earlier versions that have
+// its bytes. A rollback may name the card that it replaces, but wasn't made from that.
+fn Catalog.named_sources(self, id: Str, upload: Upload, known: [VersionId]) -> List<VersionId> {
+  upload.made_from.filter(named => {
+    version = @versions.get(named)
+    version.made_in != id
+      or version.sha256() == upload.content.sha256
+      or not known.any(earlier => earlier < named)
+  })
 }
 
 fn Catalog.add_version(

@@ -29,8 +29,8 @@ test "a version is in use until the last version that was made from it is delete
   catalog.add_master("master", "site/master", bytes("v1", "v1"))
   catalog.write("master", bytes("v2", "v2"))
 
-  // This both names v1 and repeats it.
-  catalog.write("master", Upload { ..bytes("v1", "v3"), made_from: ["v1", "v2"] })
+  // This both names v2 and repeats it.
+  catalog.write("master", Upload { ..bytes("v2", "v3"), made_from: ["v1", "v2"] })
   catalog.write("master", bytes("v4", "v4"))
   expect catalog.remove_version(each("v1", "v2", "v4")) fails error.Error { status: 409, .. }
   for id in ["v3", "v2", "v1"] { catalog.remove_version(id) }

@@ -179,6 +179,10 @@ spec fn Catalog.is_later_card(self, id: Str, version: Str, sha256: Str) -> Bool 
     and any saved: Text { @is_earlier_upload(id, saved, sha256) and saved < version }
 }
 
+spec fn Catalog.is_named_source(self, id: Str, version: Str, upload: Upload) -> Bool {
+  upload.made_from.has(version) and not @is_later_card(id, version, upload.content.sha256)
+}
+
 spec fn Catalog.can_name(self, id: Str, made_from: [VersionId]) -> Bool {
   every source in made_from { @is_in_line(id, source) }
 }
@@ -207,7 +211,9 @@ spec fn Catalog.brings_back(self, id: Str, version: Str, upload: Upload) -> Bool
     return false
   }
 
-  (every source in upload.made_from { @versions.descends(version, source) })
+  (every source: Text {
+    if @is_named_source(id, source, upload) { @versions.descends(version, source) }
+  })
     and @is_latest_upload(id, version, upload.content.sha256)
     and every other: Text {
       if @is_latest_upload(id, other, upload.content.sha256) { other == version }
@@ -221,7 +227,7 @@ spec fn Catalog.brings_back_any(self, id: Str, upload: Upload) -> Bool {
 // Whether `made` has the sources that it should, as the upload's version.
 spec fn Catalog.has_right_sources(self, id: Str, upload: Upload, made: Version) -> Bool {
   made.edit_of == (if @is_edit(id, upload) { @held(id) } else { none })
-    and made.made_from == upload.made_from
+    and made.made_from == upload.made_from.filter(it => @is_named_source(id, it, upload))
     and every version: Text {
       made.repeats.has(version) == @is_latest_upload(id, version, upload.content.sha256)
     }

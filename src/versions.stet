@@ -20,9 +20,10 @@ pub fn broken_reference(expected: Literal) -> never { panic(expected) }
 pub type Version {
   pub readonly made_in: FileId,
   pub readonly made_at: Moment,
-  pub readonly edit_of: VersionId?,              // A master's have none.
-  pub readonly repeats: List<VersionId> = [],    // Earlier versions that have the same bytes.
-  pub readonly made_from: List<VersionId> = [],  // Those that its upload named, in that order.
+  pub readonly edit_of: VersionId?,            // A master's have none.
+  pub readonly repeats: List<VersionId> = [],  // Earlier versions that have the same bytes.
+  // Those of them that its upload named, in that order.
+  pub readonly made_from: List<VersionId> = [],
   // Only earlier builds set this. The server copies it to `Versions.withdrawn` as it starts.
   pub readonly old_withdrawal: Withdrawal? = none,
   depth: Size,                // The longest chain of sources above it.
