@@ -1,6 +1,6 @@
 // Steps for the tests that run the real server, on a simulated network, disk and clock.
 import json
-import server/scenarios { Reply, TestClient, anonymous, as_user }
+import server/scenarios { Reply, TestClient, anonymous, as_user, kill, start }
 
 pub const server_settings: List<Text> = ["ADMIN_NAME=admin", "ADMIN_PASSWORD=admin password"]
 
@@ -95,6 +95,25 @@ pub fn is_blocked(reply: Reply) -> Bool {
 
 // Returns one field of what the server says about a file.
 pub fn info(by: TestClient, path: Str, field: Str) -> Text { by.get("/info/{path}").text_at(field) }
+
+pub type Damage = cut_short | changed | removed
+
+// Stops the server, damages each stored upload that starts with this text, and starts it again.
+pub fn damage(text: Str, how: Damage) {
+  kill()
+  scenarios.main_host().edit_disk(disk => {
+    for path in disk.files.keys().filter(it => it.contains("/blobs/")) {
+      if not disk.files[path].starts_with(text) { continue }
+      match how {
+        :cut_short => disk.files[path].truncate(4)
+        :changed => disk.files[path][0] ^= 1
+        :removed => disk.files.retain((other, _) => other != path)
+      }
+    }
+  })
+
+  start([])
+}
 
 pub data Bakery { head: TestClient, north: TestClient, shop: TestClient }
 

@@ -9,7 +9,7 @@ import ./helpers {
   withdraw, flagged, move_file, Bakery, cards, copy_file, info, open_bakery, add_account, download,
   upload, log_in, open_site, server_settings, try_login, Regions, open_regions, regions_cards, save,
   is_blocked, upload_from, save_from, is_bad_source, flagged_by, paths_in, delete_version,
-  history_of, is_in_use, is_other_site,
+  history_of, is_in_use, is_other_site, Damage, damage,
 }
 
 with scenarios
@@ -1192,6 +1192,46 @@ test "a region deletes a blocked edit on a full disk, and gets its quota back" {
     for id in history_of(head, "north/rye") { expect delete_version(north, id).status() == 204 }
     scenarios.main_host().edit_disk(disk => disk.free_bytes = 1 << 30)
     expect upload(north, "north/bun", "12345678").status() == 201
+  })
+}
+
+test "uploading a damaged card again mends it, even at the site's quota" {
+  one_version = attachments.Options { max_files_per_owner: 1 }
+  nine_bytes = attachments.Options { max_bytes_per_owner: 9 }
+  with_quota(each(store_options.files, one_version, nine_bytes), () => {
+    Regions { head, .. } = open_regions("rye", "Rye, salt", ["north"])
+    v1 = info(head, "head-office/rye", "version")
+    described = head.get("/versions/{v1}").body
+    damage("Rye, salt", each(Damage.all))
+    for site in ["head-office", "north"] { expect head.get("/files/{site}/rye").status() == 503 }
+
+    expect save(head, "head-office/rye", "Rye, salt") == v1
+    for _ in 0..2 {
+      expect history_of(head, "head-office/rye") == [v1]
+      expect head.get("/versions/{v1}").body == described
+      expect regions_cards(head, "rye") == "Rye, salt | Rye, salt | not_found"
+      expect head.get("/versions/{v1}/content").body == "Rye, salt"
+      kill()
+      start([])
+    }
+  })
+}
+
+test "a card that's uploaded over and over can be downloaded all the while" {
+  with_server(() => {
+    Regions { head, north, .. } = open_regions("sign", "Open at 7", [])
+    _ = tasks.map_index(
+      2,
+      i => for _ in 0..200 {
+        if i == 0 {
+          expect upload(head, "head-office/sign", "Open at 7").status() == 200
+        } else {
+          expect download(north, "head-office/sign") == "Open at 7"
+        }
+      },
+    )
+
+    expect history_of(head, "head-office/sign").size == 1
   })
 }
 
