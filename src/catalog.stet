@@ -576,6 +576,12 @@ pub fn Catalog.write(edit self, id: Str, upload: Upload) {
     @sha256_of(id) == some(upload.content.sha256)
   }
 
+  // If its own site made the version that it's left with, that's read from the bytes that have just
+  // arrived, whatever has happened to any that were stored before.
+  claim if succeeds and @held(id) is some(version) and @is_made_at_site_of(id, version) {
+    @versions.row(version) is some(stored) and stored.is_read_from(upload.content)
+  }
+
   // It's only refused a source that's bad or blocked, bytes that are withdrawn or blocked, an edit
   // while it's blocked, or a 10,001st version.
   spec sha256 = upload.content.sha256

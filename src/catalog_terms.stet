@@ -183,6 +183,14 @@ spec fn Catalog.is_named_source(self, id: Str, version: Str, upload: Upload) -> 
   upload.made_from.has(version) and not @is_later_card(id, version, upload.content.sha256)
 }
 
+// Whether the version was made in a file of the same site as this one.
+spec fn Catalog.is_made_at_site_of(self, id: Str, version: Str) -> Bool {
+  @versions.row(version) is some(stored)
+    and @files.row(stored.made_in) is some(home)
+    and @files.row(id) is some(file)
+    and site_of(home.path) == site_of(file.path)
+}
+
 spec fn Catalog.can_name(self, id: Str, made_from: [VersionId]) -> Bool {
   every source in made_from { @is_in_line(id, source) }
 }

@@ -1217,6 +1217,41 @@ test "uploading a damaged card again mends it, even at the site's quota" {
   })
 }
 
+// Each of these files is a copy of the one before.
+table Holder | site: Str {
+  master     | "head-office"
+  spare      | "head-office"
+  region     | "north"
+  returned   | "head-office"
+}
+
+fn Holder.path(self) -> Text { "{@site}/{@name}" }
+
+test "wherever a damaged version was made, its own site's upload leaves it whole" {
+  with_server(() => {
+    head = log_in("admin")
+    north = open_site(head, "north")
+    staff = Map.of(Holder.all, holder => (holder, if holder is :region { north } else { head }))
+    _ = save(head, Holder.master.path(), "Card 1")
+    for at in 1..Holder.all.size {
+      (parent, holder) = (Holder.all[at - 1], Holder.all[at])
+      expect copy_file(staff[holder], parent.path(), holder.path()).status() == 201
+    }
+
+    // The last upload may keep a version, go back to one, follow again or make a new one.
+    editor = each(Holder.all)
+    for n in 2..=each(2, 3) { _ = save(staff[editor], editor.path(), "Card {n}") }
+    damage("Card", :removed)
+    (holder, text) = (each(Holder.all), each("Card 1", "Card 2"))
+    version = save(staff[holder], holder.path(), text)
+
+    if head.get("/versions/{version}").text_at("made_in.path").starts_with("{holder.site}/") {
+      expect download(head, holder.path()) == text
+      expect head.get("/versions/{version}/content").body == text
+    }
+  })
+}
+
 test "a card that's uploaded over and over can be downloaded all the while" {
   with_server(() => {
     Regions { head, north, .. } = open_regions("sign", "Open at 7", [])

@@ -38,6 +38,10 @@ pub Version is store.Row {
 pub fn Version.size(self) -> Int { @content.blob.size }
 pub fn Version.sha256(self) -> Text { @content.sha256 }
 
+pub spec fn Version.is_read_from(self, content: attachments.File) -> Bool {
+  identical(@content, content)
+}
+
 pub fn Version.has_source(self, id: Str) -> Bool {
   @edit_of == some(id) or @made_from.has(id) or @repeats.has(id)
 }
