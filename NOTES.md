@@ -16,9 +16,9 @@ A *family* is a master and every file that was copied from it, at any remove.
 5. A copy always knows where it came from, whatever is moved or renamed.
 6. A preview shows what the change would do, and changes nothing.
 7. Only our own site can change our files, and only head office can withdraw a version.
-8. A version never changes, and is only deleted with the file that it was made in, or alone if it
-   isn't in use. Adding, moving or deleting a file leaves every other file's bytes, flag and block
-   alone.
+8. A version never changes, though its own site may mend it. It's only deleted with the file that it
+   was made in, or alone if it isn't in use. Adding, moving or deleting a file leaves every other
+   file's bytes, flag and block alone.
 9. Nothing that's stored refers to a missing file or version.
 10. A withdrawal lasts until its family's master is deleted. Until then, every file in the family
     refuses its bytes, except a copy whose parent has them.
@@ -35,6 +35,8 @@ A *family* is a master and every file that was copied from it, at any remove.
 18. Deleting a version never lets a file take bytes that it refused as withdrawn or blocked.
 19. Going back to earlier bytes never makes them descend from a later, different card of the same
     file just because the upload names it.
+20. Once our upload is accepted, a version of ours that it leaves the file with can be downloaded
+    whole, unless it's blocked.
 
 ## Other rules
 - An upload that names versions doesn't count as an edit, even if none of them is a source. Each has
@@ -79,6 +81,8 @@ A *family* is a master and every file that was copied from it, at any remove.
   It may name blocked sources as it does, but one that it can't name still gets 409 `bad_source`.
 - A badly formed `made_from` gets its 400 before the checks of site and If-Match. An ID that isn't
   32 lower-case hex digits is a bad form, and not a bad source.
+- Every upload that could mend a version stores it afresh, damaged or not. Its downloads then have a
+  new ETag, so one that's resumed starts again.
 - Not even head office can download a blocked version. A download that has begun runs to its end.
 - An edit that names nothing counts as made from what the copy has when the upload arrives. The
   service can't see text that's pasted from another file or version, and an upload to a new path is

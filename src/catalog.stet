@@ -682,7 +682,7 @@ pub fn Catalog.write(edit self, id: Str, upload: Upload) {
   // It makes a version just if these aren't its parent's bytes, and bring back no earlier version.
   claim if succeeds and (old self).is_valid() {
     if (old self).parent_has_bytes(id, sha256) or (old self).brings_back_any(id, upload) {
-      identical(@versions, old @versions)
+      @versions.are_all_in(old @versions)
     } else {
       @held(id) == some(upload.new_id) and (old @versions).row(upload.new_id) is none
     }
@@ -734,7 +734,15 @@ pub fn Catalog.write(edit self, id: Str, upload: Upload) {
   // It changes no other file's row, doesn't move this one, and makes at most one version.
   claim @files.differs_only_at(old @files, id)
     and @files.row(id)?.path == (old @files).row(id)?.path
-  claim @versions.only_adds(old @versions, upload.new_id, id)
+  claim @versions.only_gains(old @versions, upload.new_id, id)
+
+  // It mends no other version, and none of another site's.
+  claim every version: Text {
+    if (old @versions).row(version) is not none {
+      identical(@versions.row(version), (old @versions).row(version))
+        or (@held(id) == some(version) and @is_made_at_site_of(id, version))
+    }
+  }
 
   // Whatever it names, no stored version is blocked or unblocked.
   claim every version: Text {
@@ -780,6 +788,7 @@ pub fn Catalog.write(edit self, id: Str, upload: Upload) {
     ancestry_is_kept(between, self)
   }
 
+  @mend(id, upload.content)
   prove every other: Text {
     if before.is_valid() and before.files.row(other) is not none {
       @is_reached_rightly(before, id, other)
@@ -787,6 +796,16 @@ pub fn Catalog.write(edit self, id: Str, upload: Upload) {
   } by {
     write_spreads(before, self, id, other)
   }
+}
+
+// The file's version may be damaged on the disk, which a change can't see. So it takes the bytes
+// that have just arrived, unless it's another site's, whose quota it has to go on counting against.
+fn Catalog.mend(edit self, id: Str, content: attachments.File) {
+  proved require @sha256_of(id) is not some(sha256) or sha256 == content.sha256
+
+  version = @version_of(id)
+  home = @get(@versions.get(version).made_in)
+  if site_of(home.path) == site_of(@get(id).path) { @versions.mend(version, content) }
 }
 
 // A copy's `base`, once an upload has left it edited with `version`. Its parent has `offered`.

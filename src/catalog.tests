@@ -1,6 +1,10 @@
 import server/attachments { fake_file }
+import server/rules
+import server/saved_state
+import server/scenarios
 import ./paths { Site }
 import ./rule_helpers { broken_rule, nuts }
+import ./state { database, store_options }
 
 fn bytes(text: Str, new_id: Str) -> Upload {
   Upload { content: fake_file(text), new_id, at: Moment.epoch() }
@@ -111,6 +115,31 @@ test "a version in use is only deleted with its file, even if it's withdrawn" {
     site,
     state => state.catalog.versions.remove_made_in(each("rye", "edited", "bun")),
   ) == rule
+}
+
+// Two fake files with the same bytes are equal, so a second upload takes a store.
+fn uploaded_again(text: Str) -> attachments.File {
+  with saved_state.Store = database.open(store_options) {
+    folder = database.upload_folder()
+    attachments.create_many(
+      rules.no_caller(),
+      "north",
+      folder,
+      [text.bytes],
+      database,
+      (_, _, made) => made[0],
+    )
+  }
+}
+
+test "only its own site mends a version" with scenarios {
+  scenarios.run(() => 0, autostart: false, () => {
+    content = scenarios.main_host().run_function(() => uploaded_again("v1"))
+    for site in [Site("north"), "south", "head-office"] {
+      broken = broken_rule(site, state => state.catalog.versions.mend("v1", content))
+      expect broken == if site == "north" { none } else { "only its own site mends a version" }
+    }
+  })
 }
 
 test "a withdrawal lasts for as long as its family" {

@@ -7,7 +7,8 @@ import server/rules
 import server/verbs { Verbs }
 import ./access
 import ./catalog { Catalog, Upload }
-import ./paths { FilePath, name_of, site_of }
+import ./downloads
+import ./paths { FilePath, site_of }
 import ./sources { Sources }
 import ./state { database }
 import ./views { FileView }
@@ -67,19 +68,9 @@ fn delete(caller: SignedIn<Text>, request: Request, path: Rest) -> Response {
 }
 
 fn download(_: SignedIn<Text>, edit out: http.Stream, path: Rest, request: Request) {
-  content = database.read(request, state => {
-    state.catalog.file_content(error.found(state.catalog.find(path.text)))
+  downloads.send(request, edit out, files => {
+    (files.file_content(error.found(files.find(path.text))), path.text)
   })
-
-  media_type = "application/octet-stream"
-  attachments.send(
-    request,
-    database.upload_folder(),
-    content,
-    media_type,
-    name_of(path.text),
-    edit out,
-  )
 }
 
 fn upload(

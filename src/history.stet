@@ -1,12 +1,11 @@
 // The routes that are about versions.
 import error
 import json { Json }
-import server/attachments
 import server/http { Request, Response, Rest, SignedIn, Staff }
 import server/rules
 import server/verbs { Verbs }
 import ./access
-import ./paths { name_of }
+import ./downloads
 import ./state { database }
 import ./versions { Withdrawal }
 import ./views { Paging, VersionView }
@@ -40,14 +39,10 @@ fn describe(_: SignedIn<Text>, request: Request, id: Str) -> VersionView {
 }
 
 fn download(_: SignedIn<Text>, edit out: http.Stream, id: Str, request: Request) {
-  (content, path) = database.read(request, state => {
-    state.catalog.versions.check_exists(id)
-    file = state.catalog.get(state.catalog.versions.get(id).made_in)
-    (state.catalog.version_content(id), file.path)
+  downloads.send(request, edit out, files => {
+    files.versions.check_exists(id)
+    (files.version_content(id), files.get(files.versions.get(id).made_in).path)
   })
-
-  media_type = "application/octet-stream"
-  attachments.send(request, database.upload_folder(), content, media_type, name_of(path), edit out)
 }
 
 fn delete(caller: SignedIn<Text>, request: Request, id: Str) -> Response {

@@ -1252,6 +1252,26 @@ test "wherever a damaged version was made, its own site's upload leaves it whole
   })
 }
 
+test "a mended version counts once, and another site's upload doesn't take it over" {
+  (quota, refusal) = each((two_versions, "too_many_files"), (eight_bytes, "over_quota"))
+  with_full_region(quota, (Bakery { head, north, shop }) => {
+    for _ in 0..6 {
+      damage("mine", :removed)
+      expect upload(north, "north/rye", "mine").status() == 200
+    }
+
+    expect upload(shop, "shop/rye", "mine").text_at("status") == "following"
+    expect cards(head) == "v1 mine mine"
+    expect upload(north, "north/bun", "x").text_at("error") == refusal
+    for text in ["buns", "pies"] { expect upload(shop, "shop/{text}", text).status() == 201 }
+
+    mine = info(head, "north/rye", "version")
+    _ = save(north, "north/rye", "ours")
+    expect delete_version(north, mine).status() == 204
+    expect upload(north, "north/bun", "buns").status() == 201
+  })
+}
+
 test "a card that's uploaded over and over can be downloaded all the while" {
   with_server(() => {
     Regions { head, north, .. } = open_regions("sign", "Open at 7", [])
@@ -1425,6 +1445,34 @@ test "a version that's deleted, withdrawn and downloaded at once is refused only
     expect replies[2].body == "v1" or replies[2].status() == 404 or is_blocked(replies[2])
     expect upload(north, "north/rye", "v1").status()
       == if replies[1].status() == 200 { 403 } else { 200 }
+  })
+}
+
+test "a download that races an upload of the same bytes gets them" {
+  with_server(() => {
+    Bakery { head, north, .. } = open_bakery()
+    v1 = info(head, "head-office/rye", "version")
+    replies = simulate(only: [], () => tasks.map_index(4, i => match i {
+      0 => north.get("/files/north/rye")
+      1 => north.get("/versions/{v1}/content")
+      else => upload(head, "head-office/rye", "v1")
+    }))
+
+    expect replies.all(reply => reply.status() == 200)
+    expect replies[..2].all(reply => reply.body == "v1")
+  })
+}
+
+test "whatever fails, an upload of the same bytes never damages a card, and mends it if accepted" {
+  set_time_limit(5m)
+  with_server(() => {
+    Bakery { head, .. } = open_bakery()
+    was_damaged = each(false, true)
+    if was_damaged { damage("v1", :changed) }
+    uploaded = simulate(() => upload(head, "head-office/rye", "v1"))
+
+    if uploaded.end is :status(200) or not was_damaged { expect cards(head) == "v1 v1 v1" }
+    expect history_of(head, "head-office/rye").size == 1
   })
 }
 

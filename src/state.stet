@@ -123,13 +123,23 @@ inline fn check_versions(before: State, after: State, edit tx: Tx) {
   proved require kept_own_versions
 
   never_edited = versions.all_changes(old_versions, (_, was, now) => match (was, now) {
-    (some(earlier), some(later)) => later == earlier
+    (some(earlier), some(later)) => later.is_same_as(earlier)
     (none, some(added)) => added.old_withdrawal is none
     else => true
   })
 
   kept_history = tx.keeps_rule("a version never changes", never_edited)
   proved require kept_history
+
+  mended_at_own_site = versions.all_changes(old_versions, (_, was, now) => match (was, now) {
+    (some(earlier), some(later)) => later == earlier
+      or (after.catalog.files.get(later.made_in) is some(file)
+        and before.is_own_path(tx.user_id, file.path))
+    else => true
+  })
+
+  kept_own_bytes = tx.keeps_rule("only its own site mends a version", mended_at_own_site)
+  proved require kept_own_bytes
 }
 
 inline fn check_deleted_versions(before: State, after: Catalog, edit tx: Tx) {

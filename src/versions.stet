@@ -38,6 +38,13 @@ pub Version is store.Row {
 pub fn Version.size(self) -> Int { @content.blob.size }
 pub fn Version.sha256(self) -> Text { @content.sha256 }
 
+// Whether these differ in nothing but where on the disk their bytes are.
+pub fn Version.is_same_as(self, other: Version) -> Bool {
+  self == Version { ..other, content: @content }
+    and @sha256() == other.sha256()
+    and @size() == other.size()
+}
+
 pub spec fn Version.is_read_from(self, content: attachments.File) -> Bool {
   identical(@content, content)
 }
@@ -150,10 +157,10 @@ pub spec fn Versions.sources_are_older(self) -> Bool {
   }
 }
 
-// Whether each of these versions is in `others` too, unchanged.
+// Whether each of these versions is in `others` too, unchanged or mended.
 pub spec fn Versions.are_all_in(self, others: Versions) -> Bool {
   every id: Text {
-    if @row(id) is not none { identical(others.row(id), @row(id)) }
+    if @row(id) is some(version) { others.row(id) is some(other) and other.is_same_as(version) }
   }
 }
 
@@ -167,6 +174,17 @@ pub spec fn Versions.only_adds(self, before: Versions, id: Str, made_in: Str) ->
         and added.made_in == made_in
         and added.old_withdrawal is none)
   }
+}
+
+// The same, but the earlier versions may have been mended.
+pub spec fn Versions.only_gains(self, before: Versions, id: Str, made_in: Str) -> Bool {
+  identical(self, Versions { ..before, rows: @rows })
+    and before.are_all_in(self)
+    and every other: Text {
+      if before.row(other) is none and @row(other) is some(added) {
+        other == id and added.made_in == made_in and added.old_withdrawal is none
+      }
+    }
 }
 
 // Whether these are the versions of `before`, without those that were made in this file.
@@ -335,6 +353,15 @@ pub fn Versions.add(
   }
 
   @rows.insert(id, version)
+}
+
+// The store frees the bytes that it had, so it still counts once toward its site's quota.
+pub fn Versions.mend(edit self, id: Str, content: attachments.File) {
+  proved require @row(id)?.sha256() == some(content.sha256)
+
+  version = @get(id)
+  if version.size() != content.blob.size { panic("bytes with the same hash have the same size") }
+  if version.content != content { @rows.put(id, Version { ..version, content }) }
 }
 
 pub fn Versions.remove_made_in(edit self, file: Str) {
