@@ -735,6 +735,41 @@ test "an upload can only name up to ten different versions, made in its file or 
   })
 }
 
+test "a misspelled made_from is refused, before the site and If-Match, and told what to send" {
+  with_server(() => {
+    Regions { head, north, .. } = open_regions("tart", "Tart", [])
+    v1 = info(head, "head-office/tart", "version")
+    stale = head.with_header("if-match", json.quote("0".repeat(64)))
+    for query in [
+      "madefrom={v1}",
+      "made-from={v1}",
+      "made_from={v1}&note=x",
+      "made_from=x&limit=5",
+    ] {
+      for by in [head, north, stale] {
+        reply = upload(by, "head-office/tart?{query}", "Tart, lime")
+        expect reply.status() == 400 and reply.text_at("message").contains("only takes made_from.")
+      }
+    }
+
+    expect download(head, "head-office/tart") == "Tart"
+    expect upload(head, "head-office/new?madefrom={v1}", "Tart, lime").status() == 400
+    expect download(head, "head-office/new") == "not_found"
+
+    preview = "/preview/update/head-office/tart"
+    for query in ["madefrom={v1}", "limit=0&note=x"] {
+      reply = head.get("{preview}?{query}")
+      expect reply.status() == 400
+      expect reply.text_at("message").contains("only takes made_from, from and limit.")
+    }
+
+    expect head.get("{preview}?made_from={v1}&limit=5&from=").status() == 200
+    for path in ["/files", "/files/head-office/tart", "/preview/withdrawal/{v1}"] {
+      expect head.get("{path}?madefrom={v1}").status() == 200
+    }
+  })
+}
+
 test "an upload's site and If-Match are checked first, then bad sources, and then blocked ones" {
   with_server(() => {
     Bakery { head, north, shop } = open_bakery()
