@@ -770,6 +770,57 @@ test "a misspelled made_from is refused, before the site and If-Match, and told 
   })
 }
 
+// What a client might put in a query. `near_miss` is made_from with one byte replaced.
+type Parameter =
+  | made_from
+  | escaped_made_from
+  | limit
+  | nothing
+  | near_miss(u8, u8)
+  | other(Text, Bool)
+
+type Parameters = List<Parameter> where it.size <= 3
+
+test "an upload or its preview is only accepted if it takes every parameter" (sent: Parameters) {
+  with_server(() => {
+    head = log_in("admin")
+    v1 = save(head, "head-office/rye", "v1")
+    var names = List<List<u8>>(), query = List<Text>()
+    for parameter in sent {
+      var name = copy "made_from".bytes
+      match parameter {
+        :made_from | :escaped_made_from | :nothing => {}
+        :limit => name = copy "limit".bytes
+        :near_miss(at, byte) => name[Int(at) % name.size] = byte
+        :other(text, _) => name = copy "x{text}".first_bytes(100).bytes
+      }
+
+      query.push(match parameter {
+        :nothing => ""
+        :escaped_made_from => "made%5Ffrom={v1}"
+        :limit => "limit=5"
+        :other(_, false) => name.percent_encode()
+        else => "{name.percent_encode()}={v1}"
+      })
+
+      if parameter is not :nothing { names.push(name) }
+    }
+
+    named = names.count(name => name == "made_from")
+    limits = names.count(name => name == "limit")
+    path = "head-office/rye?{query.join("&")}"
+    is_previewed = named <= 1 and limits <= 1 and names.size == named + limits
+    expect head.get("/preview/update/{path}").status() == if is_previewed { 200 } else { 400 }
+
+    is_taken = is_previewed and limits == 0
+    expect upload(head, path, "v2").status() == if is_taken { 200 } else { 400 }
+    expect download(head, "head-office/rye") == if is_taken { "v2" } else { "v1" }
+    made = head.get("/history/head-office/rye")
+    expect made.int_at("versions.size") == if is_taken { 2 } else { 1 }
+    expect made.int_at("versions.0.made_from.size") == if is_taken { named } else { 0 }
+  })
+}
+
 test "an upload's site and If-Match are checked first, then bad sources, and then blocked ones" {
   with_server(() => {
     Bakery { head, north, shop } = open_bakery()
