@@ -37,6 +37,7 @@ A *family* is a master and every file that was copied from it, at any remove.
     file just because the upload names it.
 20. Once our upload is accepted, a version of ours that it leaves the file with can be downloaded
     whole, unless it's blocked.
+21. An upload that has a parameter which the service doesn't know changes nothing.
 
 ## Other rules
 - An upload that names versions doesn't count as an edit, even if none of them is a source. Each has
@@ -79,8 +80,9 @@ A *family* is a master and every file that was copied from it, at any remove.
   names, unless its parent has them. That goes for a master too, and once the version is deleted.
 - A copy can always go back to its parent's bytes, even if they're blocked. It's then blocked too.
   It may name blocked sources as it does, but one that it can't name still gets 409 `bad_source`.
-- A badly formed `made_from` gets its 400 before the checks of site and If-Match. An ID that isn't
-  32 lower-case hex digits is a bad form, and not a bad source.
+- An unknown parameter gets its 400 first, and then a badly formed `made_from`, both before the
+  checks of site and If-Match. An ID that isn't 32 lower-case hex digits is a bad form, and not a
+  bad source.
 - Every upload that could mend a version stores it afresh, damaged or not. Its downloads then have a
   new ETag, so one that's resumed starts again.
 - Not even head office can download a blocked version. A download that has begun runs to its end.

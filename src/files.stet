@@ -9,7 +9,7 @@ import ./access
 import ./catalog { Catalog, Upload }
 import ./downloads
 import ./paths { FilePath, site_of }
-import ./sources { Sources }
+import ./sources { Sources, refuse_other_parameters }
 import ./state { database }
 import ./views { FileView }
 
@@ -77,9 +77,11 @@ fn upload(
   caller: SignedIn<Text>,
   edit out: http.Stream,
   rest: Rest,
-  sources: Sources,
+  query: http.Later<Sources>,
   request: Request,
 ) {
+  refuse_other_parameters(request, ["made_from"], "An upload's query only takes made_from.")
+  made_from = query.read().ids()
   path = error.check_field("path", FilePath.of(rest.text), "must be a site and a file's name")
   attachments.receive(
     request,
@@ -95,7 +97,7 @@ fn upload(
     (state, tx, content) => {
       access.check_may_change(state, tx, path)
       check_preconditions(request, state.catalog, path)
-      arrived = Upload { content, new_id: tx.new_id(), at: tx.now, made_from: sources.ids() }
+      arrived = Upload { content, new_id: tx.new_id(), at: tx.now, made_from }
       if state.catalog.find(path) is some(id) {
         state.catalog.write(id, arrived)
         http.json_of(200, views.file(state.catalog, id))

@@ -5,7 +5,7 @@ import server/http { Request, Response, Rest, SignedIn }
 import server/verbs { Verbs }
 import ./catalog { Catalog }
 import ./reach
-import ./sources { Sources }
+import ./sources { Sources, refuse_other_parameters }
 import ./state { database }
 import ./versions { FileId, broken_reference }
 
@@ -29,12 +29,19 @@ fn update(
   _: SignedIn<Text>,
   request: Request,
   path: Rest,
-  sources: Sources,
-  paging: Paging,
+  sources_query: http.Later<Sources>,
+  paging_query: http.Later<Paging>,
 ) -> Response {
+  refuse_other_parameters(
+    request,
+    ["made_from", "from", "limit"],
+    "This preview's query only takes made_from, from and limit.",
+  )
+  made_from = sources_query.read().ids()
+  paging = paging_query.read()
   database.read(request, state => {
     file = error.found(state.catalog.find(path.text))
-    found = reach.of_update(state.catalog, file, sources.ids())
+    found = reach.of_update(state.catalog, file, made_from)
     page = page_of(found.follow + found.flagged, paging)
     flagged = Set.of(found.flagged)
     preview = UpdatePreview {
