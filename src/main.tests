@@ -1188,6 +1188,32 @@ test "a preview comes a page at a time, and misses no file that moves meanwhile"
   })
 }
 
+test "a preview refuses a from that isn't a next, where a list gives its first page" {
+  with_server(() => {
+    Regions { head, south, .. } = open_regions("tart", "Tart", ["north", "south"])
+    update = "/preview/update/head-office/tart"
+    withdrawal = "/preview/withdrawal/{info(head, "head-office/tart", "version")}"
+    for from in ["null", "undefined", "0"] {
+      for preview in [update, withdrawal] {
+        expect head.get("{preview}?from={from}").status() == 400
+      }
+
+      for list in ["/files", "/history/head-office/tart"] {
+        expect head.get("{list}?from={from}").body == head.get(list).body
+      }
+    }
+
+    expect head.get("{update}?from=").body == `{"follow":["north/tart","south/tart"],"flagged":[]}`
+    expect head.get("{withdrawal}?from=").body
+      == `{"blocked":["head-office/tart","north/tart","south/tart"]}`
+
+    first = head.get("{update}?limit=1")
+    expect first.json_at("follow") == `["north/tart"]`
+    expect south.delete("/files/south/tart").status() == 204
+    expect head.get("{update}?from={first.text_at("next")}").body == `{"follow":[],"flagged":[]}`
+  })
+}
+
 fn with_quota(quota: attachments.Options, scene: fn()) {
   options = saved_state.Options { ..store_options, files: quota }
   scenarios.run(() => {
