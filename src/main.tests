@@ -1214,6 +1214,46 @@ test "a preview refuses a from that isn't a next, where a list gives its first p
   })
 }
 
+// What a client might send as a preview's `from`. Most are a real `next` that has been mangled.
+type From =
+  | whole
+  | cut(u8)
+  | padded(Char)
+  | upper_case
+  | quoted
+  | not_hex(u8)
+  | of_a_list
+  | word(Text)
+
+test "a preview either gives the page that was meant, or is refused" (sent: From) {
+  with_server(() => {
+    Bakery { head, .. } = open_bakery()
+    v1 = info(head, "head-office/rye", "version")
+    for preview in ["/preview/update/head-office/rye", "/preview/withdrawal/{v1}"] {
+      next = head.get("{preview}?limit=1").text_at("next")
+      from: Text = match sent {
+        :whole => next
+        :cut(size) => next[..Int(size) % next.size]
+        :padded(extra) => "{next}{extra}"
+        :upper_case => next.upper_ascii()
+        :quoted => json.quote(next)
+        :not_hex(at) => "{next[..Int(at) % next.size]}g{next[Int(at) % next.size + 1..]}"
+        :of_a_list => head.get("/files?limit=1").text_at("next")
+        :word(text) => text.first_bytes(31)
+      }
+
+      reply = head.get("{preview}?from={from.percent_encode()}")
+      if from == "" {
+        expect reply.body == head.get(preview).body
+      } else if from == next {
+        expect reply.status() == 200 and reply.contains("shop/rye")
+      } else {
+        expect reply.status() == 400
+      }
+    }
+  })
+}
+
 fn with_quota(quota: attachments.Options, scene: fn()) {
   options = saved_state.Options { ..store_options, files: quota }
   scenarios.run(() => {
