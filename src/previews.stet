@@ -4,6 +4,7 @@ import json { Json }
 import server/http { Request, Response, Rest, SignedIn }
 import server/verbs { Verbs }
 import ./catalog { Catalog }
+import ./hex
 import ./reach
 import ./sources { Sources, refuse_other_parameters }
 import ./state { database }
@@ -20,8 +21,11 @@ pub fn add_routes(edit router: http.Router<Text>) {
 
 type PageSize = Int where 1 <= it <= max_paths
 
+// Any other text would be compared with the files' ids too, and could hide them all.
+type Cursor = Text where it == "" or hex.is_id(it), "must be empty, or the next of the page before"
+
 // `from` is the `next` of the page before. The last page has no `next`.
-data Paging is http.Query { from: FileId = "", limit: PageSize = max_paths }
+data Paging is http.Query { from: Cursor = "", limit: PageSize = max_paths }
 
 data UpdatePreview is Json { follow: List<Text>, flagged: List<Text>, next: FileId? }
 

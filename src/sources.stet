@@ -2,18 +2,14 @@
 import error
 import url
 import server/http
+import ./hex
 import ./versions { VersionId }
 
 const max_sources = 10
-const hex_digits = ascii_set("0123456789abcdef")
-
-fn is_version_id(text: Str) -> Bool {
-  text.size == 32 and text.bytes.all(byte => hex_digits.has(byte))
-}
 
 fn is_id_list(text: Str) -> Bool {
   ids = text.split(',').list()
-  ids.size <= max_sources and ids.all(id => is_version_id(id) and ids.count(it => it == id) == 1)
+  ids.size <= max_sources and ids.all(id => hex.is_id(id) and ids.count(it => it == id) == 1)
 }
 
 type IdList = Text
