@@ -869,6 +869,32 @@ test "If-Match with a download's ETag is told what to send, and not that the fil
   })
 }
 
+test "If-Match with the present hash in the wrong form is told what to send" {
+  with_server(() => {
+    Regions { head, north, .. } = open_regions("tart", "Tart", ["north"])
+    path = "head-office/tart"
+    hash = info(head, path, "sha256")
+    quoted = json.quote(hash)
+    etag = head.get("/files/{path}").header("etag")
+    refusal = upload(head.with_header("if-match", etag), path, "Tart, lime").body
+    for tag in [hash, "W/{quoted}", "\"{hash}", quoted.upper_ascii()] {
+      for reply in [
+        upload(head.with_header("if-match", tag), path, "Tart, lime"),
+        north.with_header("if-match", tag).delete("/files/north/tart"),
+      ] {
+        expect reply.status() == 400 and reply.body == refusal
+      }
+    }
+
+    expect regions_cards(head, "tart") == "Tart | Tart | not_found"
+    pie = json.quote(upload(head, "head-office/pie", "Pie").text_at("sha256"))
+    stale = upload(head.with_header("if-match", pie), path, "Tart, lime")
+    expect stale.status() == 412 and stale.text_at("error") == "changed"
+    expect upload(head.with_header("if-match", "{pie}, {quoted}"), path, "Tart, lime").status()
+      == 200
+  })
+}
+
 // What a client might put in If-Match.
 type Tag = present_hash | earlier_hash | etag | version_id | cut_hash | long_hash | number(u64)
 type Tags = List<Tag> where 1 <= it.size <= 3
