@@ -896,8 +896,29 @@ test "If-Match with the present hash in the wrong form is told what to send" {
 }
 
 // What a client might put in If-Match.
-type Tag = present_hash | earlier_hash | etag | version_id | cut_hash | long_hash | number(u64)
+type Tag =
+  | present_hash
+  | earlier_hash
+  | etag
+  | version_id
+  | cut_hash
+  | long_hash
+  | number(u64)
+  | miswritten(Slip, is_present: Bool)
+
+type Slip = unquoted | single_quoted | weak | upper_case | mixed_case | spaced
 type Tags = List<Tag> where 1 <= it.size <= 3
+
+fn miswrite(hash: Str, slip: Slip) -> Text {
+  match slip {
+    :unquoted => hash
+    :single_quoted => "'{hash}'"
+    :weak => "W/{json.quote(hash)}"
+    :upper_case => json.quote(hash.upper_ascii())
+    :mixed_case => json.quote(hash.replace("f", "F"))
+    :spaced => json.quote(" {hash}")
+  }
+}
 
 test "a write is only told that its file has changed if it sent another hash" (tags: Tags) {
   with_server(() => {
@@ -913,6 +934,7 @@ test "a write is only told that its file has changed if it sent another hash" (t
       :cut_hash => json.quote(present.first_bytes(63))
       :long_hash => json.quote("{present}0")
       :number(n) => json.quote("{n}")
+      :miswritten(slip, is_present) => miswrite(if is_present { present } else { earlier }, slip)
     })
 
     client = head.with_header("if-match", header.join(", "))
