@@ -58,7 +58,8 @@ A *family* is a master and every file that was copied from it, at any remove.
 - To catch up, a copy has to name its parent's very version. Another with the same bytes won't do.
 - If-Match is optional. Without it or `made_from`, an edit of an old download counts as made from
   the newest version, even one that came during the upload.
-- A SHA-256 in If-Match gets 412 unless it's in lower case and in quotes, with no `W/`.
+- Once If-Match has one well-formed SHA-256, those that aren't just don't match. But a list that's
+  over 2 KB, or has a `*` or a quote that isn't closed, matches nothing, and gets 412.
 - A withdrawn or blocked version can be deleted like any other, and so can a file's first.
 - A deleted version can't be withdrawn, and a preview of that gets 404. Deleting one ignores
   If-Match, and works on a full disk. But a server that starts after a crash, on a disk with no room

@@ -8,6 +8,7 @@ import server/verbs { Verbs }
 import ./access
 import ./catalog { Catalog, Upload }
 import ./downloads
+import ./hex
 import ./paths { FilePath, site_of }
 import ./sources { Sources, refuse_other_parameters }
 import ./state { database }
@@ -127,9 +128,13 @@ fn check_preconditions(request: Request, files: Catalog, path: Str) {
   }
 }
 
-const around_tags = ascii_set("\", \t")
-
+// Whether this list has a tag that could match some file. A weak one never does.
 fn has_sha256(tags: Str) -> Bool {
-  tags.split_in(around_tags)
-    .any(tag => tag.size == 64 and tag.bytes.all(byte => byte.to_digit(16) is not none))
+  var rest = tags
+  while rest.cut('"') is (before, some(opened)) and opened.cut('"') is (tag, some(after)) {
+    if hex.is_sha256(tag) and not before.ends_with("W/") { return true }
+    rest = after
+  }
+
+  false
 }

@@ -8,3 +8,5 @@ fn is_hex(text: Str, size: Int) -> Bool {
 
 // A file's or a version's, from `tx.new_id()`.
 pub fn is_id(text: Str) -> Bool { is_hex(text, 32) }
+
+pub fn is_sha256(text: Str) -> Bool { is_hex(text, 64) }
