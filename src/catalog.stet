@@ -645,9 +645,7 @@ pub fn Catalog.write(edit self, id: Str, upload: Upload) {
       and not (old self).is_edit(id, upload) {
     every later: Text {
       if (old self).is_later_card(id, later, sha256) and @is_made_from(id, later) {
-        any saved: Text {
-          (old self).is_earlier_upload(id, saved, sha256) and (old @versions).descends(saved, later)
-        }
+        (old self).bytes_descend_from(id, sha256, later)
       }
     }
   }
@@ -682,7 +680,7 @@ pub fn Catalog.write(edit self, id: Str, upload: Upload) {
   // It makes a version just if these aren't its parent's bytes, and bring back no earlier version.
   claim if succeeds and (old self).is_valid() {
     if (old self).parent_has_bytes(id, sha256) or (old self).brings_back_any(id, upload) {
-      @versions.are_all_in(old @versions)
+      @versions.only_mends(old @versions)
     } else {
       @held(id) == some(upload.new_id) and (old @versions).row(upload.new_id) is none
     }
@@ -788,7 +786,6 @@ pub fn Catalog.write(edit self, id: Str, upload: Upload) {
     ancestry_is_kept(between, self)
   }
 
-  @mend(id, upload.content)
   prove every other: Text {
     if before.is_valid() and before.files.row(other) is not none {
       @is_reached_rightly(before, id, other)
@@ -796,16 +793,67 @@ pub fn Catalog.write(edit self, id: Str, upload: Upload) {
   } by {
     write_spreads(before, self, id, other)
   }
+
+  prove if before.is_valid() { @sha256_of(id) == some(sha256) } by {
+    if before.origin(id) is some(parent) { write_spreads(before, self, id, parent) }
+  }
+
+  prove every later: Text {
+    if before.is_valid()
+        and before.versions.sources_are_older()
+        and @files.row(id)?.own_version() is not none
+        and not before.is_edit(id, upload)
+        and before.is_later_card(id, later, sha256)
+        and @is_made_from(id, later) {
+      before.bytes_descend_from(id, sha256, later)
+    }
+  } by {
+    if @held(id) is some(version) {
+      adds_no_later_card(before, @versions, id, upload, version, later)
+    }
+  }
+
+  @mend(id, upload.content)
 }
 
 // The file's version may be damaged on the disk, which a change can't see. So it takes the bytes
 // that have just arrived, unless it's another site's, whose quota it has to go on counting against.
 fn Catalog.mend(edit self, id: Str, content: attachments.File) {
-  proved require @sha256_of(id) is not some(sha256) or sha256 == content.sha256
+  claim identical(@files, old @files) and @versions.only_mends(old @versions)
+  claim every version: Text {
+    if @held(id) == some(version) and @is_made_at_site_of(id, version) {
+      @versions.row(version) is some(stored) and stored.is_read_from(content)
+    } else {
+      identical(@versions.row(version), (old @versions).row(version))
+    }
+  }
 
+  claim every other: Text { @held(other) == (old self).held(other) }
+  claim if (old self).is_valid() {
+    @is_valid() and every other: Text { @is_as_before(old self, other) }
+  }
+
+  claim every version: Text {
+    every ancestor: Text {
+      @versions.descends(version, ancestor) == (old @versions).descends(version, ancestor)
+    }
+  }
+
+  claim if (old self).is_valid() and (old self).sha256_of(id) == some(content.sha256) {
+    broken_reference never called
+  }
+
+  spec before = self
   version = @version_of(id)
   home = @get(@versions.get(version).made_in)
   if site_of(home.path) == site_of(@get(id).path) { @versions.mend(version, content) }
+  proof versions.descent_is_kept(before.versions, @versions)
+  prove if before.is_valid() {
+    @is_valid() and every other: Text { @is_as_before(before, other) }
+  } by {
+    ancestry_is_kept(before, self)
+    others_dont_matter(before, self)
+  }
 }
 
 // A copy's `base`, once an upload has left it edited with `version`. Its parent has `offered`.
@@ -912,6 +960,15 @@ fn Catalog.version_for(edit self, id: Str, upload: Upload) -> VersionId {
 // Which of the versions that an upload named are its sources, given the earlier versions that have
 // its bytes. A rollback may name the card that it replaces, but wasn't made from that.
 fn Catalog.named_sources(self, id: Str, upload: Upload, known: [VersionId]) -> List<VersionId> {
+  proved require @can_name(id, upload.made_from)
+  proved require every version: Text {
+    known.has(version) == @is_earlier_upload(id, version, upload.content.sha256)
+  }
+
+  claim result == upload.made_from.filter(it => @is_named_source(id, it, upload))
+  claim every version: Text { result.has(version) == @is_named_source(id, version, upload) }
+  claim broken_reference never called
+
   upload.made_from.filter(named => {
     version = @versions.get(named)
     version.made_in != id

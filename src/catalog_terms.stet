@@ -183,6 +183,13 @@ spec fn Catalog.is_named_source(self, id: Str, version: Str, upload: Upload) -> 
   upload.made_from.has(version) and not @is_later_card(id, version, upload.content.sha256)
 }
 
+// Whether an earlier upload of these bytes is descended from the version.
+spec fn Catalog.bytes_descend_from(self, id: Str, sha256: Str, version: Str) -> Bool {
+  any saved: Text {
+    @is_earlier_upload(id, saved, sha256) and @versions.descends(saved, version)
+  }
+}
+
 // Whether the version was made in a file of the same site as this one.
 spec fn Catalog.is_made_at_site_of(self, id: Str, version: Str) -> Bool {
   @versions.row(version) is some(stored)

@@ -187,6 +187,12 @@ pub spec fn Versions.only_gains(self, before: Versions, id: Str, made_in: Str) -
     }
 }
 
+pub spec fn Versions.only_mends(self, before: Versions) -> Bool {
+  identical(self, Versions { ..before, rows: @rows })
+    and before.are_all_in(self)
+    and @are_all_in(before)
+}
+
 // Whether these are the versions of `before`, without those that were made in this file.
 pub spec fn Versions.only_loses(self, before: Versions, made_in: Str) -> Bool {
   every id: Text {
@@ -357,9 +363,13 @@ pub fn Versions.add(
 
 // The store frees the bytes that it had, so it still counts once toward its site's quota.
 pub fn Versions.mend(edit self, id: Str, content: attachments.File) {
-  proved require @row(id)?.sha256() == some(content.sha256)
+  claim @only_mends(old self)
+  claim @row(id) is some(mended) and mended.is_read_from(content)
+  claim every other: Text { other == id or identical(@row(other), (old self).row(other)) }
+  claim if (old self).row(id)?.sha256() == some(content.sha256) { broken_reference never called }
 
   version = @get(id)
+  if version.sha256() != content.sha256 { broken_reference("a version is mended with its bytes") }
   if version.size() != content.blob.size { panic("bytes with the same hash have the same size") }
   if version.content != content { @rows.put(id, Version { ..version, content }) }
 }

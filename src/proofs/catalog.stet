@@ -210,6 +210,63 @@ proof fn write_spreads(before: Catalog, after: Catalog, id: Str, other: Str) {
   if before.origin(other) is some(parent) { write_spreads(before, after, id, parent) }
 }
 
+// `version` is the one that the upload brought back or made, and `after` has it.
+proof fn adds_no_later_card(
+  before: Catalog,
+  after: Versions,
+  id: Str,
+  upload: Upload,
+  version: Str,
+  later: Str,
+) {
+  spec sha256 = upload.content.sha256
+
+  require before.is_valid() and before.versions.sources_are_older()
+  require before.versions.are_all_in(after)
+    and identical(after.withdrawn, before.versions.withdrawn)
+  require before.can_name(id, upload.made_from) and not before.is_edit(id, upload)
+  require before.is_earlier_upload(id, version, sha256)
+    or (before.versions.row(version) is none
+      and after.row(version) is some(made)
+      and before.has_right_sources(id, upload, made))
+  require before.is_later_card(id, later, sha256) and after.descends(version, later)
+
+  claim before.bytes_descend_from(id, sha256, later)
+
+  if before.is_earlier_upload(id, version, sha256) {
+    versions.block_is_kept(before.versions, after, "", version)
+  } else {
+    prove every source: Text {
+      if after.comes_from(version, source) and after.descends(source, later) {
+        before.is_earlier_upload(id, source, sha256) and before.versions.descends(source, later)
+      }
+    } by {
+      prove before.is_in_line(id, source) and not before.is_later_card(id, source, sha256)
+      versions.block_is_kept(before.versions, after, "", source)
+      later_cards_lead_to_later_cards(before, id, source, later, sha256)
+    }
+  }
+}
+
+proof fn later_cards_lead_to_later_cards(
+  catalog: Catalog,
+  id: Str,
+  version: Str,
+  later: Str,
+  sha256: Str,
+) {
+  require catalog.is_valid() and catalog.versions.sources_are_older()
+  require catalog.is_in_line(id, version) and catalog.versions.descends(version, later)
+  require catalog.is_later_card(id, later, sha256)
+
+  claim catalog.is_later_card(id, version, sha256) or catalog.is_earlier_upload(id, version, sha256)
+
+  versions.ancestor_is_older(catalog.versions, version, later)
+  if catalog.versions.row(version) is some(stored) {
+    sources_are_in_line(catalog, stored.made_in, version, later)
+  }
+}
+
 // A file is made from a card just if it's in that card's family, and made from its bytes.
 pub proof fn card_is_bytes_in_family(catalog: Catalog, id: Str, version: Str, stored: Version) {
   require catalog.is_valid() and identical(catalog.versions.row(version), some(stored))

@@ -1,11 +1,11 @@
 // Lemmas about versions.
 part of versions
 
-spec fn Versions.has_same_sources_in(self, other: Versions, id: Str) -> Bool {
+pub spec fn Versions.has_same_sources_in(self, other: Versions, id: Str) -> Bool {
   every source: Text { other.comes_from(id, source) == @comes_from(id, source) }
 }
 
-proof fn descent_is_kept(before: Versions, after: Versions) {
+pub proof fn descent_is_kept(before: Versions, after: Versions) {
   require every id: Text { before.has_same_sources_in(after, id) }
 
   claim every id: Text {
@@ -67,6 +67,19 @@ proof fn ancestor_exists(versions: Versions, id: Str, ancestor: Str) {
     }
   } by {
     ancestor_exists(versions, source, ancestor)
+  }
+}
+
+pub proof fn ancestor_is_older(versions: Versions, id: Str, ancestor: Str) {
+  require versions.sources_are_older() and versions.descends(id, ancestor)
+  decreases versions.depth_of(id)
+
+  claim ancestor <= id
+
+  prove every source: Text {
+    if versions.comes_from(id, source) and versions.descends(source, ancestor) { ancestor <= id }
+  } by {
+    ancestor_is_older(versions, source, ancestor)
   }
 }
 
