@@ -494,7 +494,6 @@ pub fn Catalog.remove_version(edit self, version: Str) {
 
   @versions.remove(@family_of_version(version), version)
   prove if before.is_valid() { @is_valid() } by {
-    ancestry_is_kept(before, self)
     family_has_a_master(before, before.versions.get(version).made_in)
   }
 

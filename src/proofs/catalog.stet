@@ -242,7 +242,6 @@ proof fn adds_no_later_card(
       }
     } by {
       prove before.is_in_line(id, source) and not before.is_later_card(id, source, sha256)
-      versions.block_is_kept(before.versions, after, "", source)
       later_cards_lead_to_later_cards(before, id, source, later, sha256)
     }
   }
