@@ -295,6 +295,10 @@ pub fn Catalog.add_master(edit self, id: Str, path: FilePath, upload: Upload) {
       and if (old self).is_valid() { not @is_blocked(id) }
   }
 
+  claim if succeeds {
+    @versions.row(upload.new_id) is some(made) and made.is_read_from(upload.content)
+  }
+
   spec before = self
   @refuse_if_taken(path)
   if not upload.made_from.is_empty() { fail bad_source_error() }

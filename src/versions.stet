@@ -337,7 +337,7 @@ pub fn Versions.add(
   claim if succeeds {
     (old self).row(id) is none
       and @row(id) is some(added)
-      and added.sha256() == content.sha256
+      and added.is_read_from(content)
       and added.edit_of == edit_of
       and added.made_from == made_from
       and added.repeats == repeats
