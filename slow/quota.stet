@@ -1,6 +1,6 @@
 // Fills the built server's real quotas, of 100,000 versions and of 20 GiB, and sees that a copy can
-// still go back to its parent's bytes, and that deleting a version makes room. It takes minutes,
-// and 21 GiB of disk:
+// still be mended or go back to its parent's bytes, and that deleting a version makes room. It
+// takes minutes, and 21 GiB of disk:
 //
 //     stet build && PROGRAM=tmp/main stet run slow/quota.stet
 import exec
@@ -57,6 +57,7 @@ fn try_full_site<E>(head: web.Client, site: Str, refusal: Int, fill: fn(web.Clie
   edited = api.get_json<FileView>("/info/{site}/rye").version
   fill(api)
   upload(api, site, "rye", "x", refusal)
+  upload(api, site, "rye", "ours", 200)
   upload(api, site, "rye", "v1", 200)
   if api.get_json<FileView>("/info/{site}/rye").status != "following" {
     panic("{site}'s copy doesn't follow again")
