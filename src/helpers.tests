@@ -23,14 +23,35 @@ pub fn open_site(head_office: TestClient, site: Str) -> TestClient {
   log_in(site)
 }
 
+// An error's code, and the status that it has to come with.
+pub table Refusal | status: Int {
+  blocked         | 403
+  other_site      | 403
+  over_quota      | 403
+  not_found       | 404
+  bad_source      | 409
+  exists          | 409
+  has_copies      | 409
+  in_use          | 409
+  changed         | 412
+  too_many_files  | 507
+}
+
+// Returns none unless the reply has both the status and the code of one of those.
+pub fn refusal_of(reply: Reply) -> Refusal? {
+  Refusal.all.first_where(it => reply.status() == it.status and reply.text_at("error") == it.name)
+}
+
 pub fn upload(by: TestClient, path: Str, text: Str) -> Reply {
   by.put("/files/{path}", text, :text)
 }
 
-// Returns a file's text, or else the code of the error.
+// Returns a file's text, or else the code of the refusal.
 pub fn download(by: TestClient, path: Str) -> Text {
   reply = by.get("/files/{path}")
-  if reply.status() == 200 { reply.body } else { reply.text_at("error") }
+  if refusal_of(reply) is some(refusal) { return refusal.name }
+  expect reply.status() == 200
+  reply.body
 }
 
 pub fn copy_file(by: TestClient, from: Str, to: Str) -> Reply {
@@ -58,19 +79,7 @@ pub fn save_from(by: TestClient, path: Str, text: Str, made_from: [Text]) -> Tex
   upload_from(by, path, text, made_from).text_at("version")
 }
 
-pub fn is_bad_source(reply: Reply) -> Bool {
-  reply.status() == 409 and reply.text_at("error") == "bad_source"
-}
-
 pub fn delete_version(by: TestClient, id: Str) -> Reply { by.delete("/versions/{id}") }
-
-pub fn is_in_use(reply: Reply) -> Bool {
-  reply.status() == 409 and reply.text_at("error") == "in_use"
-}
-
-pub fn is_other_site(reply: Reply) -> Bool {
-  reply.status() == 403 and reply.text_at("error") == "other_site"
-}
 
 // The versions that were made in a file, newest first.
 pub fn history_of(by: TestClient, path: Str) -> List<Text> {
@@ -87,10 +96,6 @@ pub fn flagged_by(by: TestClient, path: Str) -> Text? {
 // The paths on a page of files.
 pub fn paths_in(page: Reply) -> Text {
   List.filled_by(page.int_at("files.size"), n => page.text_at("files.{n}.path")).join(" ")
-}
-
-pub fn is_blocked(reply: Reply) -> Bool {
-  reply.status() == 403 and reply.text_at("error") == "blocked"
 }
 
 // Returns one field of what the server says about a file.

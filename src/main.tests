@@ -8,8 +8,8 @@ import server/scenarios { anonymous, kill, start }
 import ./helpers {
   withdraw, flagged, move_file, Bakery, cards, copy_file, info, open_bakery, add_account, download,
   upload, log_in, open_site, server_settings, try_login, Regions, open_regions, regions_cards, save,
-  is_blocked, upload_from, save_from, is_bad_source, flagged_by, paths_in, delete_version,
-  history_of, is_in_use, is_other_site, Damage, damage,
+  Refusal, refusal_of, upload_from, save_from, flagged_by, paths_in, delete_version, history_of,
+  Damage, damage,
 }
 
 with scenarios
@@ -132,7 +132,7 @@ test "a copy needs a file to copy, and a free path in the caller's folder" {
   with_server(() => {
     Bakery { north, .. } = open_bakery()
     expect copy_file(north, "head-office/bun", "north/bun").status() == 404
-    expect copy_file(north, "shop/rye", "north/rye").text_at("error") == "exists"
+    expect refusal_of(copy_file(north, "shop/rye", "north/rye")) == :exists
     expect copy_file(north, "north/rye", "shop/bun").status() == 403
     expect copy_file(north, "north/rye", "north/../shop/bun").status() == 400
   })
@@ -178,7 +178,7 @@ test "a move stays in the caller's folder, and never replaces a file" {
   with_server(() => {
     Bakery { north, .. } = open_bakery()
     _ = upload(north, "north/bun", "bun")
-    expect move_file(north, "north/bun", "north/rye").text_at("error") == "exists"
+    expect refusal_of(move_file(north, "north/bun", "north/rye")) == :exists
     expect move_file(north, "north/bun", "shop/bun").status() == 403
     expect move_file(north, "shop/rye", "north/taken").status() == 403
     expect move_file(north, "north/pie", "north/tart").status() == 404
@@ -189,7 +189,7 @@ test "a file can be deleted once it has no copies" {
   with_server(() => {
     Bakery { head, north, shop } = open_bakery()
     _ = upload(shop, "shop/rye", "ours")
-    expect north.delete("/files/north/rye").text_at("error") == "has_copies"
+    expect refusal_of(north.delete("/files/north/rye")) == :has_copies
     expect north.delete("/files/shop/rye").status() == 403
     expect shop.delete("/files/shop/rye").status() == 204
     expect north.delete("/files/north/rye").status() == 204
@@ -238,8 +238,8 @@ test "a withdrawal blocks every follower until the master is corrected" {
     expect withdraw(head, v1).text_at("blocked_by.version") == v1
     expect cards(head) == "blocked blocked blocked"
     expect info(shop, "shop/rye", "blocked_by.reason") == "undeclared nuts"
-    expect copy_file(shop, "shop/rye", "shop/spare").text_at("error") == "blocked"
-    expect upload(shop, "shop/rye", "v1, edited").text_at("error") == "blocked"
+    expect refusal_of(copy_file(shop, "shop/rye", "shop/spare")) == :blocked
+    expect refusal_of(upload(shop, "shop/rye", "v1, edited")) == :blocked
 
     _ = upload(head, "head-office/rye", "v2")
     expect cards(head) == "v2 v2 v2"
@@ -300,8 +300,8 @@ test "uploading a saved download doesn't get round a withdrawal, before it or af
     _ = upload(shop, "shop/rye", "v1")
     _ = withdraw(head, v1)
     expect cards(head) == "v2 v2 blocked"
-    expect upload(north, "north/rye", "v1").text_at("error") == "blocked"
-    expect upload(head, "head-office/rye", "v1").text_at("error") == "blocked"
+    expect refusal_of(upload(north, "north/rye", "v1")) == :blocked
+    expect refusal_of(upload(head, "head-office/rye", "v1")) == :blocked
   })
 }
 
@@ -390,12 +390,15 @@ test "a withdrawal blocks the same bytes in the whole family, and in no other" {
       == `{"blocked":["head-office/tart","north/tart","shop-1/tart"]}`
     _ = withdraw(head, unsafe, "Pecans")
     for path in ["head-office/tart", "north/tart", "shop-1/tart"] {
-      expect is_blocked(head.get("/files/{path}"))
+      expect refusal_of(head.get("/files/{path}")) == :blocked
       expect info(head, path, "blocked_by.reason") == "Pecans"
       expect info(head, path, "blocked_by.version") == unsafe
     }
 
-    for version in [adopted, edited] { expect is_blocked(head.get("/versions/{version}/content")) }
+    for version in [adopted, edited] {
+      expect refusal_of(head.get("/versions/{version}/content")) == :blocked
+    }
+
     expect download(head, "south/tart") == "Tart, lemon"
     expect download(head, "south/own") == "Tart, pecans"
   })
@@ -430,7 +433,7 @@ test "a copy can go back to its parent's bytes even if they're withdrawn" {
 
     reply = upload(north, "north/sign", "Sign 2")
     expect reply.status() == 200 and reply.text_at("status") == "following"
-    expect is_blocked(head.get("/files/north/sign"))
+    expect refusal_of(head.get("/files/north/sign")) == :blocked
     _ = save(head, "head-office/sign", "Sign 3")
     expect download(head, "north/sign") == "Sign 3"
   })
@@ -441,14 +444,14 @@ test "a family refuses withdrawn bytes through a deletion and a restart, until i
     Regions { head, north, .. } = open_regions("bun", "Bun", ["north"])
     _ = withdraw(head, save(north, "north/bun", "Bun, almonds"))
     _ = copy_file(north, "head-office/bun", "north/second")
-    expect is_blocked(upload(north, "north/second", "Bun, almonds"))
+    expect refusal_of(upload(north, "north/second", "Bun, almonds")) == :blocked
     for name in ["bun", "second"] { expect north.delete("/files/north/{name}").status() == 204 }
     kill()
     start([])
 
     expect copy_file(north, "head-office/bun", "north/bun").status() == 201
-    expect is_blocked(upload(north, "north/bun", "Bun, almonds"))
-    expect is_blocked(upload(head, "head-office/bun", "Bun, almonds"))
+    expect refusal_of(upload(north, "north/bun", "Bun, almonds")) == :blocked
+    expect refusal_of(upload(head, "head-office/bun", "Bun, almonds")) == :blocked
     expect regions_cards(head, "bun") == "Bun | Bun | not_found"
     expect upload(north, "north/bun", "Bun, raisins").status() == 200
     expect upload(north, "north/own", "Bun, almonds").status() == 201
@@ -468,7 +471,7 @@ test "every copy refuses a blocked edit, even once the copy that held it is dele
     _ = withdraw(head, unsafe)
     _ = save(head, "head-office/rye", "Rye")
     _ = copy_file(north, "head-office/rye", "north/rye2")
-    expect is_blocked(upload(north, "north/rye2", "Rye, nuts, salt"))
+    expect refusal_of(upload(north, "north/rye2", "Rye, nuts, salt")) == :blocked
 
     for name in ["rye", "rye2"] { expect north.delete("/files/north/{name}").status() == 204 }
     if each(false, true) {
@@ -477,7 +480,7 @@ test "every copy refuses a blocked edit, even once the copy that held it is dele
     }
 
     _ = copy_file(north, "head-office/rye", "north/rye")
-    expect is_blocked(upload(north, "north/rye", "Rye, nuts, salt"))
+    expect refusal_of(upload(north, "north/rye", "Rye, nuts, salt")) == :blocked
     expect info(head, "north/rye", "status") == "following"
     expect upload(north, "north/rye", "Rye, salt").status() == 200
   })
@@ -541,14 +544,15 @@ test "a recall finds a master's later version and a region's merge, and both can
     expect paths_in(head.get("/files?only=blocked")) == all_four.join(" ")
     expect head.get("/versions/{n1}/content").body == "Rye, sea salt"
 
-    expect is_blocked(upload_from(head, "head-office/rye", "Rye, salt, seeds", [v3]))
-    expect is_blocked(head.get("/preview/update/head-office/rye?made_from={v3}"))
-    expect is_blocked(upload_from(head, "head-office/rye", "Rye, salt, nuts. 40 min", [v1]))
+    expect refusal_of(upload_from(head, "head-office/rye", "Rye, salt, seeds", [v3])) == :blocked
+    expect refusal_of(head.get("/preview/update/head-office/rye?made_from={v3}")) == :blocked
+    expect refusal_of(upload_from(head, "head-office/rye", "Rye, salt, nuts. 40 min", [v1]))
+      == :blocked
     v4 = save_from(head, "head-office/rye", "Rye, salt, seeds", [v1])
     expect download(head, "south/rye") == "Rye, salt, seeds"
-    expect is_blocked(upload(north, "north/rye", "Rye, sea salt, seeds"))
-    expect is_blocked(upload_from(north, "north/rye", "Rye, sea salt, seeds", [n2, v4]))
-    expect is_blocked(upload_from(north, "north/rye", "Rye, sea salt, nuts", [v4]))
+    expect refusal_of(upload(north, "north/rye", "Rye, sea salt, seeds")) == :blocked
+    expect refusal_of(upload_from(north, "north/rye", "Rye, sea salt, seeds", [n2, v4])) == :blocked
+    expect refusal_of(upload_from(north, "north/rye", "Rye, sea salt, nuts", [v4])) == :blocked
     expect north.get("/preview/update/north/rye?made_from={n1},{v4}").body
       == `{"follow":["shop-1/rye"],"flagged":[]}`
 
@@ -638,7 +642,7 @@ test "a rollback that names the version it replaces keeps the good card from its
 
     expect withdraw(head, v2).status() == 200
     expect regions_cards(head, "rye") == "Rye | Rye | Rye, seeds"
-    expect is_blocked(upload_from(head, path, "Rye", [v2]))
+    expect refusal_of(upload_from(head, path, "Rye", [v2])) == :blocked
     expect upload_from(head, path, "Rye", [v1]).status() == 200
     expect upload(head, path, "Rye").status() == 200
   })
@@ -677,7 +681,7 @@ test "a card that's sent again to name an older source is descended from that" {
     expect made.json_at("made_from") == json.encode([v1])
 
     _ = withdraw(head, v1)
-    expect is_blocked(head.get("/files/{path}"))
+    expect refusal_of(head.get("/files/{path}")) == :blocked
   })
 }
 
@@ -688,12 +692,12 @@ test "naming a safe source doesn't let withdrawn bytes in, nor a blocked one kee
     _ = save(north, "north/pie", "Pie, nuts, cream")
     _ = withdraw(head, v1)
     v2 = save(head, "head-office/pie", "Pie")
-    expect is_blocked(upload_from(north, "north/pie", "Pie, nuts", [v2]))
-    expect is_blocked(upload_from(head, "head-office/pie", "Pie, nuts", [v2]))
+    expect refusal_of(upload_from(north, "north/pie", "Pie, nuts", [v2])) == :blocked
+    expect refusal_of(upload_from(head, "head-office/pie", "Pie, nuts", [v2])) == :blocked
     _ = copy_file(north, "head-office/pie", "north/second")
-    expect is_blocked(upload_from(north, "north/second", "Pie, nuts, cream", [v2]))
+    expect refusal_of(upload_from(north, "north/second", "Pie, nuts, cream", [v2])) == :blocked
 
-    expect is_bad_source(upload_from(north, "north/pie", "Pie", [v1, "0".repeat(32)]))
+    expect refusal_of(upload_from(north, "north/pie", "Pie", [v1, "0".repeat(32)])) == :bad_source
     expect upload_from(north, "north/pie", "Pie", [v1]).text_at("status") == "following"
     expect download(head, "north/pie") == "Pie"
     expect head.get("/history/north/pie").int_at("versions.size") == 1
@@ -706,11 +710,11 @@ test "an upload can only name up to ten different versions, made in its file or 
     v1 = info(head, "head-office/tart", "version")
     s1 = save(south, "south/tart", "Tart, lemon")
     for source in [s1, "0".repeat(32)] {
-      expect is_bad_source(upload_from(north, "north/tart", "Tart, lime", [source]))
+      expect refusal_of(upload_from(north, "north/tart", "Tart, lime", [source])) == :bad_source
     }
 
-    expect is_bad_source(upload_from(north, "north/new", "Tart, lime", [v1]))
-    expect is_bad_source(upload_from(head, "head-office/tart", "Tart, lime", [s1]))
+    expect refusal_of(upload_from(north, "north/new", "Tart, lime", [v1])) == :bad_source
+    expect refusal_of(upload_from(head, "head-office/tart", "Tart, lime", [s1])) == :bad_source
 
     eleven = List.filled_by(11, n => save(head, "head-office/tart", "Tart {n}"))
     for form in [
@@ -826,11 +830,11 @@ test "an upload's site and If-Match are checked first, then bad sources, and the
     Bakery { head, north, shop } = open_bakery()
     named: List<Text> = [info(head, "head-office/rye", "version"), save(shop, "shop/rye", "mine")]
     _ = withdraw(head, named[0])
-    expect upload_from(shop, "north/rye", "ours", named).text_at("error") == "other_site"
+    expect refusal_of(upload_from(shop, "north/rye", "ours", named)) == :other_site
     stale = north.with_header("if-match", json.quote("0".repeat(64)))
     expect upload_from(stale, each("north/rye", "north/new"), "ours", named).status() == 412
-    expect is_bad_source(upload_from(north, "north/rye", "ours", named))
-    expect is_blocked(upload_from(north, "north/rye", "ours", named[..1]))
+    expect refusal_of(upload_from(north, "north/rye", "ours", named)) == :bad_source
+    expect refusal_of(upload_from(north, "north/rye", "ours", named[..1])) == :blocked
   })
 }
 
@@ -889,7 +893,7 @@ test "If-Match with the present hash in the wrong form is told what to send" {
     expect regions_cards(head, "tart") == "Tart | Tart | not_found"
     pie = json.quote(upload(head, "head-office/pie", "Pie").text_at("sha256"))
     stale = upload(head.with_header("if-match", pie), path, "Tart, lime")
-    expect stale.status() == 412 and stale.text_at("error") == "changed"
+    expect refusal_of(stale) == :changed
     expect upload(head.with_header("if-match", "{pie}, {quoted}"), path, "Tart, lime").status()
       == 200
   })
@@ -1019,7 +1023,7 @@ test "a file's earlier versions can be listed and downloaded, unless they're blo
     latest = listed.text_at("versions.0.id")
     expect north.get("/versions/{latest}/content").body == "ours again"
     _ = withdraw(head, v1)
-    expect north.get("/versions/{latest}/content").text_at("error") == "blocked"
+    expect refusal_of(north.get("/versions/{latest}/content")) == :blocked
     expect north.get("/versions/{latest}").text_at("blocked_by.version") == v1
     expect north.get(each("/versions/x", "/versions/x/content", "/history/x")).status() == 404
   })
@@ -1051,12 +1055,12 @@ test "a mistake is deleted from the history for good, and only by its own site" 
       expect delete_version(head, id).status() == 404 and delete_version(north, id).status() == 404
     }
 
-    expect is_in_use(delete_version(head, v3))
-    for id in [v1, v3] { expect is_other_site(delete_version(north, id)) }
+    expect refusal_of(delete_version(head, v3)) == :in_use
+    for id in [v1, v3] { expect refusal_of(delete_version(north, id)) == :other_site }
     expect delete_version(anonymous(), v1).status() == 401
     expect history_of(head, "head-office/rye") == [v3, v1]
 
-    expect is_bad_source(upload_from(head, "head-office/rye", "Rye, seeds", [v2]))
+    expect refusal_of(upload_from(head, "head-office/rye", "Rye, seeds", [v2])) == :bad_source
     again = save(head, "head-office/rye", "Payroll")
     expect again != v2 and history_of(head, "head-office/rye") == [again, v3, v1]
   })
@@ -1067,11 +1071,11 @@ test "a region deletes its edit once it follows again, and head office can't" {
     Regions { head, north, .. } = open_regions("bun", "Bun", ["north"])
     n1 = save(north, "north/bun", "Bun, raisins")
     _ = copy_file(open_site(head, "shop-1"), "north/bun", "shop-1/bun")
-    expect is_in_use(delete_version(north, n1))
+    expect refusal_of(delete_version(north, n1)) == :in_use
 
     _ = save(north, "north/bun", "Bun")
     _ = move_file(north, "north/bun", "north/old/bun")
-    expect is_other_site(delete_version(head, n1))
+    expect refusal_of(delete_version(head, n1)) == :other_site
     expect delete_version(north, n1).status() == 204
     expect history_of(head, "north/old/bun").is_empty()
     for path in ["north/old/bun", "shop-1/bun"] {
@@ -1088,13 +1092,13 @@ test "an old version is in use while a copy has it, or has a flag that depends o
     _ = copy_file(south, "head-office/sign", "south/sign")
     expect save(south, "south/sign", "Open at 7") == v1
     expect info(head, "south/sign", "status") == "edited"
-    expect is_in_use(delete_version(head, v1))
-    expect is_other_site(delete_version(south, v1))
+    expect refusal_of(delete_version(head, v1)) == :in_use
+    expect refusal_of(delete_version(south, v1)) == :other_site
     expect download(head, "south/sign") == "Open at 7"
 
     // No file has v2 now, and nothing was made from it, but a rollback to it would clear the flag.
     _ = save(head, "head-office/sign", "Open at 9")
-    expect is_in_use(delete_version(head, v2))
+    expect refusal_of(delete_version(head, v2)) == :in_use
     expect flagged_by(head, "south/sign") == "south/sign"
     _ = save(south, "south/sign", "Open at 9")
     for id in [v1, v2] { expect delete_version(head, id).status() == 204 }
@@ -1107,7 +1111,7 @@ test "a version that another was made from is in use, so a recall still finds th
     first = save(north, "north/rye", "ours")
     second = save_from(north, "north/rye", "ours again", [first])
     _ = save(north, "north/rye", "ours at last")
-    for id in [first, second] { expect is_in_use(delete_version(north, id)) }
+    for id in [first, second] { expect refusal_of(delete_version(north, id)) == :in_use }
     _ = withdraw(head, first)
     expect cards(head) == "v1 blocked blocked"
   })
@@ -1130,12 +1134,12 @@ test "deleting withdrawn and blocked versions lets none of their bytes back in" 
     }
 
     for text in ["Nuts", "Nuts, salt", "Nuts, 40 min"] {
-      expect is_blocked(upload(north, "north/rye", text))
-      expect is_blocked(upload(south, "south/rye", text))
+      expect refusal_of(upload(north, "north/rye", text)) == :blocked
+      expect refusal_of(upload(south, "south/rye", text)) == :blocked
     }
 
     for text in ["Nuts", "Nuts, 40 min"] {
-      expect is_blocked(upload(head, "head-office/rye", text))
+      expect refusal_of(upload(head, "head-office/rye", text)) == :blocked
     }
 
     expect regions_cards(head, "rye") == "Rye | Rye | Rye"
@@ -1177,8 +1181,8 @@ test "a preview of an update is refused if the upload would be" {
     Bakery { head, north, .. } = open_bakery()
     _ = withdraw(head, info(head, "head-office/rye", "version"))
     preview = head.get("/preview/update/north/rye")
-    expect preview.status() == 403 and preview.text_at("error") == "blocked"
-    expect upload(north, "north/rye", "ours").text_at("error") == "blocked"
+    expect refusal_of(preview) == :blocked
+    expect refusal_of(upload(north, "north/rye", "ours")) == :blocked
 
     // A blocked master can be corrected.
     expect head.get("/preview/update/head-office/rye").body
@@ -1195,8 +1199,8 @@ test "a preview that names sources is refused if an upload that named them would
     _ = withdraw(head, v2)
     preview = "/preview/update/north/rye?made_from="
     expect north.get("{preview}{v1}").body == `{"follow":[],"flagged":["shop/rye"]}`
-    expect is_blocked(north.get("{preview}{v1},{v2}"))
-    expect is_bad_source(north.get("{preview}{v2},{mine}"))
+    expect refusal_of(north.get("{preview}{v1},{v2}")) == :blocked
+    expect refusal_of(north.get("{preview}{v2},{mine}")) == :bad_source
     for form in ["", "{v1},{v1}"] { expect north.get("{preview}{form}").status() == 400 }
     expect north.get("/preview/update/north/new?made_from={v1}").status() == 404
   })
@@ -1326,10 +1330,10 @@ const two_versions = attachments.Options { max_files_per_owner: 2 }
 const eight_bytes = attachments.Options { max_bytes_per_owner: 8 }
 
 test "a site at its quota can store no more, until it deletes a file" {
-  (quota, refusal) = each((two_versions, "too_many_files"), (eight_bytes, "over_quota"))
+  (quota, refusal) = each((two_versions, Refusal.too_many_files), (eight_bytes, Refusal.over_quota))
   with_full_region(quota, (Bakery { head, north, shop }) => {
-    expect upload(north, "north/rye", "x").text_at("error") == refusal
-    expect upload(north, "north/bun", "x").text_at("error") == refusal
+    expect refusal_of(upload(north, "north/rye", "x")) == refusal
+    expect refusal_of(upload(north, "north/bun", "x")) == refusal
     expect cards(head) == "v1 mine mine" and download(head, "north/bun") == "not_found"
     expect upload(shop, "shop/bun", "x").status() == 201
 
@@ -1366,18 +1370,18 @@ test "deleting a blocked copy frees its quota, even on a full disk" {
 
 test "head office at its quota makes room by deleting an old version, even on a full disk" {
   two_signs = attachments.Options { max_bytes_per_owner: 2 << 20 }
-  (quota, refusal) = each((two_versions, "too_many_files"), (two_signs, "over_quota"))
+  (quota, refusal) = each((two_versions, Refusal.too_many_files), (two_signs, Refusal.over_quota))
   with_quota(quota, () => {
     head = log_in("admin")
     path = "head-office/sign"
     first = save(head, path, "a".repeat(1 << 20))
     _ = save(head, path, "b".repeat(1 << 20))
     correction = "c".repeat(1 << 20)
-    expect upload(head, path, correction).text_at("error") == refusal
+    expect refusal_of(upload(head, path, correction)) == refusal
 
     expect delete_version(head, first).status() == 204
     expect upload(head, path, correction).status() == 200
-    expect upload(head, path, "d").text_at("error") == refusal
+    expect refusal_of(upload(head, path, "d")) == refusal
 
     scenarios.main_host().edit_disk(disk => disk.free_bytes = 0)
     expect delete_version(head, history_of(head, path)[1]).status() == 204
@@ -1453,7 +1457,7 @@ test "wherever a damaged version was made, its own site's upload leaves it whole
 }
 
 test "a mended version counts once, and another site's upload doesn't take it over" {
-  (quota, refusal) = each((two_versions, "too_many_files"), (eight_bytes, "over_quota"))
+  (quota, refusal) = each((two_versions, Refusal.too_many_files), (eight_bytes, Refusal.over_quota))
   with_full_region(quota, (Bakery { head, north, shop }) => {
     for _ in 0..6 {
       damage("mine", :removed)
@@ -1462,7 +1466,7 @@ test "a mended version counts once, and another site's upload doesn't take it ov
 
     expect upload(shop, "shop/rye", "mine").text_at("status") == "following"
     expect cards(head) == "v1 mine mine"
-    expect upload(north, "north/bun", "x").text_at("error") == refusal
+    expect refusal_of(upload(north, "north/bun", "x")) == refusal
     for text in ["buns", "pies"] { expect upload(shop, "shop/{text}", text).status() == 201 }
 
     mine = info(head, "north/rye", "version")
@@ -1560,7 +1564,7 @@ test "a merge that's sent twice, and races a withdrawal of its source, doesn't e
       }
     }))
 
-    expect replies.all(reply => reply.status() == 200 or is_blocked(reply))
+    expect replies.all(reply => reply.status() == 200 or refusal_of(reply) == :blocked)
     is_merged = replies[..2].any(reply => reply.status() == 200)
     expect cards(head) == if is_merged { "blocked blocked blocked" } else { "blocked ours ours" }
     expect head.get("/history/north/rye").int_at("versions.size") == if is_merged { 2 } else { 1 }
@@ -1578,7 +1582,7 @@ test "an upload of a blocked edit that races the deletion of its copy is refused
       if i == 0 { north.delete("/files/north/rye") } else { upload(south, "south/rye", "ours") }
     }))
 
-    expect replies[0].status() == 204 and is_blocked(replies[1])
+    expect replies[0].status() == 204 and refusal_of(replies[1]) == :blocked
     expect regions_cards(head, "rye") == "v2 | not_found | v2"
   })
 }
@@ -1608,9 +1612,9 @@ test "of a version's deletion and an upload that names it, exactly one succeeds"
     }))
 
     if replies[0].status() == 204 {
-      expect is_bad_source(replies[1]) and cards(head) == "v2 v2 v2"
+      expect refusal_of(replies[1]) == :bad_source and cards(head) == "v2 v2 v2"
     } else {
-      expect is_in_use(replies[0]) and cards(head) == "v2 ours ours"
+      expect refusal_of(replies[0]) == :in_use and cards(head) == "v2 ours ours"
     }
   })
 }
@@ -1625,7 +1629,7 @@ test "a copy that goes back to a version as it's deleted has those bytes either 
     }))
 
     is_back = replies[1].text_at("version") == v1
-    expect if is_back { is_in_use(replies[0]) } else { replies[0].status() == 204 }
+    expect if is_back { refusal_of(replies[0]) == :in_use } else { replies[0].status() == 204 }
     expect cards(head) == "v2 v1 v1"
   })
 }
@@ -1642,7 +1646,9 @@ test "a version that's deleted, withdrawn and downloaded at once is refused only
     }))
 
     expect replies[0].status() == 204 and replies[1].status() is 200 | 404
-    expect replies[2].body == "v1" or replies[2].status() == 404 or is_blocked(replies[2])
+    expect replies[2].body == "v1"
+      or replies[2].status() == 404
+      or refusal_of(replies[2]) == :blocked
     expect upload(north, "north/rye", "v1").status()
       == if replies[1].status() == 200 { 403 } else { 200 }
   })
@@ -1689,7 +1695,7 @@ test "whatever fails, a blocked version is deleted whole or not at all, and stay
     is_kept = head.get("/versions/{v2}").status() == 200
     if deleted.end is :status(204) { expect not is_kept }
     expect history_of(head, "head-office/rye") == if is_kept { [v3, v2, v1] } else { [v3, v1] }
-    expect is_blocked(upload(head, "head-office/rye", "v2"))
+    expect refusal_of(upload(head, "head-office/rye", "v2")) == :blocked
     expect cards(head) == "v3 v3 v3"
   })
 }
