@@ -120,46 +120,38 @@ pub fn damage(text: Str, how: Damage) {
   start([])
 }
 
-pub data Bakery { head: TestClient, north: TestClient, shop: TestClient }
+pub data Bakery { head: TestClient, north: TestClient, south: TestClient, shop: TestClient }
 
-// Head office has a card that says "v1". A region has copied it, and a shop has copied that.
-pub fn open_bakery() -> Bakery {
-  head = log_in("admin")
-  (north, shop) = (open_site(head, "north"), open_site(head, "shop"))
-  expect upload(head, "head-office/rye", "v1").status() == 201
-  expect copy_file(north, "head-office/rye", "north/rye").status() == 201
-  expect copy_file(shop, "north/rye", "shop/rye").status() == 201
-  Bakery { head, north, shop }
-}
-
-// What head office's, the region's and the shop's cards say.
-pub fn cards(by: TestClient) -> Text {
-  ["head-office", "north", "shop"].map(site => download(by, "{site}/rye")).join(" ")
-}
-
-// Which of those cards are flagged.
-pub fn flagged(by: TestClient) -> Text {
-  ["head-office", "north", "shop"]
-    .filter(site => by.get("/info/{site}/rye").json_at("flagged_by") != "null")
-    .join(" ")
-}
-
-pub data Regions { head: TestClient, north: TestClient, south: TestClient }
+// The usual choices of who has a copy. The regions copy head office's card, and the shop north's.
+pub const chain: [Str] = ["north", "shop"]
+pub const regions: [Str] = ["north", "south"]
 
 // Head office has a card with this name and text, and the sites in `copied_by` have copied it.
-pub fn open_regions(name: Str, text: Str, copied_by: [Str]) -> Regions {
+pub fn open_bakery(name: Str = "rye", text: Str = "v1", copied_by: [Str] = chain) -> Bakery {
   head = log_in("admin")
-  (north, south) = (open_site(head, "north"), open_site(head, "south"))
+  (north, south, shop) =
+    (open_site(head, "north"), open_site(head, "south"), open_site(head, "shop"))
   expect upload(head, "head-office/{name}", text).status() == 201
   for site in copied_by {
-    by = if site == "north" { north } else { south }
-    expect copy_file(by, "head-office/{name}", "{site}/{name}").status() == 201
+    (by, parent) = match site {
+      "north" => (north, "head-office")
+      "south" => (south, "head-office")
+      "shop" => (shop, "north")
+      else => panic("the bakery has no such site")
+    }
+
+    expect copy_file(by, "{parent}/{name}", "{site}/{name}").status() == 201
   }
 
-  Regions { head, north, south }
+  Bakery { head, north, south, shop }
 }
 
-// What head office's, north's and south's cards with this name say.
-pub fn regions_cards(by: TestClient, name: Str) -> Text {
-  ["head-office", "north", "south"].map(site => download(by, "{site}/{name}")).join(" | ")
+// What head office's card with this name says, and then each of these sites'.
+pub fn cards(by: TestClient, name: Str = "rye", sites: [Str] = chain) -> Text {
+  (["head-office"] + sites).map(site => download(by, "{site}/{name}")).join(" | ")
+}
+
+// Which sites have a flagged card, of head office and `chain`.
+pub fn flagged(by: TestClient) -> Text {
+  (["head-office"] + chain).filter(site => flagged_by(by, "{site}/rye") is not none).join(" ")
 }

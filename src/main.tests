@@ -7,9 +7,8 @@ import server/request_search
 import server/scenarios { anonymous, kill, start }
 import ./helpers {
   withdraw, flagged, move_file, Bakery, cards, copy_file, info, open_bakery, add_account, download,
-  upload, log_in, open_site, server_settings, try_login, Regions, open_regions, regions_cards, save,
-  Refusal, refusal_of, upload_from, save_from, flagged_by, paths_in, delete_version, history_of,
-  Damage, damage,
+  upload, log_in, open_site, server_settings, try_login, regions, save, Refusal, refusal_of,
+  upload_from, save_from, flagged_by, paths_in, delete_version, history_of, Damage, damage,
 }
 
 with scenarios
@@ -96,10 +95,10 @@ test "a site writes only in its own folder, and a stranger can't read" {
 test "untouched copies follow their master through the generations" {
   with_server(() => {
     Bakery { head, north, .. } = open_bakery()
-    expect cards(head) == "v1 v1 v1"
+    expect cards(head) == "v1 | v1 | v1"
     expect upload(north, "north/rye", "v1").text_at("status") == "following"
     _ = upload(head, "head-office/rye", "v2")
-    expect cards(head) == "v2 v2 v2"
+    expect cards(head) == "v2 | v2 | v2"
     expect info(head, "shop/rye", "copied_from.path") == "north/rye"
   })
 }
@@ -109,13 +108,13 @@ test "an edited copy isn't overwritten, and follows again once it has its parent
     Bakery { head, north, .. } = open_bakery()
     expect upload(north, "north/rye", "ours").text_at("status") == "edited"
     _ = upload(head, "head-office/rye", "v2")
-    expect cards(head) == "v2 ours ours"
+    expect cards(head) == "v2 | ours | ours"
 
     // These were its parent's bytes, but aren't any longer.
     expect upload(north, "north/rye", "v1").text_at("status") == "edited"
     expect upload(north, "north/rye", "v2").text_at("status") == "following"
     _ = upload(head, "head-office/rye", "v3")
-    expect cards(head) == "v3 v3 v3"
+    expect cards(head) == "v3 | v3 | v3"
   })
 }
 
@@ -124,7 +123,7 @@ test "an edit is kept even if the master passes through the same bytes" {
     Bakery { head, north, .. } = open_bakery()
     _ = upload(north, "north/rye", "ours")
     for text in ["ours", "v3"] { _ = upload(head, "head-office/rye", text) }
-    expect cards(head) == "v3 ours ours"
+    expect cards(head) == "v3 | ours | ours"
   })
 }
 
@@ -187,13 +186,13 @@ test "a move stays in the caller's folder, and never replaces a file" {
 
 test "a file can be deleted once it has no copies" {
   with_server(() => {
-    Bakery { head, north, shop } = open_bakery()
+    Bakery { head, north, shop, .. } = open_bakery()
     _ = upload(shop, "shop/rye", "ours")
     expect refusal_of(north.delete("/files/north/rye")) == :has_copies
     expect north.delete("/files/shop/rye").status() == 403
     expect shop.delete("/files/shop/rye").status() == 204
     expect north.delete("/files/north/rye").status() == 204
-    expect cards(head) == "v1 not_found not_found"
+    expect cards(head) == "v1 | not_found | not_found"
   })
 }
 
@@ -217,7 +216,7 @@ test "an edited copy that misses an update is flagged with its descendants, unti
 
 test "a flag goes down the generations and never up" {
   with_server(() => {
-    Bakery { head, north, shop } = open_bakery()
+    Bakery { head, north, shop, .. } = open_bakery()
     _ = upload(shop, "shop/rye", "mine")
     _ = upload(head, "head-office/rye", "v2")
     expect flagged(head) == "shop"
@@ -231,51 +230,51 @@ test "a flag goes down the generations and never up" {
 
 test "a withdrawal blocks every follower until the master is corrected" {
   with_server(() => {
-    Bakery { head, north, shop } = open_bakery()
+    Bakery { head, north, shop, .. } = open_bakery()
     v1 = info(head, "head-office/rye", "version")
     expect withdraw(north, v1).status() == 403
     expect withdraw(head, "unknown").status() == 404
     expect withdraw(head, v1).text_at("blocked_by.version") == v1
-    expect cards(head) == "blocked blocked blocked"
+    expect cards(head) == "blocked | blocked | blocked"
     expect info(shop, "shop/rye", "blocked_by.reason") == "undeclared nuts"
     expect refusal_of(copy_file(shop, "shop/rye", "shop/spare")) == :blocked
     expect refusal_of(upload(shop, "shop/rye", "v1, edited")) == :blocked
 
     _ = upload(head, "head-office/rye", "v2")
-    expect cards(head) == "v2 v2 v2"
+    expect cards(head) == "v2 | v2 | v2"
   })
 }
 
 test "edits of a withdrawn version are blocked, even after the master has moved on" {
   with_server(() => {
-    Bakery { head, north, shop } = open_bakery()
+    Bakery { head, north, shop, .. } = open_bakery()
     v1 = info(head, "head-office/rye", "version")
     for text in ["ours", "ours again"] { _ = upload(north, "north/rye", text) }
     _ = upload(shop, "shop/rye", "mine")
     _ = upload(head, "head-office/rye", "v2")
     _ = withdraw(head, v1)
-    expect cards(head) == "v2 blocked blocked"
+    expect cards(head) == "v2 | blocked | blocked"
 
     // Each site gets out by going back to its parent's bytes.
     _ = upload(north, "north/rye", "v2")
-    expect cards(head) == "v2 v2 blocked"
+    expect cards(head) == "v2 | v2 | blocked"
     _ = upload(shop, "shop/rye", "v2")
-    expect cards(head) == "v2 v2 v2"
+    expect cards(head) == "v2 | v2 | v2"
   })
 }
 
 test "a withdrawal spares earlier edits, ancestors, and an unrelated file with the same bytes" {
   with_server(() => {
-    Bakery { head, north, shop } = open_bakery()
+    Bakery { head, north, shop, .. } = open_bakery()
     _ = upload(shop, "shop/rye", "mine")
     _ = upload(north, "north/lookalike", "v2")
     _ = withdraw(head, upload(head, "head-office/rye", "v2").text_at("version"))
-    expect cards(head) == "blocked blocked mine"
+    expect cards(head) == "blocked | blocked | mine"
     expect download(head, "north/lookalike") == "v2"
 
     _ = upload(head, "head-office/rye", "v3")
     _ = withdraw(head, upload(north, "north/rye", "ours").text_at("version"))
-    expect cards(head) == "v3 blocked mine"
+    expect cards(head) == "v3 | blocked | mine"
   })
 }
 
@@ -288,18 +287,18 @@ test "a master that's saved unchanged, or rolled back, leaves no copy flagged" {
     expect flagged(head) == ""
     for text in ["v2", "v1"] { _ = upload(head, "head-office/rye", text) }
     expect flagged(head) == ""
-    expect cards(head) == "v1 ours ours"
+    expect cards(head) == "v1 | ours | ours"
   })
 }
 
 test "uploading a saved download doesn't get round a withdrawal, before it or after" {
   with_server(() => {
-    Bakery { head, north, shop } = open_bakery()
+    Bakery { head, north, shop, .. } = open_bakery()
     v1 = info(head, "head-office/rye", "version")
     _ = upload(head, "head-office/rye", "v2")
     _ = upload(shop, "shop/rye", "v1")
     _ = withdraw(head, v1)
-    expect cards(head) == "v2 v2 blocked"
+    expect cards(head) == "v2 | v2 | blocked"
     expect refusal_of(upload(north, "north/rye", "v1")) == :blocked
     expect refusal_of(upload(head, "head-office/rye", "v1")) == :blocked
   })
@@ -307,7 +306,7 @@ test "uploading a saved download doesn't get round a withdrawal, before it or af
 
 test "a saved download doesn't get round a withdrawal if head office adopted a region's bytes" {
   with_server(() => {
-    Bakery { head, north, shop } = open_bakery()
+    Bakery { head, north, shop, .. } = open_bakery()
     edited = upload(north, "north/rye", "ours").text_at("version")
     adopted = upload(head, "head-office/rye", "ours").text_at("version")
     _ = upload(north, "north/rye", "ours")
@@ -318,7 +317,7 @@ test "a saved download doesn't get round a withdrawal if head office adopted a r
     unsafe = each(edited, adopted)
     expect head.get("/preview/withdrawal/{unsafe}").body == `{"blocked":["shop/rye"]}`
     _ = withdraw(head, unsafe)
-    expect cards(head) == "v3 v3 blocked"
+    expect cards(head) == "v3 | v3 | blocked"
   })
 }
 
@@ -336,7 +335,7 @@ test "a withdrawal finds an update that a region merged, even if it first upload
 
     _ = upload(head, "head-office/rye", "v3")
     _ = withdraw(head, each(v1, merged, v2))
-    expect cards(head) == "v3 blocked blocked"
+    expect cards(head) == "v3 | blocked | blocked"
   })
 }
 
@@ -349,13 +348,13 @@ test "a withdrawal spares a copy that tries the update, and goes back to its old
     if each(false, true) { _ = withdraw(head, v2) }
     expect upload(north, "north/rye", "ours").status() == 200
     _ = withdraw(head, v2)
-    expect cards(head) == "blocked ours ours"
+    expect cards(head) == "blocked | ours | ours"
   })
 }
 
 test "withdrawing a repeat blocks what was made from the same bytes, and names the first of them" {
   with_server(() => {
-    Bakery { head, north, shop } = open_bakery()
+    Bakery { head, north, shop, .. } = open_bakery()
     _ = upload(north, "north/rye", "ours")
     _ = upload(head, "head-office/rye", "v2")
     merged = upload(north, "north/rye", "v2, our way").text_at("version")
@@ -369,27 +368,25 @@ test "withdrawing a repeat blocks what was made from the same bytes, and names t
     repeat = upload(north, "north/rye", "v2, our way").text_at("version")
     expect head.get("/preview/withdrawal/{repeat}").body == `{"blocked":["north/rye","shop/rye"]}`
     expect withdraw(head, repeat).text_at("blocked_by.version") == merged
-    expect cards(head) == "v4 blocked blocked"
+    expect cards(head) == "v4 | blocked | blocked"
     expect head.get("/versions/{adopted}").text_at("blocked_by.version") == merged
   })
 }
 
 test "a withdrawal blocks the same bytes in the whole family, and in no other" {
   with_server(() => {
-    Regions { head, north, south } = open_regions("tart", "Tart", ["north", "south"])
-    shop = open_site(head, "shop-1")
-    _ = copy_file(shop, "north/tart", "shop-1/tart")
+    Bakery { head, north, south, shop } = open_bakery("tart", "Tart", ["north", "south", "shop"])
     edited = save(north, "north/tart", "Tart, pecans")
-    _ = save(shop, "shop-1/tart", "Tart, pecans, cream")
+    _ = save(shop, "shop/tart", "Tart, pecans, cream")
     _ = save(south, "south/tart", "Tart, lemon")
     _ = save(south, "south/own", "Tart, pecans")
     adopted = save(head, "head-office/tart", "Tart, pecans")
 
     unsafe = each(adopted, edited)
     expect head.get("/preview/withdrawal/{unsafe}").body
-      == `{"blocked":["head-office/tart","north/tart","shop-1/tart"]}`
+      == `{"blocked":["head-office/tart","north/tart","shop/tart"]}`
     _ = withdraw(head, unsafe, "Pecans")
-    for path in ["head-office/tart", "north/tart", "shop-1/tart"] {
+    for path in ["head-office/tart", "north/tart", "shop/tart"] {
       expect refusal_of(head.get("/files/{path}")) == :blocked
       expect info(head, path, "blocked_by.reason") == "Pecans"
       expect info(head, path, "blocked_by.version") == unsafe
@@ -406,27 +403,27 @@ test "a withdrawal blocks the same bytes in the whole family, and in no other" {
 
 test "deleting the copy whose version was withdrawn unblocks nothing" {
   with_server(() => {
-    Regions { head, north, .. } = open_regions("pie", "Pie", ["north", "south"])
+    Bakery { head, north, .. } = open_bakery("pie", "Pie", regions)
     edited = save(north, "north/pie", "Pie, pecans")
     adopted = save(head, "head-office/pie", "Pie, pecans")
     _ = withdraw(head, edited, "Nuts")
-    expect regions_cards(head, "pie") == "blocked | blocked | blocked"
+    expect cards(head, "pie", regions) == "blocked | blocked | blocked"
 
     expect north.delete("/files/north/pie").status() == 204
-    expect regions_cards(head, "pie") == "blocked | not_found | blocked"
+    expect cards(head, "pie", regions) == "blocked | not_found | blocked"
     for path in ["head-office/pie", "south/pie"] {
       expect info(head, path, "blocked_by.reason") == "Nuts"
       expect info(head, path, "blocked_by.version") == adopted
     }
 
     expect upload(head, "head-office/pie", "Pie").status() == 200
-    expect regions_cards(head, "pie") == "Pie | not_found | Pie"
+    expect cards(head, "pie", regions) == "Pie | not_found | Pie"
   })
 }
 
 test "a copy can go back to its parent's bytes even if they're withdrawn" {
   with_server(() => {
-    Regions { head, north, .. } = open_regions("sign", "Sign", ["north"])
+    Bakery { head, north, .. } = open_bakery("sign", "Sign", ["north"])
     _ = save(north, "north/sign", "Sign, north")
     _ = withdraw(head, save(head, "head-office/sign", "Sign 2"))
     expect download(head, "north/sign") == "Sign, north"
@@ -441,7 +438,7 @@ test "a copy can go back to its parent's bytes even if they're withdrawn" {
 
 test "a family refuses withdrawn bytes through a deletion and a restart, until its master goes" {
   with_server(() => {
-    Regions { head, north, .. } = open_regions("bun", "Bun", ["north"])
+    Bakery { head, north, .. } = open_bakery("bun", "Bun", ["north"])
     _ = withdraw(head, save(north, "north/bun", "Bun, almonds"))
     _ = copy_file(north, "head-office/bun", "north/second")
     expect refusal_of(upload(north, "north/second", "Bun, almonds")) == :blocked
@@ -452,7 +449,7 @@ test "a family refuses withdrawn bytes through a deletion and a restart, until i
     expect copy_file(north, "head-office/bun", "north/bun").status() == 201
     expect refusal_of(upload(north, "north/bun", "Bun, almonds")) == :blocked
     expect refusal_of(upload(head, "head-office/bun", "Bun, almonds")) == :blocked
-    expect regions_cards(head, "bun") == "Bun | Bun | not_found"
+    expect cards(head, "bun", regions) == "Bun | Bun | not_found"
     expect upload(north, "north/bun", "Bun, raisins").status() == 200
     expect upload(north, "north/own", "Bun, almonds").status() == 201
 
@@ -465,7 +462,7 @@ test "a family refuses withdrawn bytes through a deletion and a restart, until i
 
 test "every copy refuses a blocked edit, even once the copy that held it is deleted" {
   with_server(() => {
-    Regions { head, north, .. } = open_regions("rye", "Rye, nuts", ["north"])
+    Bakery { head, north, .. } = open_bakery("rye", "Rye, nuts", ["north"])
     unsafe = info(head, "head-office/rye", "version")
     _ = save(north, "north/rye", "Rye, nuts, salt")
     _ = withdraw(head, unsafe)
@@ -488,16 +485,16 @@ test "every copy refuses a blocked edit, even once the copy that held it is dele
 
 test "a master may take a blocked edit as its correction, and its copies may then go back to that" {
   with_server(() => {
-    Regions { head, north, south } = open_regions("loaf", "Loaf, nuts", ["north", "south"])
+    Bakery { head, north, south, .. } = open_bakery("loaf", "Loaf, nuts", regions)
     unsafe = info(head, "head-office/loaf", "version")
     _ = save(north, "north/loaf", "Loaf")
     _ = withdraw(head, unsafe)
-    expect regions_cards(head, "loaf") == "blocked | blocked | blocked"
+    expect cards(head, "loaf", regions) == "blocked | blocked | blocked"
 
     expect upload(head, "head-office/loaf", "Loaf").status() == 200
-    expect regions_cards(head, "loaf") == "Loaf | blocked | Loaf"
+    expect cards(head, "loaf", regions) == "Loaf | blocked | Loaf"
     expect upload(north, "north/loaf", "Loaf").text_at("status") == "following"
-    expect regions_cards(head, "loaf") == "Loaf | Loaf | Loaf"
+    expect cards(head, "loaf", regions) == "Loaf | Loaf | Loaf"
 
     _ = save(head, "head-office/loaf", "Loaf, seeds")
     reply = upload(south, "south/loaf", "Loaf")
@@ -508,7 +505,7 @@ test "a master may take a blocked edit as its correction, and its copies may the
 
 test "an edit that was deleted before it was blocked is forgotten" {
   with_server(() => {
-    Regions { head, north, south } = open_regions("rye", "Rye, nuts", ["north", "south"])
+    Bakery { head, north, south, .. } = open_bakery("rye", "Rye, nuts", regions)
     unsafe = info(head, "head-office/rye", "version")
     _ = save(north, "north/rye", "Rye, nuts, salt")
     expect north.delete("/files/north/rye").status() == 204
@@ -520,25 +517,24 @@ test "an edit that was deleted before it was blocked is forgotten" {
 
 test "a recall finds a master's later version and a region's merge, and both can be redone" {
   with_server(() => {
-    Regions { head, north, .. } = open_regions("rye", "Rye, salt", ["north", "south"])
-    _ = copy_file(open_site(head, "shop-1"), "north/rye", "shop-1/rye")
+    Bakery { head, north, .. } = open_bakery("rye", "Rye, salt", ["north", "south", "shop"])
     v1 = info(head, "head-office/rye", "version")
     n1 = save(north, "north/rye", "Rye, sea salt")
     v2 = save_from(head, "head-office/rye", "Rye, salt, nuts", [v1])
-    expect paths_in(head.get("/files?only=flagged")) == "north/rye shop-1/rye"
+    expect paths_in(head.get("/files?only=flagged")) == "north/rye shop/rye"
 
     n2 = save_from(north, "north/rye", "Rye, sea salt, nuts", [n1, v2])
     merged = head.get("/versions/{n2}")
     expect merged.json_at("made_from") == json.encode([n1, v2])
       and merged.json_at("edit_of") == "null"
     expect paths_in(head.get("/files?only=flagged")) == ""
-    expect download(head, "shop-1/rye") == "Rye, sea salt, nuts"
+    expect download(head, "shop/rye") == "Rye, sea salt, nuts"
     expect save_from(north, "north/rye", "Rye, sea salt, nuts", [n1, v2]) == n2
     expect head.get("/history/north/rye").int_at("versions.size") == 2
 
     v3 = save_from(head, "head-office/rye", "Rye, salt, nuts. 40 min", [v2])
-    expect paths_in(head.get("/files?only=flagged")) == "north/rye shop-1/rye"
-    all_four = ["head-office/rye", "north/rye", "shop-1/rye", "south/rye"]
+    expect paths_in(head.get("/files?only=flagged")) == "north/rye shop/rye"
+    all_four = ["head-office/rye", "north/rye", "shop/rye", "south/rye"]
     expect head.get("/preview/withdrawal/{v2}").json_at("blocked") == json.encode(all_four)
     _ = withdraw(head, v2)
     expect paths_in(head.get("/files?only=blocked")) == all_four.join(" ")
@@ -554,10 +550,10 @@ test "a recall finds a master's later version and a region's merge, and both can
     expect refusal_of(upload_from(north, "north/rye", "Rye, sea salt, seeds", [n2, v4])) == :blocked
     expect refusal_of(upload_from(north, "north/rye", "Rye, sea salt, nuts", [v4])) == :blocked
     expect north.get("/preview/update/north/rye?made_from={n1},{v4}").body
-      == `{"follow":["shop-1/rye"],"flagged":[]}`
+      == `{"follow":["shop/rye"],"flagged":[]}`
 
     expect upload_from(north, "north/rye", "Rye, sea salt, seeds", [n1, v4]).status() == 200
-    for site in ["north", "shop-1"] {
+    for site in ["north", "shop"] {
       expect download(head, "{site}/rye") == "Rye, sea salt, seeds"
     }
 
@@ -567,7 +563,7 @@ test "a recall finds a master's later version and a region's merge, and both can
 
 test "an edit of an old download is descended from that, and flagged until it catches up" {
   with_server(() => {
-    Regions { head, south, .. } = open_regions("sign", "Nut free", ["south"])
+    Bakery { head, south, .. } = open_bakery("sign", "Nut free", ["south"])
     v1 = info(head, "head-office/sign", "version")
     v2 = save(head, "head-office/sign", "May contain nuts")
     edited = save_from(south, "south/sign", "Nut free! 2 pounds", [v1])
@@ -591,19 +587,18 @@ test "an edit of an old download is descended from that, and flagged until it ca
 
 test "the sources that a copy names decide its own flag, and never an ancestor's" {
   with_server(() => {
-    Regions { head, north, .. } = open_regions("bun", "Bun", ["north"])
-    shop = open_site(head, "shop-1")
+    Bakery { head, north, shop, .. } = open_bakery("bun", "Bun", ["north"])
     n1 = save(north, "north/bun", "Bun, raisins")
-    _ = copy_file(shop, "north/bun", "shop-1/bun")
-    s1 = save(shop, "shop-1/bun", "Bun, raisins, icing")
+    _ = copy_file(shop, "north/bun", "shop/bun")
+    s1 = save(shop, "shop/bun", "Bun, raisins, icing")
     v2 = save(head, "head-office/bun", "Bun 2")
-    _ = save_from(shop, "shop-1/bun", "Bun, raisins, more icing", [s1, n1])
-    expect flagged_by(head, "shop-1/bun") == "north/bun"
+    _ = save_from(shop, "shop/bun", "Bun, raisins, more icing", [s1, n1])
+    expect flagged_by(head, "shop/bun") == "north/bun"
 
     n2 = save_from(north, "north/bun", "Bun, raisins", [n1, v2])
     expect n2 != n1 and head.get("/versions/{n2}").json_at("repeats") == `["` + n1 + `"]`
     expect flagged_by(head, "north/bun") is none
-    expect flagged_by(head, "shop-1/bun") == "shop-1/bun"
+    expect flagged_by(head, "shop/bun") == "shop/bun"
 
     _ = save_from(north, "north/bun", "Bun, sultanas", [n2])
     expect flagged_by(head, "north/bun") is none
@@ -628,7 +623,7 @@ test "a merge that's sent again after an update has a flag that a rollback clear
 
 test "a rollback that names the version it replaces keeps the good card from its withdrawal" {
   with_server(() => {
-    Regions { head, south, .. } = open_regions("rye", "Rye", ["north", "south"])
+    Bakery { head, south, .. } = open_bakery("rye", "Rye", regions)
     path = "head-office/rye"
     v1 = info(head, path, "version")
     _ = save(south, "south/rye", "Rye, seeds")
@@ -641,7 +636,7 @@ test "a rollback that names the version it replaces keeps the good card from its
     expect head.get("/preview/withdrawal/{v2}").body == `{"blocked":[]}`
 
     expect withdraw(head, v2).status() == 200
-    expect regions_cards(head, "rye") == "Rye | Rye | Rye, seeds"
+    expect cards(head, "rye", regions) == "Rye | Rye | Rye, seeds"
     expect refusal_of(upload_from(head, path, "Rye", [v2])) == :blocked
     expect upload_from(head, path, "Rye", [v1]).status() == 200
     expect upload(head, path, "Rye").status() == 200
@@ -650,7 +645,7 @@ test "a rollback that names the version it replaces keeps the good card from its
 
 test "a region that undoes its merge isn't descended from it, but is from an update that it names" {
   with_server(() => {
-    Regions { head, north, .. } = open_regions("bun", "Bun", ["north"])
+    Bakery { head, north, .. } = open_bakery("bun", "Bun", ["north"])
     n1 = save(north, "north/bun", "Bun, raisins")
     v2 = save(head, "head-office/bun", "Bun, nuts")
     n2 = save_from(north, "north/bun", "Bun, raisins, nuts", [n1, v2])
@@ -687,7 +682,7 @@ test "a card that's sent again to name an older source is descended from that" {
 
 test "naming a safe source doesn't let withdrawn bytes in, nor a blocked one keep a parent's out" {
   with_server(() => {
-    Regions { head, north, .. } = open_regions("pie", "Pie, nuts", ["north"])
+    Bakery { head, north, .. } = open_bakery("pie", "Pie, nuts", ["north"])
     v1 = info(head, "head-office/pie", "version")
     _ = save(north, "north/pie", "Pie, nuts, cream")
     _ = withdraw(head, v1)
@@ -706,7 +701,7 @@ test "naming a safe source doesn't let withdrawn bytes in, nor a blocked one kee
 
 test "an upload can only name up to ten different versions, made in its file or an ancestor" {
   with_server(() => {
-    Regions { head, north, south } = open_regions("tart", "Tart", ["north", "south"])
+    Bakery { head, north, south, .. } = open_bakery("tart", "Tart", regions)
     v1 = info(head, "head-office/tart", "version")
     s1 = save(south, "south/tart", "Tart, lemon")
     for source in [s1, "0".repeat(32)] {
@@ -741,7 +736,7 @@ test "an upload can only name up to ten different versions, made in its file or 
 
 test "a misspelled made_from is refused, before the site and If-Match, and told what to send" {
   with_server(() => {
-    Regions { head, north, .. } = open_regions("tart", "Tart", [])
+    Bakery { head, north, .. } = open_bakery("tart", "Tart", [])
     v1 = info(head, "head-office/tart", "version")
     stale = head.with_header("if-match", json.quote("0".repeat(64)))
     for query in [
@@ -827,7 +822,7 @@ test "an upload or its preview is only accepted if it takes every parameter" (se
 
 test "an upload's site and If-Match are checked first, then bad sources, and then blocked ones" {
   with_server(() => {
-    Bakery { head, north, shop } = open_bakery()
+    Bakery { head, north, shop, .. } = open_bakery()
     named: List<Text> = [info(head, "head-office/rye", "version"), save(shop, "shop/rye", "mine")]
     _ = withdraw(head, named[0])
     expect refusal_of(upload_from(shop, "north/rye", "ours", named)) == :other_site
@@ -854,7 +849,7 @@ test "If-Match refuses an edit of a download that has since been updated" {
 
 test "If-Match with a download's ETag is told what to send, and not that the file has changed" {
   with_server(() => {
-    Regions { head, north, .. } = open_regions("sign", "Sign", ["north"])
+    Bakery { head, north, .. } = open_bakery("sign", "Sign", ["north"])
     first = json.quote(info(head, "north/sign", "sha256"))
     _ = save(head, "head-office/sign", "Sign 3")
 
@@ -875,7 +870,7 @@ test "If-Match with a download's ETag is told what to send, and not that the fil
 
 test "If-Match with the present hash in the wrong form is told what to send" {
   with_server(() => {
-    Regions { head, north, .. } = open_regions("tart", "Tart", ["north"])
+    Bakery { head, north, .. } = open_bakery("tart", "Tart", ["north"])
     path = "head-office/tart"
     hash = info(head, path, "sha256")
     quoted = json.quote(hash)
@@ -890,7 +885,7 @@ test "If-Match with the present hash in the wrong form is told what to send" {
       }
     }
 
-    expect regions_cards(head, "tart") == "Tart | Tart | not_found"
+    expect cards(head, "tart", regions) == "Tart | Tart | not_found"
     pie = json.quote(upload(head, "head-office/pie", "Pie").text_at("sha256"))
     stale = upload(head.with_header("if-match", pie), path, "Tart, lime")
     expect refusal_of(stale) == :changed
@@ -1031,7 +1026,7 @@ test "a file's earlier versions can be listed and downloaded, unless they're blo
 
 test "a mistake is deleted from the history for good, and only by its own site" {
   with_server(() => {
-    Regions { head, north, .. } = open_regions("rye", "Rye", ["north"])
+    Bakery { head, north, .. } = open_bakery("rye", "Rye", ["north"])
     v1 = info(head, "head-office/rye", "version")
     v2 = save(head, "head-office/rye", "Payroll")
     v3 = save(head, "head-office/rye", "Rye, salt")
@@ -1068,9 +1063,9 @@ test "a mistake is deleted from the history for good, and only by its own site" 
 
 test "a region deletes its edit once it follows again, and head office can't" {
   with_server(() => {
-    Regions { head, north, .. } = open_regions("bun", "Bun", ["north"])
+    Bakery { head, north, shop, .. } = open_bakery("bun", "Bun", ["north"])
     n1 = save(north, "north/bun", "Bun, raisins")
-    _ = copy_file(open_site(head, "shop-1"), "north/bun", "shop-1/bun")
+    _ = copy_file(shop, "north/bun", "shop/bun")
     expect refusal_of(delete_version(north, n1)) == :in_use
 
     _ = save(north, "north/bun", "Bun")
@@ -1078,7 +1073,7 @@ test "a region deletes its edit once it follows again, and head office can't" {
     expect refusal_of(delete_version(head, n1)) == :other_site
     expect delete_version(north, n1).status() == 204
     expect history_of(head, "north/old/bun").is_empty()
-    for path in ["north/old/bun", "shop-1/bun"] {
+    for path in ["north/old/bun", "shop/bun"] {
       expect info(head, path, "status") == "following" and download(head, path) == "Bun"
     }
   })
@@ -1086,7 +1081,7 @@ test "a region deletes its edit once it follows again, and head office can't" {
 
 test "an old version is in use while a copy has it, or has a flag that depends on it" {
   with_server(() => {
-    Regions { head, south, .. } = open_regions("sign", "Open at 7", [])
+    Bakery { head, south, .. } = open_bakery("sign", "Open at 7", [])
     v1 = info(head, "head-office/sign", "version")
     v2 = save(head, "head-office/sign", "Open at 8")
     _ = copy_file(south, "head-office/sign", "south/sign")
@@ -1113,13 +1108,13 @@ test "a version that another was made from is in use, so a recall still finds th
     _ = save(north, "north/rye", "ours at last")
     for id in [first, second] { expect refusal_of(delete_version(north, id)) == :in_use }
     _ = withdraw(head, first)
-    expect cards(head) == "v1 blocked blocked"
+    expect cards(head) == "v1 | blocked | blocked"
   })
 }
 
 test "deleting withdrawn and blocked versions lets none of their bytes back in" {
   with_server(() => {
-    Regions { head, north, south } = open_regions("rye", "Nuts", ["north", "south"])
+    Bakery { head, north, south, .. } = open_bakery("rye", "Nuts", regions)
     v1 = info(head, "head-office/rye", "version")
     n1 = save(north, "north/rye", "Nuts, salt")
     v2 = save_from(head, "head-office/rye", "Nuts, 40 min", [v1])
@@ -1142,7 +1137,7 @@ test "deleting withdrawn and blocked versions lets none of their bytes back in" 
       expect refusal_of(upload(head, "head-office/rye", text)) == :blocked
     }
 
-    expect regions_cards(head, "rye") == "Rye | Rye | Rye"
+    expect cards(head, "rye", regions) == "Rye | Rye | Rye"
 
     // A region's edit may still be the correction.
     expect upload(head, "head-office/rye", "Nuts, salt").status() == 200
@@ -1151,13 +1146,13 @@ test "deleting withdrawn and blocked versions lets none of their bytes back in" 
 
 test "deleting a withdrawn version leaves another with its bytes blocked" {
   with_server(() => {
-    Regions { head, north, .. } = open_regions("pie", "Pie", ["north", "south"])
+    Bakery { head, north, .. } = open_bakery("pie", "Pie", regions)
     edited = save(north, "north/pie", "Pie, pecans")
     adopted = save(head, "head-office/pie", "Pie, pecans")
     _ = save(north, "north/pie", "Pie, pecans")
     _ = withdraw(head, edited, "Nuts")
     expect delete_version(north, edited).status() == 204
-    expect regions_cards(head, "pie") == "blocked | blocked | blocked"
+    expect cards(head, "pie", regions) == "blocked | blocked | blocked"
     expect info(head, "south/pie", "blocked_by.reason") == "Nuts"
     expect info(head, "south/pie", "blocked_by.version") == adopted
   })
@@ -1165,7 +1160,7 @@ test "deleting a withdrawn version leaves another with its bytes blocked" {
 
 test "a preview of an update says who would follow and who would be flagged" {
   with_server(() => {
-    Bakery { head, north, shop } = open_bakery()
+    Bakery { head, north, shop, .. } = open_bakery()
     _ = copy_file(shop, "head-office/rye", "shop/direct")
     _ = upload(north, "north/rye", "ours")
     expect head.get("/preview/update/head-office/rye").body
@@ -1192,7 +1187,7 @@ test "a preview of an update is refused if the upload would be" {
 
 test "a preview that names sources is refused if an upload that named them would be" {
   with_server(() => {
-    Bakery { head, north, shop } = open_bakery()
+    Bakery { head, north, shop, .. } = open_bakery()
     v1 = info(head, "head-office/rye", "version")
     mine = save(shop, "shop/rye", "mine")
     v2 = save(head, "head-office/rye", "v2")
@@ -1214,15 +1209,15 @@ test "a preview of a withdrawal lists the files that it then blocks" {
     _ = upload(head, "head-office/rye", "v2")
     expect head.get("/preview/withdrawal/{v1}").body == `{"blocked":["north/rye","shop/rye"]}`
     expect head.get("/preview/withdrawal/unknown").status() == 404
-    expect cards(head) == "v2 ours ours"
+    expect cards(head) == "v2 | ours | ours"
     _ = withdraw(head, v1)
-    expect cards(head) == "v2 blocked blocked"
+    expect cards(head) == "v2 | blocked | blocked"
   })
 }
 
 test "a preview comes a page at a time, and misses no file that moves meanwhile" {
   with_server(() => {
-    Bakery { head, north, shop } = open_bakery()
+    Bakery { head, north, shop, .. } = open_bakery()
     _ = upload(shop, "shop/rye", "mine")
     _ = copy_file(north, "north/rye", "north/spare")
     update = "/preview/update/head-office/rye?limit=2"
@@ -1242,7 +1237,7 @@ test "a preview comes a page at a time, and misses no file that moves meanwhile"
 
 test "a preview refuses a from that isn't a next, where a list gives its first page" {
   with_server(() => {
-    Regions { head, south, .. } = open_regions("tart", "Tart", ["north", "south"])
+    Bakery { head, south, .. } = open_bakery("tart", "Tart", regions)
     update = "/preview/update/head-office/tart"
     withdrawal = "/preview/withdrawal/{info(head, "head-office/tart", "version")}"
     for from in ["null", "undefined", "0"] {
@@ -1331,10 +1326,10 @@ const eight_bytes = attachments.Options { max_bytes_per_owner: 8 }
 
 test "a site at its quota can store no more, until it deletes a file" {
   (quota, refusal) = each((two_versions, Refusal.too_many_files), (eight_bytes, Refusal.over_quota))
-  with_full_region(quota, (Bakery { head, north, shop }) => {
+  with_full_region(quota, (Bakery { head, north, shop, .. }) => {
     expect refusal_of(upload(north, "north/rye", "x")) == refusal
     expect refusal_of(upload(north, "north/bun", "x")) == refusal
-    expect cards(head) == "v1 mine mine" and download(head, "north/bun") == "not_found"
+    expect cards(head) == "v1 | mine | mine" and download(head, "north/bun") == "not_found"
     expect upload(shop, "shop/bun", "x").status() == 201
 
     expect shop.delete("/files/shop/rye").status() == 204
@@ -1348,16 +1343,16 @@ test "a site at its quota can still go back to its parent's bytes, follow and co
     expect upload(north, "north/rye", "ours").status() == 200
     _ = withdraw(head, info(head, "head-office/rye", "version"))
     _ = upload(head, "head-office/rye", "v2")
-    expect cards(head) == "v2 blocked blocked"
+    expect cards(head) == "v2 | blocked | blocked"
 
     expect upload(north, "north/rye", "v2").text_at("status") == "following"
-    expect cards(head) == "v2 v2 v2"
+    expect cards(head) == "v2 | v2 | v2"
     expect copy_file(north, "north/rye", "north/spare").status() == 201
   })
 }
 
 test "deleting a blocked copy frees its quota, even on a full disk" {
-  with_full_region(each(two_versions, eight_bytes), (Bakery { head, north, shop }) => {
+  with_full_region(each(two_versions, eight_bytes), (Bakery { head, north, shop, .. }) => {
     _ = withdraw(head, info(head, "head-office/rye", "version"))
     expect shop.delete("/files/shop/rye").status() == 204
     scenarios.main_host().edit_disk(disk => disk.free_bytes = 0)
@@ -1403,7 +1398,7 @@ test "uploading a damaged card again mends it, even at the site's quota" {
   one_version = attachments.Options { max_files_per_owner: 1 }
   nine_bytes = attachments.Options { max_bytes_per_owner: 9 }
   with_quota(each(store_options.files, one_version, nine_bytes), () => {
-    Regions { head, .. } = open_regions("rye", "Rye, salt", ["north"])
+    Bakery { head, .. } = open_bakery("rye", "Rye, salt", ["north"])
     v1 = info(head, "head-office/rye", "version")
     described = head.get("/versions/{v1}").body
     damage("Rye, salt", each(Damage.all))
@@ -1413,7 +1408,7 @@ test "uploading a damaged card again mends it, even at the site's quota" {
     for _ in 0..2 {
       expect history_of(head, "head-office/rye") == [v1]
       expect head.get("/versions/{v1}").body == described
-      expect regions_cards(head, "rye") == "Rye, salt | Rye, salt | not_found"
+      expect cards(head, "rye", regions) == "Rye, salt | Rye, salt | not_found"
       expect head.get("/versions/{v1}/content").body == "Rye, salt"
       kill()
       start([])
@@ -1458,14 +1453,14 @@ test "wherever a damaged version was made, its own site's upload leaves it whole
 
 test "a mended version counts once, and another site's upload doesn't take it over" {
   (quota, refusal) = each((two_versions, Refusal.too_many_files), (eight_bytes, Refusal.over_quota))
-  with_full_region(quota, (Bakery { head, north, shop }) => {
+  with_full_region(quota, (Bakery { head, north, shop, .. }) => {
     for _ in 0..6 {
       damage("mine", :removed)
       expect upload(north, "north/rye", "mine").status() == 200
     }
 
     expect upload(shop, "shop/rye", "mine").text_at("status") == "following"
-    expect cards(head) == "v1 mine mine"
+    expect cards(head) == "v1 | mine | mine"
     expect refusal_of(upload(north, "north/bun", "x")) == refusal
     for text in ["buns", "pies"] { expect upload(shop, "shop/{text}", text).status() == 201 }
 
@@ -1478,7 +1473,7 @@ test "a mended version counts once, and another site's upload doesn't take it ov
 
 test "a card that's uploaded over and over can be downloaded all the while" {
   with_server(() => {
-    Regions { head, north, .. } = open_regions("sign", "Open at 7", [])
+    Bakery { head, north, .. } = open_bakery("sign", "Open at 7", [])
     _ = tasks.map_index(
       2,
       i => for _ in 0..200 {
@@ -1508,7 +1503,7 @@ test "an edit that races an update is kept" {
     }))
 
     expect replies.all(reply => reply.status() == 200)
-    expect cards(head) == "v2 ours ours"
+    expect cards(head) == "v2 | ours | ours"
     edited_first = head.get("/history/north/rye").text_at("versions.0.edit_of") == v1
     expect flagged(head) == if edited_first { "north shop" } else { "" }
   })
@@ -1516,7 +1511,7 @@ test "an edit that races an update is kept" {
 
 test "an edit or a copy that races a withdrawal doesn't escape it" {
   with_server(() => {
-    Bakery { head, north, shop } = open_bakery()
+    Bakery { head, north, shop, .. } = open_bakery()
     v1 = info(head, "head-office/rye", "version")
     replies = simulate(only: [], () => tasks.map_index(3, i => match i {
       0 => withdraw(head, v1)
@@ -1524,7 +1519,7 @@ test "an edit or a copy that races a withdrawal doesn't escape it" {
       else => copy_file(shop, "shop/rye", "shop/spare")
     }))
 
-    expect cards(head) == "blocked blocked blocked"
+    expect cards(head) == "blocked | blocked | blocked"
     expect download(head, "shop/spare")
       == if replies[2].status() == 201 { "blocked" } else { "not_found" }
   })
@@ -1566,14 +1561,15 @@ test "a merge that's sent twice, and races a withdrawal of its source, doesn't e
 
     expect replies.all(reply => reply.status() == 200 or refusal_of(reply) == :blocked)
     is_merged = replies[..2].any(reply => reply.status() == 200)
-    expect cards(head) == if is_merged { "blocked blocked blocked" } else { "blocked ours ours" }
+    expect cards(head)
+      == if is_merged { "blocked | blocked | blocked" } else { "blocked | ours | ours" }
     expect head.get("/history/north/rye").int_at("versions.size") == if is_merged { 2 } else { 1 }
   })
 }
 
 test "an upload of a blocked edit that races the deletion of its copy is refused" {
   with_server(() => {
-    Regions { head, north, south } = open_regions("rye", "v1", ["north", "south"])
+    Bakery { head, north, south, .. } = open_bakery("rye", "v1", regions)
     v1 = info(head, "head-office/rye", "version")
     _ = save(north, "north/rye", "ours")
     _ = withdraw(head, v1)
@@ -1583,7 +1579,7 @@ test "an upload of a blocked edit that races the deletion of its copy is refused
     }))
 
     expect replies[0].status() == 204 and refusal_of(replies[1]) == :blocked
-    expect regions_cards(head, "rye") == "v2 | not_found | v2"
+    expect cards(head, "rye", regions) == "v2 | not_found | v2"
   })
 }
 
@@ -1612,9 +1608,9 @@ test "of a version's deletion and an upload that names it, exactly one succeeds"
     }))
 
     if replies[0].status() == 204 {
-      expect refusal_of(replies[1]) == :bad_source and cards(head) == "v2 v2 v2"
+      expect refusal_of(replies[1]) == :bad_source and cards(head) == "v2 | v2 | v2"
     } else {
-      expect refusal_of(replies[0]) == :in_use and cards(head) == "v2 ours ours"
+      expect refusal_of(replies[0]) == :in_use and cards(head) == "v2 | ours | ours"
     }
   })
 }
@@ -1630,7 +1626,7 @@ test "a copy that goes back to a version as it's deleted has those bytes either 
 
     is_back = replies[1].text_at("version") == v1
     expect if is_back { refusal_of(replies[0]) == :in_use } else { replies[0].status() == 204 }
-    expect cards(head) == "v2 v1 v1"
+    expect cards(head) == "v2 | v1 | v1"
   })
 }
 
@@ -1677,7 +1673,7 @@ test "whatever fails, an upload of the same bytes never damages a card, and mend
     if was_damaged { damage("v1", :changed) }
     uploaded = simulate(() => upload(head, "head-office/rye", "v1"))
 
-    if uploaded.end is :status(200) or not was_damaged { expect cards(head) == "v1 v1 v1" }
+    if uploaded.end is :status(200) or not was_damaged { expect cards(head) == "v1 | v1 | v1" }
     expect history_of(head, "head-office/rye").size == 1
   })
 }
@@ -1696,7 +1692,7 @@ test "whatever fails, a blocked version is deleted whole or not at all, and stay
     if deleted.end is :status(204) { expect not is_kept }
     expect history_of(head, "head-office/rye") == if is_kept { [v3, v2, v1] } else { [v3, v1] }
     expect refusal_of(upload(head, "head-office/rye", "v2")) == :blocked
-    expect cards(head) == "v3 v3 v3"
+    expect cards(head) == "v3 | v3 | v3"
   })
 }
 
@@ -1715,11 +1711,11 @@ test "whatever fails, an update or a withdrawal reaches every follower or none" 
     if updated.end is :status(200) { expect is_updated }
     expect cards(head)
       == if is_updated {
-        "v2 v2 v2"
+        "v2 | v2 | v2"
       } else if is_withdrawn {
-        "blocked blocked blocked"
+        "blocked | blocked | blocked"
       } else {
-        "v1 v1 v1"
+        "v1 | v1 | v1"
       }
   })
 }
