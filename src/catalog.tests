@@ -1,41 +1,37 @@
-import server/attachments { fake_file }
+import server/attachments
 import server/rules
 import server/saved_state
 import server/scenarios
 import ./paths { Site }
-import ./rule_helpers { broken_rule, nuts }
+import ./catalog_helpers { broken_rule, fake_upload, nuts }
 import ./state { database, store_options }
-
-fn bytes(text: Str, new_id: Str) -> Upload {
-  Upload { content: fake_file(text), new_id, at: Moment.epoch() }
-}
 
 test "an update reaches the last generation, which can't be copied" {
   var catalog = Catalog()
-  catalog.add_master("0", "site/0", bytes("v1", "v1"))
+  catalog.add_master("0", "site/0", fake_upload("v1"))
   for n in 1..=100 { catalog.add_copy("{n}", "site/{n}", "{n - 1}") }
-  catalog.write("0", bytes("v2", "v2"))
+  catalog.write("0", fake_upload("v2"))
   expect catalog.version_of("100") == "v2"
   expect catalog.add_copy("101", "site/101", "100") fails error.Error { status: 409, .. }
 }
 
 test "a deleted file takes its own versions with it, and no others" {
   var catalog = Catalog()
-  catalog.add_master("master", "site/master", bytes("v1", "v1"))
+  catalog.add_master("master", "site/master", fake_upload("v1"))
   catalog.add_copy("copy", "site/copy", "master")
-  for edited in ["e1", "e2"] { catalog.write("copy", bytes(edited, edited)) }
+  for edited in ["e1", "e2"] { catalog.write("copy", fake_upload(edited)) }
   catalog.remove("copy")
   expect ["v1", "e1", "e2"].filter(id => catalog.versions.has(id)) == ["v1"]
 }
 
 test "a version is in use until the last version that was made from it is deleted" {
   var catalog = Catalog()
-  catalog.add_master("master", "site/master", bytes("v1", "v1"))
-  catalog.write("master", bytes("v2", "v2"))
+  catalog.add_master("master", "site/master", fake_upload("v1"))
+  catalog.write("master", fake_upload("v2"))
 
   // This both names v2 and repeats it.
-  catalog.write("master", Upload { ..bytes("v2", "v3"), made_from: ["v1", "v2"] })
-  catalog.write("master", bytes("v4", "v4"))
+  catalog.write("master", fake_upload("v2", "v3", named: ["v1", "v2"]))
+  catalog.write("master", fake_upload("v4"))
   expect catalog.remove_version(each("v1", "v2", "v4")) fails error.Error { status: 409, .. }
   for id in ["v3", "v2", "v1"] { catalog.remove_version(id) }
   expect ["v1", "v2", "v3", "v4"].filter(id => catalog.versions.has(id)) == ["v4"]
@@ -43,40 +39,40 @@ test "a version is in use until the last version that was made from it is delete
 
 test "a withdrawal outlasts the version that it names" {
   var catalog = Catalog()
-  catalog.add_master("master", "site/master", bytes("v1", "v1"))
-  catalog.write("master", bytes("v2", "v2"))
+  catalog.add_master("master", "site/master", fake_upload("v1"))
+  catalog.write("master", fake_upload("v2"))
   catalog.withdraw("v1", nuts)
   catalog.remove_version("v1")
   expect catalog.versions.withdrawn.all().values().map(it => it.version) == [none]
-  expect catalog.write("master", bytes("v1", "v3")) fails error.Error { status: 403, .. }
+  expect catalog.write("master", fake_upload("v1", "v3")) fails error.Error { status: 403, .. }
 }
 
 test "a file and its copies refuse a blocked version that it deleted, until it's deleted too" {
   var catalog = Catalog()
-  catalog.add_master("master", "site/master", bytes("v1", "v1"))
+  catalog.add_master("master", "site/master", fake_upload("v1"))
   catalog.add_copy("region", "site/region", "master")
   catalog.add_copy("shop", "site/shop", "region")
-  catalog.write("region", bytes("oat", "e1"))
-  catalog.write("master", bytes("v2", "v2"))
+  catalog.write("region", fake_upload("oat", "e1"))
+  catalog.write("master", fake_upload("v2"))
 
   // Only the second of the region's versions with these bytes is blocked.
-  catalog.write("region", Upload { ..bytes("oat", "e2"), made_from: ["v2"] })
-  catalog.write("region", bytes("v1", "unused"))
+  catalog.write("region", fake_upload("oat", "e2", named: ["v2"]))
+  catalog.write("region", fake_upload("v1", "unused"))
   catalog.withdraw("v2", nuts)
   catalog.remove_version("e2")
   for id in ["region", "shop"] {
-    expect catalog.write(id, bytes("oat", "e3")) fails error.Error { status: 403, .. }
+    expect catalog.write(id, fake_upload("oat", "e3")) fails error.Error { status: 403, .. }
   }
 
-  catalog.write("master", bytes("oat", "v3"))
+  catalog.write("master", fake_upload("oat", "v3"))
   for id in ["shop", "region"] { catalog.remove(id) }
   expect catalog.versions.refused_by_file.size() == 0
 }
 
 test "a new master can't name a source" {
   var catalog = Catalog()
-  catalog.add_master("master", "site/master", bytes("v1", "v1"))
-  upload = Upload { ..bytes("v2", "v2"), made_from: ["v1"] }
+  catalog.add_master("master", "site/master", fake_upload("v1"))
+  upload = fake_upload("v2", named: ["v1"])
   expect catalog.add_master("other", "site/other", upload) fails error.Error { status: 409, .. }
 }
 
@@ -88,11 +84,11 @@ test "an unknown version can't be withdrawn" {
 test "a withdrawal forgets a version that's deleted, and goes with its master" {
   var catalog = Catalog()
   for master in ["master", "master2"] {
-    catalog.add_master(master, "site/{master}", bytes("v1", master))
+    catalog.add_master(master, "site/{master}", fake_upload("v1", master))
   }
 
   catalog.add_copy("copy", "site/copy", "master")
-  catalog.write("copy", bytes("e1", "e1"))
+  catalog.write("copy", fake_upload("e1"))
   for version in ["e1", "master2"] { catalog.withdraw(version, nuts) }
   catalog.remove("copy")
   expect catalog.versions.withdrawn.all().values().map(it => it.version) == [none, some("master2")]

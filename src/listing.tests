@@ -1,13 +1,12 @@
-import ./catalog { Upload }
-import ./rule_helpers { bytes, nuts }
+import ./catalog_helpers { fake_upload, nuts }
 
 // The copies in `marked` are both flagged and blocked, and the rest are neither.
 fn numbered_copies(count: Int, marked: [Int]) -> Catalog {
   var files = Catalog()
-  files.add_master("master", "head-office/rye", bytes("v1"))
+  files.add_master("master", "head-office/rye", fake_upload("v1"))
   for n in 0..count { files.add_copy("{n}", "north/{n.zero_pad(5)}", "master") }
-  for n in marked { files.write("{n}", bytes("e{n}")) }
-  files.write("master", bytes("v2"))
+  for n in marked { files.write("{n}", fake_upload("e{n}")) }
+  files.write("master", fake_upload("v2"))
   files.withdraw("v1", nuts)
   files
 }
@@ -46,7 +45,7 @@ test "a page only ends early once it has passed over 5,000 files" {
 test "a withdrawal in one family lists none of another's files that have the same bytes" {
   var files = Catalog()
   for id in ["a", "b", "c"] {
-    files.add_master(id, "north/{id}", Upload { ..bytes("rye"), new_id: id })
+    files.add_master(id, "north/{id}", fake_upload("rye", new_id: id))
   }
 
   files.add_copy("d", "north/d", "a")

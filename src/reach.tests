@@ -4,7 +4,7 @@
 // pushed down to each follower, and every version lists all that it's descended from.
 import error
 import server/attachments { fake_file }
-import ./catalog { Upload }
+import ./catalog_helpers { fake_upload }
 import ./versions { Withdrawal }
 import ./views
 
@@ -142,14 +142,7 @@ fn Model.pick_sources(self, id: Str, picks: Picks) -> List<ModelVersion> {
   named
 }
 
-fn arriving(bytes: Str, new_id: Str, named: [ModelVersion] = []) -> Upload {
-  Upload {
-    content: fake_file(bytes),
-    new_id,
-    at: Moment.epoch(),
-    made_from: named.map(it => it.id),
-  }
-}
+fn ids_of(versions: [ModelVersion]) -> List<Text> { versions.map(it => it.id) }
 
 fn is_accepted(change: fn() fails error.Error) -> Bool {
   change() catch _ { return false }
@@ -158,7 +151,7 @@ fn is_accepted(change: fn() fails error.Error) -> Bool {
 
 // Returns none if the preview is refused.
 fn preview_update(real: Catalog, id: Str, named: [ModelVersion]) -> UpdateReach? {
-  of_update(real, id, named.map(it => it.id)) catch _ { return none }
+  of_update(real, id, ids_of(named)) catch _ { return none }
 }
 
 fn same_ids(a: [Text], b: [Text]) -> Bool { a.sorted() == b.sorted() }
@@ -167,7 +160,7 @@ fn same_ids(a: [Text], b: [Text]) -> Bool { a.sorted() == b.sorted() }
 fn take_step(edit real: Catalog, edit model: Model, step: Step, fresh: Str) {
   match step {
     :add_master(bytes) => {
-      real.add_master(fresh, "site/{fresh}", arriving(bytes.name, fresh))
+      real.add_master(fresh, "site/{fresh}", fake_upload(bytes.name, fresh))
       version = ModelVersion { id: fresh, made_in: fresh, bytes: bytes.name, ancestry: [fresh] }
       model.versions.push(version)
       model.files[fresh] = ModelFile { parent: none, version }
@@ -181,20 +174,20 @@ fn take_step(edit real: Catalog, edit model: Model, step: Step, fresh: Str) {
     }
     :write(n, bytes) => {
       id = model.pick_file(n) else return
-      expect is_accepted(() => real.write(id, arriving(bytes.name, fresh)))
+      expect is_accepted(() => real.write(id, fake_upload(bytes.name, fresh)))
         == model.write(id, bytes.name, fresh)
     }
     :write_from(n, bytes, picks) => {
       id = model.pick_file(n) else return
       named = model.pick_sources(id, picks)
-      expect is_accepted(() => real.write(id, arriving(bytes.name, fresh, named)))
+      expect is_accepted(() => real.write(id, fake_upload(bytes.name, fresh, ids_of(named))))
         == model.write(id, bytes.name, fresh, named)
     }
     :write_new(n) | :write_new_from(n, _) => {
       id = model.pick_file(n) else return
       named = if step is :write_new_from(_, picks) { model.pick_sources(id, picks) } else { [] }
       shown = preview_update(real, id, named)
-      accepted = is_accepted(() => real.write(id, arriving(fresh, fresh, named)))
+      accepted = is_accepted(() => real.write(id, fake_upload(fresh, fresh, ids_of(named))))
       expect accepted == model.write(id, fresh, fresh, named)
       expect accepted == (shown is not none)
       preview = shown else return
@@ -371,34 +364,34 @@ test "they agree on every short history in which versions are deleted" {
 
 test "a version repeats only the latest of those that have its bytes" {
   var real = Catalog()
-  real.add_master("master", "site/master", arriving("v1", "v1"))
+  real.add_master("master", "site/master", fake_upload("v1"))
   real.add_copy("region", "site/region", "master")
   real.add_copy("shop", "site/shop", "region")
-  for id in ["shop", "region", "master"] { real.write(id, arriving("oat", "{id}-1")) }
-  real.write("master", arriving("v3", "v3"))
-  real.write("region", arriving("oat", "region-2"))
+  for id in ["shop", "region", "master"] { real.write(id, fake_upload("oat", "{id}-1")) }
+  real.write("master", fake_upload("v3"))
+  real.write("region", fake_upload("oat", "region-2"))
   expect real.versions.get("region-2").repeats == ["region-1", "master-1"]
 
-  real.write("region", arriving("v3", "unused"))
-  for new_id in ["shop-2", "unused"] { real.write("shop", arriving("oat", new_id)) }
+  real.write("region", fake_upload("v3", "unused"))
+  for new_id in ["shop-2", "unused"] { real.write("shop", fake_upload("oat", new_id)) }
   expect real.version_of("shop") == "shop-2"
   expect real.versions.get("shop-2").repeats == ["shop-1", "region-2"]
 }
 
 test "a file with 10,000 versions refuses new bytes and their preview, but can follow again" {
   var real = Catalog()
-  real.add_master("master", "site/master", arriving("v1", "v1"))
+  real.add_master("master", "site/master", fake_upload("v1"))
   real.add_copy("copy", "site/copy", "master")
   for n in 1..=10_000 {
     // Going back first keeps each edit one step from v1, so that this is quick.
-    real.write("copy", arriving("v1", "unused"))
+    real.write("copy", fake_upload("v1", "unused"))
     expect of_update(real, "copy", []) succeeds
-    real.write("copy", arriving("e{n}", "e{n}"))
+    real.write("copy", fake_upload("e{n}", "e{n}"))
   }
 
   expect of_update(real, "copy", []) fails error.Error { status: 409, .. }
   expect of_update(real, "copy", ["v1"]) fails error.Error { status: 409, .. }
-  expect real.write("copy", arriving("more", "more")) fails error.Error { status: 409, .. }
-  real.write("copy", arriving("v1", "unused"))
+  expect real.write("copy", fake_upload("more")) fails error.Error { status: 409, .. }
+  real.write("copy", fake_upload("v1", "unused"))
   expect real.get("copy").link == :following("master")
 }
