@@ -1,231 +1,27 @@
-// These tests run the real server on a simulated network, disk and clock.
+// A scene runs the real server on a simulated network, disk and clock. This file starts that
+// server, and has the scenes that try every route. The rest are in scenes/, by topic.
 import json
 import tasks
 import server/access_test { Customer }
 import server/attachments
 import server/request_search
 import server/scenarios { anonymous, kill, start }
-import ./helpers {
-  withdraw, flagged, move_file, Bakery, cards, copy_file, info, open_bakery, add_account, download,
-  upload, log_in, open_site, server_settings, try_login, regions, save, Refusal, refusal_of,
-  upload_from, save_from, flagged_by, paths_in, delete_version, history_of, Damage, damage,
+import ./scenes/helpers {
+  Bakery, Damage, Refusal, add_account, cards, copy_file, damage, delete_version, download, flagged,
+  flagged_by, history_of, info, log_in, move_file, open_bakery, open_site, paths_in, refusal_of,
+  regions, save, save_from, server_settings, upload, upload_from, withdraw,
 }
 
 with scenarios
 
-fn with_server(scene: fn()) { scenarios.run(main, settings: server_settings, scene) }
+pub fn with_server(scene: fn()) { scenarios.run(main, settings: server_settings, scene) }
 
-test "the first account comes from the settings, and outlasts a crash" {
-  with_server(() => {
-    expect try_login("admin", "admin password").status() == 200
-    kill()
-    start([])
-    expect try_login("admin", "admin password").status() == 200
-    expect try_login("admin", "a wrong password").status() == 401
-  })
-}
-
-test "only head office adds and removes accounts" {
-  with_server(() => {
-    head = log_in("admin")
-    north = open_site(head, "north")
-    expect add_account(north, "mole", "head-office").status() == 403
-    expect add_account(head, "north", "south").status() == 409
-    expect add_account(head, "ann", "North/1").status() == 400
-    expect north.delete("/accounts/admin").status() == 403
-
-    expect add_account(head, "ann", "head-office").status() == 201
-    ann = log_in("ann")
-    expect ann.delete("/accounts/admin").status() == 403
-    expect ann.delete("/accounts/north").status() == 204
-    expect north.post("/logout", "").status() == 401
-    expect head.delete("/accounts/ann").status() == 204
-    expect head.delete("/accounts/ann").status() == 404
-  })
-}
-
-test "an account with an email address for a name can be removed" {
-  with_server(() => {
-    head = log_in("admin")
-    expect add_account(head, "ann@example.com", "north").status() == 201
-    expect head.delete("/accounts/ann@example.com").status() == 204
-  })
-}
-
-test "a new password ends the old one and its sessions" {
-  with_server(() => {
-    north = open_site(log_in("admin"), "north")
-    change = `{"old_password":"north password","new_password":"rye and caraway"}`
-    expect north.post("/password", change).status() == 200
-    expect north.post("/logout", "").status() == 401
-    expect try_login("north", "north password").status() == 401
-    expect try_login("north", "rye and caraway").status() == 200
-  })
-}
-
-test "a file is stored byte for byte, can be replaced, and outlasts a crash" {
-  with_server(() => {
-    head = log_in("admin")
-    north = open_site(head, "north")
-    expect upload(head, "head-office/cards/rye", "").status() == 201
-    expect download(north, "head-office/cards/rye") == ""
-
-    picture: List<u8> = [0, 255, 13, 10, 128]
-    expect head.call_with_bytes("PUT", "/files/head-office/cards/rye", picture).status() == 200
-    kill()
-    start([])
-    expect north.get("/files/head-office/cards/rye").bytes() == picture
-    expect download(north, "head-office/cards") == "not_found"
-  })
-}
-
-test "a site writes only in its own folder, and a stranger can't read" {
-  with_server(() => {
-    head = log_in("admin")
-    north = open_site(head, "north")
-    expect upload(north, "north/rye", "ours").status() == 201
-    expect upload(north, each("head-office/rye", "north-east/rye"), "x").status() == 403
-    expect upload(head, "north/rye", "x").status() == 403
-    expect upload(north, "north", "x").status() == 400
-    expect anonymous().get("/files/north/rye").status() == 401
-    expect download(head, "north/rye") == "ours"
-  })
-}
-
-test "untouched copies follow their master through the generations" {
-  with_server(() => {
-    Bakery { head, north, .. } = open_bakery()
-    expect cards(head) == "v1 | v1 | v1"
-    expect upload(north, "north/rye", "v1").text_at("status") == "following"
-    _ = upload(head, "head-office/rye", "v2")
-    expect cards(head) == "v2 | v2 | v2"
-    expect info(head, "shop/rye", "copied_from.path") == "north/rye"
-  })
-}
-
-test "an edited copy isn't overwritten, and follows again once it has its parent's bytes" {
-  with_server(() => {
-    Bakery { head, north, .. } = open_bakery()
-    expect upload(north, "north/rye", "ours").text_at("status") == "edited"
-    _ = upload(head, "head-office/rye", "v2")
-    expect cards(head) == "v2 | ours | ours"
-
-    // These were its parent's bytes, but aren't any longer.
-    expect upload(north, "north/rye", "v1").text_at("status") == "edited"
-    expect upload(north, "north/rye", "v2").text_at("status") == "following"
-    _ = upload(head, "head-office/rye", "v3")
-    expect cards(head) == "v3 | v3 | v3"
-  })
-}
-
-test "an edit is kept even if the master passes through the same bytes" {
-  with_server(() => {
-    Bakery { head, north, .. } = open_bakery()
-    _ = upload(north, "north/rye", "ours")
-    for text in ["ours", "v3"] { _ = upload(head, "head-office/rye", text) }
-    expect cards(head) == "v3 | ours | ours"
-  })
-}
-
-test "a copy needs a file to copy, and a free path in the caller's folder" {
-  with_server(() => {
-    Bakery { north, .. } = open_bakery()
-    expect copy_file(north, "head-office/bun", "north/bun").status() == 404
-    expect refusal_of(copy_file(north, "shop/rye", "north/rye")) == :exists
-    expect copy_file(north, "north/rye", "shop/bun").status() == 403
-    expect copy_file(north, "north/rye", "north/../shop/bun").status() == 400
-  })
-}
-
-test "every name that a copy may have can be reached by a URL" {
-  with_server(() => {
-    Bakery { north, .. } = open_bakery()
-    for name in ["pain d'épices", "50% off?", "a#b+c", "a; b", "%2e%2e", "a%2Fb", " ", " .."] {
-      expect copy_file(north, "north/rye", "north/{name}").status() == 201
-      expect download(north, "north/{name.percent_encode()}") == "v1"
-    }
-
-    for code in 32..127 {
-      name = "b{Char(u8(code))}.."
-      if copy_file(north, "north/rye", "north/{name}").status() == 201 {
-        expect download(north, "north/{name.percent_encode()}") == "v1"
-      }
-    }
-
-    for name in ["...", "..;x", ".. ", "a;.."] {
-      expect copy_file(north, "north/rye", "north/{name}").status() == 400
-    }
-  })
-}
-
-test "a copy follows its origin after moves, and not a new file at the old path" {
-  with_server(() => {
-    Bakery { head, north, .. } = open_bakery()
-    expect move_file(head, "head-office/rye", "head-office/breads/dark-rye").status() == 200
-    expect move_file(north, "north/rye", "north/cards/rye").status() == 200
-    expect download(head, "north/rye") == "not_found"
-
-    _ = upload(head, "head-office/breads/dark-rye", "v2")
-    expect upload(head, "head-office/rye", "unrelated").status() == 201
-    expect download(head, "shop/rye") == "v2"
-    expect info(head, "shop/rye", "copied_from.path") == "north/cards/rye"
-    expect info(head, "north/cards/rye", "copied_from.path") == "head-office/breads/dark-rye"
-  })
-}
-
-test "a move stays in the caller's folder, and never replaces a file" {
-  with_server(() => {
-    Bakery { north, .. } = open_bakery()
-    _ = upload(north, "north/bun", "bun")
-    expect refusal_of(move_file(north, "north/bun", "north/rye")) == :exists
-    expect move_file(north, "north/bun", "shop/bun").status() == 403
-    expect move_file(north, "shop/rye", "north/taken").status() == 403
-    expect move_file(north, "north/pie", "north/tart").status() == 404
-  })
-}
-
-test "a file can be deleted once it has no copies" {
-  with_server(() => {
-    Bakery { head, north, shop, .. } = open_bakery()
-    _ = upload(shop, "shop/rye", "ours")
-    expect refusal_of(north.delete("/files/north/rye")) == :has_copies
-    expect north.delete("/files/shop/rye").status() == 403
-    expect shop.delete("/files/shop/rye").status() == 204
-    expect north.delete("/files/north/rye").status() == 204
-    expect cards(head) == "v1 | not_found | not_found"
-  })
-}
-
-test "an edited copy that misses an update is flagged with its descendants, until it follows" {
-  with_server(() => {
-    Bakery { head, north, .. } = open_bakery()
-    _ = upload(north, "north/rye", "ours")
-    expect flagged(head) == ""
-    _ = upload(head, "head-office/rye", "v2")
-    expect flagged(head) == "north shop"
-    expect info(head, "shop/rye", "flagged_by.path") == "north/rye"
-
-    _ = upload(north, "north/rye", "ours again")
-    expect flagged(head) == "north shop"
-    for text in ["v2", "v2, our way"] {
-      _ = upload(north, "north/rye", text)
-      expect flagged(head) == ""
-    }
-  })
-}
-
-test "a flag goes down the generations and never up" {
-  with_server(() => {
-    Bakery { head, north, shop, .. } = open_bakery()
-    _ = upload(shop, "shop/rye", "mine")
-    _ = upload(head, "head-office/rye", "v2")
-    expect flagged(head) == "shop"
-
-    // A region's edit is an update for its shops.
-    for text in ["v2", "mine again"] { _ = upload(shop, "shop/rye", text) }
-    _ = upload(north, "north/rye", "ours")
-    expect flagged(head) == "shop"
-  })
+pub fn with_quota(quota: attachments.Options, scene: fn()) {
+  options = saved_state.Options { ..store_options, files: quota }
+  scenarios.run(() => {
+    serve(options)
+    0
+  }, settings: server_settings, scene)
 }
 
 test "a withdrawal blocks every follower until the master is corrected" {
@@ -275,19 +71,6 @@ test "a withdrawal spares earlier edits, ancestors, and an unrelated file with t
     _ = upload(head, "head-office/rye", "v3")
     _ = withdraw(head, upload(north, "north/rye", "ours").text_at("version"))
     expect cards(head) == "v3 | blocked | mine"
-  })
-}
-
-test "a master that's saved unchanged, or rolled back, leaves no copy flagged" {
-  with_server(() => {
-    Bakery { head, north, .. } = open_bakery()
-    v1 = info(head, "head-office/rye", "version")
-    _ = upload(north, "north/rye", "ours")
-    expect upload(head, "head-office/rye", "v1").text_at("version") == v1
-    expect flagged(head) == ""
-    for text in ["v2", "v1"] { _ = upload(head, "head-office/rye", text) }
-    expect flagged(head) == ""
-    expect cards(head) == "v1 | ours | ours"
   })
 }
 
@@ -954,76 +737,6 @@ test "If-Match: * only asks that the file exists" {
   })
 }
 
-test "files are listed in the order of their paths, a page at a time" {
-  with_server(() => {
-    Bakery { north, .. } = open_bakery()
-    for name in ["signs/open", "bun"] { _ = upload(north, "north/{name}", name) }
-    expect north.get("/files").int_at("files.size") == 5
-
-    first = north.get("/files?prefix=north/&limit=2")
-    expect first.text_at("files.0.path") == "north/bun"
-    expect first.text_at("files.1.path") == "north/rye"
-    second = north.get("/files?prefix=north/&limit=2&from={first.text_at("next")}")
-    expect second.text_at("files.0.path") == "north/signs/open"
-    expect second.int_at("files.size") == 1 and second.json_at("next") == "null"
-    expect north.get("/files?prefix={"a".repeat(20_000)}").int_at("files.size") == 0
-  })
-}
-
-test "a site finds its few flagged cards among many, a page at a time" {
-  set_time_limit(120s)
-  with_server(() => {
-    head = log_in("admin")
-    north = open_site(head, "north")
-    for n in 0..300 {
-      name = "c{n.zero_pad(3)}"
-      expect upload(head, "head-office/{name}", name).status() == 201
-      expect copy_file(north, "head-office/{name}", "north/{name}").status() == 201
-    }
-
-    for name in ["c007", "c150", "c299"] {
-      _ = save(north, "north/{name}", "ours")
-      _ = save(head, "head-office/{name}", "v2")
-    }
-
-    list = "/files?prefix=north/&only=flagged&limit=2"
-    first = north.get(list)
-    expect paths_in(first) == "north/c007 north/c150"
-    second = north.get("{list}&from={first.text_at("next")}")
-    expect paths_in(second) == "north/c299" and second.json_at("next") == "null"
-    expect paths_in(north.get("/files?prefix=north/c1&only=flagged")) == "north/c150"
-  })
-}
-
-test "a list can only be narrowed to flagged or blocked files" {
-  with_server(() => {
-    head = log_in("admin")
-    for only in ["edited", "", "Flagged", "flagged,blocked", "flagged&only=blocked"] {
-      expect head.get("/files?only={only}").status() == 400
-    }
-
-    expect head.get("/files?prefix=&from=&only=blocked").body == `{"files":[],"next":null}`
-  })
-}
-
-test "a file's earlier versions can be listed and downloaded, unless they're blocked" {
-  with_server(() => {
-    Bakery { head, north, .. } = open_bakery()
-    v1 = info(head, "head-office/rye", "version")
-    for text in ["ours", "ours again", "v1"] { _ = upload(north, "north/rye", text) }
-    listed = north.get("/history/north/rye")
-    expect listed.int_at("versions.size") == 2 and listed.text_at("versions.1.edit_of") == v1
-    expect listed.json_at("versions.1.made_from") == "[]"
-
-    latest = listed.text_at("versions.0.id")
-    expect north.get("/versions/{latest}/content").body == "ours again"
-    _ = withdraw(head, v1)
-    expect refusal_of(north.get("/versions/{latest}/content")) == :blocked
-    expect north.get("/versions/{latest}").text_at("blocked_by.version") == v1
-    expect north.get(each("/versions/x", "/versions/x/content", "/history/x")).status() == 404
-  })
-}
-
 test "a mistake is deleted from the history for good, and only by its own site" {
   with_server(() => {
     Bakery { head, north, .. } = open_bakery("rye", "Rye", ["north"])
@@ -1156,157 +869,6 @@ test "deleting a withdrawn version leaves another with its bytes blocked" {
     expect info(head, "south/pie", "blocked_by.reason") == "Nuts"
     expect info(head, "south/pie", "blocked_by.version") == adopted
   })
-}
-
-test "a preview of an update says who would follow and who would be flagged" {
-  with_server(() => {
-    Bakery { head, north, shop, .. } = open_bakery()
-    _ = copy_file(shop, "head-office/rye", "shop/direct")
-    _ = upload(north, "north/rye", "ours")
-    expect head.get("/preview/update/head-office/rye").body
-      == `{"follow":["shop/direct"],"flagged":["north/rye","shop/rye"]}`
-    expect head.get("/preview/update/north/rye").body == `{"follow":["shop/rye"],"flagged":[]}`
-    expect head.get("/preview/update/north/bun").status() == 404
-    expect flagged(head) == ""
-  })
-}
-
-test "a preview of an update is refused if the upload would be" {
-  with_server(() => {
-    Bakery { head, north, .. } = open_bakery()
-    _ = withdraw(head, info(head, "head-office/rye", "version"))
-    preview = head.get("/preview/update/north/rye")
-    expect refusal_of(preview) == :blocked
-    expect refusal_of(upload(north, "north/rye", "ours")) == :blocked
-
-    // A blocked master can be corrected.
-    expect head.get("/preview/update/head-office/rye").body
-      == `{"follow":["north/rye","shop/rye"],"flagged":[]}`
-  })
-}
-
-test "a preview that names sources is refused if an upload that named them would be" {
-  with_server(() => {
-    Bakery { head, north, shop, .. } = open_bakery()
-    v1 = info(head, "head-office/rye", "version")
-    mine = save(shop, "shop/rye", "mine")
-    v2 = save(head, "head-office/rye", "v2")
-    _ = withdraw(head, v2)
-    preview = "/preview/update/north/rye?made_from="
-    expect north.get("{preview}{v1}").body == `{"follow":[],"flagged":["shop/rye"]}`
-    expect refusal_of(north.get("{preview}{v1},{v2}")) == :blocked
-    expect refusal_of(north.get("{preview}{v2},{mine}")) == :bad_source
-    for form in ["", "{v1},{v1}"] { expect north.get("{preview}{form}").status() == 400 }
-    expect north.get("/preview/update/north/new?made_from={v1}").status() == 404
-  })
-}
-
-test "a preview of a withdrawal lists the files that it then blocks" {
-  with_server(() => {
-    Bakery { head, north, .. } = open_bakery()
-    v1 = info(head, "head-office/rye", "version")
-    _ = upload(north, "north/rye", "ours")
-    _ = upload(head, "head-office/rye", "v2")
-    expect head.get("/preview/withdrawal/{v1}").body == `{"blocked":["north/rye","shop/rye"]}`
-    expect head.get("/preview/withdrawal/unknown").status() == 404
-    expect cards(head) == "v2 | ours | ours"
-    _ = withdraw(head, v1)
-    expect cards(head) == "v2 | blocked | blocked"
-  })
-}
-
-test "a preview comes a page at a time, and misses no file that moves meanwhile" {
-  with_server(() => {
-    Bakery { head, north, shop, .. } = open_bakery()
-    _ = upload(shop, "shop/rye", "mine")
-    _ = copy_file(north, "north/rye", "north/spare")
-    update = "/preview/update/head-office/rye?limit=2"
-    first = head.get(update)
-    expect first.json_at("follow") == `["north/rye"]` and first.json_at("flagged") == `["shop/rye"]`
-    _ = move_file(north, "north/spare", "north/a")
-    expect head.get("{update}&from={first.text_at("next")}").body
-      == `{"follow":["north/a"],"flagged":[]}`
-
-    withdrawal = "/preview/withdrawal/{info(head, "head-office/rye", "version")}?limit=2"
-    page = head.get(withdrawal)
-    expect page.json_at("blocked") == `["head-office/rye","north/rye"]`
-    expect head.get("{withdrawal}&from={page.text_at("next")}").body
-      == `{"blocked":["north/a","shop/rye"]}`
-  })
-}
-
-test "a preview refuses a from that isn't a next, where a list gives its first page" {
-  with_server(() => {
-    Bakery { head, south, .. } = open_bakery("tart", "Tart", regions)
-    update = "/preview/update/head-office/tart"
-    withdrawal = "/preview/withdrawal/{info(head, "head-office/tart", "version")}"
-    for from in ["null", "undefined", "0"] {
-      for preview in [update, withdrawal] {
-        expect head.get("{preview}?from={from}").status() == 400
-      }
-
-      for list in ["/files", "/history/head-office/tart"] {
-        expect head.get("{list}?from={from}").body == head.get(list).body
-      }
-    }
-
-    expect head.get("{update}?from=").body == `{"follow":["north/tart","south/tart"],"flagged":[]}`
-    expect head.get("{withdrawal}?from=").body
-      == `{"blocked":["head-office/tart","north/tart","south/tart"]}`
-
-    first = head.get("{update}?limit=1")
-    expect first.json_at("follow") == `["north/tart"]`
-    expect south.delete("/files/south/tart").status() == 204
-    expect head.get("{update}?from={first.text_at("next")}").body == `{"follow":[],"flagged":[]}`
-  })
-}
-
-// What a client might send as a preview's `from`. Most are a real `next` that has been mangled.
-type From =
-  | whole
-  | cut(u8)
-  | padded(Char)
-  | upper_case
-  | quoted
-  | not_hex(u8)
-  | of_a_list
-  | word(Text)
-
-test "a preview either gives the page that was meant, or is refused" (sent: From) {
-  with_server(() => {
-    Bakery { head, .. } = open_bakery()
-    v1 = info(head, "head-office/rye", "version")
-    for preview in ["/preview/update/head-office/rye", "/preview/withdrawal/{v1}"] {
-      next = head.get("{preview}?limit=1").text_at("next")
-      from: Text = match sent {
-        :whole => next
-        :cut(size) => next[..Int(size) % next.size]
-        :padded(extra) => "{next}{extra}"
-        :upper_case => next.upper_ascii()
-        :quoted => json.quote(next)
-        :not_hex(at) => "{next[..Int(at) % next.size]}g{next[Int(at) % next.size + 1..]}"
-        :of_a_list => head.get("/files?limit=1").text_at("next")
-        :word(text) => text.first_bytes(31)
-      }
-
-      reply = head.get("{preview}?from={from.percent_encode()}")
-      if from == "" {
-        expect reply.body == head.get(preview).body
-      } else if from == next {
-        expect reply.status() == 200 and reply.contains("shop/rye")
-      } else {
-        expect reply.status() == 400
-      }
-    }
-  })
-}
-
-fn with_quota(quota: attachments.Options, scene: fn()) {
-  options = saved_state.Options { ..store_options, files: quota }
-  scenarios.run(() => {
-    serve(options)
-    0
-  }, settings: server_settings, scene)
 }
 
 // The region's card is edited, and that uses up its quota of two versions or of eight bytes.
