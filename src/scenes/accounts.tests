@@ -1,7 +1,7 @@
 // Accounts and passwords.
 import server/scenarios { kill, start }
 import ../main { with_server }
-import ./helpers { add_account, log_in, open_site, try_login }
+import ./helpers { add_account, download, log_in, open_site, try_login, upload }
 
 with scenarios
 
@@ -51,4 +51,23 @@ test "a new password ends the old one and its sessions" {
     expect try_login("north", "north password").status() == 401
     expect try_login("north", "rye and caraway").status() == 200
   })
+}
+
+test "an account outlasts the one that added it, and a site's files outlast its accounts" {
+  with_server(() => {
+    head = log_in("admin")
+    expect add_account(head, "hal", "head-office").status() == 201
+    expect add_account(log_in("hal"), "wes", "west").status() == 201
+    expect head.delete("/accounts/hal").status() == 204
+    expect upload(log_in("wes"), "west/sign", "Open at 7").status() == 201
+
+    expect head.delete("/accounts/wes").status() == 204
+    expect download(head, "west/sign") == "Open at 7"
+    expect upload(open_site(head, "west"), "west/sign", "Open at 8").status() == 200
+    expect download(head, "west/sign") == "Open at 8"
+  })
+}
+
+test "accounts can't be listed" {
+  with_server(() => { expect log_in("admin").get("/accounts").status() == 405 })
 }

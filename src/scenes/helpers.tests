@@ -83,7 +83,11 @@ pub fn delete_version(by: TestClient, id: Str) -> Reply { by.delete("/versions/{
 
 // The versions that were made in a file, newest first.
 pub fn history_of(by: TestClient, path: Str) -> List<Text> {
-  page = by.get("/history/{path}")
+  versions_in(by.get("/history/{path}"))
+}
+
+// The ids on a page of a history.
+pub fn versions_in(page: Reply) -> List<Text> {
   List.filled_by(page.int_at("versions.size"), n => page.text_at("versions.{n}.id"))
 }
 

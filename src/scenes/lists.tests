@@ -3,7 +3,7 @@ import server/scenarios
 import ../main { with_server }
 import ./helpers {
   Bakery, copy_file, info, log_in, open_bakery, open_site, paths_in, refusal_of, save, upload,
-  withdraw,
+  versions_in, withdraw,
 }
 
 with scenarios
@@ -75,5 +75,34 @@ test "a file's earlier versions can be listed and downloaded, unless they're blo
     expect refusal_of(north.get("/versions/{latest}/content")) == :blocked
     expect north.get("/versions/{latest}").text_at("blocked_by.version") == v1
     expect north.get(each("/versions/x", "/versions/x/content", "/history/x")).status() == 404
+  })
+}
+
+test "a history comes 50 versions at a time, newest first" {
+  with_server(() => {
+    head = log_in("admin")
+    made = List.filled_by(51, n => save(head, "head-office/sign", "Sign {n + 1}"))
+    first = head.get("/history/head-office/sign")
+    expect versions_in(first) == made[1..].reversed()
+    last = head.get("/history/head-office/sign?from={first.text_at("next")}")
+    expect versions_in(last) == made[..1] and last.json_at("next") == "null"
+  })
+}
+
+test "a list's limit is 1 to 200, and a preview's is 1 to 10,000" {
+  with_server(() => {
+    head = log_in("admin")
+    made = List.filled_by(51, n => save(head, "head-office/sign", "Sign {n + 1}"))
+    for list in ["/history/head-office/sign", "/files"] {
+      for (limit, status) in [(0, 400), (200, 200), (201, 400)] {
+        expect head.get("{list}?limit={limit}").status() == status
+      }
+    }
+
+    for preview in ["/preview/update/head-office/sign", "/preview/withdrawal/{made[50]}"] {
+      for (limit, status) in [(0, 400), (201, 200), (10_000, 200), (10_001, 400)] {
+        expect head.get("{preview}?limit={limit}").status() == status
+      }
+    }
   })
 }

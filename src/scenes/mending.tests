@@ -6,7 +6,7 @@ import ../main { with_quota, with_server }
 import ../state { store_options }
 import ./helpers {
   Bakery, Damage, cards, copy_file, damage, download, history_of, info, log_in, open_bakery,
-  open_site, regions, save, upload,
+  open_site, regions, save, save_from, upload,
 }
 
 with scenarios
@@ -83,5 +83,21 @@ test "a card that's uploaded over and over can be downloaded all the while" {
     )
 
     expect history_of(head, "head-office/sign").size == 1
+  })
+}
+
+test "an upload that makes a new version doesn't mend the one that it repeats" {
+  with_server(() => {
+    head = log_in("admin")
+    path = "head-office/tart"
+    v1 = save(head, path, "Tart, lemon")
+    v2 = save(head, path, "Tart, lime")
+    damage("Tart, lime", :removed)
+
+    v3 = save_from(head, path, "Tart, lime", [v1])
+    expect history_of(head, path) == [v3, v2, v1]
+    expect head.get("/versions/{v3}").text_at("repeats.0") == v2
+    expect download(head, path) == "Tart, lime"
+    expect head.get("/versions/{v2}/content").status() == 503
   })
 }

@@ -3,7 +3,7 @@ import json
 import server/scenarios
 import ../main { with_server }
 import ./helpers {
-  Bakery, cards, download, info, log_in, open_bakery, refusal_of, regions, save, upload,
+  Bakery, cards, download, info, log_in, move_file, open_bakery, refusal_of, regions, save, upload,
   upload_from, withdraw,
 }
 
@@ -226,5 +226,21 @@ test "If-Match: * only asks that the file exists" {
     client = north.with_header("if-match", "*")
     expect upload(client, "north/rye", "ours").status() == 200
     expect upload(client, "north/bun", "ours").status() == 412
+  })
+}
+
+test "saving to a path that was renamed makes a master, unless If-Match or made_from is sent" {
+  with_server(() => {
+    Bakery { head, north, .. } = open_bakery("bun", "Bun", ["north"])
+    v1 = info(head, "head-office/bun", "version")
+    careful = north.with_header("if-match", json.quote(info(north, "north/bun", "sha256")))
+    expect move_file(north, "north/bun", "north/cards/bun").status() == 200
+    expect refusal_of(upload(careful, "north/bun", "Bun, raisins")) == :changed
+    expect refusal_of(upload_from(north, "north/bun", "Bun, raisins", [v1])) == :bad_source
+
+    saved = upload(north, "north/bun", "Bun, raisins")
+    expect saved.status() == 201 and saved.text_at("status") == "master"
+    expect head.get("/preview/withdrawal/{v1}").body
+      == `{"blocked":["head-office/bun","north/cards/bun"]}`
   })
 }

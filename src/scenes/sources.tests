@@ -227,3 +227,21 @@ test "an upload can only name up to ten different versions, made in its file or 
     expect head.get("/versions/{made}").json_at("made_from") == json.encode(ten)
   })
 }
+
+test "head office adopts a region's edit by naming its own version, and the region then follows" {
+  with_server(() => {
+    Bakery { head, north, .. } = open_bakery("pie", "Pie, nuts", regions)
+    v1 = info(head, "head-office/pie", "version")
+    creamy = "Pie, nuts, cream"
+    n1 = save(north, "north/pie", creamy)
+    expect refusal_of(upload_from(head, "head-office/pie", creamy, [n1])) == :bad_source
+    expect upload_from(head, "head-office/pie", creamy, [v1]).status() == 200
+    expect info(head, "north/pie", "status") == "edited"
+    expect flagged_by(head, "north/pie") == "north/pie"
+    expect head.get("/preview/withdrawal/{v1}").body
+      == `{"blocked":["head-office/pie","north/pie","south/pie"]}`
+
+    expect upload(north, "north/pie", creamy).text_at("status") == "following"
+    expect flagged_by(head, "north/pie") is none
+  })
+}
