@@ -40,37 +40,22 @@ pub fn Catalog.add_master(edit self, id: Str, path: FilePath, upload: Upload) {
   }
 }
 
-// Replaces a master, or edits a copy.
+// Replaces a master, or edits a copy. Its claims are all the rules about that, by topic, and its
+// code is under the last heading.
 pub fn Catalog.write(edit self, id: Str, upload: Upload) {
-  // It never overwrites another copy that's been edited.
-  claim every other: Text {
-    if other != id and (old self).is_edited(other) and (old self).sha256_of(other) is some(before) {
-      @is_edited(other)
-        and @held(other) == (old self).held(other)
-        and @sha256_of(other) == some(before)
-    }
-  }
+  spec sha256 = upload.content.sha256
 
-  // Unless it now follows its parent, the file has the bytes that were uploaded.
-  claim if succeeds and @files.row(id)?.own_version() is not none {
-    @sha256_of(id) == some(upload.content.sha256)
-  }
-
-  // If its own site made the version that it's left with, that's read from the bytes that have just
-  // arrived, whatever has happened to any that were stored before.
-  claim if succeeds and @held(id) is some(version) and @is_made_at_site_of(id, version) {
-    @versions.row(version) is some(stored) and stored.is_read_from(upload.content)
-  }
+  // --- Refusals ---
 
   // It's only refused a source that's bad or blocked, bytes that are withdrawn or blocked, an edit
   // while it's blocked, or a 10,001st version.
-  spec sha256 = upload.content.sha256
   claim if (old self).is_valid() {
     fails
       == (not (old self).can_name(id, upload.made_from)
         or (not (old self).parent_has_bytes(id, sha256) and (old self).refuses(id, upload)))
   }
 
+  // A refused upload changes nothing.
   claim if fails { identical(self, old self) }
 
   // No file takes bytes that were withdrawn in its family, except to follow its parent.
@@ -93,6 +78,8 @@ pub fn Catalog.write(edit self, id: Str, upload: Upload) {
     succeeds
   }
 
+  // --- What the file is left with ---
+
   // A copy follows again if it's given its parent's bytes, and is otherwise edited.
   claim if succeeds and (old @files).row(id) is some(was) and was.parent() is some(parent) {
     if (old self).sha256_of(parent) == some(upload.content.sha256) {
@@ -101,6 +88,27 @@ pub fn Catalog.write(edit self, id: Str, upload: Upload) {
       @is_edited(id)
     }
   }
+
+  // Unless it now follows its parent, the file has the bytes that were uploaded.
+  claim if succeeds and @files.row(id)?.own_version() is not none {
+    @sha256_of(id) == some(upload.content.sha256)
+  }
+
+  // An upload never leaves the file blocked, unless it follows a parent that is.
+  claim if succeeds and (old self).is_valid() and @files.row(id)?.own_version() is not none {
+    not @is_blocked(id)
+  }
+
+  // It makes a version just if these aren't its parent's bytes, and bring back no earlier version.
+  claim if succeeds and (old self).is_valid() {
+    if (old self).parent_has_bytes(id, sha256) or (old self).brings_back_any(id, upload) {
+      @versions.only_mends(old @versions)
+    } else {
+      @held(id) == some(upload.new_id) and (old @versions).row(upload.new_id) is none
+    }
+  }
+
+  // --- Descent ---
 
   // A new version has just the sources that it should. A master's new bytes have only those
   // that it names, so they can correct a withdrawn version.
@@ -152,19 +160,7 @@ pub fn Catalog.write(edit self, id: Str, upload: Upload) {
     }
   }
 
-  // An upload never leaves the file blocked, unless it follows a parent that is.
-  claim if succeeds and (old self).is_valid() and @files.row(id)?.own_version() is not none {
-    not @is_blocked(id)
-  }
-
-  // It makes a version just if these aren't its parent's bytes, and bring back no earlier version.
-  claim if succeeds and (old self).is_valid() {
-    if (old self).parent_has_bytes(id, sha256) or (old self).brings_back_any(id, upload) {
-      @versions.only_mends(old @versions)
-    } else {
-      @held(id) == some(upload.new_id) and (old @versions).row(upload.new_id) is none
-    }
-  }
+  // --- The copy's own flag ---
 
   // A copy that stops following records its parent's version, and further edits keep that.
   claim if succeeds and upload.made_from.is_empty() and @files.row(id)?.link is some(:edited(now)) {
@@ -204,23 +200,31 @@ pub fn Catalog.write(edit self, id: Str, upload: Upload) {
     @is_flagged(id) == (@is_behind(id) or (old self).is_flagged(parent))
   }
 
+  // --- Other files and versions ---
+
   // Untouched copies follow, edited ones are flagged with their descendants, and no other changes.
   claim if succeeds and (old self).is_valid() {
     every other: Text { @is_reached_rightly(old self, id, other) }
+  }
+
+  // It never overwrites another copy that's been edited.
+  claim every other: Text {
+    if other != id and (old self).is_edited(other) and (old self).sha256_of(other) is some(before) {
+      @is_edited(other)
+        and @held(other) == (old self).held(other)
+        and @sha256_of(other) == some(before)
+    }
+  }
+
+  // No file gets another parent.
+  claim every other: Text {
+    @files.row(other)?.parent() == (old @files).row(other)?.parent()
   }
 
   // It changes no other file's row, doesn't move this one, and makes at most one version.
   claim @files.differs_only_at(old @files, id)
     and @files.row(id)?.path == (old @files).row(id)?.path
   claim @versions.only_gains(old @versions, upload.new_id, id)
-
-  // It mends no other version, and none of another site's.
-  claim every version: Text {
-    if (old @versions).row(version) is not none {
-      identical(@versions.row(version), (old @versions).row(version))
-        or (@held(id) == some(version) and @is_made_at_site_of(id, version))
-    }
-  }
 
   // Whatever it names, no stored version is blocked or unblocked.
   claim every version: Text {
@@ -234,13 +238,28 @@ pub fn Catalog.write(edit self, id: Str, upload: Upload) {
     }
   }
 
-  // No file gets another parent.
-  claim every other: Text {
-    @files.row(other)?.parent() == (old @files).row(other)?.parent()
+  // --- Mending ---
+
+  // If its own site made the version that it's left with, that's read from the bytes that have just
+  // arrived, whatever has happened to any that were stored before.
+  claim if succeeds and @held(id) is some(version) and @is_made_at_site_of(id, version) {
+    @versions.row(version) is some(stored) and stored.is_read_from(upload.content)
   }
+
+  // It mends no other version, and none of another site's.
+  claim every version: Text {
+    if (old @versions).row(version) is not none {
+      identical(@versions.row(version), (old @versions).row(version))
+        or (@held(id) == some(version) and @is_made_at_site_of(id, version))
+    }
+  }
+
+  // --- Validity ---
 
   claim if succeeds and (old self).is_valid() { @is_valid() }
   claim if (old self).is_valid() and (old @files).has(id) { broken_reference never called }
+
+  // --- The upload itself ---
 
   spec before = self
   file = @get(id)
