@@ -10,7 +10,7 @@ import server/attachments
 import server/store
 import ./paths { FilePath, site_of }
 import ./versions {
-  Card, Family, FileId, Version, VersionId, Versions, Withdrawal, broken_reference,
+  Card, Family, FileId, Sources, Version, VersionId, Versions, Withdrawal, broken_reference,
 }
 
 // A copy names its parent by id, which stays the same when either of them moves.

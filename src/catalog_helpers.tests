@@ -11,12 +11,7 @@ pub const nuts = Withdrawal { reason: "nuts", at: Moment.epoch() }
 
 // If this makes a version, its id is the text, unless `new_id` gives another.
 pub fn fake_upload(text: Str, new_id: Str? = none, named: [VersionId] = []) -> Upload {
-  Upload {
-    content: fake_file(text),
-    new_id: new_id else text,
-    at: Moment.epoch(),
-    made_from: named,
-  }
+  Upload { content: fake_file(text), new_id: new_id else text, at: Moment.epoch(), named }
 }
 
 // Returns the first rule that refuses an edit by this site's account. North has three files: a

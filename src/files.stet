@@ -10,7 +10,7 @@ import ./catalog { Catalog, Upload }
 import ./downloads
 import ./hex
 import ./paths { FilePath, site_of }
-import ./sources { Sources, refuse_other_parameters }
+import ./sources { MadeFrom, refuse_other_parameters }
 import ./state { database }
 import ./views { FileView }
 
@@ -78,11 +78,11 @@ fn upload(
   caller: SignedIn<Text>,
   edit out: http.Stream,
   rest: Rest,
-  query: http.Later<Sources>,
+  query: http.Later<MadeFrom>,
   request: Request,
 ) {
   refuse_other_parameters(request, ["made_from"], "An upload's query only takes made_from.")
-  made_from = query.read().ids()
+  named = query.read().ids()
   path = error.check_field("path", FilePath.of(rest.text), "must be a site and a file's name")
   attachments.receive(
     request,
@@ -98,7 +98,7 @@ fn upload(
     (state, tx, content) => {
       access.check_may_change(state, tx, path)
       check_preconditions(request, state.catalog, path)
-      arrived = Upload { content, new_id: tx.new_id(), at: tx.now, made_from }
+      arrived = Upload { content, new_id: tx.new_id(), at: tx.now, named }
       if state.catalog.find(path) is some(id) {
         state.catalog.write(id, arrived)
         http.json_of(200, views.file(state.catalog, id))

@@ -6,7 +6,7 @@ import server/verbs { Verbs }
 import ./catalog { Catalog }
 import ./hex
 import ./reach
-import ./sources { Sources, refuse_other_parameters }
+import ./sources { MadeFrom, refuse_other_parameters }
 import ./state { database }
 import ./versions { FileId, broken_reference }
 
@@ -33,7 +33,7 @@ fn update(
   _: SignedIn<Text>,
   request: Request,
   path: Rest,
-  sources_query: http.Later<Sources>,
+  sources_query: http.Later<MadeFrom>,
   paging_query: http.Later<Paging>,
 ) -> Response {
   refuse_other_parameters(
@@ -41,11 +41,11 @@ fn update(
     ["made_from", "from", "limit"],
     "This preview's query only takes made_from, from and limit.",
   )
-  made_from = sources_query.read().ids()
+  named = sources_query.read().ids()
   paging = paging_query.read()
   database.read(request, state => {
     file = error.found(state.catalog.find(path.text))
-    found = reach.of_update(state.catalog, file, made_from)
+    found = reach.of_update(state.catalog, file, named)
     page = page_of(found.follow + found.flagged, paging)
     flagged = Set.of(found.flagged)
     preview = UpdatePreview {

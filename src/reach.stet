@@ -8,8 +8,8 @@ import ./versions { FileId, VersionId, Withdrawal, broken_reference }
 pub data UpdateReach { follow: List<FileId> = [], flagged: List<FileId> = [] }
 
 // What giving this file new bytes, with these sources, would do. It fails as that upload would.
-pub fn of_update(files: Catalog, id: Str, made_from: [VersionId]) -> UpdateReach {
-  claim if files.is_valid() { succeeds == files.takes_new_bytes(id, made_from) }
+pub fn of_update(files: Catalog, id: Str, named: [VersionId]) -> UpdateReach {
+  claim if files.is_valid() { succeeds == files.takes_new_bytes(id, named) }
   claim if files.is_valid() and files.files.has(id) { broken_reference never called }
   claim if succeeds and files.is_valid() {
     every other: Text {
@@ -19,7 +19,7 @@ pub fn of_update(files: Catalog, id: Str, made_from: [VersionId]) -> UpdateReach
     }
   }
 
-  files.check_takes_new_bytes(id, made_from)
+  files.check_takes_new_bytes(id, named)
   var reach = UpdateReach {}, pending: List<(FileId, Bool)> = [(id, true)]
   while pending.pop() is some((parent, parent_is_updated)) {
     invariant if files.is_valid() { reach.is_right_so_far(files, id, pending) }

@@ -15,17 +15,17 @@ fn is_id_list(text: Str) -> Bool {
 type IdList = Text
   where is_id_list(it), "must be the IDs of 1 to 10 different versions, with commas between them"
 
-pub data Sources { made_from: IdList? }
+pub data MadeFrom { made_from: IdList? }
 
 // An empty list is refused, so that a client whose IDs went missing doesn't name nothing unawares.
-pub Sources is http.Query { null_is_none = false }
+pub MadeFrom is http.Query { null_is_none = false }
 
-pub fn Sources.ids(self) -> List<VersionId> {
+pub fn MadeFrom.ids(self) -> List<VersionId> {
   list = @made_from else return []
   list.split(',').map(id => "{id}")
 }
 
-// For a route that takes `Sources`. The library skips a parameter that it doesn't know, so a
+// For a route that takes `MadeFrom`. The library skips a parameter that it doesn't know, so a
 // misspelled `made_from` would name nothing, and a recall would miss that upload.
 pub fn refuse_other_parameters(request: http.Request, taken: [Str], message: error.Sentence) {
   query = request.target().cut('?').1 else return
@@ -37,7 +37,7 @@ test "a list has 1 to 10 different IDs, and nothing else" {
   (a, b) = (ids[9], ids[10])
   expect IdList.of(ids[..each(1, 10)].join(",")) is not none
   expect IdList.of(ids.join(",")) is none
-  expect Sources { made_from: "{b},{a}" }.ids() == [b, a]
+  expect MadeFrom { made_from: "{b},{a}" }.ids() == [b, a]
   for text in [
     "",
     ",",

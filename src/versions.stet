@@ -61,6 +61,13 @@ fn Version.sources(self) -> List<VersionId> {
   ids
 }
 
+// The sources that a new version is to have. Each field is as in `Version`.
+pub data Sources {
+  edit_of: VersionId? = none,
+  made_from: List<VersionId> = [],
+  repeats: List<VersionId> = [],
+}
+
 data VersionIndexes {
   made_in: store.Index<FileId>,
   bytes: store.Index<(FileId, Text)>,
@@ -328,9 +335,7 @@ pub fn Versions.add(
   edit self,
   id: Str,
   made_in: Str,
-  edit_of: VersionId?,
-  made_from: List<VersionId>,
-  repeats: List<VersionId>,
+  sources: Sources,
   content: attachments.File,
   now: Moment,
 ) {
@@ -338,9 +343,9 @@ pub fn Versions.add(
     (old self).row(id) is none
       and @row(id) is some(added)
       and added.is_read_from(content)
-      and added.edit_of == edit_of
-      and added.made_from == made_from
-      and added.repeats == repeats
+      and added.edit_of == sources.edit_of
+      and added.made_from == sources.made_from
+      and added.repeats == sources.repeats
   }
 
   claim if (old self).has_sources() { @has_sources() }
@@ -348,10 +353,11 @@ pub fn Versions.add(
   claim fails == ((old self).count_made_in(made_in) >= 10_000)
 
   @refuse_if_full(made_in)
+  Sources { edit_of, made_from, repeats } = sources
   var version = Version { made_in, made_at: now, edit_of, made_from, repeats, depth: 0, content }
-  sources = version.sources()
-  for done, source in sources {
-    invariant every other in sources[..done] {
+  ids = version.sources()
+  for done, source in ids {
+    invariant every other in ids[..done] {
       @row(other) is some(earlier) and earlier.depth < version.depth
     }
 

@@ -11,7 +11,7 @@ fn family() -> Versions {
     ("t1", "r1"),
   ]
   for (id, source) in sources {
-    versions.add(id, "file", source, [], [], fake_file(id), Moment.epoch())
+    versions.add(id, "file", Sources { edit_of: source }, fake_file(id), Moment.epoch())
   }
 
   versions
@@ -34,7 +34,13 @@ expect blocked_after_withdrawing("s1") == "s1"
 
 test "a version is blocked by each source that it names, and by theirs" {
   var versions = family()
-  versions.add("merged", "file", none, ["s1", "v2"], [], fake_file("merged"), Moment.epoch())
+  versions.add(
+    "merged",
+    "file",
+    Sources { made_from: ["s1", "v2"] },
+    fake_file("merged"),
+    Moment.epoch(),
+  )
   unsafe = each("v1", "v2", "r1", "s1", "t1")
   versions.withdraw("file", unsafe, because("nuts"))
   expect versions.blocked_by("file", "merged") == if unsafe == "t1" { none } else { unsafe }
@@ -71,16 +77,14 @@ test "a second withdrawal keeps the first reason" {
 test "a file has at most 10,000 versions, and a withdrawal reaches the last of them" {
   var versions = Versions(), source: VersionId? = none
   for n in 1..=10_000 {
-    versions.add("{n}", "file", source, [], [], fake_file("{n}"), Moment.epoch())
+    versions.add("{n}", "file", Sources { edit_of: source }, fake_file("{n}"), Moment.epoch())
     source = "{n}"
   }
 
   expect versions.add(
     "more",
     "file",
-    source,
-    [],
-    [],
+    Sources { edit_of: source },
     fake_file("more"),
     Moment.epoch(),
   ) fails error.Error { status: 409, .. }

@@ -81,8 +81,8 @@ pub proof fn new_bytes_need_a_version(catalog: Catalog, id: Str, upload: Upload)
   require not catalog.is_withdrawn(id, sha256) and not catalog.has_blocked_bytes(id, sha256)
 
   claim not catalog.parent_has_bytes(id, sha256) and not catalog.brings_back_any(id, upload)
-  claim catalog.takes_new_bytes(id, upload.made_from)
-    == (catalog.can_name(id, upload.made_from) and not catalog.refuses(id, upload))
+  claim catalog.takes_new_bytes(id, upload.named)
+    == (catalog.can_name(id, upload.named) and not catalog.refuses(id, upload))
 
   if catalog.origin(id) is some(parent) { held_is_in_line(catalog, parent) }
 }
@@ -224,7 +224,7 @@ proof fn adds_no_later_card(
   require before.is_valid() and before.versions.sources_are_older()
   require before.versions.are_all_in(after)
     and identical(after.withdrawn, before.versions.withdrawn)
-  require before.can_name(id, upload.made_from) and not before.is_edit(id, upload)
+  require before.can_name(id, upload.named) and not before.is_edit(id, upload)
   require before.is_earlier_upload(id, version, sha256)
     or (before.versions.row(version) is none
       and after.row(version) is some(made)

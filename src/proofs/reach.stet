@@ -12,7 +12,7 @@ pub fn update_is_as_previewed(before: Catalog, id: Str, upload: Upload) -> Proof
   // The proof takes much longer without this.
   proof catalog.new_bytes_need_a_version(before, id, upload)
   written = after_write(copy before, id, upload)
-  preview = of_update(before, id, upload.made_from) catch _ { return proof_only(written is none) }
+  preview = of_update(before, id, upload.named) catch _ { return proof_only(written is none) }
   after = written else return proof_only(false)
   proof_only(
     every other: Text {

@@ -5,7 +5,7 @@ part of catalog
 // who had saved a version could get round its withdrawal by uploading it. If they may be any of
 // several versions, or are made from another too, a new one is descended from them all.
 fn Catalog.version_for(edit self, id: Str, upload: Upload) -> VersionId {
-  proved require @can_name(id, upload.made_from)
+  proved require @can_name(id, upload.named)
   spec sha256 = upload.content.sha256
   claim if succeeds { @versions.row(result)?.sha256() == some(sha256) }
   claim if (old self).is_valid() { fails == (old self).refuses(id, upload) }
@@ -56,13 +56,13 @@ fn Catalog.version_for(edit self, id: Str, upload: Upload) -> VersionId {
     held_is_in_line(self, id)
   }
 
-  edit_of = @edit_of(id, upload.made_from, known)
+  edit_of = @edit_of(id, upload.named, known)
   prove if known.size > 0 { @is_earlier_upload(id, known[0], sha256) }
   prove @knows_bytes(id, sha256) == (known.size > 0)
   prove edit_of == (if @is_edit(id, upload) { @held(id) } else { none })
   prove @is_edit(id, upload) == (edit_of is not none)
   if edit_of is some(source) { @versions.refuse_if_blocked(family, source) }
-  @versions.refuse_if_any_blocked(family, upload.made_from)
+  @versions.refuse_if_any_blocked(family, upload.named)
 
   latest = @versions.without_repeated(known)
   prove every version: Text {
@@ -88,7 +88,7 @@ fn Catalog.version_for(edit self, id: Str, upload: Upload) -> VersionId {
   }
 
   prove not @brings_back_any(id, upload)
-  @add_version(id, Upload { ..upload, made_from }, edit_of, latest)
+  @add_version(id, upload, Sources { edit_of, made_from, repeats: latest })
 }
 
 // The versions with these bytes that were made in this file or an ancestor.
@@ -117,8 +117,8 @@ fn Catalog.earlier_uploads(self, id: Str, sha256: Str) -> List<VersionId> {
 // What an upload to this file is an edit of, given the earlier versions that have its bytes. A
 // master's replacement isn't an edit, and nor is naming sources or going back to an earlier
 // version.
-fn Catalog.edit_of(self, id: Str, made_from: [VersionId], known: [VersionId]) -> VersionId? {
-  if not made_from.is_empty() { return none }
+fn Catalog.edit_of(self, id: Str, named: [VersionId], known: [VersionId]) -> VersionId? {
+  if not named.is_empty() { return none }
   held = @version_of(id)
   is_edit = match @get(id).link {
     :master(_) => false
@@ -134,36 +134,32 @@ fn Catalog.edit_of(self, id: Str, made_from: [VersionId], known: [VersionId]) ->
 // Which of the versions that an upload named are its sources, given the earlier versions that have
 // its bytes. A rollback may name the card that it replaces, but wasn't made from that.
 fn Catalog.named_sources(self, id: Str, upload: Upload, known: [VersionId]) -> List<VersionId> {
-  proved require @can_name(id, upload.made_from)
+  proved require @can_name(id, upload.named)
   proved require every version: Text {
     known.has(version) == @is_earlier_upload(id, version, upload.content.sha256)
   }
 
-  claim result == upload.made_from.filter(it => @is_named_source(id, it, upload))
+  claim result == upload.named.filter(it => @is_named_source(id, it, upload))
   claim every version: Text { result.has(version) == @is_named_source(id, version, upload) }
   claim broken_reference never called
 
-  upload.made_from.filter(named => {
-    version = @versions.get(named)
+  upload.named.filter(source => {
+    version = @versions.get(source)
     version.made_in != id
       or version.sha256() == upload.content.sha256
-      or not known.any(earlier => earlier < named)
+      or not known.any(earlier => earlier < source)
   })
 }
 
-fn Catalog.add_version(
-  edit self,
-  id: Str,
-  upload: Upload,
-  edit_of: VersionId?,
-  repeats: List<VersionId>,
-) -> VersionId {
+fn Catalog.add_version(edit self, id: Str, upload: Upload, sources: Sources) -> VersionId {
   spec family = (old self).family(id)
   spec are_sources_fit = (old self).is_valid()
     and not (old self).is_withdrawn(id, upload.content.sha256)
     and (old @files).row(id) is not none
     and every source: Text {
-      if edit_of == some(source) or upload.made_from.has(source) or repeats.has(source) {
+      if sources.edit_of == some(source)
+          or sources.made_from.has(source)
+          or sources.repeats.has(source) {
         (old self).is_in_line(id, source) and not (old @versions).is_blocked(family, source)
       }
     }
@@ -177,22 +173,22 @@ fn Catalog.add_version(
       and (old @versions).row(result) is none
       and @versions.row(result) is some(made)
       and made.sha256() == upload.content.sha256
-      and made.edit_of == edit_of
-      and made.made_from == upload.made_from
-      and made.repeats == repeats
+      and made.edit_of == sources.edit_of
+      and made.made_from == sources.made_from
+      and made.repeats == sources.repeats
   }
 
-  claim if succeeds and are_sources_fit and edit_of is some(source) {
+  claim if succeeds and are_sources_fit and sources.edit_of is some(source) {
     @versions.descends(result, source)
   }
 
   claim if succeeds and are_sources_fit {
-    every source in upload.made_from { @versions.descends(result, source) }
+    every source in sources.made_from { @versions.descends(result, source) }
   }
 
   claim if are_sources_fit { broken_reference never called }
   claim if succeeds and are_sources_fit {
-    @is_valid() and not @versions.is_blocked(family, result) and every source in repeats {
+    @is_valid() and not @versions.is_blocked(family, result) and every source in sources.repeats {
       every ancestor: Text {
         if (old @versions).descends(source, ancestor) { @versions.descends(result, ancestor) }
       }
@@ -200,7 +196,7 @@ fn Catalog.add_version(
   }
 
   spec before = self
-  @versions.add(upload.new_id, id, edit_of, upload.made_from, repeats, upload.content, upload.at)
+  @versions.add(upload.new_id, id, sources, upload.content, upload.at)
   prove if are_sources_fit { @is_valid() }
   prove every source: Text {
     if are_sources_fit and before.versions.row(source) is not none {

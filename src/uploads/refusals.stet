@@ -6,13 +6,13 @@ fn bad_source_error() -> error.Error {
 }
 
 // Only those versions can be named, since any other might go with its file while this one is left.
-fn Catalog.check_can_name(self, id: Str, made_from: [VersionId]) {
-  claim succeeds == @can_name(id, made_from)
+fn Catalog.check_can_name(self, id: Str, named: [VersionId]) {
+  claim succeeds == @can_name(id, named)
   claim if @is_valid() and @files.has(id) { broken_reference never called }
 
-  if made_from.is_empty() { return }
+  if named.is_empty() { return }
   line = @lineage(id)
-  if not made_from.all(it => @versions.has(it) and line.has(@versions.get(it).made_in)) {
+  if not named.all(it => @versions.has(it) and line.has(@versions.get(it).made_in)) {
     fail bad_source_error()
   }
 }
@@ -40,15 +40,15 @@ fn Catalog.had_blocked_version(self, id: Str, sha256: Str) -> Bool {
   @lineage(id).any(file => @versions.refused_by_file.has((file, sha256)))
 }
 
-pub fn Catalog.check_takes_new_bytes(self, id: Str, made_from: [VersionId]) {
-  claim if @is_valid() { succeeds == @takes_new_bytes(id, made_from) }
+pub fn Catalog.check_takes_new_bytes(self, id: Str, named: [VersionId]) {
+  claim if @is_valid() { succeeds == @takes_new_bytes(id, named) }
 
-  @check_can_name(id, made_from)
+  @check_can_name(id, named)
   family = @family_of(id)
-  @versions.refuse_if_any_blocked(family, made_from)
+  @versions.refuse_if_any_blocked(family, named)
 
   // An edit of a blocked version would be blocked too, and would keep the copy from getting the
   // correction.
-  if @edit_of(id, made_from, []) is some(source) { @versions.refuse_if_blocked(family, source) }
+  if @edit_of(id, named, []) is some(source) { @versions.refuse_if_blocked(family, source) }
   @versions.refuse_if_full(id)
 }

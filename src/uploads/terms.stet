@@ -9,7 +9,7 @@ spec fn Catalog.parent_has_bytes(self, id: Str, sha256: Str) -> Bool {
 spec fn Catalog.names_parents_version(self, id: Str, upload: Upload) -> Bool {
   @files.row(id)?.parent() is some(parent)
     and @held(parent) is some(offered)
-    and upload.made_from.has(offered)
+    and upload.named.has(offered)
 }
 
 // Whether the version has these bytes, and was made in this file or an ancestor.
@@ -37,7 +37,7 @@ spec fn Catalog.is_later_card(self, id: Str, version: Str, sha256: Str) -> Bool 
 }
 
 spec fn Catalog.is_named_source(self, id: Str, version: Str, upload: Upload) -> Bool {
-  upload.made_from.has(version) and not @is_later_card(id, version, upload.content.sha256)
+  upload.named.has(version) and not @is_later_card(id, version, upload.content.sha256)
 }
 
 // Whether an earlier upload of these bytes is descended from the version.
@@ -55,17 +55,17 @@ spec fn Catalog.is_made_at_site_of(self, id: Str, version: Str) -> Bool {
     and site_of(home.path) == site_of(file.path)
 }
 
-spec fn Catalog.can_name(self, id: Str, made_from: [VersionId]) -> Bool {
-  every source in made_from { @is_in_line(id, source) }
+spec fn Catalog.can_name(self, id: Str, named: [VersionId]) -> Bool {
+  every source in named { @is_in_line(id, source) }
 }
 
-spec fn Catalog.is_any_blocked(self, id: Str, made_from: [VersionId]) -> Bool {
-  any source in made_from { @versions.is_blocked(@family(id), source) }
+spec fn Catalog.is_any_blocked(self, id: Str, named: [VersionId]) -> Bool {
+  any source in named { @versions.is_blocked(@family(id), source) }
 }
 
 // Whether the upload would count as an edit of what the file has, if it hadn't its parent's bytes.
 spec fn Catalog.is_edit(self, id: Str, upload: Upload) -> Bool {
-  if not upload.made_from.is_empty() { return false }
+  if not upload.named.is_empty() { return false }
   file = @files.row(id) else return false
   match file.link {
     :master(_) => false
@@ -99,7 +99,7 @@ spec fn Catalog.brings_back_any(self, id: Str, upload: Upload) -> Bool {
 // Whether `made` has the sources that it should, as the upload's version.
 spec fn Catalog.has_right_sources(self, id: Str, upload: Upload, made: Version) -> Bool {
   made.edit_of == (if @is_edit(id, upload) { @held(id) } else { none })
-    and made.made_from == upload.made_from.filter(it => @is_named_source(id, it, upload))
+    and made.made_from == upload.named.filter(it => @is_named_source(id, it, upload))
     and every version: Text {
       made.repeats.has(version) == @is_latest_upload(id, version, upload.content.sha256)
     }
@@ -127,16 +127,16 @@ spec fn Catalog.refuses_bytes(self, id: Str, sha256: Str) -> Bool {
 // Whether the file would refuse the upload, if it hadn't its parent's bytes or a bad source.
 spec fn Catalog.refuses(self, id: Str, upload: Upload) -> Bool {
   @refuses_bytes(id, upload.content.sha256)
-    or @is_any_blocked(id, upload.made_from)
+    or @is_any_blocked(id, upload.named)
     or (@is_edit(id, upload) and @is_blocked(id))
     or (not @brings_back_any(id, upload) and @versions.count_made_in(id) >= 10_000)
 }
 
-pub spec fn Catalog.takes_new_bytes(self, id: Str, made_from: [VersionId]) -> Bool {
+pub spec fn Catalog.takes_new_bytes(self, id: Str, named: [VersionId]) -> Bool {
   is_copy = @files.row(id)?.parent() is not none
-  @can_name(id, made_from)
-    and not @is_any_blocked(id, made_from)
-    and not (made_from.is_empty() and is_copy and @is_blocked(id))
+  @can_name(id, named)
+    and not @is_any_blocked(id, named)
+    and not (named.is_empty() and is_copy and @is_blocked(id))
     and @versions.count_made_in(id) < 10_000
 }
 

@@ -7,14 +7,14 @@ pub data Upload {
   content: attachments.File,
   new_id: VersionId,
   at: Moment,
-  made_from: List<VersionId> = [],  // The versions that its site named, if any.
+  named: List<VersionId> = [],  // What its site sent as `made_from`. Not all need become sources.
 }
 
 pub fn Catalog.add_master(edit self, id: Str, path: FilePath, upload: Upload) {
   claim broken_reference never called
   claim if succeeds and (old self).is_valid() { @is_valid() and @only_changes(old self, id) }
   claim if (old self).is_valid() and (old @files).row(id) is none {
-    fails == ((old self).is_taken(path) or not upload.made_from.is_empty())
+    fails == ((old self).is_taken(path) or not upload.named.is_empty())
   }
 
   // It has the bytes that were uploaded, and no other family's withdrawal blocks it.
@@ -31,8 +31,8 @@ pub fn Catalog.add_master(edit self, id: Str, path: FilePath, upload: Upload) {
 
   spec before = self
   @refuse_if_taken(path)
-  if not upload.made_from.is_empty() { fail bad_source_error() }
-  @versions.add(upload.new_id, id, none, [], [], upload.content, upload.at)
+  if not upload.named.is_empty() { fail bad_source_error() }
+  @versions.add(upload.new_id, id, Sources {}, upload.content, upload.at)
   @files.insert(id, File { path, generation: 0, link: :master(upload.new_id) })
   prove if before.is_valid() { @is_valid() and @only_changes(before, id) } by {
     ancestry_is_kept(before, self)
@@ -51,7 +51,7 @@ pub fn Catalog.write(edit self, id: Str, upload: Upload) {
   // while it's blocked, or a 10,001st version.
   claim if (old self).is_valid() {
     fails
-      == (not (old self).can_name(id, upload.made_from)
+      == (not (old self).can_name(id, upload.named)
         or (not (old self).parent_has_bytes(id, sha256) and (old self).refuses(id, upload)))
   }
 
@@ -72,7 +72,7 @@ pub fn Catalog.write(edit self, id: Str, upload: Upload) {
   }
 
   // Nothing but a bad source refuses a copy its parent's bytes.
-  claim if (old self).can_name(id, upload.made_from)
+  claim if (old self).can_name(id, upload.named)
       and (old @files).row(id)?.parent() is some(parent)
       and (old self).sha256_of(parent) == some(upload.content.sha256) {
     succeeds
@@ -150,7 +150,7 @@ pub fn Catalog.write(edit self, id: Str, upload: Upload) {
   // sources, or the bytes are older than that, or were made in an ancestor.
   claim if succeeds
       and (old self).is_valid()
-      and upload.made_from.is_empty()
+      and upload.named.is_empty()
       and not (old self).is_edited(id)
       and @is_edited(id)
       and (old self).held(id) is some(followed) {
@@ -163,7 +163,7 @@ pub fn Catalog.write(edit self, id: Str, upload: Upload) {
   // --- The copy's own flag ---
 
   // A copy that stops following records its parent's version, and further edits keep that.
-  claim if succeeds and upload.made_from.is_empty() and @files.row(id)?.link is some(:edited(now)) {
+  claim if succeeds and upload.named.is_empty() and @files.row(id)?.link is some(:edited(now)) {
     if (old @files).row(id)?.link is some(:edited(earlier)) {
       now.base == earlier.base
     } else {
@@ -172,18 +172,16 @@ pub fn Catalog.write(edit self, id: Str, upload: Upload) {
   }
 
   // So an edit that names nothing never flags its copy, and doesn't clear its flag.
-  claim if succeeds and (old self).is_valid() and upload.made_from.is_empty() and @is_edited(id) {
+  claim if succeeds and (old self).is_valid() and upload.named.is_empty() and @is_edited(id) {
     @is_flagged(id) == (old self).is_flagged(id)
   }
 
   // One that names its sources catches up, carries on from its own edit, or falls behind.
-  claim if succeeds
-      and not upload.made_from.is_empty()
-      and @files.row(id)?.link is some(:edited(now)) {
+  claim if succeeds and not upload.named.is_empty() and @files.row(id)?.link is some(:edited(now)) {
     if (old self).names_parents_version(id, upload) {
       now.base == (old self).held(now.parent)
     } else if (old @files).row(id)?.link is some(:edited(earlier))
-        and ((every source in upload.made_from { source == earlier.version })
+        and ((every source in upload.named { source == earlier.version })
           or now.version == earlier.version) {
       now.base == earlier.base
     } else {
@@ -263,14 +261,14 @@ pub fn Catalog.write(edit self, id: Str, upload: Upload) {
 
   spec before = self
   file = @get(id)
-  @check_can_name(id, upload.made_from)
+  @check_can_name(id, upload.named)
   link: Link = if file.parent() is some(parent) {
     offered = @version_of(parent)
     if @versions.get(offered).sha256() == upload.content.sha256 {
       :following(parent)
     } else {
       version = @version_for(id, upload)
-      base = base_after(file.link, offered, upload.made_from, version)
+      base = base_after(file.link, offered, upload.named, version)
       :edited(Edit { parent, version, base })
     }
   } else {
@@ -316,13 +314,13 @@ pub fn Catalog.write(edit self, id: Str, upload: Upload) {
 }
 
 // A copy's `base`, once an upload has left it edited with `version`. Its parent has `offered`.
-fn base_after(was: Link, offered: Str, made_from: [VersionId], version: Str) -> VersionId? {
-  if made_from.has(offered) { return offered }
+fn base_after(was: Link, offered: Str, named: [VersionId], version: Str) -> VersionId? {
+  if named.has(offered) { return offered }
   if was is :edited(earlier) {
-    carries_on = made_from.all(it => it == earlier.version) or version == earlier.version
+    carries_on = named.all(it => it == earlier.version) or version == earlier.version
     if carries_on { earlier.base } else { none }
   } else {
-    if made_from.is_empty() { offered } else { none }
+    if named.is_empty() { offered } else { none }
   }
 }
 
