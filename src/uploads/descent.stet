@@ -1,9 +1,10 @@
 // Which version an upload gets, and what that's descended from.
 part of catalog
 
-// Bytes that this file or an ancestor has had before are that same version again. Otherwise anyone
-// who had saved a version could get round its withdrawal by uploading it. If they may be any of
-// several versions, or are made from another too, a new one is descended from them all.
+// The version that the file is to have, for an upload that hasn't its parent's bytes.
+//
+// Blocks are checked first, so that no blocked version is brought back. Only `add_version` refuses
+// a file that's full, so such a file can still go back to an earlier version.
 fn Catalog.version_for(edit self, id: Str, upload: Upload) -> VersionId {
   proved require @can_name(id, upload.named)
   spec sha256 = upload.content.sha256
@@ -42,16 +43,25 @@ fn Catalog.version_for(edit self, id: Str, upload: Upload) -> VersionId {
 
   claim identical(@files, old @files) and @versions.only_adds(old @versions, upload.new_id, id)
 
-  family = @family_of(id)
-  @versions.refuse_if_withdrawn(family, upload.content.sha256)
-  if @had_blocked_version(id, upload.content.sha256) { fail versions.blocked_error() }
-  known = @earlier_uploads(id, upload.content.sha256)
+  sources = @sources_of(id, upload)
+  @refuse_if_blocked(id, upload, sources)
+  if @version_brought_back(id, upload, sources) is some(version) { return version }
 
-  // A master may take bytes that are only blocked by descent, since they may be the correction.
-  if known.is_empty() and family != id and @is_blocked_in(family, upload.content.sha256) {
-    fail versions.blocked_error()
+  prove if @is_valid() { @held(id) is some(held) and @is_in_line(id, held) } by {
+    held_is_in_line(self, id)
   }
 
+  @add_version(id, upload, sources)
+}
+
+// What the upload has to be descended from, if it's accepted. This refuses nothing.
+fn Catalog.sources_of(self, id: Str, upload: Upload) -> Sources {
+  proved require @can_name(id, upload.named)
+  claim @files.row(id) is not none and @are_sources_of(id, upload, result)
+  claim if @is_valid() and @files.has(id) { broken_reference never called }
+
+  spec sha256 = upload.content.sha256
+  known = @earlier_uploads(id, upload.content.sha256)
   prove if @is_valid() { @held(id) is some(held) and @is_in_line(id, held) } by {
     held_is_in_line(self, id)
   }
@@ -61,34 +71,34 @@ fn Catalog.version_for(edit self, id: Str, upload: Upload) -> VersionId {
   prove @knows_bytes(id, sha256) == (known.size > 0)
   prove edit_of == (if @is_edit(id, upload) { @held(id) } else { none })
   prove @is_edit(id, upload) == (edit_of is not none)
-  if edit_of is some(source) { @versions.refuse_if_blocked(family, source) }
-  @versions.refuse_if_any_blocked(family, upload.named)
 
-  latest = @versions.without_repeated(known)
+  repeats = @versions.without_repeated(known)
   prove every version: Text {
-    latest.has(version) == @is_latest_upload(id, version, sha256)
+    repeats.has(version) == @is_latest_upload(id, version, sha256)
   }
 
-  prove if latest.size > 0 { @is_latest_upload(id, latest[0], sha256) }
-  prove if latest.size > 1 { @is_latest_upload(id, latest[1], sha256) }
-  for version in latest { @versions.refuse_if_blocked(family, version) }
-  prove every version in latest { not @versions.is_blocked(family, version) }
-  prove if @is_valid() {
-    every version in known { not @versions.is_blocked(family, version) }
-  } by {
-    versions.blocks_are_inherited(@versions, family, known, latest)
+  Sources { edit_of, made_from: @named_sources(id, upload, known), repeats }
+}
+
+// Bytes that this file or an ancestor has had before are that same version again. Otherwise anyone
+// who had saved a version could get round its withdrawal by uploading it. If they may be any of
+// several versions, or are made from another too, it takes a new one to be descended from them all.
+fn Catalog.version_brought_back(self, id: Str, upload: Upload, sources: Sources) -> VersionId? {
+  proved require @are_sources_of(id, upload, sources)
+  claim if result is some(version) {
+    @brings_back(id, version, upload) and sources.repeats == [version]
+  } else {
+    not @brings_back_any(id, upload)
   }
 
-  made_from = @named_sources(id, upload, known)
-  if latest is [only]
-      and (edit_of is not some(source) or @versions.is_made_from(only, source))
-      and @versions.is_made_from_all(only, made_from) {
-    prove @brings_back(id, only, upload)
-    return only
-  }
+  claim if @is_valid() { broken_reference never called }
 
-  prove not @brings_back_any(id, upload)
-  @add_version(id, upload, Sources { edit_of, made_from, repeats: latest })
+  Sources { edit_of, made_from, repeats } = sources
+  prove if repeats.size > 0 { @is_latest_upload(id, repeats[0], upload.content.sha256) }
+  prove if repeats.size > 1 { @is_latest_upload(id, repeats[1], upload.content.sha256) }
+  [only] = repeats else return none
+  if edit_of is some(source) and not @versions.is_made_from(only, source) { return none }
+  if @versions.is_made_from_all(only, made_from) { only } else { none }
 }
 
 // The versions with these bytes that were made in this file or an ancestor.

@@ -28,6 +28,17 @@ spec fn Catalog.is_latest_upload(self, id: Str, version: Str, sha256: Str) -> Bo
   }
 }
 
+// Whether `ids` are just those, so that each earlier upload has one of them descended from it.
+spec fn Catalog.are_latest_uploads(self, id: Str, sha256: Str, ids: [VersionId]) -> Bool {
+  (every version: Text { ids.has(version) == @is_latest_upload(id, version, sha256) })
+    and (if ids.size > 1 { ids[0] != ids[1] })
+    and every saved: Text {
+      if @is_valid() and @is_earlier_upload(id, saved, sha256) {
+        ids.any(latest => @versions.descends(latest, saved))
+      }
+    }
+}
+
 // Whether the version has other bytes, and was made in this file after an earlier upload of these.
 spec fn Catalog.is_later_card(self, id: Str, version: Str, sha256: Str) -> Bool {
   @versions.row(version) is some(stored)
@@ -94,6 +105,17 @@ spec fn Catalog.brings_back(self, id: Str, version: Str, upload: Upload) -> Bool
 
 spec fn Catalog.brings_back_any(self, id: Str, upload: Upload) -> Bool {
   any version: Text { @brings_back(id, version, upload) }
+}
+
+// Whether these are all that the upload has to be descended from.
+spec fn Catalog.are_sources_of(self, id: Str, upload: Upload, sources: Sources) -> Bool {
+  sources.edit_of == (if @is_edit(id, upload) { @held(id) } else { none })
+    and @is_edit(id, upload) == (sources.edit_of is not none)
+    and sources.made_from == upload.named.filter(it => @is_named_source(id, it, upload))
+    and @are_latest_uploads(id, upload.content.sha256, sources.repeats)
+    and every version: Text {
+      sources.made_from.has(version) == @is_named_source(id, version, upload)
+    }
 }
 
 // Whether `made` has the sources that it should, as the upload's version.
