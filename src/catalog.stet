@@ -10,7 +10,8 @@ import server/attachments
 import server/store
 import ./paths { FilePath, site_of }
 import ./versions {
-  Card, Family, FileId, Sources, Version, VersionId, Versions, Withdrawal, broken_reference,
+  Card, Family, FileHash, FileId, Sources, Version, VersionId, Versions, Withdrawal,
+  broken_reference,
 }
 
 // A copy names its parent by id, which stays the same when either of them moves.
@@ -365,9 +366,10 @@ pub fn Catalog.remove(edit self, id: Str) {
     every card: Card { card.0 == id or @versions.keeps_card(old @versions, card) }
   }
 
-  // Every other file still refuses the blocked versions that were deleted from it.
-  claim every key: (FileId, Text) {
-    key.0 == id or @versions.refused_by_file.row(key) == (old @versions).refused_by_file.row(key)
+  // Every other file keeps the hashes that it remembers.
+  claim every key: FileHash {
+    key.0 == id
+      or @versions.remembered_by_file.row(key) == (old @versions).remembered_by_file.row(key)
   }
 
   spec before = self
@@ -376,7 +378,7 @@ pub fn Catalog.remove(edit self, id: Str) {
   }
 
   family = @family_of(id)
-  if family == id { @versions.forget_family(id) } else { @versions.remember_blocked(family, id) }
+  if family == id { @versions.forget_family(id) } else { @versions.remember_copy(family, id) }
   @versions.forget_file(id)
   @files.remove(id)
   @versions.remove_made_in(id)
@@ -441,9 +443,9 @@ pub fn Catalog.remove_version(edit self, version: Str) {
   }
 
   // It never lets withdrawn or blocked bytes back in.
-  claim every key: (FileId, Text) {
-    if (old @versions).refused_by_file.row(key) is not none {
-      @versions.refused_by_file.row(key) is not none
+  claim every key: FileHash {
+    if (old @versions).remembered_by_file.row(key) is not none {
+      @versions.remembered_by_file.row(key) is not none
     }
   }
 

@@ -66,7 +66,7 @@ test "a file and its copies refuse a blocked version that it deleted, until it's
 
   catalog.write("master", fake_upload("oat", "v3"))
   for id in ["shop", "region"] { catalog.remove(id) }
-  expect catalog.versions.refused_by_file.size() == 0
+  expect catalog.versions.remembered_by_file.size() == 0
 }
 
 test "a new master can't name a source" {
@@ -92,9 +92,9 @@ test "a withdrawal forgets a version that's deleted, and goes with its master" {
   for version in ["e1", "master2"] { catalog.withdraw(version, nuts) }
   catalog.remove("copy")
   expect catalog.versions.withdrawn.all().values().map(it => it.version) == [none, some("master2")]
-  expect catalog.versions.deleted_while_blocked.size() == 1
+  expect catalog.versions.remembered_by_family.size() == 1
   catalog.remove("master")
-  expect catalog.versions.deleted_while_blocked.size() == 0
+  expect catalog.versions.remembered_by_family.size() == 0
   expect catalog.versions.withdrawn.all().keys().map(card => card.0) == ["master2"]
 }
 

@@ -46,9 +46,9 @@ pub spec fn Catalog.has_blocked_bytes(self, id: Str, sha256: Str) -> Bool {
   @family_has_blocked_bytes(@family(id), sha256)
 }
 
-// Whether a blocked version in the family has these bytes, or had when it was deleted.
+// Whether a blocked version in the family has these bytes, or the family remembers their hash.
 spec fn Catalog.family_has_blocked_bytes(self, family: Str, sha256: Str) -> Bool {
-  @versions.deleted_while_blocked.row((family, sha256)) is not none or any version: Text {
+  @versions.remembered_by_family.row((family, sha256)) is not none or any version: Text {
     @versions.row(version) is some(stored)
       and stored.sha256() == sha256
       and @family(stored.made_in) == family
@@ -169,7 +169,7 @@ pub spec fn Catalog.is_valid(self) -> Bool {
     and @files_are_in_line()
     and @versions_are_in_line()
     and @cards_are_in_families()
-    and @refusals_are_in_families()
+    and @file_hashes_are_in_families()
 }
 
 spec fn Catalog.has_parents(self) -> Bool {
@@ -214,7 +214,7 @@ spec fn Catalog.is_master(self, id: Str) -> Bool {
 
 spec fn Catalog.cards_are_in_families(self) -> Bool {
   every card: Card {
-    (if @versions.deleted_while_blocked.row(card) is not none { @is_master(card.0) })
+    (if @versions.remembered_by_family.row(card) is not none { @is_master(card.0) })
       and if @versions.withdrawn.row(card) is some(withdrawn) {
         @is_master(card.0)
           and if withdrawn.version is some(version) {
@@ -227,11 +227,11 @@ spec fn Catalog.cards_are_in_families(self) -> Bool {
 }
 
 // What a file remembers, its family does too.
-spec fn Catalog.refusals_are_in_families(self) -> Bool {
-  every key: (FileId, Text) {
-    if @versions.refused_by_file.row(key) is not none {
+spec fn Catalog.file_hashes_are_in_families(self) -> Bool {
+  every key: FileHash {
+    if @versions.remembered_by_file.row(key) is not none {
       @files.row(key.0) is not none
-        and @versions.deleted_while_blocked.row((@family(key.0), key.1)) is not none
+        and @versions.remembered_by_family.row((@family(key.0), key.1)) is not none
     }
   }
 }

@@ -197,21 +197,21 @@ inline fn check_withdrawals(before: Catalog, after: Catalog, edit tx: Tx) {
   kept_withdrawals = tx.keeps_rule("a withdrawal lasts for as long as its family", are_final)
   proved require kept_withdrawals
 
-  are_remembered = after.versions.deleted_while_blocked.all_changes(
-    before.versions.deleted_while_blocked,
+  families_remember = after.versions.remembered_by_family.all_changes(
+    before.versions.remembered_by_family,
     ((family, _), _, now) => now is not none or not after.files.has(family),
   )
 
-  kept_hashes = tx.keeps_rule("a family never forgets blocked bytes", are_remembered)
-  proved require kept_hashes
+  kept_family_hashes = tx.keeps_rule("a family never forgets blocked bytes", families_remember)
+  proved require kept_family_hashes
 
-  are_still_refused = after.versions.refused_by_file.all_changes(
-    before.versions.refused_by_file,
+  files_remember = after.versions.remembered_by_file.all_changes(
+    before.versions.remembered_by_file,
     ((file, _), _, now) => now is not none or not after.files.has(file),
   )
 
-  kept_refusals = tx.keeps_rule("a file never forgets its blocked bytes", are_still_refused)
-  proved require kept_refusals
+  kept_file_hashes = tx.keeps_rule("a file never forgets its blocked bytes", files_remember)
+  proved require kept_file_hashes
 }
 
 // Whether an earlier build had already stored this withdrawal, in its version.

@@ -1,5 +1,6 @@
-// Versions, and what each was made from. withdrawals.stet says which are blocked.
-part withdrawals, proofs/versions
+// Versions, and what each was made from. withdrawals.stet says which are blocked, and
+// remembered_hashes.stet what's kept of a blocked version once it's deleted.
+part withdrawals, remembered_hashes, proofs/versions
 
 import error
 import server/attachments
@@ -103,12 +104,14 @@ VersionIndexes is store.Indexes<VersionId, Version> {
 pub type Versions {
   rows: store.Table<VersionId, Version, store.InMemory, VersionIndexes> = store.Table(),
   pub readonly withdrawn: store.Table<Card, Withdrawn> = store.Table(),
-  pub readonly deleted_while_blocked: store.Table<Card, ()> = store.Table(),
-  // The hashes of those that were deleted alone, under the file that each was made in.
-  pub readonly refused_by_file: store.Table<(FileId, Text), ()> = store.Table(),
+  pub readonly remembered_by_family: store.Table<Card, ()> = store.Table(),
+  pub readonly remembered_by_file: store.Table<FileHash, ()> = store.Table(),
 }
 
-pub Versions is store.Tables
+pub Versions is store.Tables {
+  remembered_by_family as "deleted_while_blocked"
+  remembered_by_file as "refused_by_file"
+}
 
 pub fn Versions.new() -> Versions { Versions {} }
 
@@ -403,14 +406,9 @@ pub fn Versions.remove(edit self, family: Str, id: Str) {
   claim @only_loses_one(old self, id)
   claim if (old self).has_sources() and (old self).has(id) { broken_reference never called }
   claim every card: Card { @keeps_card(old self, card) }
-  claim if (old self).row(id) is some(deleted) { @remembers(old self, family, id, deleted) }
+  claim if (old self).row(id) is some(deleted) { @remembers_deleted(old self, family, id, deleted) }
 
-  if @blocked_by(family, id) is not none {
-    version = @get(id)
-    @refused_by_file.put((version.made_in, version.sha256()), ())
-    @remember(family, id)
-  }
-
+  @remember_version(family, id)
   @rows.remove(id)
 }
 

@@ -41,31 +41,9 @@ pub spec fn Versions.only_withdraws(self, before: Versions, family: Str, sha256:
 // Whether the card has the withdrawal that it had, if any, and isn't forgotten.
 pub spec fn Versions.keeps_card(self, before: Versions, card: Card) -> Bool {
   @withdrawn.row(card)?.withdrawal == before.withdrawn.row(card)?.withdrawal
-    and if before.deleted_while_blocked.row(card) is not none {
-      @deleted_while_blocked.row(card) is not none
+    and if before.remembered_by_family.row(card) is not none {
+      @remembered_by_family.row(card) is not none
     }
-}
-
-// Whether this has the hashes that `before` had, and the deleted version's too if that was blocked.
-// Its own card no longer names it.
-pub spec fn Versions.remembers(
-  self,
-  before: Versions,
-  family: Str,
-  id: Str,
-  deleted: Version,
-) -> Bool {
-  every card: Card {
-    is_new = before.is_blocked(family, id) and card.1 == deleted.sha256()
-    (@deleted_while_blocked.row(card) is not none)
-        == (before.deleted_while_blocked.row(card) is not none or (is_new and card.0 == family))
-      and (@refused_by_file.row(card) is not none)
-        == (before.refused_by_file.row(card) is not none or (is_new and card.0 == deleted.made_in))
-      and if @withdrawn.row(card)?.version is some(named) {
-        before.withdrawn.row(card)?.version == some(named)
-          and not (named == id and card.0 == family and card.1 == deleted.sha256())
-      }
-  }
 }
 
 // Withdrawing the same bytes again keeps the first reason.
@@ -176,98 +154,6 @@ pub fn Versions.content(self, family: Str, id: Str) -> attachments.File {
 
   @refuse_if_blocked(family, id)
   @get(id).content
-}
-
-spec fn Versions.is_made_in_with(self, id: Str, file: Str, sha256: Str) -> Bool {
-  @row(id) is some(version) and version.made_in == file and version.sha256() == sha256
-}
-
-// Whether a blocked version with these bytes was made in this file.
-pub spec fn Versions.has_blocked(self, family: Str, file: Str, sha256: Str) -> Bool {
-  any id: Text {
-    @is_made_in_with(id, file, sha256) and @is_blocked(family, id)
-  }
-}
-
-// For a copy that's about to be deleted, with its versions.
-pub fn Versions.remember_blocked(edit self, family: Str, file: Str) {
-  claim identical(@rows, old @rows) and identical(@refused_by_file, old @refused_by_file)
-  claim if (old self).has_sources() { broken_reference never called }
-  claim every card: Card { @keeps_card(old self, card) }
-  claim if (old self).has_sources() {
-    every card: Card {
-      (@deleted_while_blocked.row(card) is not none)
-        == ((old @deleted_while_blocked).row(card) is not none
-          or (card.0 == family and (old self).has_blocked(family, file, card.1)))
-    }
-  }
-
-  claim if (old self).has_sources() {
-    every card: Card {
-      if @withdrawn.row(card)?.version is some(id) {
-        (old @withdrawn).row(card)?.version == some(id)
-          and not (card.0 == family and (old self).is_made_in_with(id, file, card.1))
-      }
-    }
-  }
-
-  spec before = self
-  blocked = @blocked_among(family, @rows.all_with_key(it => it.made_in, file).keys())
-  for done, id in blocked {
-    invariant identical(@rows, before.rows) and identical(@refused_by_file, before.refused_by_file)
-    invariant every card: Card { @keeps_card(before, card) }
-    invariant every card: Card {
-      (@deleted_while_blocked.row(card) is not none)
-        == (before.deleted_while_blocked.row(card) is not none
-          or (card.0 == family
-            and blocked[..done].any(it => before.row(it)?.sha256() == some(card.1))))
-    }
-
-    invariant every card: Card {
-      if @withdrawn.row(card)?.version is some(named) {
-        before.withdrawn.row(card)?.version == some(named)
-          and not (card.0 == family
-            and blocked[..done].has(named)
-            and before.row(named)?.sha256() == some(card.1))
-      }
-    }
-
-    @remember(family, id)
-  }
-}
-
-// For a blocked version that's about to be deleted. Its family remembers its hash, and stops naming
-// it.
-fn Versions.remember(edit self, family: Str, id: Str) {
-  card: Card = (family, @get(id).sha256())
-  @deleted_while_blocked.put(card, ())
-  if @withdrawn.get(card) is some(found) and found.version == some(id) {
-    @withdrawn.put(card, Withdrawn { ..found, version: none })
-  }
-}
-
-pub fn Versions.forget_file(edit self, file: Str) {
-  claim identical(self, Versions { ..old self, refused_by_file: @refused_by_file })
-  claim every key: (FileId, Text) {
-    @refused_by_file.row(key) == if key.0 == file { none } else { (old @refused_by_file).row(key) }
-  }
-
-  _ = @refused_by_file.remove_range(:under(file))
-}
-
-pub fn Versions.forget_family(edit self, family: Str) {
-  claim identical(@rows, old @rows) and identical(@refused_by_file, old @refused_by_file)
-  claim every card: Card {
-    if card.0 == family {
-      @withdrawn.row(card) is none and @deleted_while_blocked.row(card) is none
-    } else {
-      @withdrawn.row(card) == (old @withdrawn).row(card)
-        and @deleted_while_blocked.row(card) == (old @deleted_while_blocked).row(card)
-    }
-  }
-
-  _ = @withdrawn.remove_range(:under(family))
-  _ = @deleted_while_blocked.remove_range(:under(family))
 }
 
 // The withdrawals that an earlier build kept in their versions, oldest first.

@@ -143,8 +143,8 @@ proof fn blocked_bytes_are_kept(
     after.versions.is_withdrawn(family, other) == before.versions.is_withdrawn(family, other)
   }
 
-  require (after.versions.deleted_while_blocked.row((family, sha256)) is not none)
-    == (before.versions.deleted_while_blocked.row((family, sha256)) is not none
+  require (after.versions.remembered_by_family.row((family, sha256)) is not none)
+    == (before.versions.remembered_by_family.row((family, sha256)) is not none
       or (before.family(deleted) == family
         and before.versions.has_blocked(family, deleted, sha256)))
 
@@ -168,7 +168,12 @@ proof fn refusal_is_kept(before: Catalog, after: Catalog, deleted: Str, id: Str,
   require after.versions.only_loses_one(before.versions, deleted)
   require every card: Card { after.versions.keeps_card(before.versions, card) }
   require before.versions.row(deleted) is some(stored)
-    and after.versions.remembers(before.versions, before.family(stored.made_in), deleted, stored)
+    and after.versions.remembers_deleted(
+      before.versions,
+      before.family(stored.made_in),
+      deleted,
+      stored,
+    )
 
   require before.files.row(id) is not none and before.refuses_bytes(id, sha256)
 

@@ -53,7 +53,7 @@ fn Catalog.refuse_blocked_bytes(self, id: Str, family: Str, sha256: Str, repeats
   claim if @is_valid() { broken_reference never called }
 
   @versions.refuse_if_withdrawn(family, sha256)
-  if @had_blocked_version(id, sha256) { fail versions.blocked_error() }
+  if @lineage_remembers(id, sha256) { fail versions.blocked_error() }
   prove if repeats.size > 0 { @is_latest_upload(id, repeats[0], sha256) }
 
   // A master may take bytes that are only blocked by descent, since they may be the correction.
@@ -90,12 +90,12 @@ pub fn Catalog.check_takes_new_bytes(self, id: Str, named: [VersionId]) {
   @versions.refuse_if_full(id)
 }
 
-// Whether a blocked version in this family has these bytes, or had when it was deleted.
+// Whether a blocked version in this family has these bytes, or the family remembers their hash.
 fn Catalog.is_blocked_in(self, family: Str, sha256: Str) -> Bool {
   claim if @is_valid() { result == @family_has_blocked_bytes(family, sha256) }
   claim if @is_valid() { broken_reference never called }
 
-  if @versions.deleted_while_blocked.has((family, sha256)) { return true }
+  if @versions.remembered_by_family.has((family, sha256)) { return true }
 
   // Many files may have the same bytes, and most families have nothing to look for.
   @versions.has_withdrawals(family)
@@ -103,12 +103,10 @@ fn Catalog.is_blocked_in(self, family: Str, sha256: Str) -> Bool {
       .any(version => @family_of_version(version) == family)
 }
 
-// Whether a blocked version with these bytes was deleted from this file or an ancestor. The
-// family's memory of it isn't enough: that doesn't stop a master, or a copy that has other such
-// versions.
-fn Catalog.had_blocked_version(self, id: Str, sha256: Str) -> Bool {
-  claim result == @lost_blocked_version(id, sha256)
+// Whether this file or an ancestor remembers the hash (remembered_hashes.stet).
+fn Catalog.lineage_remembers(self, id: Str, sha256: Str) -> Bool {
+  claim result == @is_remembered_by_lineage(id, sha256)
   claim if @is_valid() and @files.has(id) { broken_reference never called }
 
-  @lineage(id).any(file => @versions.refused_by_file.has((file, sha256)))
+  @lineage(id).any(file => @versions.remembered_by_file.has((file, sha256)))
 }

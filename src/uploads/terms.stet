@@ -127,16 +127,16 @@ spec fn Catalog.has_right_sources(self, id: Str, upload: Upload, made: Version) 
     }
 }
 
-// Whether a blocked version with these bytes was deleted from this file or an ancestor.
-spec fn Catalog.lost_blocked_version(self, id: Str, sha256: Str) -> Bool {
+// Whether this file or an ancestor remembers the hash.
+spec fn Catalog.is_remembered_by_lineage(self, id: Str, sha256: Str) -> Bool {
   any file: Text {
-    @descends(id, file) and @versions.refused_by_file.row((file, sha256)) is not none
+    @descends(id, file) and @versions.remembered_by_file.row((file, sha256)) is not none
   }
 }
 
 // Whether the file would refuse these bytes whatever it named, if they weren't its parent's.
 spec fn Catalog.refuses_bytes(self, id: Str, sha256: Str) -> Bool {
-  if @is_withdrawn(id, sha256) or @lost_blocked_version(id, sha256) { return true }
+  if @is_withdrawn(id, sha256) or @is_remembered_by_lineage(id, sha256) { return true }
   if not @knows_bytes(id, sha256) {
     return @files.row(id)?.parent() is not none and @has_blocked_bytes(id, sha256)
   }
