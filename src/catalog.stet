@@ -514,7 +514,7 @@ pub fn Catalog.withdraw(edit self, version: Str, withdrawal: Withdrawal) {
   // other.
   claim if succeeds and (old self).is_valid() {
     every id: Text {
-      @is_blocked(id) == ((old self).is_blocked(id) or (old self).is_made_from_card(id, version))
+      @is_blocked(id) == ((old self).is_blocked(id) or (old self).descends_from_card(id, version))
     }
   }
 
@@ -527,7 +527,7 @@ pub fn Catalog.withdraw(edit self, version: Str, withdrawal: Withdrawal) {
 
   prove every id: Text {
     if before.is_valid() and before.files.row(id) is not none {
-      @is_blocked(id) == (before.is_blocked(id) or before.is_made_from_card(id, version))
+      @is_blocked(id) == (before.is_blocked(id) or before.descends_from_card(id, version))
     }
   } by {
     card_is_bytes_in_family(before, id, version, before.versions.get(version))

@@ -116,13 +116,15 @@ pub spec fn Catalog.is_right_blocker(self, id: Str, blocker: VersionId?) -> Bool
 }
 
 // Whether the file has this version, or one that's descended from it.
-pub spec fn Catalog.is_made_from(self, id: Str, version: Str) -> Bool {
+pub spec fn Catalog.descends_from_version(self, id: Str, version: Str) -> Bool {
   @held(id) is some(held) and @versions.descends(held, version)
 }
 
-// Whether the file is made from this version, or from another that's the same card.
-pub spec fn Catalog.is_made_from_card(self, id: Str, version: Str) -> Bool {
-  any same: Text { @is_made_from(id, same) and @is_same_card(same, version) }
+// The same, for this version or any other that's the same card.
+pub spec fn Catalog.descends_from_card(self, id: Str, version: Str) -> Bool {
+  any same: Text {
+    @descends_from_version(id, same) and @is_same_card(same, version)
+  }
 }
 
 spec fn Catalog.is_taken(self, path: Str) -> Bool {

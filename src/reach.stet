@@ -51,7 +51,7 @@ pub fn of_update(files: Catalog, id: Str, named: [VersionId]) -> UpdateReach {
 pub fn of_withdrawal(files: Catalog, version: Str) -> List<FileId> {
   claim if files.is_valid() and files.versions.has(version) { broken_reference never called }
   claim if files.is_valid() {
-    every id: Text { result.has(id) == files.is_made_from_card(id, version) }
+    every id: Text { result.has(id) == files.descends_from_card(id, version) }
   }
 
   // A version never spreads beyond the file that it was made in and that file's descendants. So the
@@ -62,10 +62,10 @@ pub fn of_withdrawal(files: Catalog, version: Str) -> List<FileId> {
 
   reached = with_descendants(files, top)
   hashes = Set.of([stored.sha256()])
-  unsafe = Set.of(files.versions.made_from_bytes(reached.map(it => it.1), hashes))
+  unsafe = Set.of(files.versions.descended_among(reached.map(it => it.1), hashes))
   prove every id: Text {
     if files.is_valid() {
-      files.is_made_from_card(id, version)
+      files.descends_from_card(id, version)
         == (files.descends(id, top)
           and files.held(id) is some(held)
           and files.versions.descends_from_bytes(held, stored.sha256()))
@@ -74,7 +74,7 @@ pub fn of_withdrawal(files: Catalog, version: Str) -> List<FileId> {
     catalog.card_is_bytes_in_family(files, id, version, stored)
     catalog.family_has_a_master(files, stored.made_in)
     if files.files.row(id) is not none { catalog.family_has_a_master(files, id) }
-    if files.is_made_from(id, version) { catalog.stays_in_line(files, id, version) }
+    if files.descends_from_version(id, version) { catalog.stays_in_line(files, id, version) }
   }
 
   reached.filter(it => unsafe.has(it.1)).map(it => it.0)

@@ -16,14 +16,17 @@ const max_versions_per_file = 10_000
 // say so cover the new call too.
 pub fn broken_reference(expected: Literal) -> never { panic(expected) }
 
-// A version's *sources* are the one that it's an edit of or those that its upload named, and those
-// that it repeats.
+// A version's *sources* are those in `edit_of`, `repeats` and `made_from`. It's *descended* from
+// those, and from theirs.
 pub type Version {
   pub readonly made_in: FileId,
   pub readonly made_at: Moment,
-  pub readonly edit_of: VersionId?,            // A master's have none.
-  pub readonly repeats: List<VersionId> = [],  // Earlier versions that have the same bytes.
-  // Those of them that its upload named, in that order.
+  // What its copy had, if the upload counted as an edit. A master's versions have none.
+  pub readonly edit_of: VersionId?,
+  // Earlier versions that have the same bytes.
+  pub readonly repeats: List<VersionId> = [],
+  // The versions that its upload named, in that order, except for any later card of the same file
+  // that a rollback named (`Catalog.named_sources`).
   pub readonly made_from: List<VersionId> = [],
   // Only earlier builds set this. The server copies it to `Versions.withdrawn` as it starts.
   pub readonly old_withdrawal: Withdrawal? = none,
@@ -174,7 +177,8 @@ pub spec fn Versions.are_all_in(self, others: Versions) -> Bool {
   }
 }
 
-// Whether this is `before` with at most one more version, which was made in this file.
+// Whether this is `before` with at most one more version, which was made in this file. Every
+// version of `before` is exactly as it was.
 pub spec fn Versions.only_adds(self, before: Versions, id: Str, made_in: Str) -> Bool {
   identical(self, Versions { ..before, rows: @rows }) and every other: Text {
     identical(@row(other), before.row(other))
@@ -186,8 +190,8 @@ pub spec fn Versions.only_adds(self, before: Versions, id: Str, made_in: Str) ->
   }
 }
 
-// The same, but the earlier versions may have been mended.
-pub spec fn Versions.only_gains(self, before: Versions, id: Str, made_in: Str) -> Bool {
+// Like `only_adds`, except that the versions of `before` may also have been mended.
+pub spec fn Versions.only_adds_or_mends(self, before: Versions, id: Str, made_in: Str) -> Bool {
   identical(self, Versions { ..before, rows: @rows })
     and before.are_all_in(self)
     and every other: Text {
@@ -412,7 +416,8 @@ pub fn Versions.remove(edit self, family: Str, id: Str) {
   @rows.remove(id)
 }
 
-pub fn Versions.is_made_from(self, id: Str, ancestor: Str) -> Bool {
+// At any remove. Every version counts as descended from itself.
+pub fn Versions.is_descended_from(self, id: Str, ancestor: Str) -> Bool {
   claim result == @descends(id, ancestor)
   claim if @has_sources() and @has(id) { broken_reference never called }
 
@@ -420,7 +425,7 @@ pub fn Versions.is_made_from(self, id: Str, ancestor: Str) -> Bool {
 }
 
 // This takes one walk, however many it looks for.
-pub fn Versions.is_made_from_all(self, id: Str, ancestors: [VersionId]) -> Bool {
+pub fn Versions.is_descended_from_all(self, id: Str, ancestors: [VersionId]) -> Bool {
   claim result == every ancestor in ancestors { @descends(id, ancestor) }
   claim if @has_sources() and @has(id) { broken_reference never called }
 
@@ -478,7 +483,7 @@ inline fn Versions.search_ancestors(self, id: Str, is_wanted: fn(Str, Version) -
 }
 
 // Those of `ids` that have, or are descended from a version that has, one of these hashes.
-pub fn Versions.made_from_bytes(self, ids: [VersionId], hashes: Set<Text>) -> List<VersionId> {
+pub fn Versions.descended_among(self, ids: [VersionId], hashes: Set<Text>) -> List<VersionId> {
   claim if @has_sources() {
     every id: Text {
       result.has(id) == (ids.has(id) and @descends_from_any(id, hashes))
@@ -529,6 +534,9 @@ fn Versions.find_bytes(self, ids: [VersionId], hashes: Set<Text>) -> Map<Version
     unanswered = sources.filter(source => not answers.has(source))
     if unanswered.is_empty() {
       proof descent_from_any_is_inherited(self, id, hashes)
+
+      // `search_ancestors` tries a version's last source first. Taking the last here too makes a
+      // list name the same withdrawal as each file's or version's own description does.
       source = sources.last_where(it => answers.get(it) is some(some(_)))
       answers[id] = if hashes.has(version.sha256()) {
         id

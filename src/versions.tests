@@ -49,8 +49,8 @@ test "a version is blocked by each source that it names, and by theirs" {
 test "a version is made from a list of others only if it's descended from each" {
   versions = family()
   ancestors: List<VersionId> = ["v1", "s1", "r1"]
-  expect versions.is_made_from_all("s1", ancestors[..each(0..=3)])
-  expect not versions.is_made_from_all("s1", ["v1", each("v2", "t1"), "r1"])
+  expect versions.is_descended_from_all("s1", ancestors[..each(0..=3)])
+  expect not versions.is_descended_from_all("s1", ["v1", each("v2", "t1"), "r1"])
 }
 
 test "the nearest withdrawal is the one that's named" {

@@ -271,25 +271,25 @@ proof fn later_cards_lead_to_later_cards(
   }
 }
 
-// A file is made from a card just if it's in that card's family, and made from its bytes.
+// A file is descended from a card just if it's in that card's family, and descended from its bytes.
 pub proof fn card_is_bytes_in_family(catalog: Catalog, id: Str, version: Str, stored: Version) {
   require catalog.is_valid() and identical(catalog.versions.row(version), some(stored))
 
-  claim catalog.is_made_from_card(id, version)
+  claim catalog.descends_from_card(id, version)
     == (catalog.family(id) == catalog.family(stored.made_in)
       and catalog.held(id) is some(held)
       and catalog.versions.descends_from_bytes(held, stored.sha256()))
 
   prove every same: Text {
-    if catalog.is_made_from(id, same) { catalog.is_in_line(id, same) }
+    if catalog.descends_from_version(id, same) { catalog.is_in_line(id, same) }
   } by {
     stays_in_line(catalog, id, same)
   }
 }
 
-// What's made from a version never leaves the descendants of the file that it was made in.
+// What's descended from a version never leaves the descendants of the file that it was made in.
 pub proof fn stays_in_line(catalog: Catalog, id: Str, version: Str) {
-  require catalog.is_valid() and catalog.is_made_from(id, version)
+  require catalog.is_valid() and catalog.descends_from_version(id, version)
 
   claim catalog.is_in_line(id, version)
 

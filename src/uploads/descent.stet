@@ -97,8 +97,8 @@ fn Catalog.version_brought_back(self, id: Str, upload: Upload, sources: Sources)
   prove if repeats.size > 0 { @is_latest_upload(id, repeats[0], upload.content.sha256) }
   prove if repeats.size > 1 { @is_latest_upload(id, repeats[1], upload.content.sha256) }
   [only] = repeats else return none
-  if edit_of is some(source) and not @versions.is_made_from(only, source) { return none }
-  if @versions.is_made_from_all(only, made_from) { only } else { none }
+  if edit_of is some(source) and not @versions.is_descended_from(only, source) { return none }
+  if @versions.is_descended_from_all(only, made_from) { only } else { none }
 }
 
 // The versions with these bytes that were made in this file or an ancestor.

@@ -120,7 +120,7 @@ pub fn Catalog.write(edit self, id: Str, upload: Upload) {
   // A withdrawal of any source that it names will find it, even if an earlier version came back.
   claim if succeeds and (old self).is_valid() and @files.row(id)?.own_version() is not none {
     every source: Text {
-      if (old self).is_named_source(id, source, upload) { @is_made_from(id, source) }
+      if (old self).is_named_source(id, source, upload) { @descends_from_version(id, source) }
     }
   }
 
@@ -132,7 +132,7 @@ pub fn Catalog.write(edit self, id: Str, upload: Upload) {
       and @files.row(id)?.own_version() is not none
       and not (old self).is_edit(id, upload) {
     every later: Text {
-      if (old self).is_later_card(id, later, sha256) and @is_made_from(id, later) {
+      if (old self).is_later_card(id, later, sha256) and @descends_from_version(id, later) {
         (old self).bytes_descend_from(id, sha256, later)
       }
     }
@@ -142,7 +142,7 @@ pub fn Catalog.write(edit self, id: Str, upload: Upload) {
   // bytes it was a download of.
   claim if succeeds and (old self).is_valid() and @files.row(id)?.own_version() is not none {
     every saved: Text {
-      if (old self).is_earlier_upload(id, saved, sha256) { @is_made_from(id, saved) }
+      if (old self).is_earlier_upload(id, saved, sha256) { @descends_from_version(id, saved) }
     }
   }
 
@@ -154,7 +154,7 @@ pub fn Catalog.write(edit self, id: Str, upload: Upload) {
       and not (old self).is_edited(id)
       and @is_edited(id)
       and (old self).held(id) is some(followed) {
-    @is_made_from(id, followed) or any saved: Text {
+    @descends_from_version(id, followed) or any saved: Text {
       (old self).is_earlier_upload(id, saved, sha256)
         and (saved < followed or (old @versions).row(saved)?.made_in != some(id))
     }
@@ -222,7 +222,7 @@ pub fn Catalog.write(edit self, id: Str, upload: Upload) {
   // It changes no other file's row, doesn't move this one, and makes at most one version.
   claim @files.differs_only_at(old @files, id)
     and @files.row(id)?.path == (old @files).row(id)?.path
-  claim @versions.only_gains(old @versions, upload.new_id, id)
+  claim @versions.only_adds_or_mends(old @versions, upload.new_id, id)
 
   // Whatever it names, no stored version is blocked or unblocked.
   claim every version: Text {
@@ -301,7 +301,7 @@ pub fn Catalog.write(edit self, id: Str, upload: Upload) {
         and @files.row(id)?.own_version() is not none
         and not before.is_edit(id, upload)
         and before.is_later_card(id, later, sha256)
-        and @is_made_from(id, later) {
+        and @descends_from_version(id, later) {
       before.bytes_descend_from(id, sha256, later)
     }
   } by {
