@@ -69,8 +69,8 @@ fn delete(caller: SignedIn<Text>, request: Request, path: Rest) -> Response {
 }
 
 fn download(_: SignedIn<Text>, edit out: http.Stream, path: Rest, request: Request) {
-  downloads.send(request, edit out, files => {
-    (files.file_content(error.found(files.find(path.text))), path.text)
+  downloads.send(request, edit out, catalog => {
+    (catalog.file_content(error.found(catalog.find(path.text))), path.text)
   })
 }
 
@@ -114,15 +114,15 @@ fn upload(
 // A copy may follow an update while someone is editing their download of it. With If-Match, they're
 // told so, and their edit isn't recorded as made from a version that they never saw. The tag is the
 // bytes' SHA-256, since attachments.send makes up a download's ETag and doesn't say what it is.
-fn check_preconditions(request: Request, files: Catalog, path: Str) {
+fn check_preconditions(request: Request, catalog: Catalog, path: Str) {
   if request.header("if-match") is some(tags) and tags.trim() != "*" and not has_sha256(tags) {
     fail error.bad_request(
       "In If-Match, send the SHA-256 of the bytes that you downloaded, in lower-case hex and in quotes, or else *. A download's ETag can't be used."
     )
   }
 
-  current = files.find(path)
-    .map(id => http.Version { tag: files.versions.get(files.version_of(id)).sha256() })
+  current = catalog.find(path)
+    .map(id => http.Version { tag: catalog.versions.get(catalog.version_of(id)).sha256() })
   if request.check_preconditions(current) is :precondition_failed {
     fail error.new(412, "The file isn't as you last saw it.", code: "changed")
   }

@@ -39,9 +39,9 @@ fn describe(_: SignedIn<Text>, request: Request, id: Str) -> VersionView {
 }
 
 fn download(_: SignedIn<Text>, edit out: http.Stream, id: Str, request: Request) {
-  downloads.send(request, edit out, files => {
-    files.versions.check_exists(id)
-    (files.version_content(id), files.get(files.versions.get(id).made_in).path)
+  downloads.send(request, edit out, catalog => {
+    catalog.versions.check_exists(id)
+    (catalog.version_content(id), catalog.get(catalog.versions.get(id).made_in).path)
   })
 }
 

@@ -35,37 +35,37 @@ fn list(_: SignedIn<Text>, request: Request, filter: Filter, paging: Paging) -> 
   })
 }
 
-fn page_of_only(files: Catalog, only: Only, prefix: Str, paging: Paging) -> Page<FileId> {
-  searched = page_of_ids(files, prefix, paging.from, paging.limit + max_passed_over)
-  found = keep_only(files, only, searched.items)
+fn page_of_only(catalog: Catalog, only: Only, prefix: Str, paging: Paging) -> Page<FileId> {
+  searched = page_of_ids(catalog, prefix, paging.from, paging.limit + max_passed_over)
+  found = keep_only(catalog, only, searched.items)
   if found.size <= paging.limit { return Page { items: found, next: searched.next } }
 
   // Only the store can make a cursor, so it's asked for a page that ends where this one does.
   end = searched.items.find(found[paging.limit]) else panic("it was found among these")
-  Page { items: found[..paging.limit], next: page_of_ids(files, prefix, paging.from, end).next }
+  Page { items: found[..paging.limit], next: page_of_ids(catalog, prefix, paging.from, end).next }
 }
 
-fn page_of_ids(files: Catalog, prefix: Str, from: Str, limit: Int) -> Page<FileId> {
-  rows = files.files.all_by(it => it.path).with_prefix(prefix)
+fn page_of_ids(catalog: Catalog, prefix: Str, from: Str, limit: Int) -> Page<FileId> {
+  rows = catalog.files.all_by(it => it.path).with_prefix(prefix)
   rows.page<FileId>(from, limit, (id, _) => id, max_bytes: system.no_limit)
 }
 
 // Keeps their order.
-fn keep_only(files: Catalog, only: Only, ids: [FileId]) -> List<FileId> {
-  claim if files.is_valid() {
+fn keep_only(catalog: Catalog, only: Only, ids: [FileId]) -> List<FileId> {
+  claim if catalog.is_valid() {
     every id: Text {
       result.has(id)
         == (ids.has(id) and match only {
-          :flagged => files.is_flagged(id)
-          :blocked => files.is_blocked(id)
+          :flagged => catalog.is_flagged(id)
+          :blocked => catalog.is_blocked(id)
         })
     }
   }
 
   match only {
-    :flagged => ids.filter(id => files.flagged_by(id) is not none)
+    :flagged => ids.filter(id => catalog.flagged_by(id) is not none)
     :blocked => {
-      blockers = files.blockers(ids)
+      blockers = catalog.blockers(ids)
       ids.filter(id => blockers.has(id))
     }
   }

@@ -87,12 +87,12 @@ fn page_of(ids: [FileId], paging: Paging) -> Page {
   Page { ids: rest.first_items(paging.limit), next: rest.get(paging.limit) }
 }
 
-fn sorted_paths(files: Catalog, ids: [FileId]) -> List<Text> {
+fn sorted_paths(catalog: Catalog, ids: [FileId]) -> List<Text> {
   proved require ids.size <= max_paths
-  claim is_permutation(result, ids.map(id => files.files.row(id)?.path else ""))
-  claim if ids.all(id => files.files.has(id)) { broken_reference never called }
+  claim is_permutation(result, ids.map(id => catalog.files.row(id)?.path else ""))
+  claim if ids.all(id => catalog.files.has(id)) { broken_reference never called }
 
-  var paths: List<Text> = ids.map(id => files.get(id).path)
+  var paths: List<Text> = ids.map(id => catalog.get(id).path)
   paths.sort()
   paths
 }

@@ -24,54 +24,58 @@ pub data FileView {
 
 pub FileView is Json { writes_null = true }
 
-fn file_ref(from: Catalog, id: Str) -> FileRef { FileRef { id, path: from.get(id).path } }
+fn file_ref(catalog: Catalog, id: Str) -> FileRef { FileRef { id, path: catalog.get(id).path } }
 
 // Once the version that head office named is deleted, this names `blocker`, which has the same
 // bytes.
-fn withdrawal_view(from: Catalog, file_id: Str, blocker: Str) -> WithdrawalView {
-  card: Card = (from.family_of(file_id), from.versions.get(blocker).sha256())
+fn withdrawal_view(catalog: Catalog, file_id: Str, blocker: Str) -> WithdrawalView {
+  card: Card = (catalog.family_of(file_id), catalog.versions.get(blocker).sha256())
   Withdrawn { withdrawal, version: named } =
-    from.versions.withdrawn.get(card) else panic("a blocker has withdrawn bytes")
+    catalog.versions.withdrawn.get(card) else panic("a blocker has withdrawn bytes")
   WithdrawalView { version: named else blocker, reason: withdrawal.reason, at: withdrawal.at }
 }
 
-spec fn FileView.describes(self, from: Catalog, id: Str) -> Bool {
-  from.held(id) == some(@version)
-    and from.sha256_of(id) == some(@sha256)
-    and (@flagged_by is not none) == from.is_flagged(id)
-    and (@blocked_by is not none) == from.is_blocked(id)
-    and (@status is :edited) == from.is_edited(id)
+spec fn FileView.describes(self, catalog: Catalog, id: Str) -> Bool {
+  catalog.held(id) == some(@version)
+    and catalog.sha256_of(id) == some(@sha256)
+    and (@flagged_by is not none) == catalog.is_flagged(id)
+    and (@blocked_by is not none) == catalog.is_blocked(id)
+    and (@status is :edited) == catalog.is_edited(id)
     and (@status is :master) == (@copied_from is none)
     // It names the parent by the path that that has now.
-    and @copied_from?.id == from.files.row(id)?.parent()
-    and if @copied_from is some(parent) { from.files.row(parent.id)?.path == some(parent.path) }
+    and @copied_from?.id == catalog.files.row(id)?.parent()
+    and if @copied_from is some(parent) { catalog.files.row(parent.id)?.path == some(parent.path) }
 }
 
-pub fn file(from: Catalog, id: Str) -> FileView {
-  claim result.describes(from, id)
+pub fn file(catalog: Catalog, id: Str) -> FileView {
+  claim result.describes(catalog, id)
 
-  file_view(from, id, from.versions.blocked_by(from.family_of(id), from.version_of(id)))
+  file_view(catalog, id, catalog.versions.blocked_by(catalog.family_of(id), catalog.version_of(id)))
 }
 
-pub fn files(from: Catalog, ids: [FileId]) -> List<FileView> {
+pub fn files(catalog: Catalog, ids: [FileId]) -> List<FileView> {
   claim result.size == ids.size
-  claim if from.is_valid() {
-    every at in 0..ids.size { result[at].describes(from, ids[at]) }
+  claim if catalog.is_valid() {
+    every at in 0..ids.size { result[at].describes(catalog, ids[at]) }
   }
 
-  claim if from.is_valid() and ids.all(id => from.files.has(id)) { broken_reference never called }
+  claim if catalog.is_valid() and ids.all(id => catalog.files.has(id)) {
+    broken_reference never called
+  }
 
-  blockers = from.blockers(ids)
-  ids.map(id => file_view(from, id, blockers.get(id)))
+  blockers = catalog.blockers(ids)
+  ids.map(id => file_view(catalog, id, blockers.get(id)))
 }
 
-fn file_view(from: Catalog, id: Str, blocker: VersionId?) -> FileView {
-  claim if from.is_right_blocker(id, blocker) { result.describes(from, id) }
-  claim if from.is_valid() and from.is_right_blocker(id, blocker) { broken_reference never called }
+fn file_view(catalog: Catalog, id: Str, blocker: VersionId?) -> FileView {
+  claim if catalog.is_right_blocker(id, blocker) { result.describes(catalog, id) }
+  claim if catalog.is_valid() and catalog.is_right_blocker(id, blocker) {
+    broken_reference never called
+  }
 
-  stored = from.get(id)
-  version_id = from.version_of(id)
-  held = from.versions.get(version_id)
+  stored = catalog.get(id)
+  version_id = catalog.version_of(id)
+  held = catalog.versions.get(version_id)
   FileView {
     id,
     path: stored.path,
@@ -80,9 +84,9 @@ fn file_view(from: Catalog, id: Str, blocker: VersionId?) -> FileView {
       :following(_) => :following
       :edited(_) => :edited
     },
-    copied_from: stored.parent().map(parent => file_ref(from, parent)),
-    flagged_by: from.flagged_by(id).map(cause => file_ref(from, cause)),
-    blocked_by: blocker.map(it => withdrawal_view(from, id, it)),
+    copied_from: stored.parent().map(parent => file_ref(catalog, parent)),
+    flagged_by: catalog.flagged_by(id).map(cause => file_ref(catalog, cause)),
+    blocked_by: blocker.map(it => withdrawal_view(catalog, id, it)),
     version: version_id,
     size: held.size(),
     sha256: held.sha256(),
@@ -103,36 +107,38 @@ pub data VersionView {
 
 pub VersionView is Json { writes_null = true }
 
-pub fn version(from: Catalog, id: Str) -> VersionView {
-  version_view(from, id, from.versions.blocked_by(from.family_of_version(id), id))
+pub fn version(catalog: Catalog, id: Str) -> VersionView {
+  version_view(catalog, id, catalog.versions.blocked_by(catalog.family_of_version(id), id))
 }
 
 // These were all made in that file.
-pub fn history(from: Catalog, file_id: Str, ids: [VersionId]) -> List<VersionView> {
-  claim if from.is_valid() and from.files.has(file_id) and ids.all(id => from.versions.has(id)) {
+pub fn history(catalog: Catalog, file_id: Str, ids: [VersionId]) -> List<VersionView> {
+  claim if catalog.is_valid()
+      and catalog.files.has(file_id)
+      and ids.all(id => catalog.versions.has(id)) {
     broken_reference never called
   }
 
-  blockers = from.versions.blockers(from.family_of(file_id), ids)
-  ids.map(id => version_view(from, id, blockers.get(id) else none))
+  blockers = catalog.versions.blockers(catalog.family_of(file_id), ids)
+  ids.map(id => version_view(catalog, id, blockers.get(id) else none))
 }
 
-fn version_view(from: Catalog, id: Str, blocker: VersionId?) -> VersionView {
-  claim if from.is_valid()
-      and from.versions.has(id)
-      and (blocker is not some(it) or from.versions.has(it)) {
+fn version_view(catalog: Catalog, id: Str, blocker: VersionId?) -> VersionView {
+  claim if catalog.is_valid()
+      and catalog.versions.has(id)
+      and (blocker is not some(it) or catalog.versions.has(it)) {
     broken_reference never called
   }
 
-  stored = from.versions.get(id)
+  stored = catalog.versions.get(id)
   VersionView {
     id,
-    made_in: file_ref(from, stored.made_in),
+    made_in: file_ref(catalog, stored.made_in),
     made_at: stored.made_at,
     edit_of: stored.edit_of,
     made_from: stored.made_from,
     repeats: stored.repeats,
-    blocked_by: blocker.map(it => withdrawal_view(from, stored.made_in, it)),
+    blocked_by: blocker.map(it => withdrawal_view(catalog, stored.made_in, it)),
     size: stored.size(),
     sha256: stored.sha256(),
   }

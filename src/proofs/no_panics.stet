@@ -5,19 +5,19 @@
 import ../catalog { Catalog }
 import ../views
 
-pub fn read_file(files: Catalog, id: Str) {
-  proved require files.is_valid() and files.files.has(id)
+pub fn read_file(catalog: Catalog, id: Str) {
+  proved require catalog.is_valid() and catalog.files.has(id)
   claim never panics
 
-  _ = views.file(files, id)
-  _ = files.file_content(id)
+  _ = views.file(catalog, id)
+  _ = catalog.file_content(id)
 }
 
-pub fn read_version(files: Catalog, id: Str) {
-  proved require files.is_valid() and files.versions.has(id)
+pub fn read_version(catalog: Catalog, id: Str) {
+  proved require catalog.is_valid() and catalog.versions.has(id)
   claim never panics
 
-  _ = views.version(files, id)
-  _ = files.get(files.versions.get(id).made_in)
-  _ = files.version_content(id)
+  _ = views.version(catalog, id)
+  _ = catalog.get(catalog.versions.get(id).made_in)
+  _ = catalog.version_content(id)
 }

@@ -10,7 +10,7 @@ pub fn update_is_as_previewed(before: Catalog, id: Str, upload: Upload) -> Proof
   claim result
 
   // The proof takes much longer without this.
-  proof catalog.new_bytes_need_a_version(before, id, upload)
+  proof new_bytes_need_a_version(before, id, upload)
   written = after_write(copy before, id, upload)
   preview = of_update(before, id, upload.named) catch _ { return proof_only(written is none) }
   after = written else return proof_only(false)
@@ -60,59 +60,66 @@ spec fn UpdateReach.has(self, updated: Str, id: Str) -> Bool {
 
 spec fn UpdateReach.is_right_so_far(
   self,
-  files: Catalog,
+  catalog: Catalog,
   updated: Str,
   pending: [(FileId, Bool)],
 ) -> Bool {
-  (every id in @follow { id != updated and files.follows(id, updated) })
+  (every id in @follow { id != updated and catalog.follows(id, updated) })
     and (every id in @flagged {
-      files.descends(id, updated) and not files.follows(id, updated)
+      catalog.descends(id, updated) and not catalog.follows(id, updated)
     })
     and every (id, is_updated) in pending {
-      files.descends(id, updated) and is_updated == files.follows(id, updated)
+      catalog.descends(id, updated) and is_updated == catalog.follows(id, updated)
     }
 }
 
 // If this file's parent is listed, then so is it, or else that parent is still to be visited.
 spec fn UpdateReach.covers(
   self,
-  files: Catalog,
+  catalog: Catalog,
   updated: Str,
   pending: [(FileId, Bool)],
   id: Str,
 ) -> Bool {
-  if files.origin(id) is some(parent) and @has(updated, parent) {
+  if catalog.origin(id) is some(parent) and @has(updated, parent) {
     @has(updated, id) or pending.any(it => it.0 == parent)
   }
 }
 
-proof fn lists_descendants(reach: UpdateReach, files: Catalog, updated: Str, id: Str) {
-  require every other: Text { reach.covers(files, updated, [], other) }
-  require files.descends(id, updated)
-  decreases files.generation_of(id)
+proof fn lists_descendants(reach: UpdateReach, catalog: Catalog, updated: Str, id: Str) {
+  require every other: Text { reach.covers(catalog, updated, [], other) }
+  require catalog.descends(id, updated)
+  decreases catalog.generation_of(id)
 
   claim reach.has(updated, id)
 
-  if id != updated and files.origin(id) is some(parent) {
-    lists_descendants(reach, files, updated, parent)
+  if id != updated and catalog.origin(id) is some(parent) {
+    lists_descendants(reach, catalog, updated, parent)
   }
 }
 
-spec fn hold_their_versions(files: Catalog, top: Str, pairs: [(FileId, VersionId)]) -> Bool {
-  every (id, version) in pairs { files.descends(id, top) and files.held(id) == some(version) }
+spec fn hold_their_versions(catalog: Catalog, top: Str, pairs: [(FileId, VersionId)]) -> Bool {
+  every (id, version) in pairs {
+    catalog.descends(id, top) and catalog.held(id) == some(version)
+  }
 }
 
-proof fn descends_through_a_copy(files: Catalog, ancestor: Str, copies: [(FileId, File)], id: Str) {
+proof fn descends_through_a_copy(
+  catalog: Catalog,
+  ancestor: Str,
+  copies: [(FileId, File)],
+  id: Str,
+) {
   require every child: Text {
-    if files.origin(child) == some(ancestor) { copies.any(it => it.0 == child) }
+    if catalog.origin(child) == some(ancestor) { copies.any(it => it.0 == child) }
   }
 
-  require id != ancestor and files.descends(id, ancestor)
-  decreases files.generation_of(id)
+  require id != ancestor and catalog.descends(id, ancestor)
+  decreases catalog.generation_of(id)
 
-  claim copies.any(it => files.descends(id, it.0))
+  claim copies.any(it => catalog.descends(id, it.0))
 
-  if files.origin(id) is some(parent) and parent != ancestor {
-    descends_through_a_copy(files, ancestor, copies, parent)
+  if catalog.origin(id) is some(parent) and parent != ancestor {
+    descends_through_a_copy(catalog, ancestor, copies, parent)
   }
 }
