@@ -14,15 +14,16 @@ import server/members
 import server/saved_state
 import ./accounts
 import ./files
-import ./history
 import ./listing
+import ./old_withdrawals
 import ./previews
 import ./state { database, head_office_role, store_options }
+import ./version_routes
 
 fn add_routes(edit router: http.Router<Text>) {
   accounts.add_routes(edit router)
   files.add_routes(edit router)
-  history.add_routes(edit router)
+  version_routes.add_routes(edit router)
   listing.add_routes(edit router)
   previews.add_routes(edit router)
   router.health("/healthz", () => true)
@@ -49,7 +50,7 @@ fn serve(options: saved_state.Options) {
   http_config.validate(host)
   with saved_state.Store = database.open(options) {
     accounts.add_first_account()
-    history.carry_over_old_withdrawals()
+    old_withdrawals.carry_over()
     cores.each(config.core_count(port), _ => {
       http.serve(
         host,

@@ -3,8 +3,9 @@ import server/attachments
 import server/saved_state { Tx }
 import server/store
 import ./catalog { Catalog, File }
+import ./old_withdrawals
 import ./paths { Site, site_of }
-import ./versions { Card, Version, Withdrawn }
+import ./versions { Version }
 
 pub type State {
   pub sites: store.Table<Text, Site> = store.Table(),  // where each account works, by its id
@@ -179,7 +180,7 @@ inline fn check_withdrawals(before: Catalog, after: Catalog, edit tx: Tx) {
   cards = after.versions.withdrawn
 
   withdraws_nothing = cards.all_changes(old_cards, (card, was, now) => match (was, now) {
-    (none, some(added)) => is_carried_over(before, card, added)
+    (none, some(added)) => old_withdrawals.is_carried_over(before, card, added)
     else => true
   })
 
@@ -212,12 +213,4 @@ inline fn check_withdrawals(before: Catalog, after: Catalog, edit tx: Tx) {
 
   kept_file_hashes = tx.keeps_rule("a file never forgets its blocked bytes", files_remember)
   proved require kept_file_hashes
-}
-
-// Whether an earlier build had already stored this withdrawal, in its version.
-fn is_carried_over(catalog: Catalog, card: Card, withdrawn: Withdrawn) -> Bool {
-  id = withdrawn.version else return false
-  catalog.versions.has(id)
-    and catalog.versions.get(id).old_withdrawal == some(withdrawn.withdrawal)
-    and card == (catalog.family_of_version(id), catalog.versions.get(id).sha256())
 }

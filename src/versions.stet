@@ -28,7 +28,7 @@ pub type Version {
   // The versions that its upload named, in that order, except for any later card of the same file
   // that a rollback named (`Catalog.named_sources`).
   pub readonly made_from: List<VersionId> = [],
-  // Only earlier builds set this. The server copies it to `Versions.withdrawn` as it starts.
+  // Only earlier builds set this (old_withdrawals.stet).
   pub readonly old_withdrawal: Withdrawal? = none,
   depth: Size,                // The longest chain of sources above it.
   content: attachments.File,  // Private, so that `Versions.content` is the only way to it.
@@ -552,6 +552,10 @@ fn Versions.find_bytes(self, ids: [VersionId], hashes: Set<Text>) -> Map<Version
   }
 
   answers
+}
+
+pub inline fn Versions.for_each(self, visit: fn(Str, Version)) {
+  for row in @rows.all() { visit(row.key(), row.value()) }
 }
 
 // For the rules in state.stet, which can't see the table.

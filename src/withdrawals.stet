@@ -155,13 +155,3 @@ pub fn Versions.content(self, family: Str, id: Str) -> attachments.File {
   @refuse_if_blocked(family, id)
   @get(id).content
 }
-
-// The withdrawals that an earlier build kept in their versions, oldest first.
-pub fn Versions.old_withdrawals(self) -> List<(VersionId, Withdrawal)> {
-  var found = List<(VersionId, Withdrawal)>()
-  for row in @rows.all() {
-    if row.value().old_withdrawal is some(withdrawal) { found.push((row.key(), withdrawal)) }
-  }
-
-  found.sorted_by(it => it.1.at)
-}

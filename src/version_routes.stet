@@ -1,8 +1,7 @@
-// The routes that are about versions.
+// The routes that list, describe, download, delete and withdraw versions.
 import error
 import json { Json }
 import server/http { Request, Response, Rest, SignedIn, Staff }
-import server/rules
 import server/verbs { Verbs }
 import ./access
 import ./downloads
@@ -63,19 +62,11 @@ fn withdraw(caller: Staff<Text>, request: Request, id: Str, why: Why) -> Respons
   database.write(request, caller, (state, tx) => {
     tx.allow_when_full()  // A full disk mustn't keep an unsafe recipe in use.
     state.catalog.versions.check_exists(id)
+
+    // Any version with these bytes would block the same files. This only decides which one
+    // `blocked_by` names, which for a repeat is the file's first with those bytes.
     original = state.catalog.versions.original_of(id)
     state.catalog.withdraw(original, Withdrawal { reason: why.reason, at: tx.now })
     http.json_of(200, views.version(state.catalog, id))
   })
-}
-
-// Nothing else reads a withdrawal that an earlier build stored, so this has to come before any
-// request.
-pub fn carry_over_old_withdrawals() {
-  for (version, withdrawal) in database.state().catalog.versions.old_withdrawals() {
-    database.change(rules.no_caller(), (state, tx) => {
-      tx.allow_when_full()
-      state.catalog.withdraw(version, withdrawal)
-    })
-  }
 }
