@@ -6,11 +6,12 @@ import server/http { Request, Response, Rest, SignedIn }
 import server/rules
 import server/verbs { Verbs }
 import ./access
-import ./catalog { Catalog, Upload }
+import ./catalog { Upload }
 import ./downloads
-import ./hex
 import ./paths { FilePath, site_of }
-import ./sources { MadeFrom, refuse_other_parameters }
+import ./preconditions
+import ./queries { refuse_other_parameters }
+import ./sources { MadeFrom }
 import ./state { database }
 import ./views { FileView }
 
@@ -61,7 +62,7 @@ fn move(caller: SignedIn<Text>, request: Request, paths: FromTo) -> Response {
 fn delete(caller: SignedIn<Text>, request: Request, path: Rest) -> Response {
   database.write(request, caller, (state, tx) => {
     id = access.own_file(state, tx, path.text)
-    check_preconditions(request, state.catalog, path.text)
+    preconditions.check(request, state.catalog, path.text)
     tx.allow_when_full()  // It frees more than it adds, even if it saves blocked versions' hashes.
     state.catalog.remove(id)
     http.empty(204)
@@ -97,7 +98,7 @@ fn upload(
     },
     (state, tx, content) => {
       access.check_may_change(state, tx, path)
-      check_preconditions(request, state.catalog, path)
+      preconditions.check(request, state.catalog, path)
       arrived = Upload { content, new_id: tx.new_id(), at: tx.now, named }
       if state.catalog.find(path) is some(id) {
         state.catalog.write(id, arrived)
@@ -109,32 +110,4 @@ fn upload(
       }
     },
   )
-}
-
-// A copy may follow an update while someone is editing their download of it. With If-Match, they're
-// told so, and their edit isn't recorded as made from a version that they never saw. The tag is the
-// bytes' SHA-256, since attachments.send makes up a download's ETag and doesn't say what it is.
-fn check_preconditions(request: Request, catalog: Catalog, path: Str) {
-  if request.header("if-match") is some(tags) and tags.trim() != "*" and not has_sha256(tags) {
-    fail error.bad_request(
-      "In If-Match, send the SHA-256 of the bytes that you downloaded, in lower-case hex and in quotes, or else *. A download's ETag can't be used."
-    )
-  }
-
-  current = catalog.find(path)
-    .map(id => http.Version { tag: catalog.versions.get(catalog.version_of(id)).sha256() })
-  if request.check_preconditions(current) is :precondition_failed {
-    fail error.new(412, "The file isn't as you last saw it.", code: "changed")
-  }
-}
-
-// Whether this list has a tag that could match some file. A weak one never does.
-fn has_sha256(tags: Str) -> Bool {
-  var rest = tags
-  while rest.cut('"') is (before, some(opened)) and opened.cut('"') is (tag, some(after)) {
-    if hex.is_sha256(tag) and not before.ends_with("W/") { return true }
-    rest = after
-  }
-
-  false
 }

@@ -5,9 +5,10 @@ import server/http { Request, SignedIn }
 import server/store { Page }
 import server/verbs { Verbs }
 import ./catalog { Catalog }
+import ./queries { ListPaging }
 import ./state { database }
 import ./versions { FileId }
-import ./views { FileView, Paging }
+import ./views { FileView }
 
 // No index can find flagged or blocked files, since that's worked out when someone asks. So a page
 // may end early, once it has passed over this many others.
@@ -23,7 +24,7 @@ Filter is http.Query { null_is_none = false }
 data FilePage { files: List<FileView>, next: Text? }
 FilePage is Json { writes_null = true }
 
-fn list(_: SignedIn<Text>, request: Request, filter: Filter, paging: Paging) -> FilePage {
+fn list(_: SignedIn<Text>, request: Request, filter: Filter, paging: ListPaging) -> FilePage {
   database.read(request, state => {
     page = if filter.only is some(only) {
       page_of_only(state.catalog, only, filter.prefix, paging)
@@ -35,7 +36,7 @@ fn list(_: SignedIn<Text>, request: Request, filter: Filter, paging: Paging) -> 
   })
 }
 
-fn page_of_only(catalog: Catalog, only: Only, prefix: Str, paging: Paging) -> Page<FileId> {
+fn page_of_only(catalog: Catalog, only: Only, prefix: Str, paging: ListPaging) -> Page<FileId> {
   searched = page_of_ids(catalog, prefix, paging.from, paging.limit + max_passed_over)
   found = keep_only(catalog, only, searched.items)
   if found.size <= paging.limit { return Page { items: found, next: searched.next } }

@@ -14,7 +14,7 @@ fn numbered_copies(count: Int, marked: [Int]) -> Catalog {
 fn pages(catalog: Catalog, only: Only, limit: Int) -> List<List<FileId>> {
   var found = List<List<FileId>>(), from = ""
   loop {
-    page = page_of_only(catalog, only, "north/", Paging { from, limit })
+    page = page_of_only(catalog, only, "north/", ListPaging { from, limit })
     found.push(page.items)
     from = page.next else return found
   }

@@ -1,31 +1,20 @@
-// The routes that show what a change would do, without making it.
+// The routes that show what a change would do, without making it. A page may have 20 MB, so it's
+// encoded inside `database.read`, which shares the core.
 import error
 import json { Json }
 import server/http { Request, Response, Rest, SignedIn }
 import server/verbs { Verbs }
 import ./catalog { Catalog }
-import ./hex
+import ./queries { PreviewPaging, max_preview_paths, refuse_other_parameters }
 import ./reach
-import ./sources { MadeFrom, refuse_other_parameters }
+import ./sources { MadeFrom }
 import ./state { database }
 import ./versions { FileId, broken_reference }
-
-// A master may have any number of copies, and a reply has to fit in a request's time and memory.
-// Even so it may have 20 MB, so it's encoded inside `database.read`, which shares the core.
-const max_paths = 10_000
 
 pub fn add_routes(edit router: http.Router<Text>) {
   router.read("GET /preview/update/*", update)
   router.read("GET /preview/withdrawal/:id", withdrawal)
 }
-
-type PageSize = Int where 1 <= it <= max_paths
-
-// Any other text would be compared with the files' ids too, and could hide them all.
-type Cursor = Text where it == "" or hex.is_id(it), "must be empty, or the next of the page before"
-
-// `from` is the `next` of the page before. The last page has no `next`.
-data Paging is http.Query { from: Cursor = "", limit: PageSize = max_paths }
 
 data UpdatePreview is Json { follow: List<Text>, flagged: List<Text>, next: FileId? }
 
@@ -34,7 +23,7 @@ fn update(
   request: Request,
   path: Rest,
   sources_query: http.Later<MadeFrom>,
-  paging_query: http.Later<Paging>,
+  paging_query: http.Later<PreviewPaging>,
 ) -> Response {
   refuse_other_parameters(
     request,
@@ -60,7 +49,7 @@ fn update(
 
 data WithdrawalPreview is Json { blocked: List<Text>, next: FileId? }
 
-fn withdrawal(_: SignedIn<Text>, request: Request, id: Str, paging: Paging) -> Response {
+fn withdrawal(_: SignedIn<Text>, request: Request, id: Str, paging: PreviewPaging) -> Response {
   database.read(request, state => {
     state.catalog.versions.check_exists(id)
     page = page_of(reach.of_withdrawal(state.catalog, id), paging)
@@ -72,7 +61,7 @@ fn withdrawal(_: SignedIn<Text>, request: Request, id: Str, paging: Paging) -> R
 data Page { ids: List<FileId>, next: FileId? }
 
 // Pages go by id, so a file that moves between two requests isn't missed.
-fn page_of(ids: [FileId], paging: Paging) -> Page {
+fn page_of(ids: [FileId], paging: PreviewPaging) -> Page {
   claim result.ids.size <= paging.limit
   claim every id in result.ids { ids.has(id) and id >= paging.from }
   claim if result.next is not none { result.ids.size == paging.limit }
@@ -88,7 +77,7 @@ fn page_of(ids: [FileId], paging: Paging) -> Page {
 }
 
 fn sorted_paths(catalog: Catalog, ids: [FileId]) -> List<Text> {
-  proved require ids.size <= max_paths
+  proved require ids.size <= max_preview_paths
   claim is_permutation(result, ids.map(id => catalog.files.row(id)?.path else ""))
   claim if ids.all(id => catalog.files.has(id)) { broken_reference never called }
 

@@ -1,6 +1,4 @@
 // How a request names the versions that an upload was made from.
-import error
-import url
 import server/http
 import ./hex
 import ./versions { VersionId }
@@ -23,13 +21,6 @@ pub MadeFrom is http.Query { null_is_none = false }
 pub fn MadeFrom.ids(self) -> List<VersionId> {
   list = @made_from else return []
   list.split(',').map(id => "{id}")
-}
-
-// For a route that takes `MadeFrom`. The library skips a parameter that it doesn't know, so a
-// misspelled `made_from` would name nothing, and a recall would miss that upload.
-pub fn refuse_other_parameters(request: http.Request, taken: [Str], message: error.Sentence) {
-  query = request.target().cut('?').1 else return
-  if not url.parse_query(query).all(it => taken.has(it.name)) { fail error.bad_request(message) }
 }
 
 test "a list has 1 to 10 different IDs, and nothing else" {

@@ -5,9 +5,10 @@ import server/http { Request, Response, Rest, SignedIn, Staff }
 import server/verbs { Verbs }
 import ./access
 import ./downloads
+import ./queries { ListPaging }
 import ./state { database }
 import ./versions { Withdrawal }
-import ./views { Paging, VersionView }
+import ./views { VersionView }
 
 pub fn add_routes(edit router: http.Router<Text>) {
   router.read("GET /history/*", list)
@@ -22,7 +23,7 @@ pub fn add_routes(edit router: http.Router<Text>) {
 data VersionPage { versions: List<VersionView>, next: Text? }
 VersionPage is Json { writes_null = true }
 
-fn list(_: SignedIn<Text>, request: Request, path: Rest, paging: Paging) -> VersionPage {
+fn list(_: SignedIn<Text>, request: Request, path: Rest, paging: ListPaging) -> VersionPage {
   database.read(request, state => {
     file = error.found(state.catalog.find(path.text))
     page = state.catalog.versions.page_made_in(file, paging.from, paging.limit)

@@ -1,6 +1,5 @@
 // What clients are told about files and versions.
 import json { Json }
-import server/http
 import ./catalog { Catalog }
 import ./versions { Card, FileId, VersionId, Withdrawn, broken_reference }
 
@@ -143,8 +142,3 @@ fn version_view(catalog: Catalog, id: Str, blocker: VersionId?) -> VersionView {
     sha256: stored.sha256(),
   }
 }
-
-type PageSize = Int where 1 <= it <= 200
-
-// `from` is the `next` of the page before.
-pub data Paging is http.Query { from: Text = "", limit: PageSize = 50 }
