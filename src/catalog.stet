@@ -468,9 +468,7 @@ pub fn Catalog.remove_version(edit self, version: Str) {
   }
 
   @versions.remove(@family_of_version(version), version)
-  prove if before.is_valid() { @is_valid() } by {
-    family_has_a_master(before, before.versions.get(version).made_in)
-  }
+  prove if before.is_valid() { @is_valid() }
 
   prove if before.is_valid() {
     every id: Text { @is_as_before(before, id) }

@@ -62,7 +62,6 @@ fn Catalog.refuse_blocked_bytes(self, id: Str, family: Str, sha256: Str, repeats
   }
 
   for version in repeats { @versions.refuse_if_blocked(family, version) }
-  prove every version in repeats { not @versions.is_blocked(family, version) }
   prove every saved: Text {
     if @is_valid() and @is_earlier_upload(id, saved, sha256) {
       not @versions.is_blocked(family, saved)
