@@ -40,8 +40,8 @@ README.md explains the terms.
 ## Other rules
 
 ### Uploads
-- An edit that names nothing is made from what the copy has when the upload ends. So without If-Match,
-  an edit of an old download counts as made from the newest version.
+- An edit that names nothing is made from what the copy has when the upload ends. So without
+  If-Match, an edit of an old download counts as made from the newest version.
 - An upload that names versions doesn't count as an edit, even if none of them is a source.
 - To catch up, a copy has to name its parent's very version. Another with the same bytes won't do.
 - In three cases, earlier bytes don't bring back their version, but make a new one that `repeats` it.

@@ -1,8 +1,8 @@
 // A file store in which copies follow their master until someone edits them.
 //
 // NOTES.md lists the rules that must always hold. catalog.stet keeps the files and where they came
-// from, versions.stet what's descended from what, and withdrawals.stet what's blocked. state.stet
-// has the rules for every change.
+// from, uploads/ says what an upload does, versions.stet what's descended from what, and
+// withdrawals.stet what's blocked. state.stet has the rules for every change.
 
 import cores
 import settings
